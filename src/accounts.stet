@@ -1,11 +1,15 @@
-// Signing up, and logging in and out.
+// Signing up, logging in and out, and giving members their roles.
+import error
+import json { Json }
 import server/http { Anyone, NoLimit, Request, Response, SignedIn }
 import server/members
 import server/verbs { Verbs }
+import ./access { Maintainer, Role }
 import ./state { database }
 
 pub fn add_routes(edit router: http.Router<Text>) {
   router.write("POST /logout", log_out)
+  router.write("PUT /members/:member/role", set_role)
 
   // These hash a password, so they get a longer time limit.
   router.with(members.slow, group => {
@@ -25,4 +29,16 @@ fn log_in(_: Anyone<NoLimit>, request: Request) -> Response {
 
 fn log_out(caller: SignedIn<Text>, request: Request) -> Response {
   members.log_out(request, caller, database)
+}
+
+data NewRole is Json { role: Role }
+
+// server/members refuses this unless the caller outranks the member, so the last maintainer can't
+// be demoted.
+fn set_role(caller: Maintainer, request: Request, member: Str, new: NewRole) -> Response {
+  database.write(request, caller, (_, tx) => {
+    id = error.found(tx.members.by_name(member)).id
+    members.set_role(edit tx, id, new.role.rank, members.as_staff(caller), database)
+    http.empty(204)
+  })
 }

@@ -1,0 +1,24 @@
+// Who may do what. The faculty shares one collection, so every member may read all of it.
+import json { Json }
+import server/http
+import server/verbs
+
+const contributor_rank = 1
+pub const maintainer_rank = 2
+
+// The account that the operator sets up. It outranks the other maintainers, so it can demote them.
+pub const founder_rank = 3
+
+// A member joins as a reader. Each role includes those with a lower rank.
+pub table Role | rank: Int {
+  reader       | 0
+  contributor  | contributor_rank
+  maintainer   | maintainer_rank
+}
+
+pub Role is Json
+
+// A handler's first parameter is one of these, and anyone with a lower rank gets 403.
+pub type Reader = http.SignedIn<Text>
+pub type Contributor = verbs.HasRole<Text, contributor_rank>
+pub type Maintainer = http.Staff<Text>
