@@ -66,3 +66,11 @@ test "only the founder can demote a maintainer" with scenarios {
     expect set_role(founder(), "max", "reader") == 204
   })
 }
+
+test "a statement that can't be read is refused, with the place" with scenarios {
+  with_server(() => {
+    refused = state_theorem(contributor("ann"), "same", "A -> -> A")
+    expect refused.status() == 400 and refused.text_at("error") == "bad_formula"
+    expect refused.text_at("field") == "statement" and refused.contains("column 6")
+  })
+}

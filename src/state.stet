@@ -1,6 +1,7 @@
 // The stored data, and the rules that every change to it follows.
 import server/saved_state { Tx }
 import server/store
+import ./formula { Source }
 
 const name_characters = ascii_set_where(c => c is 'a'..='z' | '0'..='9' | '-')
 
@@ -9,7 +10,7 @@ pub type Name = Text
   where 1 <= it.size <= 64 and it.bytes.all(c => name_characters.has(c)),
     "must be 1 to 64 lower-case letters, digits and hyphens"
 
-pub data Theorem { statement: Text }
+pub data Theorem { statement: Source }
 
 pub type State { pub theorems: store.Table<Text, Theorem> = store.Table() }
 pub State is store.Tables
