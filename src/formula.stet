@@ -52,6 +52,7 @@ fn eat(edit input: Scanner, connective: Connective) -> Bool {
     or input.eat_keyword(connective.word, atom_characters)
 }
 
+// allow(may-not-terminate): each level of nesting consumes a byte, and there are at most max_bytes.
 fn parse_implication(edit input: Scanner) -> Formula {
   left = parse_disjunction(edit input)
   if eat(edit input, :implication) {

@@ -1,0 +1,59 @@
+// The rules of inference, which are those of classical natural deduction.
+import ./formula { Formula }
+import ./truth { World, holds }
+
+// `needs` is shown to someone who misuses the rule.
+pub table Rule  | needs: Str {
+  repeat        | "A, and gives A"
+  and_intro     | "A and B, and gives A & B"
+  and_elim      | "A & B, and gives A or B"
+  or_intro      | "A, and gives A | B or B | A"
+  or_elim       | "A | B, then a block from A to C and one from B to C, and gives C"
+  implies_intro | "a block from A to B, and gives A -> B"
+  implies_elim  | "A -> B and A, and gives B"
+  not_intro     | "a block from A to B & ~B, and gives ~A"
+  not_elim      | "A and ~A, and gives anything"
+  double_not    | "~~A, and gives A"
+}
+
+// What a citation offers to a rule: one line's formula, or what a block derives from its
+// assumption.
+pub type Premise = fact(Formula) | derivation(assumed: Formula, reached: Formula)
+
+pub spec fn premise_holds(premise: Premise, world: World) -> Bool {
+  match premise {
+    :fact(formula) => holds(formula, world)
+    :derivation(assumed, reached) => not holds(assumed, world) or holds(reached, world)
+  }
+}
+
+// Two lines, or two blocks, may be cited in either order.
+pub fn follows(rule: Rule, premises: [Premise], goal: Formula) -> Bool {
+  // No rule leads from true premises to a false conclusion.
+  claim every world: World {
+    if result and premises.all(premise => premise_holds(premise, world)) { holds(goal, world) }
+  }
+
+  match rule {
+    :repeat => premises is [:fact(a)] and goal == a
+    :and_intro => premises is [:fact(a), :fact(b)]
+      and (goal == :conjunction(a, b) or goal == :conjunction(b, a))
+    :and_elim => premises is [:fact(:conjunction(a, b))] and (goal == a or goal == b)
+    :or_intro =>
+      premises is [:fact(a)] and goal is :disjunction(left, right) and (left == a or right == a)
+    :or_elim => premises is [:fact(cases), :derivation(a, from_a), :derivation(b, from_b)]
+      and (cases == :disjunction(a, b) or cases == :disjunction(b, a))
+      and from_a == goal
+      and from_b == goal
+    :implies_intro => premises is [:derivation(a, b)] and goal == :implication(a, b)
+    :implies_elim => premises is [:fact(a), :fact(b)]
+      and (a == :implication(b, goal) or b == :implication(a, goal))
+    :not_intro => premises is [:derivation(a, :conjunction(left, right))]
+      and contradict(left, right)
+      and goal == :negation(a)
+    :not_elim => premises is [:fact(a), :fact(b)] and contradict(a, b)
+    :double_not => premises is [:fact(:negation(:negation(a)))] and goal == a
+  }
+}
+
+fn contradict(a: Formula, b: Formula) -> Bool { a == :negation(b) or b == :negation(a) }

@@ -1,0 +1,19 @@
+// What formulas mean. The claims use this, and the program never does.
+import ./formula { Formula }
+
+// One row of a truth table.
+pub spec data World { true_atoms: List<Text> }
+
+pub spec fn holds(formula: Formula, world: World) -> Bool {
+  match formula {
+    :atom(name) => world.true_atoms.has(name)
+    :negation(inner) => not holds(inner, world)
+    :conjunction(left, right) => holds(left, world) and holds(right, world)
+    :disjunction(left, right) => holds(left, world) or holds(right, world)
+    :implication(left, right) => not holds(left, world) or holds(right, world)
+  }
+}
+
+pub spec fn is_tautology(formula: Formula) -> Bool {
+  every world: World { holds(formula, world) }
+}
