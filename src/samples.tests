@@ -1,0 +1,34 @@
+// Lets tests write a proof as text.
+import ./formula { parse }
+import ./inference { Rule }
+import ./steps { Citation, Reason, Step }
+
+// Each line is a formula, a colon and a reason, and is indented by two spaces for each level. A
+// reason cites lines by their numbers, from 1, or is `theorem NAME STATEMENT`.
+pub fn written(text: Str) -> List<Step> {
+  text.lines().map(line => {
+    (formula, some(reason)) = line.cut(':') else panic("a line needs a reason")
+    level = (formula.size - formula.trim_start().size) / 2
+    Step { level, formula: parse(formula), reason: written_reason(reason.words().list()) }
+  })
+}
+
+fn written_reason(words: [Str]) -> Reason {
+  match words {
+    ["assume"] => :assume
+    ["theorem", name, ..] => :theorem(name, parse(words[2..].join(" ")))
+    else => {
+      rule = Rule.from_name(words[0]) else panic("there's no such rule")
+      :inference(rule, words[1..].map(word => written_citation(word)))
+    }
+  }
+}
+
+fn written_citation(word: Str) -> Citation {
+  match word.cut('-') {
+    (first, some(last)) => Citation { assumption: position(first), line: position(last) }
+    (line, none) => Citation { line: position(line) }
+  }
+}
+
+fn position(number: Str) -> Size { (number.to_int() else panic("that isn't a number")) - 1 }

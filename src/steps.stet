@@ -1,0 +1,136 @@
+// Checks one step of a proof, taking the lines that it cites on trust.
+import ./formula { Formula }
+import ./inference { Premise, Rule, follows, premise_holds }
+import ./instance { is_instance }
+import ./truth { World, holds, is_tautology }
+
+// A proof is an outline. An assumption is the heading of a block, whose lines are those after it
+// that have a higher level. So the first line that doesn't have one closes the block.
+pub data Step { level: Size, formula: Formula, reason: Reason }
+
+pub type Reason = assume | inference(Rule, List<Citation>) | theorem(name: Text, statement: Formula)
+
+// Cites `line` itself, or else the block that derives it from `assumption`. Both are positions.
+pub data Citation { assumption: Size? = none, line: Size }
+
+pub type Fault =
+  | not_earlier(Citation)
+  | in_closed_block(Citation)
+  | not_a_block(Citation)
+  | block_still_open(Citation)
+  | does_not_follow(Rule)
+  | not_an_instance
+
+pub fn Step.citations(self) -> [Citation] {
+  if @reason is :inference(_, citations) { citations } else { [] }
+}
+
+// How many assumptions are in force at this line, counting its own.
+pub fn Step.depth(self) -> Int {
+  if @reason is :assume { @level + 1 } else { @level }
+}
+
+// Whether `assumption` opens a block that's still open at line `at`.
+pub spec fn is_in_force(steps: [Step], assumption: Int, at: Int) -> Bool {
+  0 <= assumption <= at < steps.size
+    and steps[assumption].reason is :assume
+    and every later in assumption + 1..=at { steps[later].level > steps[assumption].level }
+}
+
+// Whether every assumption behind the cited line is still in force at line `at`, apart from the one
+// that a cited block gives up.
+pub spec fn is_in_scope(steps: [Step], citation: Citation, at: Int) -> Bool {
+  citation.line < at and every assumption in 0..=citation.line {
+    if is_in_force(steps, assumption, citation.line) and citation.assumption != assumption {
+      is_in_force(steps, assumption, at)
+    }
+  }
+}
+
+pub spec fn assumptions_hold(steps: [Step], at: Int, world: World) -> Bool {
+  every assumption, step in steps {
+    if is_in_force(steps, assumption, at) { holds(step.formula, world) }
+  }
+}
+
+// Whether a line is true wherever the assumptions in force there are.
+pub spec fn is_entailed(steps: [Step], at: Int) -> Bool {
+  0 <= at < steps.size and every world: World {
+    if assumptions_hold(steps, at, world) { holds(steps[at].formula, world) }
+  }
+}
+
+// Returns the mistake in the step itself, if there is one.
+pub fn fault(steps: [Step], at: Size) -> Fault? {
+  require at < steps.size
+
+  // No line relies on an assumption from a block that has closed.
+  claim if result is none {
+    every citation in steps[at].citations() { is_in_scope(steps, citation, at) }
+  }
+
+  // A step without a fault is as true as what it cites.
+  claim if result is none
+      and every citation in steps[at].citations() { is_entailed(steps, citation.line) }
+      and (if steps[at].reason is :theorem(_, statement) { is_tautology(statement) }) {
+    is_entailed(steps, at)
+  }
+
+  step = steps[at]
+  match step.reason {
+    :assume => none
+    :theorem(_, statement) => if is_instance(step.formula, statement) {
+      none
+    } else {
+      :not_an_instance
+    }
+    :inference(rule, citations) => {
+      for citation in citations {
+        if scope_fault(steps, citation, at) is some(found) { return found }
+      }
+
+      premises = citations.map(citation => premise(steps, citation))
+      if follows(rule, premises, step.formula) { none } else { :does_not_follow(rule) }
+    }
+  }
+}
+
+fn scope_fault(steps: [Step], citation: Citation, at: Size) -> Fault? {
+  require at < steps.size
+  claim if result is none { is_in_scope(steps, citation, at) }
+  claim if result is none and citation.assumption is some(first) { first <= citation.line }
+
+  line = citation.line
+  if line >= at { return :not_earlier(citation) }
+
+  first = citation.assumption else {
+    is_open = stays_within(steps, line, at, steps[line].depth())
+    return if is_open { none } else { :in_closed_block(citation) }
+  }
+
+  if first > line or steps[first].reason is not :assume { return :not_a_block(citation) }
+
+  depth = steps[first].depth()
+  if steps[line].depth() != depth or not stays_within(steps, first, line, depth) {
+    return :not_a_block(citation)
+  }
+
+  if stays_within(steps, first, at, depth) { return :block_still_open(citation) }
+  if stays_within(steps, first, at, depth - 1) { none } else { :in_closed_block(citation) }
+}
+
+// Whether all the lines after `from`, up to and including `to`, are inside `depth` blocks.
+fn stays_within(steps: [Step], from: Size, to: Size, depth: Int) -> Bool {
+  require from <= to < steps.size
+
+  every at in from + 1..=to { steps[at].level >= depth }
+}
+
+fn premise(steps: [Step], citation: Citation) -> Premise {
+  reached = steps[citation.line].formula
+  if citation.assumption is some(first) {
+    :derivation(steps[first].formula, reached)
+  } else {
+    :fact(reached)
+  }
+}
