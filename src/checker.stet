@@ -1,0 +1,123 @@
+// Checks a whole proof: where each line stands, and what the theorem depends on.
+import ./formula { Formula }
+import ./steps { Fault, Step, fault, is_entailed, is_in_force }
+import ./truth { is_tautology }
+
+pub type Standing = valid | wrong(Fault) | unsupported(Cause)
+
+// What an unsupported step rests on, directly or through other steps.
+pub type Cause = wrong_line(Size) | unproved_theorem(Text)
+
+// Whether the lines that a step cites are all valid, and a theorem that it cites is proved.
+spec fn is_supported(step: Step, found: [Standing], proved: Set<Text>) -> Bool {
+  (if step.reason is :theorem(name, _) { proved.has(name) })
+    and every citation in step.citations() {
+      citation.line < found.size and found[citation.line] is :valid
+    }
+}
+
+spec fn is_to_blame(cause: Cause, found: [Standing], proved: Set<Text>) -> Bool {
+  match cause {
+    :wrong_line(line) => line < found.size and found[line] is :wrong(_)
+    :unproved_theorem(name) => not proved.has(name)
+  }
+}
+
+// Whether `standing` is right for the step that comes after those that were `found`.
+spec fn is_right(
+  standing: Standing,
+  steps: [Step],
+  at: Size,
+  found: [Standing],
+  proved: Set<Text>,
+) -> Bool {
+  at < steps.size and match standing {
+    :valid => fault(steps, at) is none and is_supported(steps[at], found, proved)
+    :wrong(mistake) => fault(steps, at) == mistake
+    :unsupported(cause) => fault(steps, at) is none
+      and not is_supported(steps[at], found, proved)
+      and is_to_blame(cause, found, proved)
+  }
+}
+
+// Returns each line's standing, given the names of the theorems that are proved.
+pub fn standings(steps: [Step], proved: Set<Text>) -> List<Standing> {
+  claim result.size == steps.size
+  claim every at, standing in result { is_right(standing, steps, at, result[..at], proved) }
+
+  var found = List<Standing>()
+  for at, step in steps {
+    invariant found.size == at
+    invariant every done, standing in found {
+      is_right(standing, steps, done, found[..done], proved)
+    }
+
+    found.push(
+      if fault(steps, at) is some(mistake) {
+        :wrong(mistake)
+      } else {
+        inherited(step, found, proved)
+      }
+    )
+  }
+
+  found
+}
+
+// The standing of a step that has no fault of its own.
+fn inherited(step: Step, found: [Standing], proved: Set<Text>) -> Standing {
+  if step.reason is :theorem(name, _) and not proved.has(name) {
+    return :unsupported(:unproved_theorem(name))
+  }
+
+  for citation in step.citations() {
+    match found[citation.line] {
+      :valid => {}
+      :wrong(_) => return :unsupported(:wrong_line(citation.line))
+      :unsupported(cause) => return :unsupported(cause)
+    }
+  }
+
+  :valid
+}
+
+// The line that concludes a proof is the last one outside every block that states the theorem.
+pub fn conclusion(steps: [Step], statement: Formula) -> Size? {
+  steps.find_last_where(step => step.depth() == 0 and step.formula == statement)
+}
+
+// How far a proof gets without knowing which theorems are proved. A complete one has a conclusion
+// that depends on no wrong step, and `needs` names the theorems that it does depend on.
+pub type Progress = no_conclusion | flawed | complete(needs: List<Text>)
+
+pub fn progress(steps: [Step], statement: Formula) -> Progress {
+  // A complete proof's statement is true, if those of the theorems that it needs are.
+  claim if result is :complete(needs) and cites_truths(steps, needs) { is_tautology(statement) }
+
+  last = conclusion(steps, statement) else return :no_conclusion
+  var is_used = List.filled(steps.size, false), needs = List<Text>()
+  is_used[last] = true
+  for at in reverse 0..last + 1 {
+    // What's left to show is the used lines above this one.
+    invariant is_used.size == steps.size
+    invariant if cites_truths(steps, needs) and every line in 0..at {
+      if is_used[line] { is_entailed(steps, line) }
+    } {
+      is_entailed(steps, last)
+    }
+
+    if not is_used[at] { continue }
+    if fault(steps, at) is not none { return :flawed }
+    if steps[at].reason is :theorem(name, _) { needs.push_unique(name) }
+    for citation in steps[at].citations() { is_used[citation.line] = true }
+  }
+
+  prove every assumption in 0..steps.size { not is_in_force(steps, assumption, last) }
+  :complete(needs)
+}
+
+pub spec fn cites_truths(steps: [Step], names: [Text]) -> Bool {
+  every step in steps {
+    if step.reason is :theorem(name, statement) and names.has(name) { is_tautology(statement) }
+  }
+}

@@ -1,0 +1,44 @@
+import ./formula { parse }
+import ./samples { written }
+
+const swap = """
+  A & B: assume
+    A: and_elim 1
+    B: and_elim 1
+    B & A: and_intro 3 2
+  A & B -> B & A: implies_intro 1-4
+  """
+
+fn swap_progress(text: Str) -> Progress { progress(written(text), parse("A & B -> B & A")) }
+
+test "only the mistaken step is wrong, and those that rest on it point to it" {
+  spoiled = swap.replace("A: and_elim", "A: repeat")
+  blamed = Standing.unsupported(:wrong_line(1))
+  expect standings(written(spoiled), Set())
+    == [:valid, :wrong(:does_not_follow(:repeat)), :valid, blamed, blamed]
+  expect swap_progress(spoiled) == :flawed
+}
+
+test "a step with a mistake of its own is wrong, even if it also rests on one" {
+  found = standings(written("A: repeat 1\nB: repeat 1"), Set())
+  expect found[1] == :wrong(:does_not_follow(:repeat))
+}
+
+test "a step that rests on a theorem is valid once that's proved" {
+  steps = written("B -> B: theorem same A -> A\nC | (B -> B): or_intro 1")
+  waiting = Standing.unsupported(:unproved_theorem("same"))
+  expect standings(steps, Set()) == [waiting, waiting]
+  expect standings(steps, Set.of(["same"])) == [:valid, :valid]
+  expect progress(steps, parse("C | (B -> B)")) == :complete(["same"])
+}
+
+test "lines that the conclusion doesn't use don't count against it" {
+  expect swap_progress(swap) == :complete([])
+  expect swap_progress("{swap}\nZ: repeat 1\nZ: theorem anything A") == :complete([])
+}
+
+test "the conclusion is the last line outside every block that states the theorem" {
+  expect swap_progress("") == :no_conclusion
+  expect swap_progress("A & B -> B & A: assume\n  A & B -> B & A: repeat 1") == :no_conclusion
+  expect swap_progress("{swap}\nA & B -> B & A: repeat 4") == :flawed
+}
