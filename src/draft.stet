@@ -1,0 +1,62 @@
+// A proof that people are editing. An edit names lines by their ids, so it means the same whatever
+// has been merged since its author last looked.
+import json { Json }
+import server/store
+import ./line { Line, LineId, Wording }
+import ./refusal { Refusal }
+
+pub const max_lines = 1_000
+
+pub type Draft { pub readonly lines: List<Line> = [], last_serial: Size = 0 }
+pub Draft is store.Row
+
+pub type Place =
+  | end             // last in the proof, outside every block
+  | before(LineId)  // just before a line, in the same block
+  | after(LineId)   // just after a line and any block that it opens, in the same block
+  | inside(LineId)  // last in the block that an assumption opens
+
+pub Place is Json
+
+pub fn Draft.new() -> Draft { Draft {} }
+
+pub fn Draft.find(self, id: LineId) -> Size? { position(@lines, id) }
+
+// Adds a line, and returns its id. An assumption opens an empty block.
+pub fn Draft.insert(edit self, place: Place, take wording: Wording) -> LineId {
+  if @lines.size >= max_lines { fail Refusal.too_many_lines }
+  check_links(@lines, wording)
+  Slot { at, level } = slot(@lines, place)
+
+  @last_serial += 1
+  id = LineId { serial: @last_serial }
+  @lines.insert(at, Line { id, level, wording })
+  id
+}
+
+fn position(lines: [Line], id: LineId) -> Size? { lines.find_where(line => line.id == id) }
+
+// A citation may be wrong, but it always leads to a line.
+fn check_links(lines: [Line], wording: Wording) {
+  if wording.cited_lines().any(id => position(lines, id) is none) { fail Refusal.unknown_line }
+}
+
+data Slot { at: Size, level: Size }
+
+fn slot(lines: [Line], place: Place) -> Slot {
+  (:before(id) | :after(id) | :inside(id)) = place else return Slot { at: lines.size, level: 0 }
+  anchor = position(lines, id) else fail Refusal.unknown_line
+  level = lines[anchor].level
+  if place is :before(_) { return Slot { at: anchor, level } }
+  if place is :after(_) { return Slot { at: block_end(lines, anchor), level } }
+
+  if not lines[anchor].wording.is_assumption() { fail Refusal.not_a_block }
+  Slot { at: block_end(lines, anchor), level: level + 1 }
+}
+
+// The position after a line and any block that it opens.
+fn block_end(lines: [Line], at: Size) -> Size {
+  var end = at + 1
+  while end < lines.size and lines[end].level > lines[at].level { end += 1 }
+  end
+}

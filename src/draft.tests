@@ -1,0 +1,79 @@
+import ./formula { Source }
+import ./line { Link }
+import ./numbering { numbered }
+
+fn assumed(text: Str) -> Wording {
+  Wording { source: Source(text), justification: :assume, author: "ann" }
+}
+
+fn repeated(text: Str, line: LineId) -> Wording {
+  Wording {
+    source: Source(text),
+    justification: :inference(:repeat, [Link { line }]),
+    author: "ann",
+  }
+}
+
+// Each line's formula and the numbers that it cites, after a dot for each level.
+fn Draft.shown(self) -> Text {
+  steps = numbered(@lines, Map())
+  List
+    .filled_by(steps.size, at => {
+      cited = steps[at].citations().map(citation => "({citation.line + 1})").join("")
+      "{".".repeat(steps[at].level)}{@lines[at].wording.source.text}{cited}"
+    })
+    .join(" ")
+}
+
+// A block that assumes A, and has a line B that cites it.
+fn one_block() -> (Draft, LineId, LineId) {
+  var draft = Draft()
+  a = draft.insert(:end, assumed("A"))
+  b = draft.insert(:inside(a), repeated("B", a))
+  (draft, a, b)
+}
+
+test "a line goes where it's put, and citations follow the lines that it pushes down" {
+  (start, a, b) = one_block()
+  (place, expected) = each(
+    (Place.end, "A .B(1) X(2)"),
+    (Place.before(a), "X(3) A .B(2)"),
+    (Place.after(a), "A .B(1) X(2)"),
+    (Place.inside(a), "A .B(1) .X(2)"),
+    (Place.before(b), "A .X(3) .B(1)"),
+    (Place.after(b), "A .B(1) .X(2)"),
+  )
+
+  var draft = copy start
+  _ = draft.insert(place, repeated("X", b))
+  expect draft.shown() == expected
+}
+
+test "a new assumption doesn't take in the lines after it" {
+  var (draft, _, b) = one_block()
+  c = draft.insert(:before(b), assumed("C"))
+  _ = draft.insert(:inside(c), repeated("D", c))
+  expect draft.shown() == "A .C ..D(2) .B(1)"
+}
+
+test "an insertion has to name lines that are there" {
+  var (draft, a, b) = one_block()
+  missing = LineId { serial: 3 }
+  expect draft.insert(:after(missing), repeated("X", a)) fails :unknown_line
+  expect draft.insert(:end, repeated("X", missing)) fails :unknown_line
+  expect draft.insert(:inside(b), repeated("X", a)) fails :not_a_block
+  expect draft.shown() == "A .B(1)"
+}
+
+test "a proof has at most 1,000 lines" {
+  var draft = Draft()
+  for _ in 0..1_000 { _ = draft.insert(:end, assumed("A")) }
+  expect draft.insert(:end, assumed("A")) fails :too_many_lines
+}
+
+test "a citation has one spelling" {
+  for text in ["L7", "L3-L12"] { expect Link.read(text)?.text() == text }
+  for text in ["", "7", "L", "l7", "L07", "L+7", "L-7", "L3-", "L1-L2-L3"] {
+    expect Link.read(text) is none
+  }
+}

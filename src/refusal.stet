@@ -1,0 +1,12 @@
+// Why an edit can't be made, and what its sender is told.
+
+pub table Refusal    | status: u16 | message: Literal {
+  no_such_theorem    | 404         | "there's no such theorem"
+  name_taken         | 409         | "another theorem has that name"
+  unknown_line       | 409         | "the edit names a line that isn't in the proof"
+  unknown_theorem    | 409         | "the line cites a theorem that doesn't exist"
+  not_a_block        | 409         | "only an assumption has lines inside it"
+  too_many_lines     | 409         | "the proof has as many lines as it may"
+  too_many_citations | 409         | "the proof cites as many theorems as it may"
+  too_many_theorems  | 409         | "the collection has as many theorems as it may"
+}
