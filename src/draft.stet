@@ -22,6 +22,10 @@ pub fn Draft.new() -> Draft { Draft {} }
 
 pub fn Draft.find(self, id: LineId) -> Size? { position(@lines, id) }
 
+pub fn Draft.cited_theorems(self) -> List<Text> {
+  Set.of(@lines.filter_map(line => line.wording.cited_theorem())).keys().sorted()
+}
+
 // Adds a line, and returns its id. An assumption opens an empty block.
 pub fn Draft.insert(edit self, place: Place, take wording: Wording) -> LineId {
   if @lines.size >= max_lines { fail Refusal.too_many_lines }

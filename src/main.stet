@@ -10,12 +10,14 @@ import server/members
 import server/saved_state
 import ./access
 import ./accounts
+import ./edits
 import ./state { database }
 import ./theorems
 
 fn add_routes(edit router: http.Router<Text>) {
   accounts.add_routes(edit router)
   theorems.add_routes(edit router)
+  edits.add_routes(edit router)
   router.health("/healthz", () => true)
 }
 

@@ -74,3 +74,123 @@ test "a statement that can't be read is refused, with the place" with scenarios 
     expect refused.text_at("field") == "statement" and refused.contains("column 6")
   })
 }
+
+// `reason` is a rule and what it cites, as in "and_intro L1 L2" or "theorem same".
+fn wording(formula: Str, reason: Str) -> json.Writer {
+  words = reason.words().list()
+  body = json.object().put("formula", formula).put("rule", words[0])
+  if words[0] == "theorem" {
+    body.put("theorem", words[1])
+  } else {
+    body.put("cites", words[1..].map(word => "{word}"))
+  }
+}
+
+// `place` is "end", or two words such as "after L1".
+fn placed(take body: json.Writer, place: Str) -> Text {
+  (relation, some(anchor)) = place.cut(' ') else return body.put("place", place).finish()
+  body.object("place", json.object().put(relation, anchor)).finish()
+}
+
+fn insert(client: TestClient, name: Str, formula: Str, reason: Str, place: Str = "end") -> Reply {
+  client.post("/theorems/{name}/lines", placed(wording(formula, reason), place))
+}
+
+fn status_of(client: TestClient, name: Str) -> Text {
+  client.get("/theorems/{name}").text_at("status")
+}
+
+// One field of each line.
+fn column(client: TestClient, name: Str, field: Str) -> List<Text> {
+  shown = client.get("/theorems/{name}")
+  List.filled_by(shown.int_at("lines.size"), at => shown.text_at("lines.{at}.{field}"))
+}
+
+fn prove_swap(client: TestClient) {
+  expect state_theorem(client, "swap", "A & B -> B & A").status() == 201
+  for (formula, reason, place) in [
+    ("A & B", "assume", "end"),
+    ("A", "and_elim L1", "inside L1"),
+    ("B", "and_elim L1", "inside L1"),
+    ("B & A", "and_intro L3 L2", "inside L1"),
+    ("A & B -> B & A", "implies_intro L1-L4", "end"),
+  ] {
+    expect status_of(client, "swap") == "unfinished"
+    expect insert(client, "swap", formula, reason, place).status() == 201
+  }
+}
+
+// States a theorem, and proves it in one line by citing another.
+fn prove_by(client: TestClient, name: Str, statement: Str, cited: Str) {
+  expect state_theorem(client, name, statement).status() == 201
+  expect insert(client, name, statement, "theorem {cited}").status() == 201
+}
+
+test "a proof is checked as it's written, and renumbered when a line is put in" with scenarios {
+  with_server(() => {
+    (ann, bo) = (contributor("ann"), contributor("bo"))
+    prove_swap(ann)
+    expect status_of(reader("cy"), "swap") == "proved"
+
+    added = insert(bo, "swap", "B", "repeat L3", "before L2")
+    expect added.text_at("line.mistake") == "cites 4, which doesn't come before it"
+    expect added.text_at("line.author") == "bo" and added.text_at("theorem_status") == "proved"
+    expect column(ann, "swap", "reason")
+      == ["assume", "repeat 4", "and_elim 1", "and_elim 1", "and_intro 4, 3", "implies_intro 1-5"]
+  })
+}
+
+test "a conclusion that leans on a closed block isn't proved" with scenarios {
+  with_server(() => {
+    ann = contributor("ann")
+    _ = state_theorem(ann, "anything", "A | B")
+    _ = insert(ann, "anything", "A", "assume")
+    leak = insert(ann, "anything", "A", "repeat L1")
+    expect leak.text_at("line.mistake") == "cites 1, which is in a block that has closed"
+
+    last = insert(ann, "anything", "A | B", "or_intro L2")
+    expect last.text_at("line.status") == "unsupported" and last.int_at("line.rests_on.line") == 2
+    expect last.text_at("theorem_status") == "flawed"
+  })
+}
+
+test "a change reaches every theorem that rests on it, and a circle unproves them" with scenarios {
+  with_server(() => {
+    ann = contributor("ann")
+    _ = state_theorem(ann, "same", "A -> A")
+    prove_by(ann, "middle", "~B -> ~B", "same")
+    prove_by(ann, "top", "~~C -> ~~C", "middle")
+    expect status_of(ann, "top") == "waiting"
+    expect ann.get("/theorems/top").text_at("lines.0.rests_on.theorem") == "middle"
+
+    _ = insert(ann, "same", "A", "assume")
+    _ = insert(ann, "same", "A -> A", "implies_intro L1-L1")
+    expect status_of(ann, "top") == "proved" and column(ann, "top", "status") == ["valid"]
+
+    _ = insert(ann, "same", "~B -> ~B", "theorem middle")
+    expect ["same", "middle", "top"].map(name => status_of(ann, name))
+      == ["circular", "circular", "waiting"]
+  })
+}
+
+test "a line that makes no sense is refused, and nothing is saved" with scenarios {
+  with_server(() => {
+    ann = contributor("ann")
+    _ = state_theorem(ann, "same", "A -> A")
+    for (body, status, code) in [
+      (`{"formula":"A &","rule":"assume"}`, 400, "bad_formula"),
+      (`{"formula":"A","rule":"magic"}`, 400, "bad_request"),
+      (`{"formula":"A","rule":"theorem"}`, 400, "bad_request"),
+      (`{"formula":"A","rule":"assume","theorem":"same"}`, 400, "bad_request"),
+      (`{"formula":"A","rule":"assume","cites":["L1"]}`, 400, "bad_request"),
+      (`{"formula":"A","rule":"repeat","cites":["L1"]}`, 409, "unknown_line"),
+      (`{"formula":"A","rule":"theorem","theorem":"other"}`, 409, "unknown_theorem"),
+    ] {
+      refused = ann.post("/theorems/same/lines", body)
+      expect refused.status() == status and refused.text_at("error") == code
+    }
+
+    expect insert(ann, "other", "A", "assume").status() == 404
+    expect column(ann, "same", "id").is_empty()
+  })
+}

@@ -1,4 +1,5 @@
 // Why an edit can't be made, and what its sender is told.
+import error
 
 pub table Refusal    | status: u16 | message: Literal {
   no_such_theorem    | 404         | "there's no such theorem"
@@ -9,4 +10,11 @@ pub table Refusal    | status: u16 | message: Literal {
   too_many_lines     | 409         | "the proof has as many lines as it may"
   too_many_citations | 409         | "the proof cites as many theorems as it may"
   too_many_theorems  | 409         | "the collection has as many theorems as it may"
+}
+
+// Runs a read or a change, and turns its refusal into the error that the client gets.
+pub fn reported<T>(work: fn() -> T fails Refusal) -> T {
+  work() catch refusal {
+    fail error.new(refusal.status, "{refusal.message}", code: "{refusal}")
+  }
 }

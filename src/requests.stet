@@ -1,6 +1,37 @@
 // Turns what clients send into the values that are stored.
 import error
+import json { Json }
 import ./formula { Source }
+import ./inference { Rule }
+import ./line { Justification, Link, Wording }
+
+const name_characters = ascii_set_where(c => c is 'a'..='z' | '0'..='9' | '-')
+
+// What a theorem is cited by.
+pub type Name = Text
+  where 1 <= it.size <= 64 and it.bytes.all(c => name_characters.has(c)),
+    "must be 1 to 64 lower-case letters, digits and hyphens"
+
+// No rule takes more than three.
+type Links = List<Link> where it.size <= 3
+
+pub data SentWording is Json { formula: Text, rule: Text, cites: Links = [], theorem: Name? = none }
+
+pub fn SentWording.by(self, author: Str) -> Wording {
+  Wording { source: source("formula", @formula), justification: @justification(), author }
+}
+
+// A rule with the wrong citations is accepted, and is then shown as a wrong step.
+fn SentWording.justification(self) -> Justification {
+  if (@rule == "theorem") != (@theorem is not none) {
+    fail invalid("theorem", "goes with the rule `theorem`, and with no other")
+  }
+
+  if Rule.from_name(@rule) is some(rule) { return :inference(rule, @cites) }
+  if @rule != "assume" and @rule != "theorem" { fail invalid("rule", "isn't a known rule") }
+  if not @cites.is_empty() { fail invalid("cites", "must be empty for this rule") }
+  if @theorem is some(name) { :theorem(name) } else { :assume }
+}
 
 pub fn source(field: Literal, text: Str) -> Source {
   Source(text) catch problem {
@@ -11,4 +42,8 @@ pub fn source(field: Literal, text: Str) -> Source {
 
     fail error.with_field(error.bad_request(reason, code: "bad_formula"), field)
   }
+}
+
+fn invalid(field: Literal, take reason: error.Sentence) -> error.Error {
+  error.with_field(error.bad_request(reason), field)
 }

@@ -1,27 +1,99 @@
-// The stored data, and the rules that every change to it follows.
+// The stored data, and the rules that every change to it follows. Only this module edits the
+// tables, and it rechecks the verdicts in the same change, so they're never out of date.
 import server/saved_state { Tx }
 import server/store
+import ./checker
+import ./collection { Summary, Verdict }
+import ./draft { Draft }
 import ./formula { Source }
+import ./numbering
+import ./refusal { Refusal }
+import ./steps { Step }
 
-const name_characters = ascii_set_where(c => c is 'a'..='z' | '0'..='9' | '-')
+// These two bound the work of rechecking the whole collection, which other writers wait for.
+pub const max_theorems = 5_000
+pub const max_cited_theorems = 50
 
-// What a theorem is cited by.
-pub type Name = Text
-  where 1 <= it.size <= 64 and it.bytes.all(c => name_characters.has(c)),
-    "must be 1 to 64 lower-case letters, digits and hyphens"
+pub data Theorem { statement: Source, summary: Summary = Summary {} }
 
-pub data Theorem { statement: Source }
+// Each table has a row for every theorem, under its name. They're kept apart so that a recheck
+// reads no drafts, and writes only small rows.
+pub type State {
+  pub readonly theorems: store.Table<Text, Theorem> = store.Table(),
+  pub readonly drafts: store.Table<Text, Draft> = store.Table(),
+  pub readonly verdicts: store.Table<Text, Verdict> = store.Table(),
+}
 
-pub type State { pub theorems: store.Table<Text, Theorem> = store.Table() }
 pub State is store.Tables
 
 pub const database = saved_state.Database<State>.new()
+
+pub fn State.theorem(self, name: Str) -> Theorem {
+  @theorems.get(name) else fail Refusal.no_such_theorem
+}
+
+pub fn State.draft(self, name: Str) -> Draft { @drafts.get(name) else fail Refusal.no_such_theorem }
+
+pub fn State.verdict(self, name: Str) -> Verdict {
+  @verdicts.get(name) else panic("every theorem has a verdict")
+}
+
+pub fn State.add_theorem(edit self, name: Str, take statement: Source) {
+  if @theorems.has(name) { fail Refusal.name_taken }
+  if @theorems.size() >= max_theorems { fail Refusal.too_many_theorems }
+
+  @theorems.insert(name, Theorem { statement })
+  @drafts.insert(name, Draft())
+  @verdicts.insert(name, :unfinished)
+}
+
+// Merges one edit into a proof, and rechecks it and every theorem that rests on it.
+pub fn State.edit_draft<T>(edit self, name: Str, change: fn(edit Draft) -> T fails Refusal) -> T {
+  var theorem = @theorem(name), draft = @draft(name)
+  outcome = change(edit draft)
+
+  cites = draft.cited_theorems()
+  if cites.size > max_cited_theorems { fail Refusal.too_many_citations }
+  summary = Summary {
+    cites,
+    progress: checker.progress(@steps(draft), theorem.statement.formula()),
+  }
+
+  @drafts.put(name, draft)
+  if summary != theorem.summary {
+    theorem.summary = summary
+    @theorems.put(name, theorem)
+    @recheck()
+  }
+
+  outcome
+}
+
+// Returns a draft as the checker reads it.
+pub fn State.steps(self, draft: Draft) -> List<Step> {
+  statements = Map.of(draft.cited_theorems(), name => {
+    cited = @theorems.get(name) else fail Refusal.unknown_theorem
+    (name, cited.statement.formula())
+  })
+
+  numbering.numbered(draft.lines, statements)
+}
+
+fn State.recheck(edit self) {
+  var summaries = Map<Text, Summary>()
+  for row in @theorems.all() { summaries[row.key()] = row.value().summary }
+
+  for name, verdict in collection.verdicts(summaries) {
+    if @verdict(name) != verdict { @verdicts.put(name, verdict) }
+  }
+}
 
 pub State is saved_state.Stored {
   keeps_members = true
 
   fn rules(before: State, after: State, edit tx: Tx) {
-    State { theorems } = after  // A new table won't compile until it's listed here.
+    // A new table won't compile until it's listed here.
+    State { theorems, drafts: _, verdicts: _ } = after
 
     // Other proofs rest on a statement, and aren't checked against it again.
     statements_are_fixed = theorems.all_changes(before.theorems, (_, was, now) => {

@@ -1,21 +1,28 @@
 // The routes for whole theorems.
-import error
 import json { Json }
 import server/http { Created, Reply, Request, Response }
 import server/verbs { Verbs }
-import ./access { Contributor }
-import ./requests
-import ./state { database, Name, Theorem }
+import ./access { Contributor, Reader }
+import ./refusal { reported }
+import ./requests { Name }
+import ./state { database }
+import ./views { TheoremView }
 
-pub fn add_routes(edit router: http.Router<Text>) { router.write("POST /theorems", create) }
+pub fn add_routes(edit router: http.Router<Text>) {
+  router.write("POST /theorems", create)
+  router.read("GET /theorems/:name", show)
+}
 
 data NewTheorem is Json { name: Name, statement: Text }
 
 fn create(by: Contributor, request: Request, new: NewTheorem) -> Response {
   statement = requests.source("statement", new.statement)
-  database.write(request, by.caller, (state, _) => {
-    if state.theorems.has(new.name) { fail error.conflict("that name is taken", code: "taken") }
-    state.theorems.insert(new.name, Theorem { statement })
-    Created(new).respond()
-  })
+  database.write(request, by.caller, (state, _) => reported(() => {
+    state.add_theorem(new.name, statement)
+    Created(views.theorem(state, new.name)).respond()
+  }))
+}
+
+fn show(_: Reader, request: Request, name: Name) -> TheoremView {
+  database.read(request, state => reported(() => views.theorem(state, name)))
 }

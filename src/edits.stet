@@ -1,0 +1,40 @@
+// The routes that edit a proof's lines.
+import format
+import json { Json }
+import server/http { Request, Response, SignedIn }
+import server/verbs { Verbs }
+import ./access { Contributor }
+import ./collection { Verdict }
+import ./draft { Place }
+import ./line { LineId }
+import ./refusal { reported }
+import ./requests { Name, SentWording }
+import ./state { database, State }
+import ./views { LineView }
+
+pub fn add_routes(edit router: http.Router<Text>) {
+  router.write("POST /theorems/:name/lines", insert)
+}
+
+data NewLine is Json { place: Place = :end, wording: format.Flat<SentWording> }
+
+fn insert(by: Contributor, request: Request, name: Name, new: NewLine) -> Response {
+  wording = new.wording.value.by(name_of(by.caller))
+  database.write(request, by.caller, (state, _) => reported(() => {
+    id = state.edit_draft(name, draft => draft.insert(new.place, wording))
+    edited(201, state, name, id)
+  }))
+}
+
+fn name_of(caller: SignedIn<Text>) -> Text {
+  (database.members().get(caller.id) else panic("no route removes a member")).name
+}
+
+// The line, and its theorem's status, once an edit has been merged.
+data Edited is Json { line: LineView, theorem_status: Verdict }
+
+fn edited(status: u16, state: State, name: Str, id: LineId) -> Response {
+  theorem = views.theorem(state, name)
+  line = theorem.lines.first_where(each => each.id == id) else panic("the line was just edited")
+  http.json_of(status, Edited { line, theorem_status: theorem.status })
+}

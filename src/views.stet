@@ -1,0 +1,111 @@
+// What clients are shown: a proof as it's numbered and checked now.
+import format
+import json { Json }
+import ./checker { Cause, Standing }
+import ./collection { Verdict }
+import ./line { LineId, Link, Wording }
+import ./numbering { Numbering }
+import ./state { State }
+import ./steps { Citation, Fault }
+
+pub data TheoremView is Json {
+  name: Text,
+  statement: Text,
+  status: Verdict,
+  conclusion: Int?,
+  lines: List<LineView>,
+}
+
+pub data LineView is Json {
+  id: LineId,
+  number: Int,
+  depth: Int,
+  wording: format.Flat<WordingView>,
+  status: Text,
+  mistake: Text?,
+  rests_on: CauseView?,
+}
+
+// `reason` is the justification as it would be printed, with line numbers in place of ids.
+pub data WordingView is Json {
+  formula: Text,
+  rule: Text,
+  cites: List<Link>,
+  theorem: Text?,
+  reason: Text,
+  author: Text,
+}
+
+pub data CauseView is Json { line: Int? = none, theorem: Text? = none }
+
+pub fn theorem(state: State, name: Str) -> TheoremView {
+  (statement, draft) = (state.theorem(name).statement, state.draft(name))
+  steps = state.steps(draft)
+  proved = Set.of(draft.cited_theorems().filter(cited => state.verdict(cited) is :proved))
+  numbering = Numbering(draft.lines)
+
+  var lines = List<LineView>()
+  for at, standing in checker.standings(steps, proved) {
+    line = draft.lines[at]
+    lines.push(LineView {
+      id: line.id,
+      number: at + 1,
+      depth: steps[at].depth(),
+      wording: format.Flat(wording_view(line.wording, numbering)),
+      status: status(standing),
+      mistake: if standing is :wrong(fault) { explained(fault) } else { none },
+      rests_on: if standing is :unsupported(cause) { cause_view(cause) } else { none },
+    })
+  }
+
+  conclusion = checker.conclusion(steps, statement.formula()).map(at => at + 1)
+  TheoremView { name, statement: statement.text, status: state.verdict(name), conclusion, lines }
+}
+
+fn wording_view(wording: Wording, numbering: Numbering) -> WordingView {
+  (rule, cited): (Text, Text) = match wording.justification {
+    :assume => ("assume", "")
+    :theorem(name) => ("theorem", name)
+    :inference(rule, links) =>
+      (rule.name, links.map(link => numbers(numbering.citation(link))).join(", "))
+  }
+
+  WordingView {
+    formula: wording.source.text,
+    rule,
+    cites: wording.links(),
+    theorem: wording.cited_theorem(),
+    reason: "{rule} {cited}".trim_end(),
+    author: wording.author,
+  }
+}
+
+fn numbers(citation: Citation) -> Text {
+  last = citation.line + 1
+  if citation.assumption is some(first) { "{first + 1}-{last}" } else { "{last}" }
+}
+
+table status(standing: Standing) -> Str {
+  :valid          => "valid"
+  :wrong(_)       => "wrong"
+  :unsupported(_) => "unsupported"
+}
+
+fn explained(fault: Fault) -> Text {
+  match fault {
+    :not_earlier(cited) => "cites {numbers(cited)}, which doesn't come before it"
+    :in_closed_block(cited) => "cites {numbers(cited)}, which is in a block that has closed"
+    :not_a_block(cited) =>
+      "cites {numbers(cited)}, which doesn't run from an assumption to a line directly in its block"
+    :block_still_open(cited) => "cites the block {numbers(cited)} from inside it"
+    :does_not_follow(rule) => "{rule.name} takes {rule.needs}"
+    :not_an_instance => "isn't an instance of the theorem's statement"
+  }
+}
+
+fn cause_view(cause: Cause) -> CauseView {
+  match cause {
+    :wrong_line(at) => CauseView { line: at + 1 }
+    :unproved_theorem(name) => CauseView { theorem: name }
+  }
+}
