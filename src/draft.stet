@@ -20,8 +20,6 @@ pub Place is Json
 
 pub fn Draft.new() -> Draft { Draft {} }
 
-pub fn Draft.find(self, id: LineId) -> Size? { position(@lines, id) }
-
 pub fn Draft.cited_theorems(self) -> List<Text> {
   Set.of(@lines.filter_map(line => line.wording.cited_theorem())).keys().sorted()
 }
@@ -38,18 +36,50 @@ pub fn Draft.insert(edit self, place: Place, take wording: Wording) -> LineId {
   id
 }
 
-fn position(lines: [Line], id: LineId) -> Size? { lines.find_where(line => line.id == id) }
+// Moves a line, along with any block that it opens.
+pub fn Draft.move(edit self, id: LineId, place: Place) {
+  // Only the lines' order and levels change, so each still cites the lines that it did.
+  claim is_permutation(@lines.map(line => unplaced(line)), (old @lines).map(line => unplaced(line)))
+
+  from = located(@lines, id)
+  to = block_end(@lines, from)
+  if place.anchor() is some(anchor) and from <= located(@lines, anchor) < to {
+    fail Refusal.into_itself
+  }
+
+  Slot { at, level } = slot(@lines, place)
+  shift = level - @lines[from].level
+  block = @lines[from..to].map(line => Line { ..line, level: line.level + shift })
+  @lines = if at <= from {
+    @lines[..at] + block + @lines[at..from] + @lines[to..]
+  } else {
+    @lines[..from] + @lines[to..at] + block + @lines[at..]
+  }
+}
+
+spec fn unplaced(line: Line) -> Line { Line { ..line, level: 0 } }
+
+fn Place.anchor(self) -> LineId? {
+  match self {
+    :end => none
+    :before(id) | :after(id) | :inside(id) => id
+  }
+}
+
+fn located(lines: [Line], id: LineId) -> Size {
+  lines.find_where(line => line.id == id) else fail Refusal.unknown_line
+}
 
 // A citation may be wrong, but it always leads to a line.
 fn check_links(lines: [Line], wording: Wording) {
-  if wording.cited_lines().any(id => position(lines, id) is none) { fail Refusal.unknown_line }
+  for id in wording.cited_lines() { _ = located(lines, id) }
 }
 
 data Slot { at: Size, level: Size }
 
 fn slot(lines: [Line], place: Place) -> Slot {
-  (:before(id) | :after(id) | :inside(id)) = place else return Slot { at: lines.size, level: 0 }
-  anchor = position(lines, id) else fail Refusal.unknown_line
+  id = place.anchor() else return Slot { at: lines.size, level: 0 }
+  anchor = located(lines, id)
   level = lines[anchor].level
   if place is :before(_) { return Slot { at: anchor, level } }
   if place is :after(_) { return Slot { at: block_end(lines, anchor), level } }

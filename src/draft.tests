@@ -77,3 +77,26 @@ test "a citation has one spelling" {
     expect Link.read(text) is none
   }
 }
+
+test "a moved line takes its block with it, and every citation follows" {
+  var (draft, a, b) = one_block()
+  c = draft.insert(:end, assumed("C"))
+  d = draft.insert(:inside(c), repeated("D", b))
+
+  draft.move(c, :before(a))
+  expect draft.shown() == "C .D(4) A .B(3)"
+  draft.move(c, :after(b))
+  expect draft.shown() == "A .B(1) .C ..D(2)"
+  draft.move(b, :inside(c))
+  expect draft.shown() == "A .C ..D(4) ..B(1)"
+  draft.move(d, :after(a))
+  expect draft.shown() == "A .C ..B(1) D(3)"
+  draft.move(c, :end)
+  expect draft.shown() == "A D(4) C .B(1)"
+}
+
+test "a block can't be moved into itself" {
+  var (draft, a, b) = one_block()
+  expect draft.move(a, each(Place.inside(a), :after(a), :before(b), :after(b))) fails :into_itself
+  expect draft.shown() == "A .B(1)"
+}

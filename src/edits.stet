@@ -14,6 +14,7 @@ import ./views { LineView }
 
 pub fn add_routes(edit router: http.Router<Text>) {
   router.write("POST /theorems/:name/lines", insert)
+  router.write("POST /theorems/:name/lines/:id/move", move)
 }
 
 data NewLine is Json { place: Place = :end, wording: format.Flat<SentWording> }
@@ -23,6 +24,15 @@ fn insert(by: Contributor, request: Request, name: Name, new: NewLine) -> Respon
   database.write(request, by.caller, (state, _) => reported(() => {
     id = state.edit_draft(name, draft => draft.insert(new.place, wording))
     edited(201, state, name, id)
+  }))
+}
+
+data Move is Json { place: Place }
+
+fn move(by: Contributor, request: Request, name: Name, id: LineId, sent: Move) -> Response {
+  database.write(request, by.caller, (state, _) => reported(() => {
+    state.edit_draft(name, draft => draft.move(id, sent.place))
+    edited(200, state, name, id)
   }))
 }
 

@@ -31,7 +31,7 @@ fn main() {
   port = settings.port("PORT") else 8080
   http_config = http.Config {
     max_body: 65_536,
-    logged_params: ["name"],
+    logged_params: ["name", "id"],
     staff_role: access.maintainer_rank,
   }
 

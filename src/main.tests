@@ -194,3 +194,23 @@ test "a line that makes no sense is refused, and nothing is saved" with scenario
     expect column(ann, "same", "id").is_empty()
   })
 }
+
+fn move(client: TestClient, name: Str, id: Str, place: Str) -> Reply {
+  client.post("/theorems/{name}/lines/{id}/move", placed(json.object(), place))
+}
+
+test "citations follow a moved line, and the proof is checked again" with scenarios {
+  with_server(() => {
+    ann = contributor("ann")
+    prove_swap(ann)
+    expect move(ann, "swap", "L3", "before L2").text_at("theorem_status") == "proved"
+    expect column(ann, "swap", "reason")[3] == "and_intro 2, 3"
+
+    expect move(ann, "swap", "L2", "after L1").text_at("theorem_status") == "flawed"
+    expect column(ann, "swap", "id") == ["L1", "L3", "L4", "L2", "L5"]
+    expect column(ann, "swap", "status") == ["valid", "valid", "wrong", "wrong", "unsupported"]
+
+    expect move(ann, "swap", "L2", "before L4").text_at("theorem_status") == "proved"
+    expect move(ann, "swap", "L1", "after L2").text_at("error") == "into_itself"
+  })
+}

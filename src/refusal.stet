@@ -7,6 +7,7 @@ pub table Refusal    | status: u16 | message: Literal {
   unknown_line       | 409         | "the edit names a line that isn't in the proof"
   unknown_theorem    | 409         | "the line cites a theorem that doesn't exist"
   not_a_block        | 409         | "only an assumption has lines inside it"
+  into_itself        | 409         | "a line can't be placed by itself, or by a line in its own block"
   too_many_lines     | 409         | "the proof has as many lines as it may"
   too_many_citations | 409         | "the proof cites as many theorems as it may"
   too_many_theorems  | 409         | "the collection has as many theorems as it may"
