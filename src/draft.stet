@@ -2,7 +2,7 @@
 // has been merged since its author last looked.
 import json { Json }
 import server/store
-import ./line { Line, LineId, Wording }
+import ./line { Line, LineId, Merge, Winner, Wording }
 import ./refusal { Refusal }
 
 pub const max_lines = 1_000
@@ -55,6 +55,17 @@ pub fn Draft.move(edit self, id: LineId, place: Place) {
   } else {
     @lines[..from] + @lines[to..at] + block + @lines[at..]
   }
+}
+
+pub fn Draft.rewrite(edit self, id: LineId, seen: Int, wording: Wording) -> Merge {
+  at = located(@lines, id)
+  check_links(@lines, wording)
+  @lines[at].rewrite(seen, wording)
+}
+
+pub fn Draft.settle(edit self, id: LineId, seen: Int, winner: Winner) {
+  at = located(@lines, id)
+  @lines[at].settle(seen, winner)
 }
 
 spec fn unplaced(line: Line) -> Line { Line { ..line, level: 0 } }

@@ -3,18 +3,20 @@ import format
 import json { Json }
 import server/http { Request, Response, SignedIn }
 import server/verbs { Verbs }
-import ./access { Contributor }
+import ./access { Contributor, Maintainer }
 import ./collection { Verdict }
 import ./draft { Place }
-import ./line { LineId }
-import ./refusal { reported }
+import ./line { LineId, Winner }
+import ./refusal { Refusal, reported }
 import ./requests { Name, SentWording }
 import ./state { database, State }
 import ./views { LineView }
 
 pub fn add_routes(edit router: http.Router<Text>) {
   router.write("POST /theorems/:name/lines", insert)
+  router.write("PUT /theorems/:name/lines/:id", rewrite)
   router.write("POST /theorems/:name/lines/:id/move", move)
+  router.write("POST /theorems/:name/lines/:id/settle", settle)
 }
 
 data NewLine is Json { place: Place = :end, wording: format.Flat<SentWording> }
@@ -32,6 +34,33 @@ data Move is Json { place: Place }
 fn move(by: Contributor, request: Request, name: Name, id: LineId, sent: Move) -> Response {
   database.write(request, by.caller, (state, _) => reported(() => {
     state.edit_draft(name, draft => draft.move(id, sent.place))
+    edited(200, state, name, id)
+  }))
+}
+
+type Version = Int where it >= 1
+data Rewrite is Json { version: Version, wording: format.Flat<SentWording> }
+
+// A rewrite that competes with another is kept for a maintainer, and gets 202.
+fn rewrite(by: Contributor, request: Request, name: Name, id: LineId, sent: Rewrite) -> Response {
+  wording = sent.wording.value.by(name_of(by.caller))
+  database.write(request, by.caller, (state, _) => reported(() => {
+    merge = state.edit_draft(name, draft => draft.rewrite(id, sent.version, wording))
+
+    // A rival isn't checked until it wins, so say now if it never could.
+    if wording.cited_theorem() is some(cited) and not state.theorems.has(cited) {
+      fail Refusal.unknown_theorem
+    }
+
+    edited(if merge is :disputed { 202 } else { 200 }, state, name, id)
+  }))
+}
+
+data Settlement is Json { version: Version, winner: Winner }
+
+fn settle(by: Maintainer, request: Request, name: Name, id: LineId, sent: Settlement) -> Response {
+  database.write(request, by, (state, _) => reported(() => {
+    state.edit_draft(name, draft => draft.settle(id, sent.version, sent.winner))
     edited(200, state, name, id)
   }))
 }

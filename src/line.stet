@@ -1,7 +1,9 @@
 // A line as it's stored. Lines cite each other by id, and are only numbered to be checked or shown,
 // so no edit has to mend a citation.
+import json { Json }
 import ./formula { Source }
 import ./inference { Rule }
+import ./refusal { Refusal }
 
 // A line keeps its id for good. It's written as L7, so that nobody takes it for the line's number.
 pub data LineId { serial: Int }
@@ -43,8 +45,15 @@ pub type Justification = assume | inference(Rule, List<Link>) | theorem(Text)
 // What a line says and why, and the name of the member who wrote that.
 pub data Wording { source: Source, justification: Justification, author: Text }
 
-// `level` is how many blocks the line is inside, not counting one that it opens.
-pub data Line { id: LineId, level: Size, wording: Wording }
+pub const max_rivals = 10
+
+pub data Line {
+  id: LineId,
+  level: Size,  // how many blocks it's inside, not counting one that it opens
+  wording: Wording,
+  rivals: List<Wording> = [],  // competing rewrites, which wait for a maintainer
+  version: Int = 1,            // goes up whenever the wording or the rivals change
+}
 
 pub fn Wording.is_assumption(self) -> Bool { @justification is :assume }
 
@@ -58,4 +67,76 @@ pub fn Wording.cited_lines(self) -> List<LineId> {
 
 pub fn Wording.cited_theorem(self) -> Text? {
   if @justification is :theorem(name) { name } else { none }
+}
+
+// Whether the two differ only in spelling and author.
+fn Wording.agrees_with(self, other: Wording) -> Bool {
+  @justification == other.justification and @source.formula() == other.source.formula()
+}
+
+pub type Merge = merged | disputed
+
+// `seen` is the version that the author started from. While a line is disputed, every rewrite joins
+// the dispute, or a contributor could win one by sending theirs again.
+pub fn Line.rewrite(edit self, seen: Int, wording: Wording) -> Merge {
+  // Nobody overwrites a wording that they haven't seen, or one that's in dispute.
+  claim @wording == old @wording or (seen == old @version and (old @rivals).is_empty())
+  claim self == old self or @version > old @version
+
+  // No rewrite is lost: it's the line's wording or among its rivals, and earlier rivals stay.
+  claim (old @rivals).is_prefix_of(@rivals)
+  claim if succeeds and result is :merged { @wording.agrees_with(wording) }
+  claim if succeeds and result is :disputed { @rivals.any(rival => rival.agrees_with(wording)) }
+
+  // A rewrite that competes with nothing takes effect.
+  claim if seen == old @version
+      and (old @rivals).is_empty()
+      and wording.is_assumption() == (old @wording).is_assumption() {
+    succeeds and @wording == wording
+  }
+
+  if seen > @version { fail Refusal.unknown_version }
+
+  // This would open or close a block around other people's lines.
+  if wording.is_assumption() != @wording.is_assumption() { fail Refusal.changes_kind }
+
+  if seen == @version and @rivals.is_empty() {
+    @wording = wording
+    @version += 1
+    return :merged
+  }
+
+  if @wording.agrees_with(wording) { return :merged }
+  if @rivals.any(rival => rival.agrees_with(wording)) { return :disputed }
+  if @rivals.size >= max_rivals { fail Refusal.too_many_rivals }
+
+  @rivals.push(wording)
+  @version += 1
+  :disputed
+}
+
+// Rivals are numbered from 1.
+pub type Winner = current | rival(Int)
+pub Winner is Json
+
+pub fn Line.settle(edit self, seen: Int, winner: Winner) {
+  // No rival is thrown out unseen, and the wording that's left is the one that was chosen.
+  claim if fails { self == old self }
+  claim if succeeds {
+    seen == old @version and @version > seen and @rivals.is_empty()
+  }
+
+  claim if succeeds and winner is :current { @wording == old @wording }
+  claim if succeeds and winner is :rival(number) { (old @rivals).get(number - 1) == @wording }
+
+  if @rivals.is_empty() { fail Refusal.not_disputed }
+  if seen != @version { fail Refusal.out_of_date }
+
+  if winner is :rival(number) {
+    if not 1 <= number <= @rivals.size { fail Refusal.unknown_rival }
+    @wording = @rivals[number - 1]
+  }
+
+  @rivals.clear()
+  @version += 1
 }

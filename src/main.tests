@@ -214,3 +214,58 @@ test "citations follow a moved line, and the proof is checked again" with scenar
     expect move(ann, "swap", "L1", "after L2").text_at("error") == "into_itself"
   })
 }
+
+fn rewrite(
+  client: TestClient,
+  name: Str,
+  id: Str,
+  version: Int,
+  formula: Str,
+  reason: Str,
+) -> Reply {
+  client.put(
+    "/theorems/{name}/lines/{id}",
+    wording(formula, reason).put("version", version).finish(),
+  )
+}
+
+fn settle(client: TestClient, name: Str, id: Str, version: Int, winner: Str) -> Reply {
+  client.post("/theorems/{name}/lines/{id}/settle", "\{\"version\":{version},\"winner\":{winner}}")
+}
+
+test "a rewrite merges with a move of its line, and is rechecked in other theorems" with scenarios {
+  with_server(() => {
+    (ann, bo) = (contributor("ann"), contributor("bo"))
+    prove_swap(ann)
+    prove_by(ann, "again", "P & ~Q -> ~Q & P", "swap")
+    expect status_of(ann, "again") == "proved"
+
+    _ = move(ann, "swap", "L2", "after L3")
+    spoiled = rewrite(bo, "swap", "L2", 1, "A", "repeat L1")
+    expect spoiled.status() == 200 and spoiled.int_at("line.number") == 3
+    expect spoiled.text_at("line.mistake") == "repeat takes A, and gives A"
+    expect status_of(ann, "swap") == "flawed" and status_of(ann, "again") == "waiting"
+  })
+}
+
+test "only a maintainer who has seen every competing rewrite can settle them" with scenarios {
+  with_server(() => {
+    (ann, bo, mo) = (contributor("ann"), contributor("bo"), member("mo", "maintainer"))
+    prove_swap(ann)
+    expect rewrite(ann, "swap", "L2", 1, "C", "and_elim L1").status() == 200
+    expect rewrite(bo, "swap", "L2", 1, "A", "theorem missing").text_at("error")
+      == "unknown_theorem"
+
+    late = rewrite(bo, "swap", "L2", 1, "A", "and_elim L1")
+    expect late.status() == 202 and late.text_at("line.formula") == "C"
+    expect late.text_at("line.rivals.0.author") == "bo" and late.int_at("line.version") == 3
+
+    expect rewrite(ann, "swap", "L2", 3, "D", "and_elim L1").status() == 202
+    expect settle(bo, "swap", "L2", 4, `{"rival":1}`).status() == 403
+    expect settle(mo, "swap", "L2", 3, `"current"`).text_at("error") == "out_of_date"
+
+    settled = settle(mo, "swap", "L2", 4, `{"rival":1}`)
+    expect settled.text_at("line.author") == "bo" and settled.int_at("line.rivals.size") == 0
+    expect settled.text_at("theorem_status") == "proved"
+  })
+}

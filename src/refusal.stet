@@ -8,6 +8,12 @@ pub table Refusal    | status: u16 | message: Literal {
   unknown_theorem    | 409         | "the line cites a theorem that doesn't exist"
   not_a_block        | 409         | "only an assumption has lines inside it"
   into_itself        | 409         | "a line can't be placed by itself, or by a line in its own block"
+  unknown_version    | 409         | "the line has never had that version"
+  changes_kind       | 409         | "an assumption can't become a step, nor a step an assumption"
+  out_of_date        | 409         | "the line has changed since that version"
+  not_disputed       | 409         | "the line has no competing rewrites"
+  unknown_rival      | 409         | "the line has no rival with that number"
+  too_many_rivals    | 409         | "the line has as many competing rewrites as it may"
   too_many_lines     | 409         | "the proof has as many lines as it may"
   too_many_citations | 409         | "the proof cites as many theorems as it may"
   too_many_theorems  | 409         | "the collection has as many theorems as it may"

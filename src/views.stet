@@ -24,7 +24,11 @@ pub data LineView is Json {
   status: Text,
   mistake: Text?,
   rests_on: CauseView?,
+  version: Int,
+  rivals: List<RivalView>,
 }
+
+pub data RivalView is Json { number: Int, wording: format.Flat<WordingView> }
 
 // `reason` is the justification as it would be printed, with line numbers in place of ids.
 pub data WordingView is Json {
@@ -55,6 +59,11 @@ pub fn theorem(state: State, name: Str) -> TheoremView {
       status: status(standing),
       mistake: if standing is :wrong(fault) { explained(fault) } else { none },
       rests_on: if standing is :unsupported(cause) { cause_view(cause) } else { none },
+      version: line.version,
+      rivals: List.filled_by(line.rivals.size, rival => RivalView {
+        number: rival + 1,
+        wording: format.Flat(wording_view(line.rivals[rival], numbering)),
+      }),
     })
   }
 
