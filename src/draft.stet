@@ -49,12 +49,23 @@ pub fn Draft.move(edit self, id: LineId, place: Place) {
 
   Slot { at, level } = slot(@lines, place)
   shift = level - @lines[from].level
-  block = @lines[from..to].map(line => Line { ..line, level: line.level + shift })
-  @lines = if at <= from {
-    @lines[..at] + block + @lines[at..from] + @lines[to..]
-  } else {
-    @lines[..from] + @lines[to..at] + block + @lines[at..]
-  }
+  shift_levels(edit @lines, from, to, shift)
+  if at <= from { exchange(edit @lines, at, from, to) } else { exchange(edit @lines, from, to, at) }
+}
+
+fn shift_levels(edit lines: List<Line>, from: Size, to: Size, shift: Int) {
+  require from <= to <= lines.size
+  claim lines.map(line => unplaced(line)) == (old lines).map(line => unplaced(line))
+
+  for edit line in lines[from..to] { line.level += shift }
+}
+
+// Swaps the lines in `start..middle` with those in `middle..end`.
+fn exchange(edit lines: List<Line>, start: Size, middle: Size, end: Size) {
+  require start <= middle <= end <= lines.size
+  claim is_permutation(lines, old lines)
+
+  lines = lines[..start] + lines[middle..end] + lines[start..middle] + lines[end..]
 }
 
 pub fn Draft.rewrite(edit self, id: LineId, seen: Int, wording: Wording) -> Merge {
