@@ -79,6 +79,17 @@ pub fn Draft.settle(edit self, id: LineId, seen: Int, winner: Winner) {
   @lines[at].settle(seen, winner)
 }
 
+// Removes a line that nothing else depends on, if it's still as the caller saw it.
+pub fn Draft.remove(edit self, id: LineId, seen: Int) {
+  at = located(@lines, id)
+  if not @lines[at].rivals.is_empty() { fail Refusal.disputed }
+  if seen != @lines[at].version { fail Refusal.out_of_date }
+  if block_end(@lines, at) > at + 1 { fail Refusal.block_not_empty }
+  if @lines.any(other => other.id != id and other.cites(id)) { fail Refusal.line_is_cited }
+
+  _ = @lines.remove(at)
+}
+
 spec fn unplaced(line: Line) -> Line { Line { ..line, level: 0 } }
 
 fn Place.anchor(self) -> LineId? {

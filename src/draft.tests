@@ -100,3 +100,29 @@ test "a block can't be moved into itself" {
   expect draft.move(a, each(Place.inside(a), :after(a), :before(b), :after(b))) fails :into_itself
   expect draft.shown() == "A .B(1)"
 }
+
+test "a line can't be removed while anything depends on it" {
+  var (draft, a, b) = one_block()
+  c = draft.insert(:end, repeated("C", b))
+  expect draft.remove(a, 1) fails :block_not_empty
+  expect draft.remove(b, 1) fails :line_is_cited
+
+  _ = draft.rewrite(c, 1, repeated("C", c))
+  _ = draft.rewrite(c, 1, repeated("D", b))
+  expect draft.remove(b, 1) fails :line_is_cited
+  expect draft.remove(c, 3) fails :disputed
+
+  draft.settle(c, 3, :current)
+  draft.remove(b, 1)
+  expect draft.shown() == "A C(2)"
+  expect draft.remove(c, 1) fails :out_of_date
+  draft.remove(c, 4)
+  expect draft.shown() == "A"
+}
+
+test "a removed line's id isn't given to another" {
+  var (draft, a, b) = one_block()
+  draft.remove(b, 1)
+  expect draft.insert(:end, repeated("C", a)) != b
+  expect draft.rewrite(b, 1, repeated("D", a)) fails :unknown_line
+}

@@ -15,6 +15,7 @@ import ./views { LineView }
 pub fn add_routes(edit router: http.Router<Text>) {
   router.write("POST /theorems/:name/lines", insert)
   router.write("PUT /theorems/:name/lines/:id", rewrite)
+  router.write("DELETE /theorems/:name/lines/:id", remove)
   router.write("POST /theorems/:name/lines/:id/move", move)
   router.write("POST /theorems/:name/lines/:id/settle", settle)
 }
@@ -53,6 +54,15 @@ fn rewrite(by: Contributor, request: Request, name: Name, id: LineId, sent: Rewr
     }
 
     edited(if merge is :disputed { 202 } else { 200 }, state, name, id)
+  }))
+}
+
+data Seen is http.Query { version: Version }
+
+fn remove(by: Contributor, request: Request, name: Name, id: LineId, seen: Seen) -> Response {
+  database.write(request, by.caller, (state, _) => reported(() => {
+    state.edit_draft(name, draft => draft.remove(id, seen.version))
+    http.empty(204)
   }))
 }
 

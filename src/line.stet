@@ -69,6 +69,11 @@ pub fn Wording.cited_theorem(self) -> Text? {
   if @justification is :theorem(name) { name } else { none }
 }
 
+// Whether the line or one of its rivals cites `id`.
+pub fn Line.cites(self, id: LineId) -> Bool {
+  @wording.cited_lines().has(id) or @rivals.any(rival => rival.cited_lines().has(id))
+}
+
 // Whether the two differ only in spelling and author.
 fn Wording.agrees_with(self, other: Wording) -> Bool {
   @justification == other.justification and @source.formula() == other.source.formula()

@@ -269,3 +269,34 @@ test "only a maintainer who has seen every competing rewrite can settle them" wi
     expect settled.text_at("theorem_status") == "proved"
   })
 }
+
+test "removing the line that closes a circle proves its theorems again" with scenarios {
+  with_server(() => {
+    ann = contributor("ann")
+    prove_swap(ann)
+    prove_by(ann, "again", "P & Q -> Q & P", "swap")
+    _ = insert(ann, "swap", "Z", "theorem again")
+    expect status_of(ann, "swap") == "circular" and status_of(ann, "again") == "circular"
+
+    expect ann.delete("/theorems/swap/lines/L6?version=1").status() == 204
+    expect status_of(ann, "swap") == "proved" and status_of(ann, "again") == "proved"
+  })
+}
+
+test "a maintainer can remove a theorem once no other cites it" with scenarios {
+  with_server(() => {
+    (ann, mo) = (contributor("ann"), member("mo", "maintainer"))
+    prove_by(ann, "itself", "A", "itself")
+    prove_by(ann, "other", "A", "itself")
+    expect ann.delete("/theorems/other").status() == 403
+    expect mo.delete("/theorems/itself").text_at("error") == "theorem_is_cited"
+
+    // A rival's citation doesn't hold a theorem back, so that rival can no longer win.
+    _ = rewrite(ann, "other", "L1", 1, "A", "repeat")
+    expect rewrite(ann, "other", "L1", 1, "A", "theorem itself").status() == 202
+    expect mo.delete("/theorems/itself").status() == 204
+    expect mo.get("/theorems/itself").status() == 404
+    expect settle(mo, "other", "L1", 3, `{"rival":1}`).text_at("error") == "unknown_theorem"
+    expect settle(mo, "other", "L1", 3, `"current"`).status() == 200
+  })
+}

@@ -13,6 +13,10 @@ pub table Refusal    | status: u16 | message: Literal {
   out_of_date        | 409         | "the line has changed since that version"
   not_disputed       | 409         | "the line has no competing rewrites"
   unknown_rival      | 409         | "the line has no rival with that number"
+  disputed           | 409         | "the line has competing rewrites, which a maintainer has to settle first"
+  block_not_empty    | 409         | "the assumption still has lines in its block"
+  line_is_cited      | 409         | "another line, or a competing rewrite of one, cites this line"
+  theorem_is_cited   | 409         | "another theorem cites this one"
   too_many_rivals    | 409         | "the line has as many competing rewrites as it may"
   too_many_lines     | 409         | "the proof has as many lines as it may"
   too_many_citations | 409         | "the proof cites as many theorems as it may"

@@ -47,6 +47,18 @@ pub fn State.add_theorem(edit self, name: Str, take statement: Source) {
   @verdicts.insert(name, :unfinished)
 }
 
+// Nothing else cites a theorem that's removed, so no other verdict changes.
+pub fn State.remove_theorem(edit self, name: Str) {
+  if not @theorems.has(name) { fail Refusal.no_such_theorem }
+  for row in @theorems.all() {
+    if row.key() != name and row.value().summary.cites.has(name) { fail Refusal.theorem_is_cited }
+  }
+
+  @theorems.remove(name)
+  @drafts.remove(name)
+  @verdicts.remove(name)
+}
+
 // Merges one edit into a proof, and rechecks it and every theorem that rests on it.
 pub fn State.edit_draft<T>(edit self, name: Str, change: fn(edit Draft) -> T fails Refusal) -> T {
   var theorem = @theorem(name), draft = @draft(name)

@@ -2,7 +2,7 @@
 import json { Json }
 import server/http { Created, Reply, Request, Response }
 import server/verbs { Verbs }
-import ./access { Contributor, Reader }
+import ./access { Contributor, Maintainer, Reader }
 import ./refusal { reported }
 import ./requests { Name }
 import ./state { database }
@@ -11,6 +11,7 @@ import ./views { TheoremView }
 pub fn add_routes(edit router: http.Router<Text>) {
   router.write("POST /theorems", create)
   router.read("GET /theorems/:name", show)
+  router.write("DELETE /theorems/:name", remove)
 }
 
 data NewTheorem is Json { name: Name, statement: Text }
@@ -25,4 +26,11 @@ fn create(by: Contributor, request: Request, new: NewTheorem) -> Response {
 
 fn show(_: Reader, request: Request, name: Name) -> TheoremView {
   database.read(request, state => reported(() => views.theorem(state, name)))
+}
+
+fn remove(by: Maintainer, request: Request, name: Name) -> Response {
+  database.write(request, by, (state, _) => reported(() => {
+    state.remove_theorem(name)
+    http.empty(204)
+  }))
 }
