@@ -300,3 +300,25 @@ test "a maintainer can remove a theorem once no other cites it" with scenarios {
     expect settle(mo, "other", "L1", 3, `"current"`).status() == 200
   })
 }
+
+test "theorems are listed in pages, and a maintainer can find the disputed ones" with scenarios {
+  with_server(() => {
+    ann = contributor("ann")
+    prove_swap(ann)
+    for name in ["b", "a"] { prove_by(ann, name, "P & Q -> Q & P", "swap") }
+
+    first = ann.get("/theorems?limit=2")
+    expect first.int_at("theorems.size") == 2 and first.text_at("theorems.0.name") == "a"
+    expect first.text_at("theorems.1.status") == "proved"
+      and first.text_at("theorems.1.cites.0") == "swap"
+    expect ann.get("/theorems?from={first.text_at("next")}").text_at("theorems.0.name") == "swap"
+
+    for formula in ["B", "C"] { _ = rewrite(ann, "swap", "L2", 1, formula, "and_elim L1") }
+    disputed = ann.get("/theorems?disputed=true&limit=1")
+    expect disputed.text_at("theorems.0.name") == "swap"
+      and disputed.int_at("theorems.0.disputed_lines") == 1
+
+    _ = settle(founder(), "swap", "L2", 3, `"current"`)
+    expect ann.get("/theorems?disputed=true").int_at("theorems.size") == 0
+  })
+}

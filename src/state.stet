@@ -14,7 +14,7 @@ import ./steps { Step }
 pub const max_theorems = 5_000
 pub const max_cited_theorems = 50
 
-pub data Theorem { statement: Source, summary: Summary = Summary {} }
+pub data Theorem { statement: Source, summary: Summary = Summary {}, disputed_lines: Size = 0 }
 
 // Each table has a row for every theorem, under its name. They're kept apart so that a recheck
 // reads no drafts, and writes only small rows.
@@ -61,23 +61,19 @@ pub fn State.remove_theorem(edit self, name: Str) {
 
 // Merges one edit into a proof, and rechecks it and every theorem that rests on it.
 pub fn State.edit_draft<T>(edit self, name: Str, change: fn(edit Draft) -> T fails Refusal) -> T {
-  var theorem = @theorem(name), draft = @draft(name)
+  was = @theorem(name)
+  var draft = @draft(name)
   outcome = change(edit draft)
 
   cites = draft.cited_theorems()
   if cites.size > max_cited_theorems { fail Refusal.too_many_citations }
-  summary = Summary {
-    cites,
-    progress: checker.progress(@steps(draft), theorem.statement.formula()),
-  }
+  progress = checker.progress(@steps(draft), was.statement.formula())
+  disputed_lines = draft.lines.count(line => not line.rivals.is_empty())
+  now = Theorem { ..was, summary: Summary { cites, progress }, disputed_lines }
 
   @drafts.put(name, draft)
-  if summary != theorem.summary {
-    theorem.summary = summary
-    @theorems.put(name, theorem)
-    @recheck()
-  }
-
+  @theorems.put(name, now)
+  if now.summary != was.summary { @recheck() }
   outcome
 }
 

@@ -3,6 +3,7 @@ import json { Json }
 import server/http { Created, Reply, Request, Response }
 import server/verbs { Verbs }
 import ./access { Contributor, Maintainer, Reader }
+import ./collection { Verdict }
 import ./refusal { reported }
 import ./requests { Name }
 import ./state { database }
@@ -10,6 +11,7 @@ import ./views { TheoremView }
 
 pub fn add_routes(edit router: http.Router<Text>) {
   router.write("POST /theorems", create)
+  router.read("GET /theorems", list)
   router.read("GET /theorems/:name", show)
   router.write("DELETE /theorems/:name", remove)
 }
@@ -22,6 +24,36 @@ fn create(by: Contributor, request: Request, new: NewTheorem) -> Response {
     state.add_theorem(new.name, statement)
     Created(views.theorem(state, new.name)).respond()
   }))
+}
+
+type PageSize = Int where 1 <= it <= 200
+data Wanted is http.Query { from: Text = "", limit: PageSize = 50, disputed: Bool = false }
+
+data Listed is Json {
+  name: Text,
+  statement: Text,
+  status: Verdict,
+  cites: List<Text>,
+  disputed_lines: Int,
+}
+
+data Listing is Json { theorems: List<Listed>, next: Text? }
+
+fn list(_: Reader, request: Request, wanted: Wanted) -> Listing {
+  database.read(request, state => {
+    page = state.theorems.all().page(wanted.from, wanted.limit, (name, theorem) => {
+      if wanted.disputed and theorem.disputed_lines == 0 { return none }
+      Listed {
+        name,
+        statement: theorem.statement.text,
+        status: state.verdict(name),
+        cites: theorem.summary.cites,
+        disputed_lines: theorem.disputed_lines,
+      }
+    })
+
+    Listing { theorems: page.items, next: page.next }
+  })
 }
 
 fn show(_: Reader, request: Request, name: Name) -> TheoremView {
