@@ -90,6 +90,8 @@ pub fn Draft.remove(edit self, id: LineId, seen: Int) {
   _ = @lines.remove(at)
 }
 
+pub fn Draft.clear(edit self) { @lines.clear() }
+
 spec fn unplaced(line: Line) -> Line { Line { ..line, level: 0 } }
 
 fn Place.anchor(self) -> LineId? {

@@ -322,3 +322,16 @@ test "theorems are listed in pages, and a maintainer can find the disputed ones"
     expect ann.get("/theorems?disputed=true").int_at("theorems.size") == 0
   })
 }
+
+test "an edit meant for a removed theorem doesn't land in a new one of that name" with scenarios {
+  with_server(() => {
+    ann = contributor("ann")
+    prove_swap(ann)
+    expect founder().delete("/theorems/swap").status() == 204
+    expect insert(ann, "swap", "C", "assume").status() == 404
+
+    expect state_theorem(ann, "swap", "C | D -> D | C").int_at("lines.size") == 0
+    expect insert(ann, "swap", "C | D", "assume").status() == 201
+    expect rewrite(ann, "swap", "L1", 1, "B & A", "assume").text_at("error") == "unknown_line"
+  })
+}

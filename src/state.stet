@@ -32,7 +32,9 @@ pub fn State.theorem(self, name: Str) -> Theorem {
   @theorems.get(name) else fail Refusal.no_such_theorem
 }
 
-pub fn State.draft(self, name: Str) -> Draft { @drafts.get(name) else fail Refusal.no_such_theorem }
+pub fn State.draft(self, name: Str) -> Draft {
+  @drafts.get(name) else panic("every theorem has a draft")
+}
 
 pub fn State.verdict(self, name: Str) -> Verdict {
   @verdicts.get(name) else panic("every theorem has a verdict")
@@ -43,7 +45,7 @@ pub fn State.add_theorem(edit self, name: Str, take statement: Source) {
   if @theorems.size() >= max_theorems { fail Refusal.too_many_theorems }
 
   @theorems.insert(name, Theorem { statement })
-  @drafts.insert(name, Draft())
+  if not @drafts.has(name) { @drafts.insert(name, Draft()) }
   @verdicts.insert(name, :unfinished)
 }
 
@@ -55,8 +57,10 @@ pub fn State.remove_theorem(edit self, name: Str) {
   }
 
   @theorems.remove(name)
-  @drafts.remove(name)
   @verdicts.remove(name)
+
+  // The empty draft stays, so that a new theorem of this name doesn't use the same line ids.
+  _ = @drafts.update(name, draft => draft.clear())
 }
 
 // Merges one edit into a proof, and rechecks it and every theorem that rests on it.
