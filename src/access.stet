@@ -3,7 +3,7 @@ import json { Json }
 import server/http
 import server/verbs
 
-const contributor_rank = 1
+pub const contributor_rank = 1
 pub const maintainer_rank = 2
 
 // The account that the operator sets up. It outranks the other maintainers, so it can demote them.

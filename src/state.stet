@@ -2,6 +2,7 @@
 // tables, and it rechecks the verdicts in the same change, so they're never out of date.
 import server/saved_state { Tx }
 import server/store
+import ./access
 import ./checker
 import ./collection { Summary, Verdict }
 import ./draft { Draft }
@@ -105,7 +106,7 @@ pub State is saved_state.Stored {
 
   fn rules(before: State, after: State, edit tx: Tx) {
     // A new table won't compile until it's listed here.
-    State { theorems, drafts: _, verdicts: _ } = after
+    State { theorems, drafts, verdicts: _ } = after
 
     // Other proofs rest on a statement, and aren't checked against it again.
     statements_are_fixed = theorems.all_changes(before.theorems, (_, was, now) => {
@@ -113,5 +114,27 @@ pub State is saved_state.Stored {
     })
 
     tx.guard_rule("a statement never changes", statements_are_fixed)
+
+    may_edit =
+      tx.role >= access.contributor_rank or drafts.all_changes(before.drafts, (_, _, _) => false)
+    tx.guard_rule("only a contributor edits a proof", may_edit)
+
+    may_settle = tx.role >= access.maintainer_rank
+      or drafts.all_changes(before.drafts, (_, was, now) => {
+        keeps_disputes(was else Draft(), now else Draft())
+      })
+
+    tx.guard_rule("only a maintainer settles competing rewrites", may_settle)
   }
+}
+
+// Whether each disputed line is still there, with its wording and all of its rivals.
+fn keeps_disputes(was: Draft, now: Draft) -> Bool {
+  was.lines.all(earlier => {
+    earlier.rivals.is_empty() or now.lines.any(line => {
+      line.id == earlier.id
+        and line.wording == earlier.wording
+        and line.rivals.first_items(earlier.rivals.size) == earlier.rivals
+    })
+  })
 }

@@ -1,0 +1,66 @@
+// The routes never break a rule in `State.rules`, so these tests do it on purpose.
+import ./access { Role }
+import ./line { Justification, LineId, Wording }
+
+const first = LineId { serial: 1 }
+
+fn wording(text: Str, take justification: Justification = :assume) -> Wording {
+  source = Source(text) catch _ { panic("a test has a bad formula") }
+  Wording { source, justification, author: "ann" }
+}
+
+// Whether the rules let someone in `role` make this change to a theorem whose line is disputed.
+fn is_allowed(role: Role, change: fn(edit State)) -> Bool {
+  var before = State {}
+  before.add_theorem("same", Source("A -> A"))
+  _ = before.edit_draft("same", draft => draft.insert(:end, wording("A")))
+  for text in ["B", "C"] {
+    _ = before.edit_draft("same", draft => draft.rewrite(first, 1, wording(text)))
+  }
+
+  var after = copy before, tx = saved_state.fake_tx("ann", Moment.epoch(), role.rank)
+  change(edit after)
+  saved_state.run_rules(before, after, edit tx)
+  tx.broken_rule is none
+}
+
+test "a statement never changes" {
+  expect not is_allowed(:maintainer, state => state.theorems.put("same", Theorem {
+    statement: Source("A"),
+  }))
+}
+
+test "only a contributor edits a proof" {
+  role = each(Role.all)
+  expect is_allowed(role, state => state.add_theorem("other", Source("A"))) == (role != :reader)
+  expect is_allowed(role, state => {
+    _ = state.edit_draft("same", draft => draft.rewrite(first, 1, wording("D")))
+  }) == (role != :reader)
+}
+
+test "only a maintainer settles competing rewrites" {
+  role = each(Role.all)
+  expect is_allowed(
+    role,
+    state => state.edit_draft("same", draft => draft.settle(first, 3, :current)),
+  ) == (role == :maintainer)
+  expect is_allowed(role, state => state.remove_theorem("same")) == (role == :maintainer)
+}
+
+test "the collection has at most 5,000 theorems, and a proof cites at most 50" {
+  var state = State {}
+  for number in 0..5_000 { state.add_theorem("t{number}", Source("A")) }
+  expect state.add_theorem("more", Source("A")) fails :too_many_theorems
+
+  var small = State {}
+  for number in 0..=50 { small.add_theorem("t{number}", Source("A")) }
+  for number in 0..50 {
+    _ = small.edit_draft("t0", draft => draft.insert(:end, wording("A", :theorem("t{number}"))))
+  }
+
+  expect small.edit_draft("t0", draft => draft.insert(:end, wording("A", :theorem("t1")))) succeeds
+  expect small.edit_draft(
+    "t0",
+    draft => draft.insert(:end, wording("A", :theorem("t50"))),
+  ) fails :too_many_citations
+}
