@@ -1,6 +1,6 @@
-// The routes never break a rule in `State.rules`, so these tests do it on purpose.
 import ./access { Role }
 import ./line { Justification, LineId, Wording }
+import ./model
 
 const first = LineId { serial: 1 }
 
@@ -9,7 +9,8 @@ fn wording(text: Str, take justification: Justification = :assume) -> Wording {
   Wording { source, justification, author: "ann" }
 }
 
-// Whether the rules let someone in `role` make this change to a theorem whose line is disputed.
+// The routes never break a rule in `State.rules`, so the next tests do it on purpose. This returns
+// whether the rules let someone in `role` make this change to a theorem whose line is disputed.
 fn is_allowed(role: Role, change: fn(edit State)) -> Bool {
   var before = State {}
   before.add_theorem("same", Source("A -> A"))
@@ -63,4 +64,15 @@ test "the collection has at most 5,000 theorems, and a proof cites at most 50" {
     "t0",
     draft => draft.insert(:end, wording("A", :theorem("t50"))),
   ) fails :too_many_citations
+}
+
+test "after any edits, what's shown agrees with a plain model" (seed: u64) {
+  set_time_limit(120s)
+  _ = model.run_edits(State {}, seed)
+}
+
+test "those edits reach every status" {
+  set_time_limit(120s)
+  seen = List.filled_by(20, seed => model.run_edits(State {}, u64(seed))).flat_map(each => each)
+  expect Verdict.all.all(verdict => seen.has(verdict))
 }
