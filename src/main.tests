@@ -1,5 +1,8 @@
 // These tests run the real server on a simulated network, disk and clock.
 import json
+import tasks
+import server/access_test { Customer }
+import server/request_search
 import server/scenarios { Reply, TestClient, anonymous, as_user, kill, start }
 
 fn with_server(scenario: fn()) {
@@ -56,6 +59,15 @@ test "a member may contribute only while a maintainer allows it" with scenarios 
     expect set_role(mo, "ann", "reader") == 204
     expect state_theorem(ann, "two", "A -> A").status() == 403
     expect set_role(mo, "nobody", "reader") == 404
+  })
+}
+
+test "a member who has logged out can't read" with scenarios {
+  with_server(() => {
+    ann = reader("ann")
+    expect ann.get("/theorems").status() == 200
+    expect ann.post("/logout", "").status() == 204
+    expect ann.get("/theorems").status() == 401
   })
 }
 
@@ -334,4 +346,129 @@ test "an edit meant for a removed theorem doesn't land in a new one of that name
     expect insert(ann, "swap", "C | D", "assume").status() == 201
     expect rewrite(ann, "swap", "L1", 1, "B & A", "assume").text_at("error") == "unknown_line"
   })
+}
+
+// With `only: []` there are no faults, and just the order of the server's tasks changes.
+test "an insertion, a move and a rewrite that are sent at once all take effect" with scenarios {
+  with_server(() => {
+    (ann, bo, cy) = (contributor("ann"), contributor("bo"), contributor("cy"))
+    prove_swap(ann)
+    replies = simulate(only: [], () => tasks.map_index(3, i => match i {
+      0 => insert(ann, "swap", "B | C", "or_intro L3", "before L4")
+      1 => move(bo, "swap", "L3", "before L2")
+      else => rewrite(cy, "swap", "L4", 1, "B & A", "and_intro L2 L3")
+    }))
+
+    expect replies.map(reply => reply.status()) == [201, 200, 200]
+    expect column(ann, "swap", "reason")
+      == ["assume", "and_elim 1", "and_elim 1", "or_intro 2", "and_intro 3, 2", "implies_intro 1-5"]
+    expect status_of(ann, "swap") == "proved"
+  })
+}
+
+test "of three rewrites that are sent at once, one is merged and two are kept" with scenarios {
+  with_server(() => {
+    clients = ["ann", "bo", "cy"].map(name => contributor(name))
+    prove_swap(clients[0])
+    statuses = simulate(only: [], () => tasks.map_index(3, i => {
+      rewrite(clients[i], "swap", "L2", 1, "X{i}", "and_elim L1").status()
+    }))
+
+    expect statuses.sorted() == [200, 202, 202]
+    shown = clients[0].get("/theorems/swap")
+    kept = ["", "rivals.0.", "rivals.1."].map(path => shown.text_at("lines.1.{path}formula"))
+    expect kept.sorted() == ["X0", "X1", "X2"] and kept[0] == "X{statuses.find(200) else -1}"
+  })
+}
+
+test "two edits that close a circle at once leave neither theorem proved" with scenarios {
+  with_server(() => {
+    (ann, names) = (contributor("ann"), ["one", "two"])
+    for name in names { _ = state_theorem(ann, name, "A") }
+    replies = simulate(
+      only: [],
+      () => tasks.map_index(2, i => insert(ann, names[i], "A", "theorem {names[1 - i]}")),
+    )
+
+    expect replies.map(reply => reply.text_at("theorem_status")).sorted() == ["circular", "waiting"]
+    expect names.all(name => status_of(ann, name) == "circular")
+  })
+}
+
+// The first edit is a new, wrong conclusion, and the second is a line that nothing uses.
+fn keyed_edit(client: TestClient, i: Int) -> Reply {
+  formula = if i == 0 { "A & B -> B & A" } else { "Z" }
+  insert(client.with_header("idempotency-key", "key-{i}"), "swap", formula, "repeat")
+}
+
+// This runs many times, with a crash, a power loss, a full disk or a failed sync at each write.
+test "whatever fails, an acknowledged edit is kept with its verdicts, and a retry isn't doubled"
+    with scenarios {
+  set_time_limit(120s)
+  with_server(() => {
+    ann = contributor("ann")
+    prove_swap(ann)
+    prove_by(ann, "again", "P & Q -> Q & P", "swap")
+    replies = simulate(() => tasks.map_index(2, i => keyed_edit(ann, i)))
+
+    ids = column(ann, "swap", "id")
+    for reply in replies {
+      if reply.end is :status(201) { expect ids.has(reply.text_at("line.id")) }
+    }
+
+    is_spoiled = column(ann, "swap", "formula")[5..].has("A & B -> B & A")
+    expect status_of(ann, "swap") == if is_spoiled { "flawed" } else { "proved" }
+    expect status_of(ann, "again") == if is_spoiled { "waiting" } else { "proved" }
+
+    for i in 0..2 { expect keyed_edit(ann, i).status() == 201 }
+    expect column(ann, "swap", "id").size == 7 and status_of(ann, "again") == "waiting"
+  })
+}
+
+// Uses every route once, so that the next two tests have requests to start from.
+fn set_up_group(name: Str) -> Customer {
+  (maintainer, writer) = (member("{name}-mo", "maintainer"), contributor("{name}-bo"))
+  onlooker = reader("{name}-cy")
+  (lemma, theorem) = ("{name}-lemma", "{name}-theorem")
+  _ = state_theorem(writer, lemma, "A -> A")
+  _ = insert(writer, lemma, "A", "assume")
+  _ = insert(writer, lemma, "A -> A", "implies_intro L1-L1")
+  _ = insert(writer, lemma, "A", "repeat L1")
+  _ = move(writer, lemma, "L3", "inside L1")
+  for formula in ["B", "C"] { _ = rewrite(writer, lemma, "L3", 1, formula, "repeat L1") }
+  _ = settle(maintainer, lemma, "L3", 3, `{"rival":1}`)
+  _ = rewrite(writer, lemma, "L3", 1, "D", "repeat L1")
+  prove_by(writer, theorem, "B -> B", lemma)
+  _ = insert(writer, theorem, "B", "assume")
+  _ = insert(writer, theorem, "B & B", "and_intro L2 L2", "after L2")
+  _ = insert(writer, theorem, "C -> C", "theorem {lemma}", "before L2")
+  _ = insert(writer, theorem, "B", "repeat L2", "inside L2")
+  for place in ["before L1", "after L1", "end"] { _ = move(writer, theorem, "L4", place) }
+  _ = rewrite(writer, theorem, "L4", 1, "D -> D", "theorem {lemma}")
+  _ = writer.delete("/theorems/{theorem}/lines/L3?version=1")
+  _ = state_theorem(writer, "{name}-typo", "A")
+  _ = maintainer.delete("/theorems/{name}-typo")
+
+  Customer {
+    people: [maintainer, writer, onlooker],
+    refused: [
+      (onlooker, "POST PUT DELETE /theorems/*"),
+      (onlooker, "/members/*"),
+      (writer, "/members/*"),
+      (writer, "DELETE /theorems/:name"),
+      (writer, "/theorems/:name/lines/:id/settle"),
+    ],
+  }
+}
+
+// The faculty shares everything, so this only tests the roles, and that a guest sees nothing.
+test "each route refuses those whose role is too low" with scenarios {
+  set_time_limit(5m)
+  access_test.run(with_server, set_up_group, [:shared("/*")])
+}
+
+test "no sequence of requests breaks a rule, panics or gets a 500" (seed: request_search.Seed)
+    with scenarios {
+  set_time_limit(5m)
+  request_search.run(with_server, seed, set_up_group)
 }
