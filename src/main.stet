@@ -17,7 +17,9 @@ import ./theorems
 fn add_routes(edit router: http.Router<Text>) {
   accounts.add_routes(edit router)
   theorems.add_routes(edit router)
-  edits.add_routes(edit router)
+
+  // Rechecking the largest collection takes about 0.1 s, which is too near the usual limit.
+  router.with(http.Options { cpu: 1s }, group => edits.add_routes(edit group))
   router.health("/healthz", () => true)
 }
 
