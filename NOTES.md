@@ -15,3 +15,16 @@ SPEC.md is a short brief. These are the readings that the owner may want to over
 5. My citations keep pointing at the lines that I meant, wherever those are moved.
 6. Nobody overwrites a rewrite that they haven't seen. Only a maintainer settles competing ones.
 7. An edit that was acknowledged is kept, and the verdicts that I read already reflect it.
+
+## Other rules
+- A proof's conclusion is its last line outside every block that is the statement, however it's spelled.
+- A statement can't be edited, since other proofs rest on it. A maintainer can remove a theorem that no other cites, along with its disputes, and its name is then free.
+- A wrong step is saved and shown as wrong. But an edit that names a line or a theorem that doesn't exist gets 409, as when it was removed meanwhile.
+- Where a rule cites two lines, or two blocks, they may come in either order.
+- Insertions and moves never compete. They take effect in the order that they arrive, so of two moves of one line, the later wins.
+- A rewrite replaces the whole wording. A late one that says what the line or a rival already does is accepted, and changes nothing. A late one competes even with its author's own earlier rewrite.
+- A rewrite can't turn an assumption into a step, or a step into an assumption.
+- A line can't be removed if it's disputed, has changed since the given version, has lines in its block, or is cited by another line or that line's rival.
+- A rival that cites a theorem which has since been removed can't win.
+- A maintainer can change the role of anyone who isn't a maintainer. Only the first maintainer, from the settings, can demote the others. Accounts can't be deleted.
+- Limits: 5,000 theorems; 1,000 lines and 50 cited theorems in a proof; 3 citations and 10 rivals for a line; 500 bytes in a formula. A theorem's name is up to 64 lower-case letters, digits and hyphens. An atom is an ASCII letter and then any letters, digits and underscores.
