@@ -73,7 +73,8 @@ From tightest to loosest, the connectives are `~`, `&`, `|` and `->`, which grou
 A line is `valid`, or `wrong` with its `mistake`, or `unsupported` with the wrong line or unproved theorem that it `rests_on`. A theorem is `proved`, `unfinished` (no line concludes it), `flawed` (its conclusion is wrong or rests on a wrong line), `waiting` (on another theorem) or `circular`.
 
 ## What's proved
-- A theorem that the checker marks proved is true in every row of its truth table, and the theorems that it depends on are marked proved too.
+- When the checker marks a theorem proved, no step that it depends on has a mistake, and the theorems that those steps cite are marked proved too.
+- Such a theorem is true in every row of its truth table.
 - A step that the checker accepts relies on no assumption from a block that has closed.
 - A line is valid exactly when the checker finds no mistake in it and all that it cites is valid or proved. It's wrong only for a mistake of its own, and an unsupported line points to a line that's wrong or a theorem that isn't proved.
 - A move changes only the lines' order and nesting, so each cites the same ids as before.
@@ -85,6 +86,6 @@ A line is `valid`, or `wrong` with its `mistake`, or `unsupported` with the wron
 
 ## What's only tested
 - All that feeds the checker or uses its answer: reading formulas, placing lines, turning ids into numbers, listing the theorems that a proof cites, rechecking after each edit, and the replies. Random insertions, moves and rewrites are compared with a plain model.
-- That each rule accepts the steps in the table and no others, and so that a correct proof is marked proved. That a theorem isn't marked proved over a wrong step that happens to be true.
+- That each rule accepts the steps in the table and no others, and so that a correct proof is marked proved.
 - Removing lines and theorems, the roles, edits that race, and that an acknowledged edit survives a crash or a failing disk.
-- The largest sizes, in test/run.stet and slow/largest.stet. At the limits, an edit takes a few tenths of a second at most.
+- The largest sizes, in test/run.stet and slow/largest.stet. An edit to the largest proof takes about 0.1 s, and so does a recheck of the largest collection.

@@ -91,6 +91,13 @@ pub fn conclusion(steps: [Step], statement: Formula) -> Size? {
 pub type Progress = no_conclusion | flawed | complete(needs: List<Text>)
 
 pub fn progress(steps: [Step], statement: Formula) -> Progress {
+  // Every step that a complete proof's conclusion depends on is free of faults.
+  claim if result is :complete(needs) {
+    conclusion(steps, statement) is some(last) and any used: List<Bool> {
+      used.size == steps.size and used[last] and is_faultless_from(0, steps, used, needs)
+    }
+  }
+
   // A complete proof's statement is true, if those of the theorems that it needs are.
   claim if result is :complete(needs) and cites_truths(steps, needs) { is_tautology(statement) }
 
@@ -98,8 +105,11 @@ pub fn progress(steps: [Step], statement: Formula) -> Progress {
   var is_used = List.filled(steps.size, false), needs = List<Text>()
   is_used[last] = true
   for at in reverse 0..last + 1 {
+    invariant is_used.size == steps.size and is_used[last]
+    invariant every line in last + 1..steps.size { not is_used[line] }
+    invariant is_faultless_from(at, steps, is_used, needs)
+
     // What's left to show is the used lines above this one.
-    invariant is_used.size == steps.size
     invariant if cites_truths(steps, needs) and every line in 0..at {
       if is_used[line] { is_entailed(steps, line) }
     } {
@@ -113,7 +123,19 @@ pub fn progress(steps: [Step], statement: Formula) -> Progress {
   }
 
   prove every assumption in 0..steps.size { not is_in_force(steps, assumption, last) }
+  prove is_faultless_from(0, steps, is_used, needs)
   :complete(needs)
+}
+
+// Whether each used step from `first` on has no fault, and cites only used steps and `needs`.
+spec fn is_faultless_from(first: Int, steps: [Step], used: [Bool], needs: [Text]) -> Bool {
+  every at, step in steps {
+    if at >= first and used.get(at) == true {
+      fault(steps, at) is none
+        and (if step.reason is :theorem(name, _) { needs.has(name) })
+        and every citation in step.citations() { used.get(citation.line) == true }
+    }
+  }
 }
 
 pub spec fn cites_truths(steps: [Step], names: [Text]) -> Bool {
