@@ -7,7 +7,12 @@ import ./refusal { Refusal }
 
 pub const max_lines = 1_000
 
-pub type Draft { pub readonly lines: List<Line> = [], last_serial: Size = 0 }
+pub type Draft {
+  pub readonly lines: List<Line> = [],
+  last_serial: Size = 0,
+  pub readonly edition: Size = 0,  // how many theorems of this name have been removed
+}
+
 pub Draft is store.Row
 
 pub type Place =
@@ -90,7 +95,15 @@ pub fn Draft.remove(edit self, id: LineId, seen: Int) {
   _ = @lines.remove(at)
 }
 
-pub fn Draft.clear(edit self) { @lines.clear() }
+pub fn Draft.clear(edit self) {
+  @lines.clear()
+  @edition += 1
+}
+
+pub fn Draft.rival(self, id: LineId, number: Int) -> Wording? {
+  rivals = try @lines.first_where(line => line.id == id)?.rivals
+  if 1 <= number <= rivals.size { rivals[number - 1] } else { none }
+}
 
 spec fn unplaced(line: Line) -> Line { Line { ..line, level: 0 } }
 

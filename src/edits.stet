@@ -7,7 +7,7 @@ import ./access { Contributor, Maintainer }
 import ./collection { Verdict }
 import ./draft { Place }
 import ./line { LineId, Winner }
-import ./refusal { Refusal, reported }
+import ./refusal { reported }
 import ./requests { Name, SentWording }
 import ./state { database, State }
 import ./views { LineView }
@@ -46,13 +46,7 @@ data Rewrite is Json { version: Version, wording: format.Flat<SentWording> }
 fn rewrite(by: Contributor, request: Request, name: Name, id: LineId, sent: Rewrite) -> Response {
   wording = sent.wording.value.by(name_of(by.caller))
   database.write(request, by.caller, (state, _) => reported(() => {
-    merge = state.edit_draft(name, draft => draft.rewrite(id, sent.version, wording))
-
-    // A rival isn't checked until it wins, so say now if it never could.
-    if wording.cited_theorem() is some(cited) and not state.theorems.has(cited) {
-      fail Refusal.unknown_theorem
-    }
-
+    merge = state.rewrite_line(name, id, sent.version, wording)
     edited(if merge is :disputed { 202 } else { 200 }, state, name, id)
   }))
 }
@@ -70,7 +64,7 @@ data Settlement is Json { version: Version, winner: Winner }
 
 fn settle(by: Maintainer, request: Request, name: Name, id: LineId, sent: Settlement) -> Response {
   database.write(request, by, (state, _) => reported(() => {
-    state.edit_draft(name, draft => draft.settle(id, sent.version, sent.winner))
+    state.settle_line(name, id, sent.version, sent.winner)
     edited(200, state, name, id)
   }))
 }

@@ -43,7 +43,15 @@ pub Link is Shown, FromText {
 pub type Justification = assume | inference(Rule, List<Link>) | theorem(Text)
 
 // What a line says and why, and the name of the member who wrote that.
-pub data Wording { source: Source, justification: Justification, author: Text }
+pub data Wording {
+  source: Source,
+  justification: Justification,
+  author: Text,
+
+  // A rewrite may wait as a rival while the theorem that it cites is removed and another takes its
+  // name. So it notes the edition of that theorem's draft.
+  cited_edition: Size = 0,
+}
 
 pub const max_rivals = 10
 
@@ -79,6 +87,10 @@ fn Wording.agrees_with(self, other: Wording) -> Bool {
   @justification == other.justification and @source.formula() == other.source.formula()
 }
 
+fn Wording.is_same_offer(self, other: Wording) -> Bool {
+  @cited_edition == other.cited_edition and @agrees_with(other)
+}
+
 pub type Merge = merged | disputed
 
 // `seen` is the version that the author started from. While a line is disputed, every rewrite joins
@@ -91,7 +103,7 @@ pub fn Line.rewrite(edit self, seen: Int, wording: Wording) -> Merge {
   // No rewrite is lost: it's the line's wording or among its rivals, and earlier rivals stay.
   claim (old @rivals).is_prefix_of(@rivals)
   claim if succeeds and result is :merged { @wording.agrees_with(wording) }
-  claim if succeeds and result is :disputed { @rivals.any(rival => rival.agrees_with(wording)) }
+  claim if succeeds and result is :disputed { @rivals.any(rival => rival.is_same_offer(wording)) }
 
   // A rewrite that competes with nothing takes effect.
   claim if seen == old @version
@@ -112,7 +124,7 @@ pub fn Line.rewrite(edit self, seen: Int, wording: Wording) -> Merge {
   }
 
   if @wording.agrees_with(wording) { return :merged }
-  if @rivals.any(rival => rival.agrees_with(wording)) { return :disputed }
+  if @rivals.any(rival => rival.is_same_offer(wording)) { return :disputed }
   if @rivals.size >= max_rivals { fail Refusal.too_many_rivals }
 
   @rivals.push(wording)

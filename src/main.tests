@@ -313,6 +313,24 @@ test "a maintainer can remove a theorem once no other cites it" with scenarios {
   })
 }
 
+test "a rival that cites a removed theorem can't win once its name is used again" with scenarios {
+  with_server(() => {
+    (ann, mo) = (contributor("ann"), member("mo", "maintainer"))
+    for name in ["lemma", "other"] { _ = state_theorem(ann, name, "A") }
+    _ = insert(ann, "other", "B", "repeat")
+    _ = rewrite(ann, "other", "L1", 1, "A", "repeat")
+    expect rewrite(ann, "other", "L1", 1, "A", "theorem lemma").status() == 202
+    expect mo.delete("/theorems/lemma").status() == 204
+    expect state_theorem(ann, "lemma", "B -> B").status() == 201
+    expect settle(mo, "other", "L1", 3, `{"rival":1}`).status() == 409
+
+    // The same words now cite another theorem, so they're a new rival.
+    expect rewrite(ann, "other", "L1", 1, "A", "theorem lemma").int_at("line.rivals.size") == 2
+    expect settle(mo, "other", "L1", 4, `{"rival":1}`).text_at("error") == "unknown_theorem"
+    expect settle(mo, "other", "L1", 4, `{"rival":2}`).status() == 200
+  })
+}
+
 test "theorems are listed in pages, and a maintainer can find the disputed ones" with scenarios {
   with_server(() => {
     ann = contributor("ann")

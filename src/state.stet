@@ -7,6 +7,7 @@ import ./checker
 import ./collection { Summary, Verdict }
 import ./draft { Draft }
 import ./formula { Source }
+import ./line { LineId, Merge, Winner, Wording }
 import ./numbering
 import ./refusal { Refusal }
 import ./steps { Step }
@@ -80,6 +81,32 @@ pub fn State.edit_draft<T>(edit self, name: Str, change: fn(edit Draft) -> T fai
   @theorems.put(name, now)
   if now.summary != was.summary { @recheck() }
   outcome
+}
+
+pub fn State.rewrite_line(edit self, name: Str, id: LineId, seen: Int, wording: Wording) -> Merge {
+  edition = @edition_cited_by(wording)
+  @edit_draft(name, draft => {
+    // A rival isn't checked until it wins, so say now if it never could.
+    cited_edition = edition else fail Refusal.unknown_theorem
+    draft.rewrite(id, seen, Wording { ..wording, cited_edition })
+  })
+}
+
+pub fn State.settle_line(edit self, name: Str, id: LineId, seen: Int, winner: Winner) {
+  cites_removed = winner is :rival(number)
+    and @drafts.get(name)?.rival(id, number) is some(rival)
+    and @edition_cited_by(rival) != rival.cited_edition
+
+  @edit_draft(name, draft => {
+    draft.settle(id, seen, winner)
+    if cites_removed { fail Refusal.unknown_theorem }
+  })
+}
+
+// Returns none if the wording cites a theorem that doesn't exist, and 0 if it cites no theorem.
+fn State.edition_cited_by(self, wording: Wording) -> Size? {
+  cited = wording.cited_theorem() else return 0
+  if @theorems.has(cited) { @drafts.read(cited, draft => draft.edition) } else { none }
 }
 
 // Returns a draft as the checker reads it.
