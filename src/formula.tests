@@ -1,13 +1,4 @@
-// Writes every parenthesis, to show how a text was grouped.
-fn grouped(formula: Formula) -> Text {
-  match formula {
-    :atom(name) => name
-    :negation(inner) => "~{grouped(inner)}"
-    :conjunction(left, right) => "({grouped(left)} & {grouped(right)})"
-    :disjunction(left, right) => "({grouped(left)} | {grouped(right)})"
-    :implication(left, right) => "({grouped(left)} -> {grouped(right)})"
-  }
-}
+import ./samples { grouped }
 
 fn regrouped(text: Str) -> Text { grouped(parse(text)) }
 

@@ -1,43 +1,44 @@
-// Runs generated edits on the State and on a plain model, and compares all that's shown after each.
-// The model keeps a tree where the code keeps levels, and works everything out afresh by recursion.
-import random
+// A plain model of the collection, for random_edits.tests to compare the State with. It keeps a
+// tree where the code keeps levels, and works everything out afresh by recursion.
 import ./collection { Verdict }
 import ./draft { Place }
-import ./formula { Source }
-import ./line { Justification, LineId, Link, Wording }
-import ./state { State }
-import ./views
+import ./formula { Formula }
+import ./inference { Rule }
+import ./line { Justification, LineId, Link }
+import ./views { CauseView }
 
-// Every theorem states "A -> A". With so few formulas and rules, many random steps are right.
-const names: List<Text> = ["a", "b", "c"]
-const formulas: List<Text> = ["A", "A", "A -> A", "A -> A", "B"]
-
-data Node { id: LineId, parent: LineId?, formula: Text, why: Justification }
+pub data Said { formula: Formula, why: Justification }
+pub data Node { id: LineId, parent: LineId? = none, said: Said }
 
 // Siblings are in their order. A node's position among the others means nothing.
-data Tree { nodes: List<Node> = [] }
-type Model = Map<Text, Tree>
+pub data Tree { statement: Formula, nodes: List<Node> = [] }
+pub data Model { trees: Map<Text, Tree> = Map() }
 
-fn Tree.node(self, id: LineId) -> Node { @nodes[@position(id)] }
+pub fn Tree.node(self, id: LineId) -> edit Node { @nodes[@position(id)] }
 
 fn Tree.position(self, id: LineId) -> Size {
   @nodes.find_where(node => node.id == id) else panic("the model has no such line")
 }
 
-fn Tree.order(self, parent: LineId? = none) -> List<LineId> {
-  @nodes.filter(node => node.parent == parent).flat_map(node => [node.id] + @order(node.id))
+pub fn Tree.order(self, parent: LineId? = none) -> List<LineId> {
+  var ids = List<LineId>()
+  for node in @nodes {
+    if node.parent == parent { ids += [node.id] + @order(node.id) }
+  }
+
+  ids
 }
 
-fn Tree.number(self, id: LineId) -> Int { (@order().find(id) else panic("a line is lost")) + 1 }
+pub fn Tree.number(self, id: LineId) -> Int { (@order().find(id) else panic("a line is lost")) + 1 }
 
 // The assumptions in force at a line, innermost first.
-fn Tree.assumptions(self, id: LineId) -> List<LineId> {
+pub fn Tree.assumptions(self, id: LineId) -> List<LineId> {
   node = @node(id)
   outer: List<LineId> = if node.parent is some(parent) { @assumptions(parent) } else { [] }
-  if node.why is :assume { [id] + outer } else { outer }
+  if node.said.why is :assume { [id] + outer } else { outer }
 }
 
-fn Tree.put(edit self, take node: Node, place: Place) {
+pub fn Tree.put(edit self, take node: Node, place: Place) {
   @nodes.retain(other => other.id != node.id)
   (at, parent): (Int, LineId?) = match place {
     :end => (@nodes.size, none)
@@ -49,141 +50,109 @@ fn Tree.put(edit self, take node: Node, place: Place) {
   @nodes.insert(at, Node { ..node, parent })
 }
 
-fn Tree.is_wrong(self, id: LineId) -> Bool {
-  (node, open) = (@node(id), @assumptions(id))
-  match node.why {
+fn Tree.can_cite(self, id: LineId, link: Link) -> Bool {
+  (open, behind) = (@assumptions(id), @assumptions(link.line))
+  if @number(link.line) >= @number(id) { return false }
+  first = link.assumption else return behind.all(each => open.has(each))
+  behind.first() == first and not open.has(first) and behind[1..].all(each => open.has(each))
+}
+
+// All that README.md's table lets a rule give. `free` is the part that the author may choose.
+pub fn Tree.gives(self, rule: Rule, links: [Link], free: Formula) -> List<Formula> {
+  cited = links.map(link => {
+    (link.assumption.map(id => copy @node(id).said.formula), copy @node(link.line).said.formula)
+  })
+
+  match (rule, cited[..]) {
+    (:repeat, [(none, a)]) => [a]
+    (:and_intro, [(none, a), (none, b)]) => [:conjunction(a, b), :conjunction(b, a)]
+    (:and_elim, [(none, :conjunction(a, b))]) => [a, b]
+    (:or_intro, [(none, a)]) => [:disjunction(a, free), :disjunction(free, a)]
+    (:or_elim, [(none, :disjunction(a, b)), (some(x), c), (some(y), d)])
+      if c == d and ((x == a and y == b) or (x == b and y == a)) => [c]
+    (:implies_intro, [(some(a), b)]) => [:implication(a, b)]
+    (:implies_elim, [(none, :implication(a, b)), (none, x)]) if x == a => [b]
+    (:implies_elim, [(none, x), (none, :implication(a, b))]) if x == a => [b]
+    (:not_intro, [(some(a), :conjunction(b, :negation(x)))]) if x == b => [:negation(a)]
+    (:not_intro, [(some(a), :conjunction(:negation(x), b))]) if x == b => [:negation(a)]
+    (:not_elim, [(none, a), (none, :negation(x))]) if x == a => [free]
+    (:not_elim, [(none, :negation(x)), (none, a)]) if x == a => [free]
+    (:double_not, [(none, :negation(:negation(a)))]) => [a]
+    else => []
+  }
+}
+
+// A formula and all the formulas inside it.
+pub fn parts(formula: Formula) -> List<Formula> {
+  inner: List<Formula> = match formula {
+    :atom(_) => []
+    :negation(a) => parts(a)
+    :conjunction(a, b) | :disjunction(a, b) | :implication(a, b) => parts(a) + parts(b)
+  }
+
+  inner + [formula]
+}
+
+// The statements in these tests have no atoms but A and B.
+pub fn replaced(formula: Formula, a: Formula, b: Formula) -> Formula {
+  match formula {
+    :atom(name) => if name == "A" { a } else { b }
+    :negation(x) => :negation(replaced(x, a, b))
+    :conjunction(x, y) => :conjunction(replaced(x, a, b), replaced(y, a, b))
+    :disjunction(x, y) => :disjunction(replaced(x, a, b), replaced(y, a, b))
+    :implication(x, y) => :implication(replaced(x, a, b), replaced(y, a, b))
+  }
+}
+
+pub fn Model.is_wrong(self, tree: Tree, id: LineId) -> Bool {
+  Said { formula, why } = tree.node(id).said
+  choices = parts(formula)
+  match why {
     :assume => false
-    :theorem(_) => node.formula != "A -> A"
-    :inference(:repeat, [Link { assumption: none, line }]) => @number(line) >= @number(id)
-      or @node(line).formula != node.formula
-      or @assumptions(line).any(each => not open.has(each))
-    :inference(:implies_intro, [Link { assumption: some(first), line }]) => @number(line)
-        >= @number(id)
-      or node.formula != "{@node(first).formula} -> {@node(line).formula}"
-      or @assumptions(line).first() != first
-      or open.has(first)
-      or @assumptions(line)[1..].any(each => not open.has(each))
-    else => true
+    :theorem(name) =>
+      not choices.any(a => choices.any(b => replaced(@trees[name].statement, a, b) == formula))
+    :inference(rule, links) => not links.all(link => tree.can_cite(id, link))
+      or not choices.any(free => tree.gives(rule, links, free).has(formula))
   }
 }
 
-// Whether a line rests on no wrong step, and only on theorems that are `trusted`.
-fn Tree.is_valid(self, id: LineId, trusted: [Text]) -> Bool {
-  not @is_wrong(id) and match @node(id).why {
-    :assume => true
-    :theorem(name) => trusted.has(name)
-    :inference(_, links) => links.all(link => @is_valid(link.line, trusted))
+// The first wrong step, or theorem that isn't `trusted`, among this line and all that it rests on.
+pub fn Model.blame(self, tree: Tree, id: LineId, trusted: [Text]) -> CauseView? {
+  if @is_wrong(tree, id) { return CauseView { line: tree.number(id) } }
+  match tree.node(id).said.why {
+    :assume => none
+    :theorem(name) => if trusted.has(name) { none } else { CauseView { theorem: name } }
+    :inference(_, links) => links.filter_map(link => @blame(tree, link.line, trusted)).first()
   }
 }
 
-fn Tree.conclusion(self) -> LineId? {
-  @order().filter(id => @assumptions(id).is_empty() and @node(id).formula == "A -> A").last()
+pub fn Tree.conclusion(self) -> LineId? {
+  @order().filter(id => @assumptions(id).is_empty() and @node(id).said.formula == @statement).last()
 }
 
-fn reaches(model: Model, from: Str, to: Str, steps: Int) -> Bool {
-  steps > 0 and model[from].nodes.any(node => {
-    node.why is :theorem(next) and (next == to or reaches(model, next, to, steps - 1))
+pub fn Tree.cites(self, name: Str) -> Bool {
+  @nodes.any(node => node.said.why is :theorem(cited) and cited == name)
+}
+
+fn Model.reaches(self, from: Str, to: Str, steps: Int) -> Bool {
+  steps > 0 and @trees.keys().any(next => {
+    @trees[from].cites(next) and (next == to or @reaches(next, to, steps - 1))
   })
 }
 
-fn model_status(model: Model, name: Str, proved: [Text]) -> Verdict {
-  if reaches(model, name, name, names.size) { return :circular }
-  last = model[name].conclusion() else return :unfinished
-  if not model[name].is_valid(last, names) { return :flawed }
-  if model[name].is_valid(last, proved) { :proved } else { :waiting }
+pub fn Model.status(self, name: Str, proved: [Text]) -> Verdict {
+  tree = @trees[name]
+  if @reaches(name, name, @trees.size) { return :circular }
+  last = tree.conclusion() else return :unfinished
+  if @blame(tree, last, proved) is none { return :proved }
+  if @blame(tree, last, @trees.keys()) is none { :waiting } else { :flawed }
 }
 
-fn expect_agreement(state: State, model: Model) -> List<Verdict> {
+pub fn Model.proved(self) -> List<Text> {
   var proved = List<Text>()
-  for _ in names {
-    proved = names.filter(name => model_status(model, name, proved) is :proved)
+  loop {
+    more = @trees.keys().filter(name => @status(name, proved) is :proved)
+    if more == proved { return proved }
+    proved = more
   }
-
-  for name, tree in model {
-    shown = views.theorem(state, name)
-    expect shown.status == model_status(model, name, proved)
-    expect shown.conclusion == tree.conclusion().map(id => tree.number(id))
-    expect shown.lines.map(line => line.id) == tree.order()
-    for line in shown.lines {
-      expect line.depth == tree.assumptions(line.id).size
-      expect (line.status == "wrong") == tree.is_wrong(line.id)
-      expect (line.status == "valid") == tree.is_valid(line.id, proved)
-      if tree.node(line.id).why is :inference(:repeat, [link]) {
-        expect line.wording.value.reason == "repeat {tree.number(link.line)}"
-      }
-    }
-  }
-
-  names.map(name => state.verdict(name))
-}
-
-fn pick<T: Copy + Owned>(edit rng: random.Rng, choices: [T]) -> T {
-  choices[rng.below(choices.size)]
-}
-
-fn any_place(edit rng: random.Rng, tree: Tree) -> Place {
-  var places: List<Place> = [:end, :end]
-  for node in tree.nodes {
-    places.extend([:before(node.id), :after(node.id)])
-    if node.why is :assume { places.extend([:inside(node.id), :inside(node.id)]) }
-  }
-
-  pick(edit rng, places)
-}
-
-fn any_wording(edit rng: random.Rng, tree: Tree) -> Wording {
-  var why = Justification.assume
-  if not tree.nodes.is_empty() {
-    (first, line) = (pick(edit rng, tree.nodes).id, pick(edit rng, tree.nodes).id)
-    own_block = tree.assumptions(line).first() else first
-    why = match rng.below(12) {
-      0 => :theorem(pick(edit rng, names))
-      1 => :inference(:implies_intro, [Link { assumption: first, line }])
-      2..=5 => :inference(:implies_intro, [Link { assumption: own_block, line }])
-      6..=8 => :inference(:repeat, [Link { line }])
-      else => :assume
-    }
-  }
-
-  Wording { source: Source(pick(edit rng, formulas)), justification: why, author: "ann" }
-}
-
-fn make_any_edit(edit rng: random.Rng, edit state: State, name: Str, edit tree: Tree) {
-  (wording, place) = (any_wording(edit rng, tree), any_place(edit rng, tree))
-  (formula, why) = (wording.source.text, wording.justification)
-  if tree.nodes.size < 2 + rng.below(8) {
-    id = state.edit_draft(name, draft => draft.insert(place, wording))
-    return tree.put(Node { id, parent: none, formula, why }, place)
-  }
-
-  node = copy pick(edit rng, tree.nodes)
-  if rng.below(2) == 0 and (why is :assume) == (node.why is :assume) {
-    version = state.draft(name).lines[tree.number(node.id) - 1].version
-    expect state.edit_draft(name, draft => draft.rewrite(node.id, version, wording)) == :merged
-    at = tree.position(node.id)
-    tree.nodes[at] = Node { ..node, formula, why }
-  } else if place is :before(anchor) | :after(anchor) | :inside(anchor)
-      and (anchor == node.id or tree.assumptions(anchor).has(node.id)) {
-    expect state.edit_draft(name, draft => draft.move(node.id, place)) fails :into_itself
-  } else {
-    state.edit_draft(name, draft => draft.move(node.id, place))
-    tree.put(node, place)
-  }
-}
-
-// Starts from an empty State, and returns the statuses that came up.
-pub fn run_edits(take state: State, seed: u64) -> List<Verdict> {
-  var rng = random.new(seed), model = Model(), seen = List<Verdict>()
-  for name in names {
-    state.add_theorem(name, Source("A -> A"))
-    model[name] = Tree {}
-  }
-
-  for _ in 0..60 {
-    name = pick(edit rng, names)
-    make_any_edit(edit rng, edit state, name, edit model[name])
-    for verdict in expect_agreement(state, model) { seen.push_unique(verdict) }
-  }
-
-  seen
 }

@@ -1,5 +1,5 @@
-// Lets tests write a proof as text.
-import ./formula { parse }
+// Lets tests write a proof as text, and a formula with all its parentheses.
+import ./formula { Formula, parse }
 import ./inference { Rule }
 import ./steps { Citation, Reason, Step }
 
@@ -32,3 +32,14 @@ fn written_citation(word: Str) -> Citation {
 }
 
 fn position(number: Str) -> Size { (number.to_int() else panic("that isn't a number")) - 1 }
+
+// Writes every parenthesis, to show how a text was grouped.
+pub fn grouped(formula: Formula) -> Text {
+  match formula {
+    :atom(name) => name
+    :negation(inner) => "~{grouped(inner)}"
+    :conjunction(left, right) => "({grouped(left)} & {grouped(right)})"
+    :disjunction(left, right) => "({grouped(left)} | {grouped(right)})"
+    :implication(left, right) => "({grouped(left)} -> {grouped(right)})"
+  }
+}

@@ -1,6 +1,7 @@
 import ./access { Role }
+import ./inference { Rule }
 import ./line { Justification, LineId, Wording }
-import ./model
+import ./random_edits
 
 const first = LineId { serial: 1 }
 
@@ -68,11 +69,17 @@ test "the collection has at most 5,000 theorems, and a proof cites at most 50" {
 
 test "after any edits, what's shown agrees with a plain model" (seed: u64) {
   set_time_limit(120s)
-  _ = model.run_edits(State {}, seed)
+  _ = random_edits.run(State {}, seed)
 }
 
-test "those edits reach every status" {
+test "those edits reach every status, and use each rule rightly and wrongly" {
   set_time_limit(120s)
-  seen = List.filled_by(20, seed => model.run_edits(State {}, u64(seed))).flat_map(each => each)
-  expect Verdict.all.all(verdict => seen.has(verdict))
+  var seen = Set<Text>()
+  for seed in 0..40 { seen.add_all(random_edits.run(State {}, u64(seed))) }
+
+  for verdict in Verdict.all { expect seen.has(verdict.name) }
+  for status in ["valid", "wrong", "unsupported"] {
+    for rule in Rule.all { expect seen.has("{status} {rule.name}") }
+    expect seen.has("{status} theorem")
+  }
 }
