@@ -8,7 +8,17 @@ import ./line { Justification, LineId, Link }
 import ./views { CauseView }
 
 pub data Said { formula: Formula, why: Justification }
-pub data Node { id: LineId, parent: LineId? = none, said: Said }
+
+// A rival lapses when the theorem that it cites is removed.
+pub data Rival { said: Said, has_lapsed: Bool = false }
+
+pub data Node {
+  id: LineId,
+  parent: LineId? = none,
+  said: Said,
+  rivals: List<Rival> = [],
+  version: Int = 1,
+}
 
 // Siblings are in their order. A node's position among the others means nothing.
 pub data Tree { statement: Formula, nodes: List<Node> = [] }
@@ -130,8 +140,27 @@ pub fn Tree.conclusion(self) -> LineId? {
   @order().filter(id => @assumptions(id).is_empty() and @node(id).said.formula == @statement).last()
 }
 
-pub fn Tree.cites(self, name: Str) -> Bool {
-  @nodes.any(node => node.said.why is :theorem(cited) and cited == name)
+pub fn Said.cites(self, name: Str) -> Bool { @why is :theorem(cited) and cited == name }
+
+pub fn Said.cites_line(self, id: LineId) -> Bool {
+  @why is :inference(_, links) and links.any(link => link.line == id or link.assumption == id)
+}
+
+pub fn Tree.cites(self, name: Str) -> Bool { @nodes.any(node => node.said.cites(name)) }
+
+pub fn Model.lacks_cited(self, said: Said) -> Bool {
+  said.why is :theorem(name) and not @trees.has(name)
+}
+
+pub fn Model.remove(edit self, name: Str) {
+  @trees.retain((other, _) => other != name)
+  for other in @trees.keys() {
+    for edit node in @trees[other].nodes {
+      for edit rival in node.rivals {
+        if rival.said.cites(name) { rival.has_lapsed = true }
+      }
+    }
+  }
 }
 
 fn Model.reaches(self, from: Str, to: Str, steps: Int) -> Bool {

@@ -3,8 +3,9 @@ import random
 import ./draft { Place }
 import ./formula { Formula, Source, parse }
 import ./inference { Rule }
-import ./line { Justification, LineId, Link, Wording }
-import ./model { Model, Node, Said, Tree, parts, replaced }
+import ./line { Justification, LineId, Link, Winner, Wording }
+import ./model { Model, Node, Rival, Said, Tree, parts, replaced }
+import ./refusal { Refusal }
 import ./samples
 import ./state { State }
 import ./views { CauseView, WordingView }
@@ -35,11 +36,12 @@ const first_drafts: List<Text> = [
     """,
   """
     ~~A: assume
-      A: double_not 1
+      ~~A: repeat 1
+      A: double_not 2
       A -> B: assume
-        B: implies_elim 3 2
-      (A -> B) -> B: implies_intro 3-4
-    ~~A -> (A -> B) -> B: implies_intro 1-5
+        B: implies_elim 4 3
+      (A -> B) -> B: implies_intro 4-5
+    ~~A -> (A -> B) -> B: implies_intro 1-6
     """,
   """
     A: assume
@@ -54,8 +56,31 @@ const first_drafts: List<Text> = [
     """,
 ]
 
-// `seen` names the kinds of thing that came up, so that a test can tell that none is left out.
-type Run { state: State, rng: random.Rng, model: Model = Model {}, seen: Set<Text> = Set() }
+type Run {
+  state: State,
+  rng: random.Rng,
+  model: Model = Model {},
+  given_ids: Set<(Text, LineId)> = Set(),
+  seen: Set<Text> = Set(),  // the kinds of thing that came up, so a test can tell that all did
+}
+
+// Makes a change, and returns whether it was accepted. Each of `grounds` is a refusal and whether
+// it applies. If several do, the State may give any of them.
+fn Run.attempt(
+  edit self,
+  grounds: [(Refusal, Bool)],
+  change: fn(edit State) fails Refusal,
+) -> Bool {
+  expected = grounds.filter(ground => ground.1).map(ground => ground.0)
+  change(edit @state) catch refusal {
+    expect expected.has(refusal)
+    @seen.add(refusal.name)
+    return false
+  }
+
+  expect expected.is_empty()
+  true
+}
 
 fn pick<T: Copy + Owned>(edit rng: random.Rng, choices: [T]) -> T {
   choices[rng.below(choices.size)]
@@ -109,7 +134,7 @@ fn Run.any_said(edit self, tree: Tree) -> Said {
   kind = @rng.below(10)
   if kind < 2 {
     cited = pick(edit @rng, names)
-    instance = replaced(@model.trees[cited].statement, parse("~B"), parse("A"))
+    instance = replaced(@model.trees.get(cited)?.statement else formula, parse("~B"), parse("A"))
     return Said { formula: if kind == 0 { formula } else { instance }, why: :theorem(cited) }
   }
 
@@ -119,6 +144,7 @@ fn Run.any_said(edit self, tree: Tree) -> Said {
 
 fn Run.insert(edit self, name: Str, said: Said, place: Place) -> LineId {
   id = @state.edit_draft(name, draft => draft.insert(place, wording(said)))
+  expect @given_ids.add((name, id))
   @model.trees[name].put(Node { id, said }, place)
   id
 }
@@ -153,37 +179,112 @@ fn Run.add_theorem(edit self, name: Str) {
   }
 }
 
-fn Run.move(edit self, name: Str, node: Node, place: Place) {
-  if place is :before(anchor) | :after(anchor) | :inside(anchor)
-      and (anchor == node.id or @model.trees[name].assumptions(anchor).has(node.id)) {
-    expect @state.edit_draft(name, draft => draft.move(node.id, place)) fails :into_itself
-  } else {
-    @state.edit_draft(name, draft => draft.move(node.id, place))
-    @model.trees[name].put(node, place)
+fn Run.remove_theorem(edit self, name: Str) {
+  is_cited = @model.trees.any((other, tree) => other != name and tree.cites(name))
+  if @attempt([(:theorem_is_cited, is_cited)], state => state.remove_theorem(name)) {
+    @model.remove(name)
+    @seen.add("theorem removed")
   }
 }
 
-fn Run.rewrite(edit self, name: Str, node: Node, said: Said) {
-  if (said.why is :assume) != (node.said.why is :assume) { return }
-  version = @state.draft(name).lines[@model.trees[name].number(node.id) - 1].version
-  expect @state.rewrite_line(name, node.id, version, wording(said)) == :merged
-  @model.trees[name].node(node.id).said = said
+fn Run.move(edit self, name: Str, node: Node, place: Place) {
+  is_inside = place is :before(anchor) | :after(anchor) | :inside(anchor)
+    and (anchor == node.id or @model.trees[name].assumptions(anchor).has(node.id))
+
+  is_moved = @attempt([(:into_itself, is_inside)], state => {
+    state.edit_draft(name, draft => draft.move(node.id, place))
+  })
+
+  if is_moved { @model.trees[name].put(node, place) }
+}
+
+fn Run.rewrite(edit self, name: Str, node: Node, version: Int, said: Said) {
+  is_first = version == node.version and node.rivals.is_empty()
+  is_rival = not is_first and said != node.said
+  is_new_rival = is_rival and not node.rivals.has(Rival { said })
+  grounds: List<(Refusal, Bool)> = [
+    (:unknown_version, version > node.version),
+    (:changes_kind, (said.why is :assume) != (node.said.why is :assume)),
+    (:unknown_theorem, @model.lacks_cited(said)),
+    (:too_many_rivals, is_new_rival and node.rivals.size == 10),
+  ]
+
+  is_accepted = @attempt(grounds, state => {
+    merge = state.rewrite_line(name, node.id, version, wording(said))
+    expect (merge is :disputed) == is_rival
+  })
+
+  if not is_accepted { return }
+  edit now = @model.trees[name].node(node.id)
+  if is_first { now.said = said }
+  if is_new_rival { now.rivals.push(Rival { said }) }
+  if is_first or is_new_rival { now.version += 1 }
+}
+
+// `choice` is a rival's number, or 0 for the current wording.
+fn Run.settle(edit self, name: Str, node: Node, version: Int, choice: Int) {
+  rival = node.rivals.get(choice - 1)
+  grounds: List<(Refusal, Bool)> = [
+    (:not_disputed, node.rivals.is_empty()),
+    (:out_of_date, version != node.version),
+    (:unknown_rival, choice > node.rivals.size),
+    (:unknown_theorem, rival?.has_lapsed == true),
+  ]
+
+  winner: Winner = if choice == 0 { :current } else { :rival(choice) }
+  if @attempt(grounds, state => state.settle_line(name, node.id, version, winner)) {
+    said = rival?.said else node.said
+    @model.trees[name].node(node.id) = Node { ..node, said, rivals: [], version: version + 1 }
+    @seen.add(if choice == 0 { "current won" } else { "rival won" })
+  }
+}
+
+fn Run.remove_line(edit self, name: Str, node: Node, version: Int) {
+  others = @model.trees[name].nodes.filter(other => other.id != node.id)
+  grounds: List<(Refusal, Bool)> = [
+    (:disputed, not node.rivals.is_empty()),
+    (:out_of_date, version != node.version),
+    (:block_not_empty, others.any(other => other.parent == node.id)),
+    (:line_is_cited, others.any(other => other.said.cites_line(node.id))),
+    (:line_is_cited, others.any(other => other.rivals.any(it => it.said.cites_line(node.id)))),
+  ]
+
+  if @attempt(grounds, state => state.edit_draft(name, draft => draft.remove(node.id, version))) {
+    @model.trees[name].nodes = others
+    @seen.add("line removed")
+  }
 }
 
 fn Run.make_any_edit(edit self) {
   name = pick(edit @rng, names)
-  tree = copy @model.trees[name]
+  tree = copy @model.trees.get(name) else return @add_theorem(name)
   (said, place) = (@any_said(tree), any_place(edit @rng, tree))
-  if tree.nodes.is_empty() or (tree.nodes.size < 12 and @rng.below(3) == 0) {
-    _ = @insert(name, said, place)
+  if tree.nodes.is_empty() or (tree.nodes.size < 12 and @rng.below(5) == 0) {
+    if @model.lacks_cited(said) {
+      expect @insert(name, said, place) fails Refusal.unknown_theorem
+    } else {
+      _ = @insert(name, said, place)
+    }
+
     return
   }
 
   node = pick(edit @rng, tree.nodes)
-  match @rng.below(3) {
-    0 => @rewrite(name, node, said)
-    1 => @rewrite(name, node, Said { ..node.said, why: said.why })  // What cites it still fits.
-    else => @move(name, node, place)
+  version = max(node.version + pick(edit @rng, [-1, -1, 0, 0, 0, 0, 0, 1]), 1)
+  match @rng.below(16) {
+    0..=3 => @rewrite(name, node, version, said)
+    4..=6 => @rewrite(name, node, version, Said { ..node.said, why: said.why })
+    7 => for _ in 0..3 {  // Several people start from the same version.
+      @rewrite(name, copy @model.trees[name].node(node.id), node.version, @any_said(tree))
+    }
+    8 | 9 => @move(name, node, place)
+    10 | 11 => @remove_line(name, node, version)
+    12 => @remove_theorem(name)
+    else => {
+      disputed = tree.nodes.first_where(each => not each.rivals.is_empty()) else node
+      seen = disputed.version + version - node.version
+      @settle(name, disputed, seen, @rng.below(disputed.rivals.size + 2))
+    }
   }
 }
 
@@ -204,6 +305,10 @@ fn expect_wording(shown: WordingView, said: Said, tree: Tree) {
 }
 
 fn Run.compare(edit self) {
+  for name in names.filter(each => not @model.trees.has(each)) {
+    expect views.theorem(@state, name) fails :no_such_theorem
+  }
+
   proved = @model.proved()
   for name, tree in @model.trees {
     shown = views.theorem(@state, name)
@@ -211,6 +316,7 @@ fn Run.compare(edit self) {
     expect shown.conclusion == tree.conclusion().map(id => tree.number(id))
     expect shown.lines.map(line => line.id) == tree.order()
     expect @state.theorem(name).summary.cites == names.filter(other => tree.cites(other))
+    expect @state.theorem(name).disputed_lines == tree.nodes.count(it => not it.rivals.is_empty())
     @seen.add(shown.status.name)
 
     for at, line in shown.lines {
@@ -223,8 +329,15 @@ fn Run.compare(edit self) {
       expect line.number == at + 1 and line.depth == tree.assumptions(line.id).size
       expect line.status == status and line.rests_on == rests_on
       expect (line.mistake is not none) == (status == "wrong")
-      expect_wording(line.wording.value, tree.node(line.id).said, tree)
       @seen.add("{status} {line.wording.value.rule}")
+
+      node = tree.node(line.id)
+      expect line.version == node.version and line.rivals.size == node.rivals.size
+      expect_wording(line.wording.value, node.said, tree)
+      for before, rival in line.rivals {
+        expect rival.number == before + 1
+        expect_wording(rival.wording.value, node.rivals[before].said, tree)
+      }
     }
   }
 }
@@ -234,7 +347,7 @@ pub fn run(take state: State, seed: u64) -> Set<Text> {
   var run = Run { state, rng: random.new(seed) }
   for name in names { run.add_theorem(name) }
   run.compare()
-  for _ in 0..60 {
+  for _ in 0..100 {
     run.make_any_edit()
     run.compare()
   }

@@ -72,7 +72,7 @@ test "after any edits, what's shown agrees with a plain model" (seed: u64) {
   _ = random_edits.run(State {}, seed)
 }
 
-test "those edits reach every status, and use each rule rightly and wrongly" {
+test "those edits reach every status and kind of edit, and use each rule rightly and wrongly" {
   set_time_limit(120s)
   var seen = Set<Text>()
   for seed in 0..40 { seen.add_all(random_edits.run(State {}, u64(seed))) }
@@ -82,4 +82,23 @@ test "those edits reach every status, and use each rule rightly and wrongly" {
     for rule in Rule.all { expect seen.has("{status} {rule.name}") }
     expect seen.has("{status} theorem")
   }
+
+  for edited in ["line removed", "theorem removed", "current won", "rival won"] {
+    expect seen.has(edited)
+  }
+
+  refusals: List<Refusal> = [
+    :into_itself,
+    :unknown_version,
+    :changes_kind,
+    :unknown_theorem,
+    :not_disputed,
+    :out_of_date,
+    :unknown_rival,
+    :disputed,
+    :block_not_empty,
+    :line_is_cited,
+    :theorem_is_cited,
+  ]
+  for refusal in refusals { expect seen.has(refusal.name) }
 }
