@@ -1,8 +1,15 @@
 // A proof that people are editing. An edit names lines by their ids, so it means the same whatever
 // has been merged since its author last looked.
+part proofs/draft
+
 import json { Json }
 import server/store
-import ./line { Line, LineId, Merge, Winner, Wording }
+import ./line { Line, LineId, Merge, Winner, Wording, names_line }
+import ./outline {
+  changes_only, citations_lead_to_lines, deepest_at, has_line, has_place, ids_differ, is_at,
+  is_carried, is_linked, is_moved, is_nested, is_shifted, leads_to_lines, rivals_keep_kind, spans,
+  unplaced,
+}
 import ./refusal { Refusal }
 
 pub const max_lines = 1_000
@@ -12,6 +19,19 @@ pub type Draft {
   last_serial: Size = 0,
   pub readonly edition: Size = 0,  // how many theorems of this name have been removed
 }
+  claim @lines.size <= max_lines
+
+  // No two lines have one id, and each citation, even a rival's, leads to a line.
+  claim is_linked(@lines)
+
+  // No line has an id that's still to be given out.
+  claim every line in @lines { line.id.serial <= @last_serial }
+
+  // Only an assumption has lines inside it, whichever rivals win.
+  claim is_nested(@lines) and rivals_keep_kind(@lines)
+
+  // No id is given out twice, even after its line or its theorem has been removed.
+  claim every method { @last_serial >= old @last_serial }
 
 pub Draft is store.Row
 
@@ -31,6 +51,24 @@ pub fn Draft.cited_theorems(self) -> List<Text> {
 
 // Adds a line, and returns its id. An assumption opens an empty block.
 pub fn Draft.insert(edit self, place: Place, take wording: Wording) -> LineId {
+  claim succeeds
+    == ((old @lines).size < max_lines
+      and has_place(old @lines, place)
+      and leads_to_lines(old wording, old @lines))
+
+  claim if succeeds { result.serial > old @last_serial }
+
+  // The new line is where it was put, with nothing inside it, and no other line changes.
+  claim if succeeds {
+    any at, line in @lines {
+      line.id == result
+        and line.wording == old wording
+        and line.rivals.is_empty()
+        and is_at(@lines, at, at + 1, place)
+        and @lines.without(at) == old @lines
+    }
+  }
+
   if @lines.size >= max_lines { fail Refusal.too_many_lines }
   check_links(@lines, wording)
   Slot { at, level } = slot(@lines, place)
@@ -38,6 +76,18 @@ pub fn Draft.insert(edit self, place: Place, take wording: Wording) -> LineId {
   @last_serial += 1
   id = LineId { serial: @last_serial }
   @lines.insert(at, Line { id, level, wording })
+  prove every i, line in old @lines {
+    @lines[if i < at { i } else { i + 1 }] == line
+  }
+
+  prove every other: LineId {
+    if has_line(old @lines, other) { has_line(@lines, other) }
+  }
+
+  prove ids_differ(@lines)
+  prove citations_lead_to_lines(@lines)
+  prove is_at(@lines, at, at + 1, place)
+  prove @lines.without(at) == old @lines
   id
 }
 
@@ -46,6 +96,19 @@ pub fn Draft.move(edit self, id: LineId, place: Place) {
   // Only the lines' order and levels change, so each still cites the lines that it did.
   claim is_permutation(@lines.map(line => unplaced(line)), (old @lines).map(line => unplaced(line)))
 
+  // The whole block goes to that place, unless the place is missing or is in the block itself.
+  claim every from, line in old @lines {
+    every to in 0..=(old @lines).size {
+      if line.id == id and spans(old @lines, from, to) {
+        if has_place(old @lines, place) and not is_within(old @lines, from, to, place) {
+          succeeds and is_moved(old @lines, from, to, @lines, place)
+        } else {
+          fails
+        }
+      }
+    }
+  }
+
   from = located(@lines, id)
   to = block_end(@lines, from)
   if place.anchor() is some(anchor) and from <= located(@lines, anchor) < to {
@@ -53,14 +116,31 @@ pub fn Draft.move(edit self, id: LineId, place: Place) {
   }
 
   Slot { at, level } = slot(@lines, place)
-  shift = level - @lines[from].level
-  shift_levels(edit @lines, from, to, shift)
-  if at <= from { exchange(edit @lines, at, from, to) } else { exchange(edit @lines, from, to, at) }
+  carry(edit @lines, from, to, at, level - @lines[from].level)
+  proof keeps_links(old @lines, @lines)
+  proof lands_in_place(old @lines, from, to, @lines, at, level, place)
+}
+
+spec fn is_within(lines: [Line], from: Int, to: Int, place: Place) -> Bool {
+  any at, line in lines { from <= at < to and place.anchor() == line.id }
+}
+
+// Takes out the lines in `from..to`, and puts them before the line that was at `at`.
+fn carry(edit lines: List<Line>, from: Size, to: Size, at: Size, shift: Int) {
+  require from < to <= lines.size and (at <= from or to <= at <= lines.size)
+  claim is_permutation(lines.map(line => unplaced(line)), (old lines).map(line => unplaced(line)))
+  claim is_carried(old lines, from, to, lines, new_start(from, to, at), shift)
+
+  shift_levels(edit lines, from, to, shift)
+  if at <= from { exchange(edit lines, at, from, to) } else { exchange(edit lines, from, to, at) }
 }
 
 fn shift_levels(edit lines: List<Line>, from: Size, to: Size, shift: Int) {
   require from <= to <= lines.size
   claim lines.map(line => unplaced(line)) == (old lines).map(line => unplaced(line))
+  claim every at, line in old lines {
+    if from <= at < to { is_shifted(lines[at], line, shift) } else { lines[at] == line }
+  }
 
   for edit line in lines[from..to] { line.level += shift }
 }
@@ -69,23 +149,65 @@ fn shift_levels(edit lines: List<Line>, from: Size, to: Size, shift: Int) {
 fn exchange(edit lines: List<Line>, start: Size, middle: Size, end: Size) {
   require start <= middle <= end <= lines.size
   claim is_permutation(lines, old lines)
+  claim lines.size == (old lines).size
+  claim every at, line in lines {
+    line
+      == (old lines)[
+        if at < start or at >= end {
+          at
+        } else if at < start + end - middle {
+          at - start + middle
+        } else {
+          at - end + middle
+        }
+      ]
+  }
 
   lines = lines[..start] + lines[middle..end] + lines[start..middle] + lines[end..]
 }
 
 pub fn Draft.rewrite(edit self, id: LineId, seen: Int, wording: Wording) -> Merge {
+  claim changes_only(old @lines, @lines, id)
+
+  // Nobody overwrites a wording that they haven't seen, or one that's in dispute.
+  claim every at, line in old @lines {
+    if line.id == id and succeeds {
+      if seen == line.version and line.rivals.is_empty() {
+        @lines[at].wording == wording
+      } else {
+        @lines[at].wording == line.wording and line.rivals.is_prefix_of(@lines[at].rivals)
+      }
+    }
+  }
+
   at = located(@lines, id)
   check_links(@lines, wording)
-  @lines[at].rewrite(seen, wording)
+  merge = @lines[at].rewrite(seen, wording)
+  prove every line in old @lines { has_line(@lines, line.id) }
+  prove ids_differ(@lines)
+  prove citations_lead_to_lines(@lines)
+  merge
 }
 
 pub fn Draft.settle(edit self, id: LineId, seen: Int, winner: Winner) {
+  claim changes_only(old @lines, @lines, id)
+
   at = located(@lines, id)
   @lines[at].settle(seen, winner)
 }
 
 // Removes a line that nothing else depends on, if it's still as the caller saw it.
 pub fn Draft.remove(edit self, id: LineId, seen: Int) {
+  claim if succeeds {
+    any at, line in old @lines {
+      line.id == id
+        and line.version == seen
+        and line.rivals.is_empty()
+        and spans(old @lines, at, at + 1)
+        and @lines == (old @lines).without(at)
+    }
+  }
+
   at = located(@lines, id)
   if not @lines[at].rivals.is_empty() { fail Refusal.disputed }
   if seen != @lines[at].version { fail Refusal.out_of_date }
@@ -93,6 +215,15 @@ pub fn Draft.remove(edit self, id: LineId, seen: Int) {
   if @lines.any(other => other.id != id and other.cites(id)) { fail Refusal.line_is_cited }
 
   _ = @lines.remove(at)
+  prove every line in old @lines { line.id == id or has_line(@lines, line.id) }
+  prove every line in @lines {
+    line.id != id
+      and not names_line(line.wording, id)
+      and every rival in line.rivals { not names_line(rival, id) }
+  }
+
+  prove ids_differ(@lines)
+  prove citations_lead_to_lines(@lines)
 }
 
 pub fn Draft.clear(edit self) {
@@ -104,8 +235,6 @@ pub fn Draft.rival(self, id: LineId, number: Int) -> Wording? {
   rivals = try @lines.first_where(line => line.id == id)?.rivals
   if 1 <= number <= rivals.size { rivals[number - 1] } else { none }
 }
-
-spec fn unplaced(line: Line) -> Line { Line { ..line, level: 0 } }
 
 fn Place.anchor(self) -> LineId? {
   match self {
@@ -120,12 +249,18 @@ fn located(lines: [Line], id: LineId) -> Size {
 
 // A citation may be wrong, but it always leads to a line.
 fn check_links(lines: [Line], wording: Wording) {
+  claim succeeds == leads_to_lines(wording, lines)
+
   for id in wording.cited_lines() { _ = located(lines, id) }
 }
 
 data Slot { at: Size, level: Size }
 
 fn slot(lines: [Line], place: Place) -> Slot {
+  claim if ids_differ(lines) { succeeds == has_place(lines, place) }
+  claim if succeeds { is_slot(lines, result.at, result.level, place) }
+  claim if succeeds and is_nested(lines) { has_room(lines, result.at, result.level) }
+
   id = place.anchor() else return Slot { at: lines.size, level: 0 }
   anchor = located(lines, id)
   level = lines[anchor].level
@@ -138,6 +273,9 @@ fn slot(lines: [Line], place: Place) -> Slot {
 
 // The position after a line and any block that it opens.
 fn block_end(lines: [Line], at: Size) -> Size {
+  require at < lines.size
+  claim spans(lines, at, result)
+
   var end = at + 1
   while end < lines.size and lines[end].level > lines[at].level { end += 1 }
   end

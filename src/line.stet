@@ -69,7 +69,13 @@ pub fn Wording.links(self) -> [Link] {
   if @justification is :inference(_, links) { links } else { [] }
 }
 
+pub spec fn names_line(wording: Wording, id: LineId) -> Bool {
+  any link in wording.links() { link.line == id or link.assumption == id }
+}
+
 pub fn Wording.cited_lines(self) -> List<LineId> {
+  claim every id: LineId { result.has(id) == names_line(self, id) }
+
   @links().filter_map(link => link.assumption) + @links().map(link => link.line)
 }
 
@@ -79,6 +85,8 @@ pub fn Wording.cited_theorem(self) -> Text? {
 
 // Whether the line or one of its rivals cites `id`.
 pub fn Line.cites(self, id: LineId) -> Bool {
+  claim result == (names_line(@wording, id) or any rival in @rivals { names_line(rival, id) })
+
   @wording.cited_lines().has(id) or @rivals.any(rival => rival.cited_lines().has(id))
 }
 
