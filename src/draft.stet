@@ -6,9 +6,9 @@ import json { Json }
 import server/store
 import ./line { Line, LineId, Merge, Winner, Wording, names_line }
 import ./outline {
-  changes_only, citations_lead_to_lines, deepest_at, has_line, has_place, ids_differ, is_at,
-  is_carried, is_linked, is_moved, is_nested, is_shifted, leads_to_lines, rivals_keep_kind, spans,
-  unplaced,
+  changes_only, cites_theorem, citations_lead_to_lines, deepest_at, has_line, has_place, ids_differ,
+  is_at, is_carried, is_linked, is_moved, is_nested, is_shifted, leads_to_lines, rivals_keep_kind,
+  spans, unplaced,
 }
 import ./refusal { Refusal }
 
@@ -46,6 +46,8 @@ pub Place is Json
 pub fn Draft.new() -> Draft { Draft {} }
 
 pub fn Draft.cited_theorems(self) -> List<Text> {
+  claim every name: Text { result.has(name) == cites_theorem(@lines, name) }
+
   Set.of(@lines.filter_map(line => line.wording.cited_theorem())).keys().sorted()
 }
 

@@ -16,7 +16,7 @@ fn repeated(text: Str, line: LineId) -> Wording {
 
 // Each line's formula and the numbers that it cites, after a dot for each level.
 fn Draft.shown(self) -> Text {
-  steps = numbered(@lines, Map())
+  steps = numbered(self, Map())
   List
     .filled_by(steps.size, at => {
       cited = steps[at].citations().map(citation => "({citation.line + 1})").join("")

@@ -27,6 +27,11 @@ pub fn Source.formula(self) -> Formula {
   parse(@text) catch _ { panic("a Source was parsed when it was made") }
 }
 
+pub spec fn Source.says(self, formula: Formula) -> Bool {
+  opaque
+  @formula() returns _ and @formula() == formula
+}
+
 // "Not" binds most tightly, and then "and", "or" and "implies". "Implies" groups to the right.
 pub fn parse(text: Str) -> Formula {
   if text.size > max_bytes { fail Malformed.too_long }

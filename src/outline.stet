@@ -6,6 +6,12 @@ pub spec fn has_line(lines: [Line], id: LineId) -> Bool {
   any line in lines { line.id == id }
 }
 
+pub spec fn cites_theorem(lines: [Line], name: Text) -> Bool {
+  any line in lines {
+    line.wording.justification is :theorem(cited) and cited == name
+  }
+}
+
 pub spec fn ids_differ(lines: [Line]) -> Bool {
   every later in 0..lines.size {
     every earlier in 0..later { lines[earlier].id != lines[later].id }

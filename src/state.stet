@@ -116,7 +116,7 @@ pub fn State.steps(self, draft: Draft) -> List<Step> {
     (name, cited.statement.formula())
   })
 
-  numbering.numbered(draft.lines, statements)
+  numbering.numbered(draft, statements)
 }
 
 fn State.recheck(edit self) {

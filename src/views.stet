@@ -5,6 +5,7 @@ import ./checker { Cause, Standing }
 import ./collection { Verdict }
 import ./line { LineId, Link, Wording }
 import ./numbering { Numbering }
+import ./outline { leads_to_lines }
 import ./state { State }
 import ./steps { Citation, Fault }
 
@@ -72,6 +73,8 @@ pub fn theorem(state: State, name: Str) -> TheoremView {
 }
 
 fn wording_view(wording: Wording, numbering: Numbering) -> WordingView {
+  proved require leads_to_lines(wording, numbering.lines)
+
   (rule, cited): (Text, Text) = match wording.justification {
     :assume => ("assume", "")
     :theorem(name) => ("theorem", name)
