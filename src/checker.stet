@@ -16,11 +16,21 @@ spec fn is_supported(step: Step, found: [Standing], proved: Set<Text>) -> Bool {
     }
 }
 
-spec fn is_to_blame(cause: Cause, found: [Standing], proved: Set<Text>) -> Bool {
-  match cause {
+// Whether the cause is something that the step cites, or is the cause for a line that it cites.
+spec fn is_to_blame(cause: Cause, step: Step, found: [Standing], proved: Set<Text>) -> Bool {
+  is_unsound = match cause {
     :wrong_line(line) => line < found.size and found[line] is :wrong(_)
     :unproved_theorem(name) => not proved.has(name)
   }
+
+  is_unsound
+    and if step.reason is :theorem(name, _) {
+      cause == :unproved_theorem(name)
+    } else {
+      any citation in step.citations() {
+        cause == :wrong_line(citation.line) or found.get(citation.line) == :unsupported(cause)
+      }
+    }
 }
 
 // Whether `standing` is right for the step that comes after those that were `found`.
@@ -36,7 +46,7 @@ spec fn is_right(
     :wrong(mistake) => fault(steps, at) == mistake
     :unsupported(cause) => fault(steps, at) is none
       and not is_supported(steps[at], found, proved)
-      and is_to_blame(cause, found, proved)
+      and is_to_blame(cause, steps[at], found, proved)
   }
 }
 
@@ -81,8 +91,17 @@ fn inherited(step: Step, found: [Standing], proved: Set<Text>) -> Standing {
   :valid
 }
 
+pub spec fn concludes(step: Step, statement: Formula) -> Bool {
+  step.level == 0 and step.reason is not :assume and step.formula == statement
+}
+
 // The line that concludes a proof is the last one outside every block that states the theorem.
 pub fn conclusion(steps: [Step], statement: Formula) -> Size? {
+  claim if result is some(last) { last < steps.size and concludes(steps[last], statement) }
+  claim every at, step in steps {
+    if concludes(step, statement) { result is some(last) and at <= last }
+  }
+
   steps.find_last_where(step => step.depth() == 0 and step.formula == statement)
 }
 
@@ -90,7 +109,41 @@ pub fn conclusion(steps: [Step], statement: Formula) -> Size? {
 // that depends on no wrong step, and `needs` names the theorems that it does depend on.
 pub type Progress = no_conclusion | flawed | complete(needs: List<Text>)
 
+// Whether line `at` is line `last`, or is cited by a later line that `last` depends on.
+pub spec fn depends_on(steps: [Step], last: Int, at: Int) -> Bool {
+  decreases max(last - at, 0)
+
+  0 <= at <= last < steps.size
+    and (at == last or any later in at + 1..=last {
+      depends_on(steps, last, later) and cites_line(steps[later], at)
+    })
+}
+
+pub spec fn cites_line(step: Step, at: Int) -> Bool {
+  any citation in step.citations() { citation.line == at }
+}
+
+pub spec fn cites_by_name(step: Step, name: Text) -> Bool {
+  step.reason is :theorem(cited, _) and cited == name
+}
+
 pub fn progress(steps: [Step], statement: Formula) -> Progress {
+  claim (result is :no_conclusion) == (conclusion(steps, statement) is none)
+
+  // A proof is flawed exactly when its conclusion depends on a step that has a fault.
+  claim if conclusion(steps, statement) is some(last) {
+    (result is :flawed)
+      == any at in 0..steps.size { depends_on(steps, last, at) and fault(steps, at) is not none }
+  }
+
+  // A complete proof needs just the theorems that those steps cite.
+  claim if result is :complete(needs) and conclusion(steps, statement) is some(last) {
+    every name: Text {
+      needs.has(name)
+        == any at, step in steps { depends_on(steps, last, at) and cites_by_name(step, name) }
+    }
+  }
+
   // Every step that a complete proof's conclusion depends on is free of faults.
   claim if result is :complete(needs) {
     conclusion(steps, statement) is some(last) and any used: List<Bool> {
@@ -108,6 +161,18 @@ pub fn progress(steps: [Step], statement: Formula) -> Progress {
     invariant is_used.size == steps.size and is_used[last]
     invariant every line in last + 1..steps.size { not is_used[line] }
     invariant is_faultless_from(at, steps, is_used, needs)
+
+    invariant every line in 0..steps.size {
+      if is_used[line] { depends_on(steps, last, line) }
+    }
+
+    invariant every line in at..steps.size {
+      if depends_on(steps, last, line) { is_used[line] }
+    }
+
+    invariant every name in needs {
+      any line, step in steps { depends_on(steps, last, line) and cites_by_name(step, name) }
+    }
 
     // What's left to show is the used lines above this one.
     invariant if cites_truths(steps, needs) and every line in 0..at {
