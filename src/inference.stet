@@ -56,4 +56,20 @@ pub fn follows(rule: Rule, premises: [Premise], goal: Formula) -> Bool {
   }
 }
 
+// Each rule gives what README.md's table says that it does.
+pub proof fn rules_accept_their_steps(a: Formula, b: Formula, c: Formula) {
+  claim follows(:repeat, [:fact(a)], a)
+  claim follows(:and_intro, [:fact(a), :fact(b)], :conjunction(a, b))
+  claim follows(:and_elim, [:fact(:conjunction(a, b))], a)
+  claim follows(:and_elim, [:fact(:conjunction(a, b))], b)
+  claim follows(:or_intro, [:fact(a)], :disjunction(a, b))
+  claim follows(:or_intro, [:fact(a)], :disjunction(b, a))
+  claim follows(:or_elim, [:fact(:disjunction(a, b)), :derivation(a, c), :derivation(b, c)], c)
+  claim follows(:implies_intro, [:derivation(a, b)], :implication(a, b))
+  claim follows(:implies_elim, [:fact(:implication(a, b)), :fact(a)], b)
+  claim follows(:not_intro, [:derivation(a, :conjunction(b, :negation(b)))], :negation(a))
+  claim follows(:not_elim, [:fact(a), :fact(:negation(a))], b)
+  claim follows(:double_not, [:fact(:negation(:negation(a)))], a)
+}
+
 fn contradict(a: Formula, b: Formula) -> Bool { a == :negation(b) or b == :negation(a) }

@@ -1,4 +1,6 @@
 // A line may cite a theorem for any instance of it: its statement, with a formula for each atom.
+part proofs/instance
+
 import ./formula { Formula }
 import ./truth { World, holds, is_tautology }
 
@@ -7,13 +9,52 @@ type Substitution = Map<Text, Formula>
 pub fn is_instance(formula: Formula, statement: Formula) -> Bool {
   claim if result and is_tautology(statement) { is_tautology(formula) }
 
+  // It's an instance if any substitution at all makes it one.
+  claim every other: Substitution {
+    if is_substituted(formula, statement, other) { result }
+  }
+
   var substitution = Substitution()
   guess(formula, statement, edit substitution)
+  prove every other: Substitution {
+    if is_substituted(formula, statement, other) {
+      is_substituted(formula, statement, substitution)
+    }
+  } by {
+    fits_alike(formula, statement, other, substitution)
+  }
+
   fits(formula, statement, substitution)
+}
+
+spec fn is_substituted(formula: Formula, statement: Formula, substitution: Substitution) -> Bool {
+  match statement {
+    :atom(name) => substitution.get(name) == formula
+    :negation(pattern) =>
+      formula is :negation(inner) and is_substituted(inner, pattern, substitution)
+    :conjunction(first, second) => formula is :conjunction(left, right)
+      and is_substituted(left, first, substitution)
+      and is_substituted(right, second, substitution)
+    :disjunction(first, second) => formula is :disjunction(left, right)
+      and is_substituted(left, first, substitution)
+      and is_substituted(right, second, substitution)
+    :implication(first, second) => formula is :implication(left, right)
+      and is_substituted(left, first, substitution)
+      and is_substituted(right, second, substitution)
+  }
 }
 
 // Gives each atom the part of the formula that's in its place. `fits` judges the guess.
 fn guess(formula: Formula, statement: Formula, edit substitution: Substitution) {
+  claim every other: Substitution {
+    if is_substituted(formula, statement, other) {
+      every name: Text {
+        substitution.get(name)
+          == if has_atom(statement, name) { other.get(name) } else { (old substitution).get(name) }
+      }
+    }
+  }
+
   match (statement, formula) {
     (:atom(name), _) => substitution[name] = formula
     (:negation(pattern), :negation(inner)) => guess(inner, pattern, edit substitution)
@@ -28,6 +69,7 @@ fn guess(formula: Formula, statement: Formula, edit substitution: Substitution) 
 }
 
 fn fits(formula: Formula, statement: Formula, substitution: Substitution) -> Bool {
+  claim result == is_substituted(formula, statement, substitution)
   claim every world: World {
     if result {
       holds(formula, world) == holds(statement, seen_through(substitution, world))

@@ -3,7 +3,7 @@ import ./draft { Draft }
 import ./formula { Formula }
 import ./line { Justification, Line, LineId, Link, Wording }
 import ./outline { has_line, leads_to_lines }
-import ./steps { Citation, Reason, Step }
+import ./steps { Citation, Reason, Step, is_outline }
 
 pub type Numbering { positions: Map<LineId, Size>, pub readonly lines: ProofOnly<List<Line>> }
   claim every line in @lines { @positions.has(line.id) }
@@ -64,7 +64,7 @@ pub fn numbered(draft: Draft, statements: Map<Text, Formula>) -> List<Step> {
     if line.wording.justification is :theorem(name) { statements.has(name) }
   }
 
-  claim are_steps_of(result, draft.lines)
+  claim are_steps_of(result, draft.lines) and is_outline(result)
   claim every step in result {
     if step.reason is :theorem(name, statement) { statements.get(name) == statement }
   }

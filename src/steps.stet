@@ -47,6 +47,25 @@ pub spec fn is_in_scope(steps: [Step], citation: Citation, at: Int) -> Bool {
   }
 }
 
+// Whether a citation is in scope, and a block that it cites has closed and holds its line directly.
+pub spec fn may_cite(steps: [Step], citation: Citation, at: Int) -> Bool {
+  is_in_scope(steps, citation, at)
+    and if citation.assumption is some(first) {
+      is_in_force(steps, first, citation.line)
+        and not is_in_force(steps, first, at)
+        and every inner in first + 1..=citation.line {
+          not is_in_force(steps, inner, citation.line)
+        }
+    }
+}
+
+// Whether only assumptions have lines inside them.
+pub spec fn is_outline(steps: [Step]) -> Bool {
+  every at, step in steps {
+    step.level <= if at == 0 { 0 } else { steps[at - 1].depth() }
+  }
+}
+
 pub spec fn assumptions_hold(steps: [Step], at: Int, world: World) -> Bool {
   every assumption, step in steps {
     if is_in_force(steps, assumption, at) { holds(step.formula, world) }
@@ -67,6 +86,16 @@ pub fn fault(steps: [Step], at: Size) -> Fault? {
   // No line relies on an assumption from a block that has closed.
   claim if result is none {
     every citation in steps[at].citations() { is_in_scope(steps, citation, at) }
+  }
+
+  // A step has a fault only if it cites what it may not, or isn't what its rule or theorem gives.
+  claim if is_outline(steps) {
+    (result is none) == match steps[at].reason {
+      :assume => true
+      :theorem(_, statement) => is_instance(steps[at].formula, statement)
+      :inference(rule, citations) => citations.all(citation => may_cite(steps, citation, at))
+        and follows(rule, citations.map(citation => premise(steps, citation)), steps[at].formula)
+    }
   }
 
   // A step without a fault is as true as what it cites.
@@ -99,9 +128,11 @@ fn scope_fault(steps: [Step], citation: Citation, at: Size) -> Fault? {
   require at < steps.size
   claim if result is none { is_in_scope(steps, citation, at) }
   claim if result is none and citation.assumption is some(first) { first <= citation.line }
+  claim if is_outline(steps) { (result is none) == may_cite(steps, citation, at) }
 
   line = citation.line
   if line >= at { return :not_earlier(citation) }
+  proof blocks_are_open(steps, line)
 
   first = citation.assumption else {
     is_open = stays_within(steps, line, at, steps[line].depth())
@@ -116,7 +147,16 @@ fn scope_fault(steps: [Step], citation: Citation, at: Size) -> Fault? {
   }
 
   if stays_within(steps, first, at, depth) { return :block_still_open(citation) }
-  if stays_within(steps, first, at, depth - 1) { none } else { :in_closed_block(citation) }
+  if stays_within(steps, first, at, depth - 1) { return none }
+
+  proof blocks_are_open(steps, first)
+  prove if is_outline(steps) {
+    any outer in 0..first {
+      is_in_force(steps, outer, line) and steps[outer].level == depth - 2
+    }
+  }
+
+  :in_closed_block(citation)
 }
 
 // Whether all the lines after `from`, up to and including `to`, are inside `depth` blocks.
@@ -133,4 +173,18 @@ fn premise(steps: [Step], citation: Citation) -> Premise {
   } else {
     :fact(reached)
   }
+}
+
+// At each level above a line's own, an assumption is in force.
+proof fn blocks_are_open(steps: [Step], at: Int) {
+  require 0 <= at < steps.size
+  claim if is_outline(steps) {
+    every level in 0..steps[at].depth() {
+      any assumption in 0..=at {
+        is_in_force(steps, assumption, at) and steps[assumption].level == level
+      }
+    }
+  }
+
+  if at > 0 { blocks_are_open(steps, at - 1) }
 }
