@@ -3,11 +3,10 @@ part proofs/collection
 
 import graph { Graph }
 import json { Json }
-import ./checker { Progress, cites_truths, progress }
+import ./checker { Progress }
 import ./components { Region, are_connected, has_no_exit }
 import ./formula { Formula }
 import ./steps { Step }
-import ./truth { is_tautology }
 
 // `cites` has every theorem that some line cites, whether or not the conclusion depends on it.
 pub data Summary { cites: List<Text> = [], progress: Progress = :no_conclusion }

@@ -11,8 +11,13 @@ import server/saved_state
 import ./access
 import ./accounts
 import ./edits
-import ./state { database }
+import ./state { database, State }
 import ./theorems
+
+// Every change that's saved passes through the rules, so no route can leave a verdict out of date.
+claim before State.rules(was, now, _) {
+  if was.is_consistent() { now.is_consistent() }
+}
 
 fn add_routes(edit router: http.Router<Text>) {
   accounts.add_routes(edit router)

@@ -33,9 +33,9 @@ pub spec fn citations_lead_to_lines(lines: [Line]) -> Bool {
 
 // Each saved draft is tested with this as it's read, so it makes only one pass.
 pub fn is_linked(lines: [Line]) -> Bool {
-  require lines.size <= max_lines
-  claim result == (ids_differ(lines) and citations_lead_to_lines(lines))
+  claim result == (lines.size <= max_lines and ids_differ(lines) and citations_lead_to_lines(lines))
 
+  if lines.size > max_lines { return false }
   ids = Set.of(lines.map(line => line.id))
   ids.size == lines.size and lines.all(line => {
     cites_only(line.wording, ids) and line.rivals.all(rival => cites_only(rival, ids))

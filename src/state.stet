@@ -1,16 +1,23 @@
 // The stored data, and the rules that every change to it follows. Only this module edits the
 // tables, and it rechecks the verdicts in the same change, so they're never out of date.
+part consistency, proofs/state
+
 import server/saved_state { Tx }
 import server/store
 import ./access
-import ./checker
-import ./collection { Summary, Verdict }
+import ./checker { Progress, cites_truths }
+import ./collection {
+  Proof, Summaries, Summary, Truths, Verdict, differ_only_at, is_closed, is_grounded, is_right,
+  keeps_circles, needs_only_cited,
+}
 import ./draft { Draft }
-import ./formula { Source }
+import ./formula { Formula, Source }
 import ./line { LineId, Merge, Winner, Wording }
-import ./numbering
+import ./numbering { are_steps_of }
+import ./outline { cites_theorem }
 import ./refusal { Refusal }
 import ./steps { Step }
+import ./truth { is_tautology }
 
 // These two bound the work of rechecking the whole collection, which other writers wait for.
 pub const max_theorems = 5_000
@@ -43,16 +50,23 @@ pub fn State.verdict(self, name: Str) -> Verdict {
 }
 
 pub fn State.add_theorem(edit self, name: Str, take statement: Source) {
+  claim if succeeds and (old self).is_consistent() { @is_consistent() }
+
   if @theorems.has(name) { fail Refusal.name_taken }
   if @theorems.size() >= max_theorems { fail Refusal.too_many_theorems }
 
   @theorems.insert(name, Theorem { statement })
   if not @drafts.has(name) { @drafts.insert(name, Draft()) }
   @verdicts.insert(name, :unfinished)
+  proof keeps_circles((old self).summaries(), @summaries(), name)
+  prove if (old self).is_consistent() { @has_right_summaries() }
+  prove if (old self).is_consistent() { @has_right_verdicts() }
 }
 
 // Nothing else cites a theorem that's removed, so no other verdict changes.
 pub fn State.remove_theorem(edit self, name: Str) {
+  claim if succeeds and (old self).is_consistent() { @is_consistent() }
+
   if not @theorems.has(name) { fail Refusal.no_such_theorem }
   for row in @theorems.all() {
     if row.key() != name and row.value().summary.cites.has(name) { fail Refusal.theorem_is_cited }
@@ -63,24 +77,52 @@ pub fn State.remove_theorem(edit self, name: Str) {
 
   // The empty draft stays, so that a new theorem of this name doesn't use the same line ids.
   _ = @drafts.update(name, draft => draft.clear())
+  proof keeps_circles((old self).summaries(), @summaries(), name)
+  prove every other: Text {
+    if other != name and (old @theorems).row(other) is some(row) { not row.summary.cites.has(name) }
+  }
+
+  prove if (old self).is_consistent() { @has_right_summaries() } by {
+    keeps_others(old self, self, name)
+  }
+
+  prove if (old self).is_consistent() { differ_only_at((old self).summaries(), @summaries(), name) }
+  prove if (old self).is_consistent() { @has_right_verdicts() }
 }
 
 // Merges one edit into a proof, and rechecks it and every theorem that rests on it.
 pub fn State.edit_draft<T>(edit self, name: Str, change: fn(edit Draft) -> T fails Refusal) -> T {
+  claim if succeeds and (old self).is_consistent() { @is_consistent() }
+
   was = @theorem(name)
   var draft = @draft(name)
   outcome = change(edit draft)
 
   cites = draft.cited_theorems()
   if cites.size > max_cited_theorems { fail Refusal.too_many_citations }
-  progress = checker.progress(@steps(draft), was.statement.formula())
+  read = Proof { steps: @steps(draft), statement: was.statement.formula() }
+  progress = checker.progress(read.steps, read.statement)
   disputed_lines = draft.lines.count(line => not line.rivals.is_empty())
   now = Theorem { ..was, summary: Summary { cites, progress }, disputed_lines }
+  prove @reads_as(now, draft, read) and has_progress(read, now.summary.progress)
+  prove needs_only_cited(now.summary)
+  prove @is_summed_up(now, draft)
 
-  @drafts.put(name, draft)
-  @theorems.put(name, now)
-  if now.summary != was.summary { @recheck() }
+  @save(name, now, draft)
   outcome
+}
+
+fn State.save(edit self, name: Str, take theorem: Theorem, take draft: Draft) {
+  proved require @theorems.row(name)?.statement == theorem.statement
+  proved require @is_summed_up(theorem, draft)
+  claim if (old self).is_consistent() { @is_consistent() }
+
+  is_changed = @theorems.get(name)?.summary != theorem.summary
+  @drafts.put(name, draft)
+  @theorems.put(name, theorem)
+  prove if (old self).is_consistent() { @has_right_summaries() }
+  proof keeps_circles((old self).summaries(), @summaries(), none)
+  if is_changed { @recheck() }
 }
 
 pub fn State.rewrite_line(edit self, name: Str, id: LineId, seen: Int, wording: Wording) -> Merge {
@@ -111,20 +153,60 @@ fn State.edition_cited_by(self, wording: Wording) -> Size? {
 
 // Returns a draft as the checker reads it.
 pub fn State.steps(self, draft: Draft) -> List<Step> {
-  statements = Map.of(draft.cited_theorems(), name => {
+  claim if succeeds {
+    are_steps_of(result, draft.lines) and @has_statements(result)
+  }
+
+  claim succeeds == every name: Text {
+    if cites_theorem(draft.lines, name) { @theorems.row(name) is not none }
+  }
+
+  var statements = Map<Text, Formula>()
+  for name in draft.cited_theorems() {
     cited = @theorems.get(name) else fail Refusal.unknown_theorem
-    (name, cited.statement.formula())
-  })
+    statements[name] = cited.statement.formula()
+  }
 
   numbering.numbered(draft, statements)
 }
 
 fn State.recheck(edit self) {
+  claim if (old self).has_right_summaries()
+      and (every name: Text {
+        ((old @verdicts).row(name) is none) == ((old @theorems).row(name) is none)
+      }) {
+    @is_consistent()
+  }
+
   var summaries = Map<Text, Summary>()
   for row in @theorems.all() { summaries[row.key()] = row.value().summary }
+  prove every name: Text { summaries.get(name) == @theorems.row(name)?.summary }
 
-  for name, verdict in collection.verdicts(summaries) {
+  found = collection.verdicts(summaries)
+  proof keeps_circles(SpecMap.of(summaries), @summaries(), none)
+  proof if @has_right_summaries() { truths_are_closed(self, summaries, found) }
+  for name, verdict in found {
+    invariant every done: Text {
+      @verdicts.row(done)
+        == if found.has(done) and not _rest.has(done) {
+          found.get(done)
+        } else {
+          (old @verdicts).row(done)
+        }
+    }
+
     if @verdict(name) != verdict { @verdicts.put(name, verdict) }
+  }
+
+  prove every name: Text {
+    if @theorems.row(name) is not none {
+      @verdicts.contents().get(name) == SpecMap.of(found).get(name)
+    }
+  }
+
+  prove identical(@summaries(), (old self).summaries())
+  prove if (old self).has_right_summaries() {
+    every _, summary in summaries { needs_only_cited(summary) }
   }
 }
 
@@ -132,7 +214,7 @@ pub State is saved_state.Stored {
   keeps_members = true
 
   fn rules(before: State, after: State, edit tx: Tx) {
-    // A new table won't compile until it's listed here.
+    // A new table won't compile until it's listed here. main.stet has the claim about `verdicts`.
     State { theorems, drafts, verdicts: _ } = after
 
     // Other proofs rest on a statement, and aren't checked against it again.

@@ -3,42 +3,10 @@ part of collection
 
 pub data Proof { statement: Formula, steps: List<Step> }
 
-// Nothing false is marked proved: if the summaries come from the proofs, and each step that cites a
-// theorem was given its real statement, then a proved theorem is true in every row of its truth
-// table.
-pub proof fn only_truths_are_proved(proofs: Map<Text, Proof>, summaries: Map<Text, Summary>) {
-  require every name, summary in summaries {
-    proofs.get(name) is some(each)
-      and progress(each.steps, each.statement) returns _
-      and summary.progress == progress(each.steps, each.statement)
-  }
-
-  require every _, each in proofs {
-    every step in each.steps {
-      if step.reason is :theorem(name, statement) { proofs.get(name)?.statement == statement }
-    }
-  }
-
-  claim if verdicts(summaries) returns found {
-    every name, verdict in found {
-      if verdict is :proved {
-        proofs.get(name) is some(each) and is_tautology(each.statement)
-      }
-    }
-  }
-
-  truths = Truths {
-    names: proofs.keys()
-      .filter(name => proofs.get(name) is some(each) and is_tautology(each.statement)),
-  }
-
-  prove is_closed(truths, summaries)
-}
-
-spec data Truths { names: List<Text> }
+pub spec data Truths { names: List<Text> }
 
 // Whether `truths` has every theorem whose complete proof needs only truths.
-spec fn is_closed(truths: Truths, summaries: Map<Text, Summary>) -> Bool {
+pub spec fn is_closed(truths: Truths, summaries: Map<Text, Summary>) -> Bool {
   every name, summary in summaries {
     if summary.progress is :complete(needs) and needs.all(need => truths.names.has(need)) {
       truths.names.has(name)
@@ -47,7 +15,7 @@ spec fn is_closed(truths: Truths, summaries: Map<Text, Summary>) -> Bool {
 }
 
 // Whether each proved theorem follows from the ground up, so that it's in any closed set of truths.
-spec fn is_grounded(found: Map<Text, Verdict>, summaries: Map<Text, Summary>) -> Bool {
+pub spec fn is_grounded(found: Map<Text, Verdict>, summaries: Map<Text, Summary>) -> Bool {
   every truths: Truths {
     if is_closed(truths, summaries) {
       every name, verdict in found {
@@ -141,5 +109,42 @@ proof fn is_closed_ahead(summaries: Summaries, names: [Text], edges: [List<Int>]
     }
   } by {
     go_further(summaries, from, via, to)
+  }
+}
+
+// Whether the summaries are the same, apart from that of one theorem which no other cites.
+pub spec fn differ_only_at(was: Summaries, now: Summaries, odd: Text?) -> Bool {
+  every name: Text {
+    if odd != name {
+      was.get(name) == now.get(name) and if odd is some(uncited) { not cites(was, name, uncited) }
+    }
+  }
+}
+
+pub proof fn keeps_circles(was: Summaries, now: Summaries, odd: Text?) {
+  claim if differ_only_at(was, now, odd) {
+    every name: Text {
+      if odd != name { leads(was, name, name) == leads(now, name, name) }
+    }
+  }
+
+  if differ_only_at(was, now, odd) {
+    prove every chain: Chain {
+      if chain.names.size > 1 and odd != chain.names[0] {
+        is_path(was, chain.names) == is_path(now, chain.names)
+      }
+    } by {
+      keeps_path(was, now, odd, chain.names)
+      keeps_path(now, was, odd, chain.names)
+    }
+  }
+}
+
+proof fn keeps_path(was: Summaries, now: Summaries, odd: Text?, path: [Text]) {
+  require differ_only_at(was, now, odd), path.size > 0, odd != path[0]
+  claim if is_path(was, path) { is_path(now, path) }
+
+  if is_path(was, path) {
+    prove every at in 0..path.size { odd != path[at] }
   }
 }

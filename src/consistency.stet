@@ -1,0 +1,79 @@
+// What's true of the saved data after every change: each summary is that of its draft, and each
+// verdict is that of the summaries. main.stet has this proved for every route.
+part of state
+
+pub spec fn State.is_consistent(self) -> Bool {
+  opaque
+  @has_right_summaries() and @has_right_verdicts() and @proves_only_truths()
+}
+
+pub proof fn new_state_is_consistent() { claim State {}.is_consistent() }
+
+spec fn State.has_right_summaries(self) -> Bool {
+  every name: Text {
+    match @theorems.row(name) {
+      some(theorem) => @drafts.row(name) is some(draft) and @is_summed_up(theorem, draft)
+      none => if @drafts.row(name) is some(draft) { draft.lines.is_empty() }
+    }
+  }
+}
+
+spec fn State.is_summed_up(self, theorem: Theorem, draft: Draft) -> Bool {
+  summary = theorem.summary
+  (every name: Text { summary.cites.has(name) == cites_theorem(draft.lines, name) })
+    and summary.cites.all(name => @theorems.row(name) is not none)
+    and needs_only_cited(summary)
+    and theorem.disputed_lines == draft.lines.count(line => not line.rivals.is_empty())
+    and ((draft.lines.is_empty() and summary.progress is :no_conclusion) or any read: Proof {
+      @reads_as(theorem, draft, read) and has_progress(read, summary.progress)
+    })
+}
+
+// Whether this is the theorem as the checker should read it.
+pub spec fn State.reads_as(self, theorem: Theorem, draft: Draft, read: Proof) -> Bool {
+  theorem.statement.says(read.statement)
+    and are_steps_of(read.steps, draft.lines)
+    and @has_statements(read.steps)
+}
+
+// Whether each step that cites a theorem was given its real statement.
+pub spec fn State.has_statements(self, steps: [Step]) -> Bool {
+  every step in steps {
+    if step.reason is :theorem(name, statement) {
+      @theorems.row(name) is some(cited) and cited.statement.says(statement)
+    }
+  }
+}
+
+spec fn has_progress(read: Proof, progress: Progress) -> Bool {
+  opaque
+  checker.progress(read.steps, read.statement) returns _
+    and checker.progress(read.steps, read.statement) == progress
+}
+
+spec fn State.has_right_verdicts(self) -> Bool {
+  every name: Text {
+    match @verdicts.row(name) {
+      some(verdict) => is_right(verdict, name, @summaries(), @verdicts.contents())
+      none => @theorems.row(name) is none
+    }
+  }
+}
+
+spec fn State.proves_only_truths(self) -> Bool {
+  every name: Text {
+    if @verdicts.row(name) == :proved { @is_true(name) }
+  }
+}
+
+pub spec fn State.is_true(self, name: Text) -> Bool {
+  @theorems.contents().get(name) is some(theorem) and any statement: Formula {
+    theorem.statement.says(statement) and is_tautology(statement)
+  }
+}
+
+pub spec fn State.summaries(self) -> Summaries {
+  claim every name: Text { result.get(name) == @theorems.row(name)?.summary }
+
+  summaries_of(@theorems.contents(), @theorems.contents().keys())
+}
