@@ -1,4 +1,6 @@
 // Checks a whole proof: where each line stands, and what the theorem depends on.
+part proofs/checker
+
 import ./formula { Formula }
 import ./steps { Fault, Step, fault, is_entailed, is_in_force }
 import ./truth { is_tautology }
@@ -50,14 +52,34 @@ spec fn is_right(
   }
 }
 
+// The proofs don't know that `fault` returns, so this says that it does.
+pub spec fn has_no_fault(steps: [Step], at: Size) -> Bool {
+  at < steps.size and fault(steps, at) returns _ and fault(steps, at) is none
+}
+
 // Returns each line's standing, given the names of the theorems that are proved.
 pub fn standings(steps: [Step], proved: Set<Text>) -> List<Standing> {
   claim result.size == steps.size
   claim every at, standing in result { is_right(standing, steps, at, result[..at], proved) }
 
+  // A line is valid exactly when every step that it depends on is right, however far back.
+  claim every last, standing in result {
+    (standing is :valid) == every at, step in steps {
+      if depends_on(steps, last, at) {
+        has_no_fault(steps, at) and if step.reason is :theorem(name, _) { proved.has(name) }
+      }
+    }
+  } by {
+    validity_spreads(steps, result, proved, last)
+  }
+
   var found = List<Standing>()
   for at, step in steps {
     invariant found.size == at
+    invariant every done, standing in found {
+      (standing is not :wrong(_)) == has_no_fault(steps, done)
+    }
+
     invariant every done, standing in found {
       is_right(standing, steps, done, found[..done], proved)
     }
@@ -133,7 +155,7 @@ pub fn progress(steps: [Step], statement: Formula) -> Progress {
   // A proof is flawed exactly when its conclusion depends on a step that has a fault.
   claim if conclusion(steps, statement) is some(last) {
     (result is :flawed)
-      == any at in 0..steps.size { depends_on(steps, last, at) and fault(steps, at) is not none }
+      == any at in 0..steps.size { depends_on(steps, last, at) and not has_no_fault(steps, at) }
   }
 
   // A complete proof needs just the theorems that those steps cite.
@@ -168,6 +190,10 @@ pub fn progress(steps: [Step], statement: Formula) -> Progress {
 
     invariant every line in at..steps.size {
       if depends_on(steps, last, line) { is_used[line] }
+    }
+
+    invariant every line in at..steps.size {
+      if is_used[line] { has_no_fault(steps, line) }
     }
 
     invariant every name in needs {

@@ -9,6 +9,76 @@ pub spec fn State.is_consistent(self) -> Bool {
 
 pub proof fn new_state_is_consistent() { claim State {}.is_consistent() }
 
+// A theorem is marked proved exactly when it's on no circle, and has a conclusion that depends on
+// no faulty step and only on theorems that are marked proved. It's then true.
+pub proof fn proved_means_valid(
+  state: State,
+  name: Text,
+  theorem: Theorem,
+  draft: Draft,
+  read: Proof,
+) {
+  require state.is_consistent(),
+    state.theorems.row(name) == theorem,
+    state.drafts.row(name) == draft
+  require state.reads_as(theorem, draft, read)
+
+  claim (state.verdicts.row(name) == :proved)
+    == (state.verdicts.row(name) != :circular
+      and conclusion(read.steps, read.statement) is some(last)
+      and every at, step in read.steps {
+        if depends_on(read.steps, last, at) {
+          has_no_fault(read.steps, at)
+            and if step.reason is :theorem(cited, _) { state.verdicts.row(cited) == :proved }
+        }
+      })
+
+  claim if state.verdicts.row(name) == :proved { is_tautology(read.statement) }
+
+  prove if state.verdicts.row(name) == :proved { state.is_true(name) }
+  prove every statement: Formula {
+    if theorem.statement.says(statement) { statement == read.statement }
+  }
+
+  prove every other: Proof {
+    if state.reads_as(theorem, draft, other) { other == read }
+  } by {
+    reads_one_way(state, theorem, draft, read, other)
+  }
+
+  if not draft.lines.is_empty() {
+    prove has_progress(read, theorem.summary.progress)
+    progress_is_exact(read, theorem.summary.progress)
+    if theorem.summary.progress is :complete(needs)
+        and conclusion(read.steps, read.statement) is some(last) {
+      prove (state.verdicts.row(name) == :proved)
+        == (state.verdicts.row(name) != :circular
+          and needs.all(need => state.verdicts.row(need) == :proved))
+      prove needs.all(need => state.verdicts.row(need) == :proved) == every at, step in read.steps {
+        if depends_on(read.steps, last, at) and step.reason is :theorem(cited, _) {
+          state.verdicts.row(cited) == :proved
+        }
+      }
+    } else if conclusion(read.steps, read.statement) is some(last) {
+      prove any at, _ in read.steps {
+        depends_on(read.steps, last, at) and not has_no_fault(read.steps, at)
+      }
+    }
+  }
+}
+
+// Theorems whose lines cite each other in a circle are called circular, and so are never proved.
+pub proof fn circles_are_never_proved(state: State, circle: [Text]) {
+  require state.is_consistent(), circle.size > 1, circle[0] == circle[circle.size - 1]
+  require every at in 1..circle.size {
+    state.drafts.row(circle[at - 1]) is some(draft) and cites_theorem(draft.lines, circle[at])
+  }
+
+  claim state.verdicts.row(circle[0]) == :circular
+
+  follow(state.summaries(), circle)
+}
+
 spec fn State.has_right_summaries(self) -> Bool {
   every name: Text {
     match @theorems.row(name) {

@@ -5,16 +5,16 @@ part consistency, proofs/state
 import server/saved_state { Tx }
 import server/store
 import ./access
-import ./checker { Progress, cites_truths }
+import ./checker { Progress, cites_truths, conclusion, depends_on, has_no_fault }
 import ./collection {
-  Proof, Summaries, Summary, Truths, Verdict, differ_only_at, is_closed, is_grounded, is_right,
-  keeps_circles, needs_only_cited,
+  Proof, Summaries, Summary, Truths, Verdict, differ_only_at, follow, is_closed, is_grounded,
+  is_right, keeps_circles, needs_only_cited,
 }
 import ./draft { Draft }
 import ./formula { Formula, Source }
 import ./line { LineId, Merge, Winner, Wording }
 import ./numbering { are_steps_of }
-import ./outline { cites_theorem }
+import ./outline { cites_theorem, ids_differ }
 import ./refusal { Refusal }
 import ./steps { Step }
 import ./truth { is_tautology }

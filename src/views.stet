@@ -2,12 +2,13 @@
 import format
 import json { Json }
 import ./checker { Cause, Standing }
-import ./collection { Verdict }
+import ./collection { Proof, Verdict }
+import ./draft { Draft }
 import ./line { LineId, Link, Wording }
 import ./numbering { Numbering }
 import ./outline { leads_to_lines }
-import ./state { State }
-import ./steps { Citation, Fault }
+import ./state { State, proved_means_valid }
+import ./steps { Citation, Fault, Step }
 
 pub data TheoremView is Json {
   name: Text,
@@ -44,13 +45,49 @@ pub data WordingView is Json {
 pub data CauseView is Json { line: Int? = none, theorem: Text? = none }
 
 pub fn theorem(state: State, name: Str) -> TheoremView {
-  (statement, draft) = (state.theorem(name).statement, state.draft(name))
-  steps = state.steps(draft)
-  proved = Set.of(draft.cited_theorems().filter(cited => state.verdict(cited) is :proved))
-  numbering = Numbering(draft.lines)
+  claim if succeeds { state.verdicts.row(name) == result.status }
 
+  // The status agrees with the lines that are shown beside it, which are checked afresh.
+  claim if succeeds and state.is_consistent() and result.status is not :circular {
+    (result.status is :proved)
+      == (result.conclusion is some(number) and result.lines.get(number - 1)?.status == "valid")
+  }
+
+  (row, draft) = (state.theorem(name), state.draft(name))
+  read = Proof { steps: state.steps(draft), statement: row.statement.formula() }
+  proved = Set.of(draft.cited_theorems().filter(cited => state.verdict(cited) is :proved))
+  standings = checker.standings(read.steps, proved)
+  conclusion = checker.conclusion(read.steps, read.statement)
+  verdict = state.verdict(name)
+
+  prove every step in read.steps {
+    if step.reason is :theorem(cited, _) {
+      proved.has(cited) == (state.verdicts.row(cited) == :proved)
+    }
+  }
+
+  prove if state.is_consistent() and verdict is not :circular {
+    (verdict is :proved) == (conclusion is some(last) and standings[last] is :valid)
+  } by {
+    proved_means_valid(state, name, row, draft, read)
+  }
+
+  TheoremView {
+    name,
+    statement: row.statement.text,
+    status: verdict,
+    conclusion: conclusion.map(at => at + 1),
+    lines: line_views(draft, read.steps, standings),
+  }
+}
+
+fn line_views(draft: Draft, steps: [Step], standings: [Standing]) -> List<LineView> {
+  claim result.size == standings.size
+  claim every at, shown in result { (shown.status == "valid") == (standings[at] is :valid) }
+
+  numbering = Numbering(draft.lines)
   var lines = List<LineView>()
-  for at, standing in checker.standings(steps, proved) {
+  for at, standing in standings {
     line = draft.lines[at]
     lines.push(LineView {
       id: line.id,
@@ -68,8 +105,7 @@ pub fn theorem(state: State, name: Str) -> TheoremView {
     })
   }
 
-  conclusion = checker.conclusion(steps, statement.formula()).map(at => at + 1)
-  TheoremView { name, statement: statement.text, status: state.verdict(name), conclusion, lines }
+  lines
 }
 
 fn wording_view(wording: Wording, numbering: Numbering) -> WordingView {

@@ -83,3 +83,33 @@ proof fn keeps_others(was: State, now: State, gone: Text) {
     }
   }
 }
+
+proof fn reads_one_way(state: State, theorem: Theorem, draft: Draft, one: Proof, other: Proof) {
+  require state.reads_as(theorem, draft, one), state.reads_as(theorem, draft, other)
+  claim one == other
+
+  prove ids_differ(draft.lines)
+  prove every at, step in one.steps { step.citations() == other.steps[at].citations() }
+  prove every at, step in one.steps { step == other.steps[at] }
+}
+
+proof fn progress_is_exact(read: Proof, progress: Progress) {
+  require has_progress(read, progress)
+  claim (progress is :complete(_))
+    == (conclusion(read.steps, read.statement) is some(last) and every at in 0..read.steps.size {
+      if depends_on(read.steps, last, at) { has_no_fault(read.steps, at) }
+    })
+
+  claim if progress is :complete(needs) and conclusion(read.steps, read.statement) is some(last) {
+    (every at, step in read.steps {
+      if depends_on(read.steps, last, at) and step.reason is :theorem(name, _) { needs.has(name) }
+    })
+      and every name in needs {
+        any at, step in read.steps {
+          depends_on(read.steps, last, at) and step.reason is :theorem(cited, _) and cited == name
+        }
+      }
+  }
+
+  prove checker.progress(read.steps, read.statement) == progress
+}
