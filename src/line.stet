@@ -151,6 +151,13 @@ pub fn Line.settle(edit self, seen: Int, winner: Winner) {
     seen == old @version and @version > seen and @rivals.is_empty()
   }
 
+  // A maintainer who has seen every rival can choose any of them.
+  claim if seen == old @version
+      and not (old @rivals).is_empty()
+      and (if winner is :rival(number) { 1 <= number <= (old @rivals).size }) {
+    succeeds
+  }
+
   claim if succeeds and winner is :current { @wording == old @wording }
   claim if succeeds and winner is :rival(number) { (old @rivals).get(number - 1) == @wording }
 
