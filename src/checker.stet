@@ -211,6 +211,13 @@ pub fn progress(steps: [Step], statement: Formula) -> Progress {
     if fault(steps, at) is not none { return :flawed }
     if steps[at].reason is :theorem(name, _) { needs.push_unique(name) }
     for citation in steps[at].citations() { is_used[citation.line] = true }
+
+    // This line is as true as those that it cites, which are now among the ones left to show.
+    prove if cites_truths(steps, needs) and every line in 0..at {
+      if is_used[line] { is_entailed(steps, line) }
+    } {
+      is_entailed(steps, at)
+    }
   }
 
   prove every assumption in 0..steps.size { not is_in_force(steps, assumption, last) }

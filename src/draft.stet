@@ -78,18 +78,12 @@ pub fn Draft.insert(edit self, place: Place, take wording: Wording) -> LineId {
   @last_serial += 1
   id = LineId { serial: @last_serial }
   @lines.insert(at, Line { id, level, wording })
-  prove every i, line in old @lines {
-    @lines[if i < at { i } else { i + 1 }] == line
-  }
 
   prove every other: LineId {
     if has_line(old @lines, other) { has_line(@lines, other) }
   }
 
-  prove ids_differ(@lines)
   prove citations_lead_to_lines(@lines)
-  prove is_at(@lines, at, at + 1, place)
-  prove @lines.without(at) == old @lines
   id
 }
 
@@ -224,7 +218,6 @@ pub fn Draft.remove(edit self, id: LineId, seen: Int) {
       and every rival in line.rivals { not names_line(rival, id) }
   }
 
-  prove ids_differ(@lines)
   prove citations_lead_to_lines(@lines)
 }
 

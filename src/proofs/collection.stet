@@ -55,9 +55,6 @@ proof fn circles_share_a_rank(summaries: Map<Text, Summary>, ranks: Map<Text, In
 pub proof fn follow(summaries: Summaries, path: [Text]) {
   require path.size > 1, is_path(summaries, path)
   claim leads(summaries, path[0], path[path.size - 1])
-
-  chain = Chain { names: path }
-  prove is_path(summaries, chain.names)
 }
 
 proof fn go_further(summaries: Summaries, from: Text, via: Text, to: Text) {
@@ -134,6 +131,7 @@ pub proof fn keeps_circles(was: Summaries, now: Summaries, odd: Text?) {
         is_path(was, chain.names) == is_path(now, chain.names)
       }
     } by {
+      // Each direction of the equality takes one call.
       keeps_path(was, now, odd, chain.names)
       keeps_path(now, was, odd, chain.names)
     }

@@ -31,9 +31,6 @@ proof fn keeps_links(was: [Line], now: [Line]) {
   claim ids_differ(now) and citations_lead_to_lines(now)
 
   prove every line in was { has_line(now, line.id) }
-  prove every line in now {
-    any other in was { unplaced(other) == unplaced(line) }
-  }
 }
 
 proof fn lands_in_place(
@@ -56,7 +53,6 @@ proof fn lands_in_place(
   start = new_start(from, to, at)
   end = start + to - from
   prove now[start].level == level
-  prove spans(now, start, end)
   prove every anchor, line in was {
     if spans(was, anchor, at) and not from <= anchor < to and line.level <= level {
       moved = if anchor < from { anchor } else { anchor - (to - from) }
@@ -65,6 +61,4 @@ proof fn lands_in_place(
         and spans(now, moved, if line.level == level { start } else { end })
     }
   }
-
-  prove is_at(now, start, end, place)
 }

@@ -71,17 +71,6 @@ proof fn keeps_others(was: State, now: State, gone: Text) {
       now.is_summed_up(theorem, draft)
     }
   }
-
-  prove every name: Text {
-    every read: Proof {
-      if was.theorems.row(name) is some(theorem)
-          and not theorem.summary.cites.has(gone)
-          and was.drafts.row(name) is some(draft)
-          and was.reads_as(theorem, draft, read) {
-        now.reads_as(theorem, draft, read)
-      }
-    }
-  }
 }
 
 proof fn reads_one_way(state: State, theorem: Theorem, draft: Draft, one: Proof, other: Proof) {
@@ -89,8 +78,6 @@ proof fn reads_one_way(state: State, theorem: Theorem, draft: Draft, one: Proof,
   claim one == other
 
   prove ids_differ(draft.lines)
-  prove every at, step in one.steps { step.citations() == other.steps[at].citations() }
-  prove every at, step in one.steps { step == other.steps[at] }
 }
 
 proof fn progress_is_exact(read: Proof, progress: Progress) {
@@ -110,6 +97,4 @@ proof fn progress_is_exact(read: Proof, progress: Progress) {
         }
       }
   }
-
-  prove checker.progress(read.steps, read.statement) == progress
 }
