@@ -14,7 +14,7 @@ import ./draft { Draft }
 import ./formula { Formula, Source }
 import ./line { LineId, Merge, Winner, Wording }
 import ./numbering { are_steps_of }
-import ./outline { cites_theorem, ids_differ }
+import ./outline { cites_theorem }
 import ./refusal { Refusal }
 import ./steps { Step }
 import ./truth { is_tautology }

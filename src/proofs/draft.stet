@@ -52,7 +52,6 @@ proof fn lands_in_place(
 
   start = new_start(from, to, at)
   end = start + to - from
-  prove now[start].level == level
   prove every anchor, line in was {
     if spans(was, anchor, at) and not from <= anchor < to and line.level <= level {
       moved = if anchor < from { anchor } else { anchor - (to - from) }

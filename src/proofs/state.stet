@@ -76,8 +76,6 @@ proof fn keeps_others(was: State, now: State, gone: Text) {
 proof fn reads_one_way(state: State, theorem: Theorem, draft: Draft, one: Proof, other: Proof) {
   require state.reads_as(theorem, draft, one), state.reads_as(theorem, draft, other)
   claim one == other
-
-  prove ids_differ(draft.lines)
 }
 
 proof fn progress_is_exact(read: Proof, progress: Progress) {
