@@ -73,19 +73,38 @@ From tightest to loosest, the connectives are `~`, `&`, `|` and `->`, which grou
 A line is `valid`, or `wrong` with its `mistake`, or `unsupported` with the wrong line or unproved theorem that it `rests_on`. A theorem is `proved`, `unfinished` (no line concludes it), `flawed` (its conclusion is wrong or rests on a wrong line), `waiting` (on another theorem) or `circular`.
 
 ## What's proved
-- When the checker marks a theorem proved, no step that it depends on has a mistake, and the theorems that those steps cite are marked proved too.
+The proofs take the parser's word for what a formula's text means, and the store's for its tables. They say nothing of a call that panics, which saves nothing.
+
+**Of the saved data, after every change by any route** (src/consistency.stet, and the claim in src/main.stet):
+- A theorem is marked proved exactly when it isn't circular, its saved proof has a conclusion, no step that the conclusion depends on has a mistake, and the theorems that those steps cite are marked proved too.
 - Such a theorem is true in every row of its truth table.
-- A step that the checker accepts relies on no assumption from a block that has closed.
-- A line is valid exactly when the checker finds no mistake in it and all that it cites is valid or proved. It's wrong only for a mistake of its own, and an unsupported line points to a line that's wrong or a theorem that isn't proved.
-- A move changes only the lines' order and nesting, so each cites the same ids as before.
-- A rewrite never replaces a wording that its author hasn't seen, or one that's disputed. Unless it's refused, it's kept as the line's wording or as a rival. A settlement leaves the chosen wording, and is refused if the line has changed since the maintainer looked.
+- Every theorem's status is the one that its saved proof and the others' statuses call for, so none is out of date. Its list of cited theorems has just those that its lines cite, they all exist, and its count of disputed lines is right.
+- Unless a theorem is circular, the status that's shown with its proof is `proved` exactly when its conclusion is shown as `valid`. This stops short of the JSON.
+
+These hold of data that starts empty. Nothing checks them as the server runs, so they can't vouch for files that were changed some other way. The part about circles rests on a check at run time, below.
+
+**Of the checker:**
+- A step that it accepts relies on no assumption from a block that has closed.
+- A step has a mistake only if it cites a line or a block that it may not, doesn't fit its rule, or is no instance of the theorem that it cites. Each rule accepts the step in the table above, and none leads from true premises to a false conclusion.
+- A line is valid exactly when no step that it depends on has a mistake or cites a theorem that isn't proved. It's wrong only for a mistake of its own. An unsupported line points to a wrong line or an unproved theorem that it does rest on.
+
+**Of edits** (src/draft.stet, src/line.stet and src/numbering.stet):
+- A proof is always well formed: its lines' ids differ, every citation leads to a line, even a rival's, and only an assumption has lines inside it. A proof never gives out an id twice.
+- Numbering turns each citation into the position of the very line that it names.
+- An insertion puts its line where it was asked to, and changes no other. A move does that for a line and its whole block, and changes only their order and nesting, so each line cites the same ids as before.
+- A proof refuses an insertion or a move only if it names a missing line, puts a line inside one that isn't an assumption, moves a block into itself or would pass 1,000 lines.
+- A rewrite never replaces a wording that its author hasn't seen, or one that's disputed. Unless it's refused, it's kept as the line's wording or as a rival. A settlement leaves the chosen wording, and is refused if the line has changed since the maintainer looked. Neither changes another line.
+- A removal takes out just its line, and only if that's undisputed, at the version that was given, and has no lines inside it.
 
 ## What's checked at run time
-- No theorem on a circle of citations is marked proved. That's proved from an ordering of the theorems, which is checked on every call.
+- A theorem is called circular exactly when citations lead from it back to itself, so no theorem on a circle is marked proved. That's proved from the graph library's order and grouping of the theorems, which are checked on every recheck.
 - Every change is checked for three rules: a statement never changes, only a contributor edits a proof, and only a maintainer settles a dispute.
+- A saved proof is checked to be well formed as it's read from the disk.
 
 ## What's only tested
-- All that feeds the checker or uses its answer: reading formulas, placing lines, turning ids into numbers, listing the theorems that a proof cites, rechecking after each edit, and the replies. Random insertions, moves and rewrites are compared with a plain model.
-- That each rule accepts the steps in the table and no others, and so that a correct proof is marked proved.
-- Removing lines and theorems, the roles, edits that race, and that an acknowledged edit survives a crash or a failing disk.
+- Reading formulas, including every one with up to four connectives.
+- That each rule accepts no step but those in the table, and takes its citations in either order.
+- That a route makes the edit that it was sent and saves it, and the rest of each reply, including the list of theorems. Below the routes, random edits are compared with a plain model (src/model.tests). They use every rule and several statements, insert, move, rewrite and remove lines, make rivals and settle them, and remove theorems and state them again.
+- That a rival can't win once the theorem that it cites has been removed, and that other removals, rewrites and settlements are accepted when they should be.
+- The roles, the other limits, edits that race, and that an acknowledged edit survives a crash or a failing disk.
 - The largest sizes, in test/run.stet and slow/largest.stet. An edit to the largest proof takes about 0.1 s, and so does a recheck of the largest collection.
