@@ -30,7 +30,7 @@ pub type Draft {
   // Only an assumption has lines inside it, whichever rivals win.
   claim is_nested(@lines) and rivals_keep_kind(@lines)
 
-  // No id is given out twice, even after its line or its theorem has been removed.
+  // No id is given out twice, even after its line is removed or the draft is cleared.
   claim every method { @last_serial >= old @last_serial }
 
 pub Draft is store.Row
