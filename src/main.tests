@@ -62,6 +62,18 @@ test "a member may contribute only while a maintainer allows it" with scenarios 
   })
 }
 
+test "a member whose name looks like an email address can be given a role" with scenarios {
+  with_server(() => {
+    name = each("ann@uni.edu", "ann@logic")
+    ann = reader(name)
+    expect set_role(founder(), name, "contributor") == 204
+    expect state_theorem(ann, "one", "A -> A").status() == 201
+
+    expect set_role(founder(), name, "reader") == 204
+    expect state_theorem(ann, "two", "A -> A").status() == 403
+  })
+}
+
 test "a member who has logged out can't read" with scenarios {
   with_server(() => {
     ann = reader("ann")
