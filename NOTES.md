@@ -26,5 +26,6 @@ SPEC.md is a short brief. These are the readings that the owner may want to over
 - A rewrite can't turn an assumption into a step, or a step into an assumption.
 - A line can't be removed if it's disputed, has changed since the given version, has lines in its block, or is cited by another line or that line's rival.
 - A rival that cites a theorem which has since been removed can't win, even if another theorem has taken that name.
+- A member's name is whatever they chose on joining. One that looks like an email address is a name like any other, and isn't checked to be theirs.
 - A maintainer can change the role of anyone who isn't a maintainer. Only the first maintainer, from the settings, can demote the others. Accounts can't be deleted.
 - Limits: 5,000 theorems; 1,000 lines and 50 cited theorems in a proof; 3 citations and 10 rivals for a line; 500 bytes in a formula. A theorem's name is up to 64 lower-case letters, digits and hyphens. An atom is an ASCII letter and then any letters, digits and underscores.

@@ -37,7 +37,8 @@ data NewRole is Json { role: Role }
 // be demoted.
 fn set_role(caller: Maintainer, request: Request, member: Str, new: NewRole) -> Response {
   database.write(request, caller, (_, tx) => {
-    id = error.found(tx.members.by_name(member)).id
+    // `by_name` would miss a name with an @, as an unconfirmed address. No name is confirmed here.
+    id = error.found(tx.members.any_by_name(member)).id
     members.set_role(edit tx, id, new.role.rank, members.as_staff(caller), database)
     http.empty(204)
   })
