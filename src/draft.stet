@@ -4,7 +4,7 @@ part proofs/draft
 
 import json { Json }
 import server/store
-import ./line { Line, LineId, Merge, Winner, Wording, names_line }
+import ./line { Line, LineId, Merge, Winner, Wording, has_kept, names_line }
 import ./outline {
   changes_only, cites_theorem, citations_lead_to_lines, deepest_at, has_line, has_place, ids_differ,
   is_at, is_carried, is_linked, is_moved, is_nested, is_shifted, leads_to_lines, rivals_keep_kind,
@@ -176,6 +176,15 @@ pub fn Draft.rewrite(edit self, id: LineId, seen: Int, wording: Wording) -> Merg
     }
   }
 
+  // No rewrite is lost, and whoever hasn't seen it can't pass for having done so.
+  claim if succeeds {
+    any at, line in old @lines {
+      line.id == id
+        and has_kept(@lines[at], wording, result)
+        and (@lines[at] == line or @lines[at].version > line.version)
+    }
+  }
+
   at = located(@lines, id)
   check_links(@lines, wording)
   merge = @lines[at].rewrite(seen, wording)
@@ -187,6 +196,20 @@ pub fn Draft.rewrite(edit self, id: LineId, seen: Int, wording: Wording) -> Merg
 
 pub fn Draft.settle(edit self, id: LineId, seen: Int, winner: Winner) {
   claim changes_only(old @lines, @lines, id)
+
+  // The line was as the maintainer saw it, and is left with just the wording that they chose.
+  claim if succeeds {
+    any at, line in old @lines {
+      line.id == id
+        and line.version == seen
+        and @lines[at].version > seen
+        and @lines[at].rivals.is_empty()
+        and match winner {
+          :current => @lines[at].wording == line.wording
+          :rival(number) => line.rivals.get(number - 1) == @lines[at].wording
+        }
+    }
+  }
 
   at = located(@lines, id)
   @lines[at].settle(seen, winner)

@@ -101,6 +101,21 @@ fn Wording.is_same_offer(self, other: Wording) -> Bool {
 
 pub type Merge = merged | disputed
 
+// Whether the line has the rewrite's formula and reason where its author was told that they went.
+pub spec fn has_kept(line: Line, sent: Wording, merge: Merge) -> Bool {
+  match merge {
+    :merged => says_the_same(line.wording, sent)
+    :disputed => any rival in line.rivals {
+      says_the_same(rival, sent) and rival.cited_edition == sent.cited_edition
+    }
+  }
+}
+
+// The claims don't use `agrees_with`, since a slip in it would lose rewrites and leave them true.
+spec fn says_the_same(kept: Wording, sent: Wording) -> Bool {
+  kept.justification == sent.justification and kept.source.formula() == sent.source.formula()
+}
+
 // `seen` is the version that the author started from. While a line is disputed, every rewrite joins
 // the dispute, or a contributor could win one by sending theirs again.
 pub fn Line.rewrite(edit self, seen: Int, wording: Wording) -> Merge {
@@ -110,8 +125,7 @@ pub fn Line.rewrite(edit self, seen: Int, wording: Wording) -> Merge {
 
   // No rewrite is lost: it's the line's wording or among its rivals, and earlier rivals stay.
   claim (old @rivals).is_prefix_of(@rivals)
-  claim if succeeds and result is :merged { @wording.agrees_with(wording) }
-  claim if succeeds and result is :disputed { @rivals.any(rival => rival.is_same_offer(wording)) }
+  claim if succeeds { has_kept(self, wording, result) }
 
   // A rewrite that competes with nothing takes effect.
   claim if seen == old @version
