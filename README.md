@@ -81,7 +81,7 @@ The proofs take the parser's word for what a formula's text means, and the store
 - Every theorem's status is the one that its saved proof and the others' statuses call for, so none is out of date. Its list of cited theorems has just those that its lines cite, they all exist, and its count of disputed lines is right.
 - Unless a theorem is circular, the status that's shown with its proof is `proved` exactly when its conclusion is shown as `valid`. This stops short of the JSON.
 
-These hold of data that starts empty. Nothing checks them as the server runs, so they can't vouch for files that were changed some other way. The part about circles rests on a check at run time, below.
+These hold of data that starts empty. Nothing checks them as the server runs, so they can't vouch for files that were changed some other way, or for verdicts that were saved by a release with other rules of inference. The part about circles rests on a check at run time, below.
 
 **Of the checker:**
 - A step that it accepts relies on no assumption from a block that has closed.
@@ -92,7 +92,7 @@ These hold of data that starts empty. Nothing checks them as the server runs, so
 - A proof is always well formed: its lines' ids differ, every citation leads to a line, even a rival's, and only an assumption has lines inside it. A proof never gives out an id twice.
 - Numbering turns each citation into the position of the very line that it names.
 - An insertion puts its line where it was asked to, and changes no other. A move does that for a line and its whole block, and changes only their order and nesting, so each line cites the same ids as before.
-- A proof refuses an insertion or a move only if it names a missing line, puts a line inside one that isn't an assumption, moves a block into itself or would pass 1,000 lines.
+- A proof refuses an insertion or a move only if it names a missing line, puts a line inside one that isn't an assumption, places a line by itself or in its own block, or would pass 1,000 lines. The server also refuses a line that cites a missing theorem, or a 51st one.
 - A rewrite never replaces a wording that its author hasn't seen, or one that's disputed. Unless it's refused, it's kept as the line's wording or as a rival. A settlement leaves the chosen wording, and is refused if the line has changed since the maintainer looked. Neither changes another line.
 - A removal takes out just its line, and only if that's undisputed, at the version that was given, and has no lines inside it.
 
