@@ -18,6 +18,7 @@ pub type Draft {
   pub readonly lines: List<Line> = [],
   last_serial: Size = 0,
   pub readonly edition: Size = 0,  // how many theorems of this name have been removed
+  pub readonly version: Int = 1,   // the theorem's, which carries on in the next one of this name
 }
   claim @lines.size <= max_lines
 
@@ -78,6 +79,7 @@ pub fn Draft.insert(edit self, place: Place, take wording: Wording) -> LineId {
   @last_serial += 1
   id = LineId { serial: @last_serial }
   @lines.insert(at, Line { id, level, wording })
+  @version += 1
 
   prove every other: LineId {
     if has_line(old @lines, other) { has_line(@lines, other) }
@@ -113,6 +115,7 @@ pub fn Draft.move(edit self, id: LineId, place: Place) {
 
   Slot { at, level } = slot(@lines, place)
   carry(edit @lines, from, to, at, level - @lines[from].level)
+  @version += 1
   proof keeps_links(old @lines, @lines)
   proof lands_in_place(old @lines, from, to, @lines, at, level, place)
 }
@@ -187,7 +190,9 @@ pub fn Draft.rewrite(edit self, id: LineId, seen: Int, wording: Wording) -> Merg
 
   at = located(@lines, id)
   check_links(@lines, wording)
+  line_version = @lines[at].version
   merge = @lines[at].rewrite(seen, wording)
+  if @lines[at].version != line_version { @version += 1 }
   prove every line in old @lines { has_line(@lines, line.id) }
   prove ids_differ(@lines)
   prove citations_lead_to_lines(@lines)
@@ -213,6 +218,7 @@ pub fn Draft.settle(edit self, id: LineId, seen: Int, winner: Winner) {
 
   at = located(@lines, id)
   @lines[at].settle(seen, winner)
+  @version += 1
 }
 
 // Removes a line that nothing else depends on, if it's still as the caller saw it.
@@ -234,6 +240,7 @@ pub fn Draft.remove(edit self, id: LineId, seen: Int) {
   if @lines.any(other => other.id != id and other.cites(id)) { fail Refusal.line_is_cited }
 
   _ = @lines.remove(at)
+  @version += 1
   prove every line in old @lines { line.id == id or has_line(@lines, line.id) }
   prove every line in @lines {
     line.id != id
@@ -247,6 +254,7 @@ pub fn Draft.remove(edit self, id: LineId, seen: Int) {
 pub fn Draft.clear(edit self) {
   @lines.clear()
   @edition += 1
+  @version += 1
 }
 
 pub fn Draft.rival(self, id: LineId, number: Int) -> Wording? {

@@ -124,6 +124,10 @@ fn status_of(client: TestClient, name: Str) -> Text {
   client.get("/theorems/{name}").text_at("status")
 }
 
+fn version_of(client: TestClient, name: Str) -> Int {
+  client.get("/theorems/{name}").int_at("version")
+}
+
 // One field of each line.
 fn column(client: TestClient, name: Str, field: Str) -> List<Text> {
   shown = client.get("/theorems/{name}")
@@ -304,6 +308,40 @@ test "removing the line that closes a circle proves its theorems again" with sce
 
     expect ann.delete("/theorems/swap/lines/L6?version=1").status() == 204
     expect status_of(ann, "swap") == "proved" and status_of(ann, "again") == "proved"
+  })
+}
+
+test "a theorem's version rises with each edit to its proof, and with nothing else" with scenarios {
+  with_server(() => {
+    (ann, mo) = (contributor("ann"), founder())
+    var version = state_theorem(ann, "u", "A -> A").int_at("version")
+    expect version >= 1 and version_of(ann, "u") == version
+
+    for step in 0..12 {
+      (reply, status, rises) = match step {
+        0 => (insert(ann, "u", "A", "repeat"), 201, true)
+        1 => (insert(ann, "u", "B", "repeat"), 201, true)
+        2 => (move(ann, "u", "L2", "before L1"), 200, true)
+        3 => (rewrite(ann, "u", "L2", 1, "C", "repeat"), 200, true)
+        4 => (rewrite(ann, "u", "L2", 1, "C", "repeat"), 200, false)
+        5 => (rewrite(ann, "u", "L2", 1, "D", "repeat"), 202, true)
+        6 => (rewrite(ann, "u", "L2", 1, "D", "repeat"), 202, false)
+        7 => (settle(mo, "u", "L2", 3, `"current"`), 200, true)
+        8 => (ann.delete("/theorems/u/lines/L1?version=1"), 204, true)
+        9 => (insert(ann, "u", "A", "repeat L99"), 409, false)
+        10 => (insert(ann, "u", "A", "theorem missing"), 409, false)
+        else => (state_theorem(ann, "v", "B"), 201, false)
+      }
+
+      now = version_of(ann, "u")
+      expect reply.status() == status and if rises { now > version } else { now == version }
+      expect ann.get("/theorems").int_at("theorems.0.version") == now
+      version = now
+    }
+
+    kill()
+    start([])
+    expect version_of(ann, "u") == version
   })
 }
 

@@ -45,6 +45,10 @@ pub fn State.draft(self, name: Str) -> Draft {
   @drafts.get(name) else panic("every theorem has a draft")
 }
 
+pub fn State.version(self, name: Str) -> Int {
+  @drafts.read(name, draft => draft.version) else panic("every theorem has a draft")
+}
+
 pub fn State.verdict(self, name: Str) -> Verdict {
   @verdicts.get(name) else panic("every theorem has a verdict")
 }
@@ -75,7 +79,7 @@ pub fn State.remove_theorem(edit self, name: Str) {
   @theorems.remove(name)
   @verdicts.remove(name)
 
-  // The empty draft stays, so that a new theorem of this name doesn't use the same line ids.
+  // The empty draft stays, so that a new theorem of this name repeats no line id and no version.
   _ = @drafts.update(name, draft => draft.clear())
   proof keeps_circles((old self).summaries(), @summaries(), name)
   prove every other: Text {

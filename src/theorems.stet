@@ -33,6 +33,7 @@ data Listed is Json {
   name: Text,
   statement: Text,
   status: Verdict,
+  version: Int,
   cites: List<Text>,
   disputed_lines: Int,
 }
@@ -47,6 +48,7 @@ fn list(_: Reader, request: Request, wanted: Wanted) -> Listing {
         name,
         statement: theorem.statement.text,
         status: state.verdict(name),
+        version: state.version(name),
         cites: theorem.summary.cites,
         disputed_lines: theorem.disputed_lines,
       }

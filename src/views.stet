@@ -14,6 +14,7 @@ pub data TheoremView is Json {
   name: Text,
   statement: Text,
   status: Verdict,
+  version: Int,
   conclusion: Int?,
   lines: List<LineView>,
 }
@@ -76,6 +77,7 @@ pub fn theorem(state: State, name: Str) -> TheoremView {
     name,
     statement: row.statement.text,
     status: verdict,
+    version: draft.version,
     conclusion: conclusion.map(at => at + 1),
     lines: line_views(draft, read.steps, standings),
   }
