@@ -345,6 +345,63 @@ test "a theorem's version rises with each edit to its proof, and with nothing el
   })
 }
 
+fn remove_theorem(client: TestClient, name: Str, version: Int) -> Reply {
+  client.delete("/theorems/{name}?version={version}")
+}
+
+fn is_out_of_date(reply: Reply) -> Bool {
+  reply.status() == 409 and reply.text_at("error") == "out_of_date"
+}
+
+// Proves a theorem whose statement is `A -> A`.
+fn prove_same(client: TestClient, name: Str) {
+  expect insert(client, name, "A", "assume").status() == 201
+  expect insert(client, name, "A -> A", "implies_intro L1-L1").status() == 201
+}
+
+test "a removal spares lines that the maintainer hasn't seen, and a new theorem of that name"
+    with scenarios {
+  with_server(() => {
+    (ann, max) = (contributor("ann"), member("max", "maintainer"))
+    _ = state_theorem(ann, "t", "A -> A")
+    empty = version_of(max, "t")
+    prove_same(ann, "t")
+    expect is_out_of_date(remove_theorem(max, "t", empty))
+    expect max.delete("/theorems/t").status() == 400
+    expect status_of(max, "t") == "proved" and column(max, "t", "id") == ["L1", "L2"]
+
+    proved = version_of(max, "t")
+    expect proved > empty and is_out_of_date(remove_theorem(max, "t", proved + 1))
+    expect remove_theorem(max, "t", proved).status() == 204
+    expect remove_theorem(max, "t", proved).status() == 404
+
+    restated = state_theorem(ann, "t", "B | ~B").int_at("version")
+    expect restated > proved
+    for _ in 0..2 {
+      for late in [empty, proved] { expect is_out_of_date(remove_theorem(max, "t", late)) }
+      expect version_of(max, "t") == restated
+      kill()
+      start([])
+    }
+  })
+}
+
+test "a cited theorem's version is its own, and is checked before its citations" with scenarios {
+  with_server(() => {
+    (ann, mo) = (contributor("ann"), founder())
+    _ = state_theorem(ann, "a", "A -> A")
+    prove_same(ann, "a")
+    prove_by(ann, "b", "B -> B", "a")
+    (a_version, b_version) = (version_of(mo, "a"), version_of(mo, "b"))
+    expect status_of(mo, "b") == "proved"
+
+    _ = rewrite(ann, "a", "L2", 1, "A -> A", "repeat L1")
+    expect status_of(mo, "b") == "waiting" and version_of(mo, "b") == b_version
+    expect is_out_of_date(remove_theorem(mo, "a", a_version))
+    expect remove_theorem(mo, "a", version_of(mo, "a")).text_at("error") == "theorem_is_cited"
+  })
+}
+
 test "a maintainer can remove a theorem once no other cites it" with scenarios {
   with_server(() => {
     (ann, mo) = (contributor("ann"), member("mo", "maintainer"))
