@@ -79,6 +79,21 @@ pub proof fn circles_are_never_proved(state: State, circle: [Text]) {
   follow(state.summaries(), circle)
 }
 
+// A name's version never falls, and rises if its theorem changes or is removed. So whoever has read
+// a theorem at its current version has seen all that's in it.
+pub spec fn State.has_versions_after(self, was: State) -> Bool {
+  opaque
+  every name: Text {
+    if was.drafts.row(name) is some(earlier) {
+      @drafts.row(name) is some(later)
+        and later.version >= earlier.version
+        and if later.version == earlier.version and was.theorems.row(name) is some(theorem) {
+          later.lines == earlier.lines and @theorems.row(name)?.statement == theorem.statement
+        }
+    }
+  }
+}
+
 spec fn State.has_right_summaries(self) -> Bool {
   every name: Text {
     match @theorems.row(name) {

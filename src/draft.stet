@@ -34,6 +34,9 @@ pub type Draft {
   // No id is given out twice, even after its line is removed or the draft is cleared.
   claim every method { @last_serial >= old @last_serial }
 
+  // No two states of a proof share a version.
+  claim every method { @version > old @version or self == old self }
+
 pub Draft is store.Row
 
 pub type Place =

@@ -8,7 +8,7 @@ import ./collection { Verdict }
 import ./draft { Place }
 import ./line { LineId, Winner }
 import ./refusal { reported }
-import ./requests { Name, SentWording }
+import ./requests { Name, Seen, SentWording, Version }
 import ./state { database, State }
 import ./views { LineView }
 
@@ -39,7 +39,6 @@ fn move(by: Contributor, request: Request, name: Name, id: LineId, sent: Move) -
   }))
 }
 
-type Version = Int where it >= 1
 data Rewrite is Json { version: Version, wording: format.Flat<SentWording> }
 
 // A rewrite that competes with another is kept for a maintainer, and gets 202.
@@ -50,8 +49,6 @@ fn rewrite(by: Contributor, request: Request, name: Name, id: LineId, sent: Rewr
     edited(if merge is :disputed { 202 } else { 200 }, state, name, id)
   }))
 }
-
-data Seen is http.Query { version: Version }
 
 fn remove(by: Contributor, request: Request, name: Name, id: LineId, seen: Seen) -> Response {
   database.write(request, by.caller, (state, _) => reported(() => {

@@ -19,6 +19,9 @@ claim before State.rules(was, now, _) {
   if was.is_consistent() { now.is_consistent() }
 }
 
+// Nor can any route change or remove a theorem and leave its version as it was.
+claim before State.rules(was, now, _) { now.has_versions_after(was) }
+
 fn add_routes(edit router: http.Router<Text>) {
   accounts.add_routes(edit router)
   theorems.add_routes(edit router)

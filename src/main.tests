@@ -407,13 +407,14 @@ test "a maintainer can remove a theorem once no other cites it" with scenarios {
     (ann, mo) = (contributor("ann"), member("mo", "maintainer"))
     prove_by(ann, "itself", "A", "itself")
     prove_by(ann, "other", "A", "itself")
-    expect ann.delete("/theorems/other").status() == 403
-    expect mo.delete("/theorems/itself").text_at("error") == "theorem_is_cited"
+    expect remove_theorem(ann, "other", version_of(ann, "other")).status() == 403
+    version = version_of(mo, "itself")
+    expect remove_theorem(mo, "itself", version).text_at("error") == "theorem_is_cited"
 
     // A rival's citation doesn't hold a theorem back, so that rival can no longer win.
     _ = rewrite(ann, "other", "L1", 1, "A", "repeat")
     expect rewrite(ann, "other", "L1", 1, "A", "theorem itself").status() == 202
-    expect mo.delete("/theorems/itself").status() == 204
+    expect remove_theorem(mo, "itself", version).status() == 204
     expect mo.get("/theorems/itself").status() == 404
     expect settle(mo, "other", "L1", 3, `{"rival":1}`).text_at("error") == "unknown_theorem"
     expect settle(mo, "other", "L1", 3, `"current"`).status() == 200
@@ -427,7 +428,7 @@ test "a rival that cites a removed theorem can't win once its name is used again
     _ = insert(ann, "other", "B", "repeat")
     _ = rewrite(ann, "other", "L1", 1, "A", "repeat")
     expect rewrite(ann, "other", "L1", 1, "A", "theorem lemma").status() == 202
-    expect mo.delete("/theorems/lemma").status() == 204
+    expect remove_theorem(mo, "lemma", version_of(mo, "lemma")).status() == 204
     expect state_theorem(ann, "lemma", "B -> B").status() == 201
     expect settle(mo, "other", "L1", 3, `{"rival":1}`).status() == 409
 
@@ -464,7 +465,7 @@ test "an edit meant for a removed theorem doesn't land in a new one of that name
   with_server(() => {
     ann = contributor("ann")
     prove_swap(ann)
-    expect founder().delete("/theorems/swap").status() == 204
+    expect remove_theorem(founder(), "swap", version_of(ann, "swap")).status() == 204
     expect insert(ann, "swap", "C", "assume").status() == 404
 
     expect state_theorem(ann, "swap", "C | D -> D | C").int_at("lines.size") == 0
@@ -503,6 +504,23 @@ test "of three rewrites that are sent at once, one is merged and two are kept" w
     shown = clients[0].get("/theorems/swap")
     kept = ["", "rivals.0.", "rivals.1."].map(path => shown.text_at("lines.1.{path}formula"))
     expect kept.sorted() == ["X0", "X1", "X2"] and kept[0] == "X{statuses.find(200) else -1}"
+  })
+}
+
+test "of an insertion and a removal that are sent at once, just one takes effect" with scenarios {
+  with_server(() => {
+    (ann, mo) = (contributor("ann"), founder())
+    version = state_theorem(ann, "t", "A -> A").int_at("version")
+    statuses = simulate(only: [], () => tasks.map_index(2, i => match i {
+      0 => insert(ann, "t", "A", "assume").status()
+      else => remove_theorem(mo, "t", version).status()
+    }))
+
+    if statuses[0] == 201 {
+      expect statuses[1] == 409 and column(ann, "t", "id") == ["L1"]
+    } else {
+      expect statuses == [404, 204] and ann.get("/theorems/t").status() == 404
+    }
   })
 }
 
@@ -572,7 +590,7 @@ fn set_up_group(name: Str) -> Customer {
   _ = rewrite(writer, theorem, "L4", 1, "D -> D", "theorem {lemma}")
   _ = writer.delete("/theorems/{theorem}/lines/L3?version=1")
   _ = state_theorem(writer, "{name}-typo", "A")
-  _ = maintainer.delete("/theorems/{name}-typo")
+  _ = remove_theorem(maintainer, "{name}-typo", 1)
 
   Customer {
     people: [maintainer, writer, onlooker],

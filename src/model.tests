@@ -22,7 +22,9 @@ pub data Node {
 
 // Siblings are in their order. A node's position among the others means nothing.
 pub data Tree { statement: Formula, nodes: List<Node> = [] }
-pub data Model { trees: Map<Text, Tree> = Map() }
+
+// `changes` counts all that's been done under each name, whichever theorem had it.
+pub data Model { trees: Map<Text, Tree> = Map(), changes: Map<Text, Int> = Map() }
 
 pub fn Tree.node(self, id: LineId) -> edit Node { @nodes[@position(id)] }
 

@@ -56,11 +56,15 @@ const first_drafts: List<Text> = [
     """,
 ]
 
+// The version that a reader was shown, and how many changes its name had had by then.
+data Reading { version: Int, changes: Int }
+
 type Run {
   state: State,
   rng: random.Rng,
   model: Model = Model {},
   given_ids: Set<(Text, LineId)> = Set(),
+  readings: Map<Text, List<Reading>> = Map(),
   seen: Set<Text> = Set(),  // the kinds of thing that came up, so a test can tell that all did
 }
 
@@ -146,6 +150,7 @@ fn Run.insert(edit self, name: Str, said: Said, place: Place) -> LineId {
   id = @state.edit_draft(name, draft => draft.insert(place, wording(said)))
   expect @given_ids.add((name, id))
   @model.trees[name].put(Node { id, said }, place)
+  @model.changes.increment(name)
   id
 }
 
@@ -157,6 +162,8 @@ fn Run.add_theorem(edit self, name: Str) {
   statement = other?.statement else steps[steps.size - 1].formula
   @state.add_theorem(name, Source(samples.grouped(statement)))
   @model.trees[name] = Tree { statement }
+  @model.changes.increment(name)
+  @read_version(name)
   if other is not none {
     _ = @insert(name, Said { formula: statement, why: :theorem(cited) }, :end)
     return
@@ -179,11 +186,22 @@ fn Run.add_theorem(edit self, name: Str) {
   }
 }
 
+// The maintainer goes by the latest reading, the one before, or any at all, even of an earlier
+// theorem of this name.
 fn Run.remove_theorem(edit self, name: Str) {
+  reading = pick(edit @rng, @readings[name].last_items(pick(edit @rng, [1, 1, 2, 1_000])))
+  is_late = reading.changes != @model.changes[name]
   is_cited = @model.trees.any((other, tree) => other != name and tree.cites(name))
-  if @attempt([(:theorem_is_cited, is_cited)], state => state.remove_theorem(name)) {
+  grounds: List<(Refusal, Bool)> = [
+    (:out_of_date, is_late),
+    (:theorem_is_cited, is_cited and not is_late),
+  ]
+
+  if @attempt(grounds, state => state.remove_theorem(name, reading.version)) {
     @model.remove(name)
     @seen.add("theorem removed")
+  } else if not is_cited {
+    @seen.add("theorem spared")
   }
 }
 
@@ -195,7 +213,9 @@ fn Run.move(edit self, name: Str, node: Node, place: Place) {
     state.edit_draft(name, draft => draft.move(node.id, place))
   })
 
-  if is_moved { @model.trees[name].put(node, place) }
+  if not is_moved { return }
+  @model.trees[name].put(node, place)
+  @model.changes.increment(name)
 }
 
 fn Run.rewrite(edit self, name: Str, node: Node, version: Int, said: Said) {
@@ -218,7 +238,10 @@ fn Run.rewrite(edit self, name: Str, node: Node, version: Int, said: Said) {
   edit now = @model.trees[name].node(node.id)
   if is_first { now.said = said }
   if is_new_rival { now.rivals.push(Rival { said }) }
-  if is_first or is_new_rival { now.version += 1 }
+  if is_first or is_new_rival {
+    now.version += 1
+    @model.changes.increment(name)
+  }
 }
 
 // `choice` is a rival's number, or 0 for the current wording.
@@ -235,6 +258,7 @@ fn Run.settle(edit self, name: Str, node: Node, version: Int, choice: Int) {
   if @attempt(grounds, state => state.settle_line(name, node.id, version, winner)) {
     said = rival?.said else node.said
     @model.trees[name].node(node.id) = Node { ..node, said, rivals: [], version: version + 1 }
+    @model.changes.increment(name)
     @seen.add(if choice == 0 { "current won" } else { "rival won" })
   }
 }
@@ -251,6 +275,7 @@ fn Run.remove_line(edit self, name: Str, node: Node, version: Int) {
 
   if @attempt(grounds, state => state.edit_draft(name, draft => draft.remove(node.id, version))) {
     @model.trees[name].nodes = others
+    @model.changes.increment(name)
     @seen.add("line removed")
   }
 }
@@ -304,11 +329,22 @@ fn expect_wording(shown: WordingView, said: Said, tree: Tree) {
   }
 }
 
+// The version has risen since the last reading if anything has changed, and is otherwise the same.
+fn Run.read_version(edit self, name: Str) {
+  now = Reading { version: views.theorem(@state, name).version, changes: @model.changes[name] }
+  edit readings = @readings.get_or_insert(name, [Reading { version: 0, changes: 0 }])
+  last = readings[readings.size - 1]
+  if now == last { return }
+  expect now.version > last.version and now.changes > last.changes
+  readings.push(now)
+}
+
 fn Run.compare(edit self) {
   for name in names.filter(each => not @model.trees.has(each)) {
     expect views.theorem(@state, name) fails :no_such_theorem
   }
 
+  for name in @model.trees.keys() { @read_version(name) }
   proved = @model.proved()
   for name, tree in @model.trees {
     shown = views.theorem(@state, name)

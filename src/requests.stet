@@ -1,6 +1,7 @@
 // Turns what clients send into the values that are stored.
 import error
 import json { Json }
+import server/http
 import ./formula { Source }
 import ./inference { Rule }
 import ./line { Justification, Link, Wording }
@@ -11,6 +12,11 @@ const name_characters = ascii_set_where(c => c is 'a'..='z' | '0'..='9' | '-')
 pub type Name = Text
   where 1 <= it.size <= 64 and it.bytes.all(c => name_characters.has(c)),
     "must be 1 to 64 lower-case letters, digits and hyphens"
+
+pub type Version = Int where it >= 1
+
+// The version of a line or a theorem that whoever removes it last saw.
+pub data Seen is http.Query { version: Version }
 
 // No rule takes more than three.
 type Links = List<Link> where it.size <= 3

@@ -55,6 +55,7 @@ pub fn State.verdict(self, name: Str) -> Verdict {
 
 pub fn State.add_theorem(edit self, name: Str, take statement: Source) {
   claim if succeeds and (old self).is_consistent() { @is_consistent() }
+  claim if succeeds { @has_versions_after(old self) }
 
   if @theorems.has(name) { fail Refusal.name_taken }
   if @theorems.size() >= max_theorems { fail Refusal.too_many_theorems }
@@ -68,8 +69,16 @@ pub fn State.add_theorem(edit self, name: Str, take statement: Source) {
 }
 
 // Nothing else cites a theorem that's removed, so no other verdict changes.
-pub fn State.remove_theorem(edit self, name: Str) {
+pub fn State.remove_theorem(edit self, name: Str, seen: Int) {
   claim if succeeds and (old self).is_consistent() { @is_consistent() }
+  claim if succeeds { @has_versions_after(old self) }
+
+  // Every proof is left as it was, unless it's the one that the maintainer named and has seen.
+  claim every other: Text {
+    if (old @drafts).row(other) is some(draft) and not (other == name and draft.version == seen) {
+      @drafts.row(other) == draft and @theorems.row(other) == (old @theorems).row(other)
+    }
+  }
 
   if not @theorems.has(name) { fail Refusal.no_such_theorem }
   for row in @theorems.all() {
@@ -97,6 +106,7 @@ pub fn State.remove_theorem(edit self, name: Str) {
 // Merges one edit into a proof, and rechecks it and every theorem that rests on it.
 pub fn State.edit_draft<T>(edit self, name: Str, change: fn(edit Draft) -> T fails Refusal) -> T {
   claim if succeeds and (old self).is_consistent() { @is_consistent() }
+  claim if succeeds { @has_versions_after(old self) }
 
   was = @theorem(name)
   var draft = @draft(name)

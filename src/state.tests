@@ -46,7 +46,7 @@ test "only a maintainer settles competing rewrites" {
     role,
     state => state.edit_draft("same", draft => draft.settle(first, 3, :current)),
   ) == (role == :maintainer)
-  expect is_allowed(role, state => state.remove_theorem("same")) == (role == :maintainer)
+  expect is_allowed(role, state => state.remove_theorem("same", 4)) == (role == :maintainer)
 }
 
 test "the collection has at most 5,000 theorems, and a proof cites at most 50" {
@@ -83,7 +83,7 @@ test "those edits reach every status and kind of edit, and use each rule rightly
     expect seen.has("{status} theorem")
   }
 
-  for edited in ["line removed", "theorem removed", "current won", "rival won"] {
+  for edited in ["line removed", "theorem removed", "theorem spared", "current won", "rival won"] {
     expect seen.has(edited)
   }
 

@@ -5,7 +5,7 @@ import server/verbs { Verbs }
 import ./access { Contributor, Maintainer, Reader }
 import ./collection { Verdict }
 import ./refusal { reported }
-import ./requests { Name }
+import ./requests { Name, Seen }
 import ./state { database }
 import ./views { TheoremView }
 
@@ -62,9 +62,9 @@ fn show(_: Reader, request: Request, name: Name) -> TheoremView {
   database.read(request, state => reported(() => views.theorem(state, name)))
 }
 
-fn remove(by: Maintainer, request: Request, name: Name) -> Response {
+fn remove(by: Maintainer, request: Request, name: Name, seen: Seen) -> Response {
   database.write(request, by, (state, _) => reported(() => {
-    state.remove_theorem(name)
+    state.remove_theorem(name, seen.version)
     http.empty(204)
   }))
 }
