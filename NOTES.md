@@ -8,8 +8,9 @@
 5. My citations keep pointing at the lines that I meant, wherever those are moved.
 6. Nobody overwrites a rewrite that they haven't seen. Only a maintainer settles competing ones.
 7. An edit that was acknowledged is kept, and the verdicts that I read already reflect it.
-8. Once I've changed my password, neither the old one nor any earlier token gets anyone in.
-9. A retired first maintainer can change no proof and no role until given a role again, and a retirement always leaves a maintainer who can demote the others.
+8. Removing a theorem never discards a change that the maintainer hadn't seen.
+9. Once I've changed my password, neither the old one nor any earlier token gets anyone in.
+10. A retired first maintainer can change no proof and no role until given a role again, and a retirement always leaves a maintainer who can demote the others.
 
 ## Other rules
 - The logic is classical natural deduction, in Fitch's style. There's no constant for falsehood, so a contradiction is written `A & ~A`.
@@ -17,6 +18,8 @@
 - A dispute doesn't suspend a theorem. The line keeps the text that came first, and is checked by that, until a maintainer settles it.
 - A proof's conclusion is its last line outside every block that is the statement, however it's spelled.
 - A statement can't be edited, since other proofs rest on it. A maintainer can remove a theorem that no other cites, along with its disputes, and its name may then be used again. A late insertion that names no line may land in the new theorem, where it's checked like any other.
+- A theorem's version rises with each insertion, move, rewrite, new rival, settlement and removal of a line in its proof, even a move that leaves the line where it was. Nothing else changes it, even if a change to another theorem gives it a new status. A theorem under a name that was used before starts above every version that the name has had.
+- Removing a theorem at any version but its current one gets 409 `out_of_date`, ahead of `theorem_is_cited`. With no version, or one below 1, it gets 400.
 - A wrong step is saved and shown as wrong. But an edit that names a line or cites a theorem that doesn't exist gets 409, as when it was removed meanwhile. An edit to a theorem that doesn't exist gets 404.
 - Where a rule cites two lines, or two blocks, they may come in either order.
 - Insertions and moves never compete. They take effect in the order that they arrive, so of two moves of one line, the later wins.

@@ -43,13 +43,14 @@ A member joins as a reader, and each role may do all that the one before may.
 | contributor | `PUT /theorems/:name/lines/:id` | a wording, `version` |
 | contributor | `DELETE /theorems/:name/lines/:id?version=1` | |
 | maintainer | `POST /theorems/:name/lines/:id/settle` | `version`, `winner`: `"current"` or `{"rival":1}` |
-| maintainer | `DELETE /theorems/:name` | |
+| maintainer | `DELETE /theorems/:name?version=1` | |
 | maintainer | `PUT /members/:member/role` | `role`: `reader`, `contributor` or `maintainer` |
 
 - A line has a `number`, which changes, and an `id` such as `L7`, which doesn't. Requests use ids.
 - A **wording** is a `formula` and a `rule`, with its `cites` or its `theorem`.
 - A **place** is `"end"`, which is the default, or one of `{"before":"L7"}`, `{"after":"L7"}` and `{"inside":"L7"}`. An assumption moves with its block. `after` it is past that block, and `inside` it is last in the block.
 - `version` is the line's, as you last saw it. If someone else rewrote it meanwhile, or it's already disputed, your rewrite gets 202 and joins its `rivals`.
+- A theorem has a `version` too, which rises with each edit to its proof. To remove the theorem, send the one that you last read. If it has changed since, you get 409 `out_of_date`.
 - A write that repeats an `idempotency-key` header isn't made twice. A refusal has an `error` code and a `message`.
 
 ## The logic
@@ -75,11 +76,12 @@ A line is `valid`, or `wrong` with its `mistake`, or `unsupported` with the wron
 ## What's proved
 The proofs take the parser's word for what a formula's text means, and the store's for its tables. They say nothing of a call that panics, which saves nothing.
 
-**Of the saved data, after every change by any route** (src/consistency.stet, and the claim in src/main.stet):
+**Of the saved data, after every change by any route** (src/consistency.stet, and the claims in src/main.stet):
 - A theorem is marked proved exactly when it isn't circular, its saved proof has a conclusion, no step that the conclusion depends on has a mistake, and the theorems that those steps cite are marked proved too.
 - Such a theorem is true in every row of its truth table.
 - Every theorem's status is the one that its saved proof and the others' statuses call for, so none is out of date. Its list of cited theorems has just those that its lines cite, they all exist, and its count of disputed lines is right.
 - Unless a theorem is circular, the status that's shown with its proof is `proved` exactly when its conclusion is shown as `valid`. This stops short of the JSON.
+- A theorem's version rises whenever its lines change or it's removed, and the version under a name never falls.
 
 These hold of data that starts empty. Nothing checks them as the server runs, so they can't vouch for files that were changed some other way, or for verdicts that were saved by a release with other rules of inference. The part about circles rests on a check at run time, below.
 
@@ -88,13 +90,14 @@ These hold of data that starts empty. Nothing checks them as the server runs, so
 - A step has a mistake only if it cites a line or a block that it may not, doesn't fit its rule, or is no instance of the theorem that it cites. Each rule accepts the step in the table above, and none leads from true premises to a false conclusion.
 - A line is valid exactly when no step that it depends on has a mistake or cites a theorem that isn't proved. It's wrong only for a mistake of its own. An unsupported line points to a wrong line or an unproved theorem that it does rest on.
 
-**Of edits** (src/draft.stet, src/line.stet and src/numbering.stet):
+**Of edits** (src/draft.stet, src/line.stet, src/numbering.stet and src/state.stet):
 - A proof is always well formed: its lines' ids differ, every citation leads to a line, even a rival's, and only an assumption has lines inside it. A proof never gives out an id twice.
 - Numbering turns each citation into the position of the very line that it names.
 - An insertion puts its line where it was asked to, and changes no other. A move does that for a line and its whole block, and changes only their order and nesting, so each line cites the same ids as before.
 - A proof refuses an insertion or a move only if it names a missing line, puts a line inside one that isn't an assumption, places a line by itself or in its own block, or would pass 1,000 lines. The server also refuses a line that cites a missing theorem, or a 51st one.
 - A rewrite never replaces a wording that its author hasn't seen, or one that's disputed. Unless it's refused, it's kept as the line's wording or as a rival. A settlement leaves the chosen wording, and is refused if the line has changed since the maintainer looked. Neither changes another line.
-- A removal takes out just its line, and only if that's undisputed, at the version that was given, and has no lines inside it.
+- A line's removal takes out just that line, and only if it's undisputed, at the version that was given, and has no lines inside it.
+- A theorem's removal takes out no other, and takes out that one only if it's at the version that was given.
 
 ## What's checked at run time
 - A theorem is called circular exactly when citations lead from it back to itself, so no theorem on a circle is marked proved. That's proved from the graph library's order and grouping of the theorems, which are checked on every recheck.
@@ -105,6 +108,7 @@ These hold of data that starts empty. Nothing checks them as the server runs, so
 - Reading formulas, including every one with up to four connectives.
 - That each rule accepts no step but those in the table, and takes its citations in either order.
 - That a route makes the edit that it was sent and saves it, and the rest of each reply, including the list of theorems. Below the routes, random edits are compared with a plain model (src/model.tests). They use every rule and several statements, insert, move, rewrite and remove lines, make rivals and settle them, and remove theorems and state them again.
+- That a reader is shown a theorem's saved version, that a removal is given the version that was sent, and that nothing but an edit to its proof changes a version.
 - That a rival can't win once the theorem that it cites has been removed, and that other removals, rewrites and settlements are accepted when they should be.
 - The roles, the other limits, edits that race, and that an acknowledged edit survives a crash or a failing disk.
 - The largest sizes, in test/run.stet and slow/largest.stet. An edit to the largest proof takes about 0.1 s, and so does a recheck of the largest collection.

@@ -10,7 +10,7 @@ pub table Refusal    | status: u16 | message: Literal {
   into_itself        | 409         | "a line can't be placed by itself, or by a line in its own block"
   unknown_version    | 409         | "the line has never had that version"
   changes_kind       | 409         | "an assumption can't become a step, nor a step an assumption"
-  out_of_date        | 409         | "the line has changed since that version"
+  out_of_date        | 409         | "the line or theorem has changed since that version"
   not_disputed       | 409         | "the line has no competing rewrites"
   unknown_rival      | 409         | "the line has no rival with that number"
   disputed           | 409         | "the line has competing rewrites, which a maintainer has to settle first"

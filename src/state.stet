@@ -81,6 +81,7 @@ pub fn State.remove_theorem(edit self, name: Str, seen: Int) {
   }
 
   if not @theorems.has(name) { fail Refusal.no_such_theorem }
+  if seen != @version(name) { fail Refusal.out_of_date }
   for row in @theorems.all() {
     if row.key() != name and row.value().summary.cites.has(name) { fail Refusal.theorem_is_cited }
   }
