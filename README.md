@@ -35,6 +35,7 @@ A member joins as a reader, and each role may do all that the one before may.
 |-|-|-|
 | anyone | `POST /join`, `POST /login` | `name`, `password` |
 | reader | `POST /logout` | |
+| reader | `POST /password` | `old_password`, `new_password` |
 | reader | `GET /theorems?limit=50&from=NEXT&disputed=true` | |
 | reader | `GET /theorems/:name` | |
 | contributor | `POST /theorems` | `name`, `statement` |
@@ -51,6 +52,7 @@ A member joins as a reader, and each role may do all that the one before may.
 - A **place** is `"end"`, which is the default, or one of `{"before":"L7"}`, `{"after":"L7"}` and `{"inside":"L7"}`. An assumption moves with its block. `after` it is past that block, and `inside` it is last in the block.
 - `version` is the line's, as you last saw it. If someone else rewrote it meanwhile, or it's already disputed, your rewrite gets 202 and joins its `rivals`.
 - A theorem has a `version` too, which rises with each edit to its proof. To remove the theorem, send the one that you last read. If it has changed since, you get 409 `out_of_date`.
+- A change of password replies with a new `token`, and ends all of your earlier ones.
 - A write that repeats an `idempotency-key` header isn't made twice. A refusal has an `error` code and a `message`.
 
 ## The logic
@@ -110,5 +112,6 @@ These hold of data that starts empty. Nothing checks them as the server runs, so
 - That a route makes the edit that it was sent and saves it, and the rest of each reply, including the list of theorems. Below the routes, random edits are compared with a plain model (src/model.tests). They use every rule and several statements, insert, move, rewrite and remove lines, make rivals and settle them, and remove theorems and state them again.
 - That a reader is shown a theorem's saved version, that a removal is given the version that was sent, and that nothing but an edit to its proof changes a version.
 - That a rival can't win once the theorem that it cites has been removed, and that other removals, rewrites and settlements are accepted when they should be.
+- That a change of password shuts out the old one and every earlier token, even if a thief logs in at the same time.
 - The roles, the other limits, edits that race, and that an acknowledged edit survives a crash or a failing disk.
 - The largest sizes, in test/run.stet and slow/largest.stet. An edit to the largest proof takes about 0.1 s, and so does a recheck of the largest collection.

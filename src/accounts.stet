@@ -1,6 +1,8 @@
-// Signing up, logging in and out, and giving members their roles.
+// Signing up, logging in and out, changing a password, and giving members their roles.
 import error
 import json { Json }
+import unicode
+import server/account { Password }
 import server/http { Anyone, NoLimit, Request, Response, SignedIn }
 import server/members
 import server/verbs { Verbs }
@@ -15,6 +17,7 @@ pub fn add_routes(edit router: http.Router<Text>) {
   router.with(members.slow, group => {
     group.write("POST /join", join)
     group.write("POST /login", log_in)
+    group.write("POST /password", change_password)
   })
 }
 
@@ -29,6 +32,32 @@ fn log_in(_: Anyone<NoLimit>, request: Request) -> Response {
 
 fn log_out(caller: SignedIn<Text>, request: Request) -> Response {
   members.log_out(request, caller, database)
+}
+
+// These are Text because an `account.Password` can't be compared.
+data PasswordChange is Json { old_password: Text, new_password: Text }
+
+fn change_password(caller: SignedIn<Text>, request: Request, sent: PasswordChange) -> Response {
+  (was, now) = (Password(sent.old_password), Password(sent.new_password))
+  members.new_password(request, caller, was, now, database, (_, member) => {
+    sent.check(member.name)
+    member.to_response()
+  })
+}
+
+// server/members applies the rest of joining's rules to a new password.
+fn PasswordChange.check(self, name: Str) {
+  if unicode.name_key(@new_password) == unicode.name_key(name) {
+    fail error.bad_request(
+      "the password can't be the name that you sign in with",
+      code: "bad_password",
+    )
+  }
+
+  // The old password would go on working. It's a password's NFC form that is hashed.
+  if unicode.nfc(@new_password) == unicode.nfc(@old_password) {
+    fail error.bad_request("the new password can't be the old one", code: "bad_password")
+  }
 }
 
 data NewRole is Json { role: Role }
