@@ -28,6 +28,17 @@ Rewrite a line twice from the same version. The first spoils the proof, and the 
     api /theorems/left/lines/L2 -X PUT --json '{"version":1,"formula":"A","rule":"and_elim","cites":["L1"]}'
     api /theorems/left/lines/L2/settle --json '{"version":3,"winner":{"rival":1}}'
 
+### Retiring the first maintainer
+If that account is stolen, or its password is lost, restart the server on the same data with a new name and password:
+
+    MAINTAINER_NAME=mo2 MAINTAINER_PASSWORD='another long password' tmp/main
+
+That creates mo2, and in the same change makes each earlier first maintainer a reader.
+
+1. Log in as mo2, and see that the reply has `"role":3`. If it doesn't, nobody was retired. The name may have been used before or be a member's, or the password may be one that joining refuses. Restart with others.
+2. The other maintainers keep their role, including any that a thief appointed, and each can give the retired account a role again. So as mo2, demote those whom you don't trust.
+3. The retired account's password and tokens still work, with a reader's rights. Give it a role again only once its owner has changed its password.
+
 ## Routes
 A member joins as a reader, and each role may do all that the one before may.
 
@@ -101,9 +112,11 @@ These hold of data that starts empty. Nothing checks them as the server runs, so
 - A line's removal takes out just that line, and only if it's undisputed, at the version that was given, and has no lines inside it.
 - A theorem's removal takes out no other, and takes out that one only if it's at the version that was given.
 
+**Of a retirement** (src/accounts.stet): it gives no role but a reader's, and leaves the new maintainer's alone. Finding the accounts to retire is only tested.
+
 ## What's checked at run time
 - A theorem is called circular exactly when citations lead from it back to itself, so no theorem on a circle is marked proved. That's proved from the graph library's order and grouping of the theorems, which are checked on every recheck.
-- Every change is checked for three rules: a statement never changes, only a contributor edits a proof, and only a maintainer settles a dispute.
+- Every change is checked for four rules: a statement never changes, only a contributor edits a proof, only a maintainer settles a dispute, and only a maintainer sets a role.
 - A saved proof is checked to be well formed as it's read from the disk.
 
 ## What's only tested
@@ -113,5 +126,6 @@ These hold of data that starts empty. Nothing checks them as the server runs, so
 - That a reader is shown a theorem's saved version, that a removal is given the version that was sent, and that nothing but an edit to its proof changes a version.
 - That a rival can't win once the theorem that it cites has been removed, and that other removals, rewrites and settlements are accepted when they should be.
 - That a change of password shuts out the old one and every earlier token, even if a thief logs in at the same time.
+- That a start retires every earlier first maintainer exactly when it creates a new one, even through a crash or a failing disk.
 - The roles, the other limits, edits that race, and that an acknowledged edit survives a crash or a failing disk.
 - The largest sizes, in test/run.stet and slow/largest.stet. An edit to the largest proof takes about 0.1 s, and so does a recheck of the largest collection.

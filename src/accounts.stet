@@ -5,8 +5,9 @@ import unicode
 import server/account { Password }
 import server/http { Anyone, NoLimit, Request, Response, SignedIn }
 import server/members
+import server/saved_state { Tx }
 import server/verbs { Verbs }
-import ./access { Maintainer, Role }
+import ./access { Maintainer, Role, founder_rank }
 import ./state { database }
 
 pub fn add_routes(edit router: http.Router<Text>) {
@@ -71,4 +72,29 @@ fn set_role(caller: Maintainer, request: Request, member: Str, new: NewRole) -> 
     members.set_role(edit tx, id, new.role.rank, members.as_staff(caller), database)
     http.empty(204)
   })
+}
+
+// Creates the first maintainer from the settings, if they name a new one, in place of any others.
+pub fn add_founder() {
+  members.add_admin_from_env_with(
+    "MAINTAINER_NAME",
+    "MAINTAINER_PASSWORD",
+    database,
+    founder_rank,
+    (change, founder) => retire_founders(edit change.tx, founder.id),
+  )
+}
+
+// Only the settings give a founder's rank. `as_staff` won't do here, since nobody outranks one.
+fn retire_founders(edit tx: Tx, successor: Str) {
+  // It never demotes the successor, and gives nobody any right.
+  claim every given in tx.members.new_roles() {
+    (old tx).members.new_roles().has(given) or (given.id != successor and given.role == 0)
+  }
+
+  for member in tx.members.list().items {
+    if member.role == founder_rank and member.id != successor {
+      members.set_role(edit tx, member.id, Role.reader.rank, members.allowed_by_app(), database)
+    }
+  }
 }

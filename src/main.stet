@@ -48,12 +48,7 @@ fn main() {
   // Check the settings first, since opening the data may upgrade it, and that can't be undone.
   http_config.validate(host)
   with saved_state.Store = database.open() {
-    members.add_admin_from_env(
-      "MAINTAINER_NAME",
-      "MAINTAINER_PASSWORD",
-      database,
-      access.founder_rank,
-    )
+    accounts.add_founder()
     cores.each(config.core_count(port), _ => {
       http.serve(
         host,

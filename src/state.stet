@@ -249,6 +249,9 @@ pub State is saved_state.Stored {
       })
 
     tx.guard_rule("only a maintainer settles competing rewrites", may_settle)
+
+    may_set_roles = tx.role >= access.maintainer_rank or tx.members.new_roles().is_empty()
+    tx.guard_rule("only a maintainer sets a role", may_set_roles)
   }
 }
 

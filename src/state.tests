@@ -1,3 +1,4 @@
+import server/members
 import ./access { Role }
 import ./inference { Rule }
 import ./line { Justification, LineId, Wording }
@@ -47,6 +48,15 @@ test "only a maintainer settles competing rewrites" {
     state => state.edit_draft("same", draft => draft.settle(first, 3, :current)),
   ) == (role == :maintainer)
   expect is_allowed(role, state => state.remove_theorem("same", 4)) == (role == :maintainer)
+}
+
+test "only a maintainer sets a role" {
+  role = each(Role.all)
+  var tx = saved_state.fake_tx("ann", Moment.epoch(), role.rank)
+  bo = members.add_account(edit tx, "bo", members.no_password(), database)
+  members.set_role(edit tx, bo.id, Role.contributor.rank, members.allowed_by_app(), database)
+  saved_state.run_rules(State {}, State {}, edit tx)
+  expect (tx.broken_rule is none) == (role == :maintainer)
 }
 
 test "the collection has at most 5,000 theorems, and a proof cites at most 50" {
