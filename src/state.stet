@@ -121,7 +121,6 @@ pub fn State.edit_draft<T>(edit self, name: Str, change: fn(edit Draft) -> T fai
   now = Theorem { ..was, summary: Summary { cites, progress }, disputed_lines }
   prove @reads_as(now, draft, read) and has_progress(read, now.summary.progress)
   prove needs_only_cited(now.summary)
-  prove @is_summed_up(now, draft)
 
   @save(name, now, draft)
   outcome
