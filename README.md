@@ -33,7 +33,7 @@ If that account is stolen, or its password is lost, restart the server on the sa
 
     MAINTAINER_NAME=mo2 MAINTAINER_PASSWORD='another long password' tmp/main
 
-That creates mo2, and in the same change makes each earlier first maintainer a reader.
+That creates mo2, and in the same change makes each earlier first maintainer a reader, unless they were retired before.
 
 1. Log in as mo2, and see that the reply has `"role":3`. If it doesn't, nobody was retired. The name may have been used before or be a member's, or the password may be one that joining refuses. Restart with others.
 2. The other maintainers keep their role, including any that a thief appointed, and each can give the retired account a role again. So as mo2, demote those whom you don't trust.
