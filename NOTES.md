@@ -1,7 +1,7 @@
 # Notes
 
 ## What must always hold
-1. A theorem is marked proved only when every step that it depends on is valid, so nothing false is ever marked proved.
+1. A theorem is marked proved only when every step that it depends on is valid. So it's true in every row of the truth table where all of its premises are true.
 2. No line relies on an assumption from a block that has closed.
 3. Theorems that cite each other in a circle are never marked proved.
 4. A step is called wrong only for its own mistake, and not for one that it rests on.
@@ -11,13 +11,17 @@
 8. Removing a theorem never discards a change that the maintainer hadn't seen.
 9. Once I've changed my password, neither the old one nor any earlier token gets anyone in.
 10. A retired first maintainer can change no proof and no role until given a role again, and a retirement always leaves a maintainer who can demote the others.
+11. A step that uses a derived rule rests on all that it cites, just as one that uses a built-in rule does.
 
 ## Other rules
 - The logic is classical natural deduction, in Fitch's style. There's no constant for falsehood, so a contradiction is written `A & ~A`.
 - A citation that a proof doesn't use counts toward a circle. Otherwise an unused line doesn't count against its theorem, even if it's wrong.
 - A dispute doesn't suspend a theorem. The line keeps the text that came first, and is checked by that, until a maintainer settles it.
 - A proof's conclusion is its last line outside every block that is the statement, however it's spelled.
-- A statement can't be edited, since other proofs rest on it. A maintainer can remove a theorem that no other cites, along with its disputes, and its name may then be used again. A late insertion that names no line may land in the new theorem, where it's checked like any other.
+- A theorem's premises may repeat or contradict each other, and its proof needn't use them all. A line by `premise` is an ordinary step, and is wrong unless its formula is one of them, however it's spelled. An instance of one won't do.
+- A line that cites a theorem needs one citation for each premise, in their order, though with exactly two either order will do. A block from A to B counts as `A -> B`. One choice of a formula for each atom has to fit every premise and the statement. Otherwise the line is wrong, whether or not the theorem is proved.
+- A citation that's out of reach is reported ahead of a step that doesn't fit. If a right step cites both an unproved theorem and a line that isn't valid, its `rests_on` names the theorem.
+- A statement and its premises can't be edited, since other proofs rest on them. A maintainer can remove a theorem that no other cites, along with its disputes, and its name may then be used again. A late insertion that names no line may land in the new theorem, where it's checked like any other.
 - A theorem's version rises with each insertion, move, rewrite, new rival, settlement and removal of a line in its proof, even a move that leaves the line where it was. Nothing else changes it, even if a change to another theorem gives it a new status. A theorem under a name that was used before starts above every version that the name has had.
 - Removing a theorem at any version but its current one gets 409 `out_of_date`, ahead of `theorem_is_cited`. With no version, or one below 1, it gets 400.
 - A wrong step is saved and shown as wrong. But an edit that names a line or cites a theorem that doesn't exist gets 409, as when it was removed meanwhile. An edit to a theorem that doesn't exist gets 404.
@@ -32,4 +36,4 @@
 - Any member can change their password, and keeps their name and role. A wrong old password gets 403, and a new one that joining would refuse gets 400. So does a new one that's the same as the old, which would otherwise go on working. None of those changes anything.
 - A maintainer can change the role of anyone who isn't a maintainer. Only a first maintainer, who was created from the settings, can demote the others, and no member can demote such a one. Accounts can't be deleted.
 - A start that creates a first maintainer retires each earlier one who still outranks the other maintainers, and makes them a reader. Given a role again, they have just that role's rights. A start that creates nobody changes nobody.
-- Limits: 5,000 theorems; 1,000 lines and 50 cited theorems in a proof; 3 citations and 10 rivals for a line; 500 bytes in a formula. A theorem's name is up to 64 lower-case letters, digits and hyphens. An atom is an ASCII letter and then any letters, digits and underscores.
+- Limits: 5,000 theorems; 1,000 lines and 50 cited theorems in a proof; 10 premises for a theorem; 10 rivals for a line, and 3 citations, or 10 if it cites a theorem; 500 bytes in a formula. A theorem's name is up to 64 lower-case letters, digits and hyphens. An atom is an ASCII letter and then any letters, digits and underscores.
