@@ -100,7 +100,7 @@ These hold of data that starts empty. Nothing checks them as the server runs, so
 
 **Of the checker:**
 - A step that it accepts relies on no assumption from a block that has closed.
-- A step has a mistake only if it cites a line or a block that it may not, doesn't fit its rule, or is no instance of the theorem that it cites. Each rule accepts the step in the table above, and none leads from true premises to a false conclusion.
+- A step has a mistake only if it cites a line or a block that it may not, doesn't fit its rule, or is no instance of the theorem that it cites. Each rule accepts the step in the table above, and none leads from true citations to a false conclusion.
 - A line is valid exactly when no step that it depends on has a mistake or cites a theorem that isn't proved. It's wrong only for a mistake of its own. An unsupported line points to a wrong line or an unproved theorem that it does rest on.
 
 **Of edits** (src/draft.stet, src/line.stet, src/numbering.stet and src/state.stet):

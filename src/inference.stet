@@ -18,41 +18,41 @@ pub table Rule  | needs: Str {
 
 // What a citation offers to a rule: one line's formula, or what a block derives from its
 // assumption.
-pub type Premise = fact(Formula) | derivation(assumed: Formula, reached: Formula)
+pub type Evidence = fact(Formula) | derivation(assumed: Formula, reached: Formula)
 
-pub spec fn premise_holds(premise: Premise, world: World) -> Bool {
-  match premise {
+pub spec fn evidence_holds(evidence: Evidence, world: World) -> Bool {
+  match evidence {
     :fact(formula) => holds(formula, world)
     :derivation(assumed, reached) => not holds(assumed, world) or holds(reached, world)
   }
 }
 
 // Two lines, or two blocks, may be cited in either order.
-pub fn follows(rule: Rule, premises: [Premise], goal: Formula) -> Bool {
-  // No rule leads from true premises to a false conclusion.
+pub fn follows(rule: Rule, cited: [Evidence], goal: Formula) -> Bool {
+  // No rule leads from true evidence to a false conclusion.
   claim every world: World {
-    if result and premises.all(premise => premise_holds(premise, world)) { holds(goal, world) }
+    if result and cited.all(each => evidence_holds(each, world)) { holds(goal, world) }
   }
 
   match rule {
-    :repeat => premises is [:fact(a)] and goal == a
-    :and_intro => premises is [:fact(a), :fact(b)]
-      and (goal == :conjunction(a, b) or goal == :conjunction(b, a))
-    :and_elim => premises is [:fact(:conjunction(a, b))] and (goal == a or goal == b)
+    :repeat => cited is [:fact(a)] and goal == a
+    :and_intro =>
+      cited is [:fact(a), :fact(b)] and (goal == :conjunction(a, b) or goal == :conjunction(b, a))
+    :and_elim => cited is [:fact(:conjunction(a, b))] and (goal == a or goal == b)
     :or_intro =>
-      premises is [:fact(a)] and goal is :disjunction(left, right) and (left == a or right == a)
-    :or_elim => premises is [:fact(cases), :derivation(a, from_a), :derivation(b, from_b)]
+      cited is [:fact(a)] and goal is :disjunction(left, right) and (left == a or right == a)
+    :or_elim => cited is [:fact(cases), :derivation(a, from_a), :derivation(b, from_b)]
       and (cases == :disjunction(a, b) or cases == :disjunction(b, a))
       and from_a == goal
       and from_b == goal
-    :implies_intro => premises is [:derivation(a, b)] and goal == :implication(a, b)
-    :implies_elim => premises is [:fact(a), :fact(b)]
-      and (a == :implication(b, goal) or b == :implication(a, goal))
-    :not_intro => premises is [:derivation(a, :conjunction(left, right))]
+    :implies_intro => cited is [:derivation(a, b)] and goal == :implication(a, b)
+    :implies_elim =>
+      cited is [:fact(a), :fact(b)] and (a == :implication(b, goal) or b == :implication(a, goal))
+    :not_intro => cited is [:derivation(a, :conjunction(left, right))]
       and contradict(left, right)
       and goal == :negation(a)
-    :not_elim => premises is [:fact(a), :fact(b)] and contradict(a, b)
-    :double_not => premises is [:fact(:negation(:negation(a)))] and goal == a
+    :not_elim => cited is [:fact(a), :fact(b)] and contradict(a, b)
+    :double_not => cited is [:fact(:negation(:negation(a)))] and goal == a
   }
 }
 

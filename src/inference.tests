@@ -1,15 +1,15 @@
 import ./formula { parse }
 
-// Commas separate the premises, and "A => B" is a block from A to B.
+// Commas separate the citations, and "A => B" is a block from A to B.
 fn gives(rule: Rule, cited: Str, goal: Str) -> Bool {
-  premises = cited.split(',').filter(text => not text.is_empty()).map(text => {
+  evidence = cited.split(',').filter(text => not text.is_empty()).map(text => {
     match text.cut_text("=>") {
-      (assumed, some(reached)) => Premise.derivation(parse(assumed), parse(reached))
-      (line, none) => Premise.fact(parse(line))
+      (assumed, some(reached)) => Evidence.derivation(parse(assumed), parse(reached))
+      (line, none) => Evidence.fact(parse(line))
     }
   })
 
-  follows(rule, premises, parse(goal))
+  follows(rule, evidence, parse(goal))
 }
 
 // Many of the refused steps are true, but aren't what their rule gives.

@@ -1,6 +1,6 @@
 // Checks one step of a proof, taking the lines that it cites on trust.
 import ./formula { Formula }
-import ./inference { Premise, Rule, follows, premise_holds }
+import ./inference { Evidence, Rule, evidence_holds, follows }
 import ./instance { is_instance }
 import ./truth { World, holds, is_tautology }
 
@@ -94,7 +94,7 @@ pub fn fault(steps: [Step], at: Size) -> Fault? {
       :assume => true
       :theorem(_, statement) => is_instance(steps[at].formula, statement)
       :inference(rule, citations) => citations.all(citation => may_cite(steps, citation, at))
-        and follows(rule, citations.map(citation => premise(steps, citation)), steps[at].formula)
+        and follows(rule, citations.map(citation => evidence(steps, citation)), steps[at].formula)
     }
   }
 
@@ -118,8 +118,8 @@ pub fn fault(steps: [Step], at: Size) -> Fault? {
         if scope_fault(steps, citation, at) is some(found) { return found }
       }
 
-      premises = citations.map(citation => premise(steps, citation))
-      if follows(rule, premises, step.formula) { none } else { :does_not_follow(rule) }
+      cited = citations.map(citation => evidence(steps, citation))
+      if follows(rule, cited, step.formula) { none } else { :does_not_follow(rule) }
     }
   }
 }
@@ -166,7 +166,7 @@ fn stays_within(steps: [Step], from: Size, to: Size, depth: Int) -> Bool {
   every at in from + 1..=to { steps[at].level >= depth }
 }
 
-fn premise(steps: [Step], citation: Citation) -> Premise {
+fn evidence(steps: [Step], citation: Citation) -> Evidence {
   reached = steps[citation.line].formula
   if citation.assumption is some(first) {
     :derivation(steps[first].formula, reached)
