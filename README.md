@@ -49,7 +49,7 @@ A member joins as a reader, and each role may do all that the one before may.
 | reader | `POST /password` | `old_password`, `new_password` |
 | reader | `GET /theorems?limit=50&from=NEXT&disputed=true` | |
 | reader | `GET /theorems/:name` | |
-| contributor | `POST /theorems` | `name`, `statement` |
+| contributor | `POST /theorems` | `name`, `statement`, and any `premises` |
 | contributor | `POST /theorems/:name/lines` | a wording, `place` |
 | contributor | `POST /theorems/:name/lines/:id/move` | `place` |
 | contributor | `PUT /theorems/:name/lines/:id` | a wording, `version` |
@@ -116,7 +116,7 @@ These hold of data that starts empty. Nothing checks them as the server runs, so
 
 ## What's checked at run time
 - A theorem is called circular exactly when citations lead from it back to itself, so no theorem on a circle is marked proved. That's proved from the graph library's order and grouping of the theorems, which are checked on every recheck.
-- Every change is checked for four rules: a statement never changes, only a contributor edits a proof, only a maintainer settles a dispute, and only a maintainer sets a role.
+- Every change is checked for four rules: a statement and its premises never change, only a contributor edits a proof, only a maintainer settles a dispute, and only a maintainer sets a role.
 - A saved proof is checked to be well formed as it's read from the disk.
 
 ## What's only tested

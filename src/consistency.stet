@@ -88,7 +88,9 @@ pub spec fn State.has_versions_after(self, was: State) -> Bool {
       @drafts.row(name) is some(later)
         and later.version >= earlier.version
         and if later.version == earlier.version and was.theorems.row(name) is some(theorem) {
-          later.lines == earlier.lines and @theorems.row(name)?.statement == theorem.statement
+          later.lines == earlier.lines
+            and @theorems.row(name)?.statement == theorem.statement
+            and @theorems.row(name)?.premises == theorem.premises
         }
     }
   }

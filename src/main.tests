@@ -320,6 +320,45 @@ test "a statement that can't be read is refused, with the place" with scenarios 
   })
 }
 
+fn state_rule(client: TestClient, name: Str, premises: List<Text>, statement: Str) -> Reply {
+  body = json.object().put("name", name).put("premises", premises).put("statement", statement)
+  client.post("/theorems", body.finish())
+}
+
+test "a theorem shows its premises as they were written, even after a restart" with scenarios {
+  with_server(() => {
+    ann = contributor("ann")
+    premises: List<Text> = each(["A -> B", "~B"], ["not  A", "A", "A"], List.filled(10, "¬B"), [])
+    stated = state_rule(ann, "mt", premises, "~A")
+    expect stated.status() == 201 and stated.int_at("lines.size") == 0
+    expect stated.json_at("premises") == json.encode(premises)
+    expect state_theorem(ann, "plain", "A").json_at("premises") == "[]"
+
+    _ = insert(ann, "mt", "A", "assume")
+    for _ in 0..2 {
+      expect ann.get("/theorems/mt").json_at("premises") == json.encode(premises)
+      expect ann.get("/theorems").json_at("theorems.0.premises") == json.encode(premises)
+      kill()
+      start([])
+    }
+  })
+}
+
+test "a theorem has at most ten premises, and each is one that a statement could be"
+    with scenarios {
+  with_server(() => {
+    ann = contributor("ann")
+    expect state_rule(ann, "t", List.filled(11, "A"), "A").status() == 400
+    for bad in ["A &", "", "A".repeat(501)] {
+      refused = state_rule(ann, "t", ["A", bad], "A")
+      expect refused.status() == 400 and refused.text_at("error") == "bad_formula"
+      expect refused.text_at("field") == "premises[1]"
+    }
+
+    expect ann.get("/theorems/t").status() == 404
+  })
+}
+
 // `reason` is a rule and what it cites, as in "and_intro L1 L2" or "theorem same".
 fn wording(formula: Str, reason: Str) -> json.Writer {
   words = reason.words().list()

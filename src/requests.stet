@@ -18,6 +18,9 @@ pub type Version = Int where it >= 1
 // The version of a line or a theorem that whoever removes it last saw.
 pub data Seen is http.Query { version: Version }
 
+pub const max_premises = 10
+pub type Premises = List<Text> where it.size <= max_premises
+
 // No rule takes more than three.
 type Links = List<Link> where it.size <= 3
 
@@ -39,7 +42,7 @@ fn SentWording.justification(self) -> Justification {
   if @theorem is some(name) { :theorem(name) } else { :assume }
 }
 
-pub fn source(field: Literal, text: Str) -> Source {
+pub fn source(field: Str, text: Str) -> Source {
   Source(text) catch problem {
     reason: error.Sentence = match problem {
       :too_long => "is longer than {formula.max_bytes} bytes"

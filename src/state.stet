@@ -23,7 +23,12 @@ import ./truth { is_tautology }
 pub const max_theorems = 5_000
 pub const max_cited_theorems = 50
 
-pub data Theorem { statement: Source, summary: Summary = Summary {}, disputed_lines: Size = 0 }
+pub data Theorem {
+  statement: Source,
+  premises: List<Source> = [],
+  summary: Summary = Summary {},
+  disputed_lines: Size = 0,
+}
 
 // Each table has a row for every theorem, under its name. They're kept apart so that a recheck
 // reads no drafts, and writes only small rows.
@@ -53,14 +58,19 @@ pub fn State.verdict(self, name: Str) -> Verdict {
   @verdicts.get(name) else panic("every theorem has a verdict")
 }
 
-pub fn State.add_theorem(edit self, name: Str, take statement: Source) {
+pub fn State.add_theorem(
+  edit self,
+  name: Str,
+  take statement: Source,
+  take premises: List<Source> = [],
+) {
   claim if succeeds and (old self).is_consistent() { @is_consistent() }
   claim if succeeds { @has_versions_after(old self) }
 
   if @theorems.has(name) { fail Refusal.name_taken }
   if @theorems.size() >= max_theorems { fail Refusal.too_many_theorems }
 
-  @theorems.insert(name, Theorem { statement })
+  @theorems.insert(name, Theorem { statement, premises })
   if not @drafts.has(name) { @drafts.insert(name, Draft()) }
   @verdicts.insert(name, :unfinished)
   proof keeps_circles((old self).summaries(), @summaries(), name)
@@ -128,6 +138,7 @@ pub fn State.edit_draft<T>(edit self, name: Str, change: fn(edit Draft) -> T fai
 
 fn State.save(edit self, name: Str, take theorem: Theorem, take draft: Draft) {
   proved require @theorems.row(name)?.statement == theorem.statement
+  proved require @theorems.row(name)?.premises == theorem.premises
   proved require @is_summed_up(theorem, draft)
   claim if (old self).is_consistent() { @is_consistent() }
 
@@ -231,12 +242,14 @@ pub State is saved_state.Stored {
     // A new table won't compile until it's listed here. main.stet has the claim about `verdicts`.
     State { theorems, drafts, verdicts: _ } = after
 
-    // Other proofs rest on a statement, and aren't checked against it again.
+    // Other proofs rest on a statement and its premises, and aren't checked against them again.
     statements_are_fixed = theorems.all_changes(before.theorems, (_, was, now) => {
-      was is none or now is none or was?.statement == now?.statement
+      was is none
+        or now is none
+        or (was?.statement == now?.statement and was?.premises == now?.premises)
     })
 
-    tx.guard_rule("a statement never changes", statements_are_fixed)
+    tx.guard_rule("a statement and its premises never change", statements_are_fixed)
 
     may_edit =
       tx.role >= access.contributor_rank or drafts.all_changes(before.drafts, (_, _, _) => false)

@@ -27,10 +27,13 @@ fn is_allowed(role: Role, change: fn(edit State)) -> Bool {
   tx.broken_rule is none
 }
 
-test "a statement never changes" {
-  expect not is_allowed(:maintainer, state => state.theorems.put("same", Theorem {
-    statement: Source("A"),
-  }))
+test "a statement and its premises never change" {
+  changed = each(
+    Theorem { statement: Source("A") },
+    Theorem { statement: Source("A -> A"), premises: [Source("A")] },
+  )
+
+  expect not is_allowed(:maintainer, state => state.theorems.put("same", changed))
 }
 
 test "only a contributor edits a proof" {

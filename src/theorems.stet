@@ -5,7 +5,7 @@ import server/verbs { Verbs }
 import ./access { Contributor, Maintainer, Reader }
 import ./collection { Verdict }
 import ./refusal { reported }
-import ./requests { Name, Seen }
+import ./requests { Name, Premises, Seen }
 import ./state { database }
 import ./views { TheoremView }
 
@@ -16,12 +16,14 @@ pub fn add_routes(edit router: http.Router<Text>) {
   router.write("DELETE /theorems/:name", remove)
 }
 
-data NewTheorem is Json { name: Name, statement: Text }
+data NewTheorem is Json { name: Name, premises: Premises = [], statement: Text }
 
 fn create(by: Contributor, request: Request, new: NewTheorem) -> Response {
   statement = requests.source("statement", new.statement)
+  premises =
+    List.filled_by(new.premises.size, at => requests.source("premises[{at}]", new.premises[at]))
   database.write(request, by.caller, (state, _) => reported(() => {
-    state.add_theorem(new.name, statement)
+    state.add_theorem(new.name, statement, premises)
     Created(views.theorem(state, new.name)).respond()
   }))
 }
@@ -31,6 +33,7 @@ data Wanted is http.Query { from: Text = "", limit: PageSize = 50, disputed: Boo
 
 data Listed is Json {
   name: Text,
+  premises: List<Text>,
   statement: Text,
   status: Verdict,
   version: Int,
@@ -46,6 +49,7 @@ fn list(_: Reader, request: Request, wanted: Wanted) -> Listing {
       if wanted.disputed and theorem.disputed_lines == 0 { return none }
       Listed {
         name,
+        premises: theorem.premises.map(premise => premise.text),
         statement: theorem.statement.text,
         status: state.verdict(name),
         version: state.version(name),

@@ -12,6 +12,7 @@ import ./steps { Citation, Fault, Step }
 
 pub data TheoremView is Json {
   name: Text,
+  premises: List<Text>,
   statement: Text,
   status: Verdict,
   version: Int,
@@ -75,6 +76,7 @@ pub fn theorem(state: State, name: Str) -> TheoremView {
 
   TheoremView {
     name,
+    premises: row.premises.map(premise => premise.text),
     statement: row.statement.text,
     status: verdict,
     version: draft.version,
