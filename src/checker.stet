@@ -3,7 +3,7 @@ part proofs/checker
 
 import ./formula { Formula }
 import ./steps { Fault, Step, fault, is_entailed, is_in_force }
-import ./truth { is_tautology }
+import ./truth { is_sound, is_tautology }
 
 pub type Standing = valid | wrong(Fault) | unsupported(Cause)
 
@@ -12,7 +12,7 @@ pub type Cause = wrong_line(Size) | unproved_theorem(Text)
 
 // Whether the lines that a step cites are all valid, and a theorem that it cites is proved.
 spec fn is_supported(step: Step, found: [Standing], proved: Set<Text>) -> Bool {
-  (if step.reason is :theorem(name, _) { proved.has(name) })
+  (if step.reason is :theorem(name, ..) { proved.has(name) })
     and every citation in step.citations() {
       citation.line < found.size and found[citation.line] is :valid
     }
@@ -26,13 +26,10 @@ spec fn is_to_blame(cause: Cause, step: Step, found: [Standing], proved: Set<Tex
   }
 
   is_unsound
-    and if step.reason is :theorem(name, _) {
-      cause == :unproved_theorem(name)
-    } else {
-      any citation in step.citations() {
+    and ((step.reason is :theorem(name, ..) and cause == :unproved_theorem(name))
+      or any citation in step.citations() {
         cause == :wrong_line(citation.line) or found.get(citation.line) == :unsupported(cause)
-      }
-    }
+      })
 }
 
 // Whether `standing` is right for the step that comes after those that were `found`.
@@ -66,7 +63,7 @@ pub fn standings(steps: [Step], proved: Set<Text>) -> List<Standing> {
   claim every last, standing in result {
     (standing is :valid) == every at, step in steps {
       if depends_on(steps, last, at) {
-        has_no_fault(steps, at) and if step.reason is :theorem(name, _) { proved.has(name) }
+        has_no_fault(steps, at) and if step.reason is :theorem(name, ..) { proved.has(name) }
       }
     }
   } by {
@@ -98,7 +95,7 @@ pub fn standings(steps: [Step], proved: Set<Text>) -> List<Standing> {
 
 // The standing of a step that has no fault of its own.
 fn inherited(step: Step, found: [Standing], proved: Set<Text>) -> Standing {
-  if step.reason is :theorem(name, _) and not proved.has(name) {
+  if step.reason is :theorem(name, ..) and not proved.has(name) {
     return :unsupported(:unproved_theorem(name))
   }
 
@@ -146,7 +143,7 @@ pub spec fn cites_line(step: Step, at: Int) -> Bool {
 }
 
 pub spec fn cites_by_name(step: Step, name: Text) -> Bool {
-  step.reason is :theorem(cited, _) and cited == name
+  step.reason is :theorem(cited, ..) and cited == name
 }
 
 pub fn progress(steps: [Step], statement: Formula) -> Progress {
@@ -209,7 +206,7 @@ pub fn progress(steps: [Step], statement: Formula) -> Progress {
 
     if not is_used[at] { continue }
     if fault(steps, at) is not none { return :flawed }
-    if steps[at].reason is :theorem(name, _) { needs.push_unique(name) }
+    if steps[at].reason is :theorem(name, ..) { needs.push_unique(name) }
     for citation in steps[at].citations() { is_used[citation.line] = true }
 
     // This line is as true as those that it cites, which are now among the ones left to show.
@@ -230,7 +227,7 @@ spec fn is_faultless_from(first: Int, steps: [Step], used: [Bool], needs: [Text]
   every at, step in steps {
     if at >= first and used.get(at) == true {
       fault(steps, at) is none
-        and (if step.reason is :theorem(name, _) { needs.has(name) })
+        and (if step.reason is :theorem(name, ..) { needs.has(name) })
         and every citation in step.citations() { used.get(citation.line) == true }
     }
   }
@@ -238,6 +235,6 @@ spec fn is_faultless_from(first: Int, steps: [Step], used: [Bool], needs: [Text]
 
 pub spec fn cites_truths(steps: [Step], names: [Text]) -> Bool {
   every step in steps {
-    if step.reason is :theorem(name, statement) and names.has(name) { is_tautology(statement) }
+    if step.reason is :theorem(name, sequent, _) and names.has(name) { is_sound(sequent) }
   }
 }

@@ -32,6 +32,13 @@ test "a step that rests on a theorem is valid once that's proved" {
   expect progress(steps, parse("C | (B -> B)")) == :complete(["same"])
 }
 
+test "a step by a derived rule rests on the lines that it cites as well as on the theorem" {
+  steps = written("A: repeat 1\nA: theorem same B => B of 1")
+  expect standings(steps, Set.of(["same"]))[1] == :unsupported(:wrong_line(0))
+  expect standings(steps, Set())[1] == :unsupported(:unproved_theorem("same"))
+  expect progress(steps, parse("A")) == :flawed
+}
+
 test "lines that the conclusion doesn't use don't count against it" {
   expect swap_progress(swap) == :complete([])
   expect swap_progress("{swap}\nZ: repeat 1\nZ: theorem anything A") == :complete([])

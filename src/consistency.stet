@@ -29,7 +29,7 @@ pub proof fn proved_means_valid(
       and every at, step in read.steps {
         if depends_on(read.steps, last, at) {
           has_no_fault(read.steps, at)
-            and if step.reason is :theorem(cited, _) { state.verdicts.row(cited) == :proved }
+            and if step.reason is :theorem(cited, ..) { state.verdicts.row(cited) == :proved }
         }
       })
 
@@ -55,7 +55,7 @@ pub proof fn proved_means_valid(
         == (state.verdicts.row(name) != :circular
           and needs.all(need => state.verdicts.row(need) == :proved))
       prove needs.all(need => state.verdicts.row(need) == :proved) == every at, step in read.steps {
-        if depends_on(read.steps, last, at) and step.reason is :theorem(cited, _) {
+        if depends_on(read.steps, last, at) and step.reason is :theorem(cited, ..) {
           state.verdicts.row(cited) == :proved
         }
       }
@@ -120,16 +120,22 @@ spec fn State.is_summed_up(self, theorem: Theorem, draft: Draft) -> Bool {
 pub spec fn State.reads_as(self, theorem: Theorem, draft: Draft, read: Proof) -> Bool {
   theorem.statement.says(read.statement)
     and are_steps_of(read.steps, draft.lines)
-    and @has_statements(read.steps)
+    and @has_sequents(read.steps)
 }
 
-// Whether each step that cites a theorem was given its real statement.
-pub spec fn State.has_statements(self, steps: [Step]) -> Bool {
+// Whether each step that cites a theorem was given its real premises and statement.
+pub spec fn State.has_sequents(self, steps: [Step]) -> Bool {
   every step in steps {
-    if step.reason is :theorem(name, statement) {
-      @theorems.row(name) is some(cited) and cited.statement.says(statement)
+    if step.reason is :theorem(name, sequent, _) {
+      @theorems.row(name) is some(cited) and cited.says(sequent)
     }
   }
+}
+
+pub spec fn Theorem.says(self, sequent: Sequent) -> Bool {
+  @statement.says(sequent.statement)
+    and @premises.size == sequent.premises.size
+    and every at, premise in @premises { premise.says(sequent.premises[at]) }
 }
 
 spec fn has_progress(read: Proof, progress: Progress) -> Bool {

@@ -9,6 +9,9 @@ pub type Formula =
   | disjunction(Formula, Formula)
   | implication(Formula, Formula)
 
+// What a theorem says: that its statement follows from its premises.
+pub data Sequent { premises: List<Formula> = [], statement: Formula }
+
 // This also bounds how deep a formula can be, and so every recursion over one.
 pub const max_bytes = 500
 

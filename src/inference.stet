@@ -27,6 +27,16 @@ pub spec fn evidence_holds(evidence: Evidence, world: World) -> Bool {
   }
 }
 
+// To a derived rule, a block from A to B is the formula A -> B.
+pub fn Evidence.formula(take self) -> Formula {
+  claim every world: World { holds(result, world) == evidence_holds(old self, world) }
+
+  match take self {
+    :fact(formula) => formula
+    :derivation(assumed, reached) => :implication(assumed, reached)
+  }
+}
+
 // Two lines, or two blocks, may be cited in either order.
 pub fn follows(rule: Rule, cited: [Evidence], goal: Formula) -> Bool {
   // No rule leads from true evidence to a false conclusion.

@@ -1,12 +1,54 @@
-// A line may cite a theorem for any instance of it: its statement, with a formula for each atom.
+// A line may cite a theorem for any instance of it: its premises and its statement, with one
+// formula for each atom throughout.
 part proofs/instance
 
-import ./formula { Formula }
-import ./truth { World, holds, is_tautology }
+import ./formula { Formula, Sequent }
+import ./truth { World, all_hold, holds, is_sound, is_tautology }
 
 type Substitution = Map<Text, Formula>
 
-pub fn is_instance(formula: Formula, statement: Formula) -> Bool {
+// Whether a theorem, used as a rule, gives `goal` from what's cited.
+pub fn gives(theorem: Sequent, cited: [Formula], goal: Formula) -> Bool {
+  // A sound theorem never leads from true citations to a false conclusion.
+  claim every world: World {
+    if result and is_sound(theorem) and all_hold(cited, world) { holds(goal, world) }
+  }
+
+  // Two citations may come in either order, and any other number follow the premises' order.
+  claim result
+    == (is_use_of(theorem, cited, goal) or (cited is [a, b] and is_use_of(theorem, [b, a], goal)))
+
+  gives_in_order(theorem, cited, goal)
+    or (cited is [a, b] and gives_in_order(theorem, [b, a], goal))
+}
+
+// Whether one substitution turns each premise into what's cited for it, and the statement into
+// `goal`.
+spec fn is_use_of(theorem: Sequent, cited: [Formula], goal: Formula) -> Bool {
+  any substitution: Substitution {
+    are_substituted(cited, theorem.premises, substitution)
+      and is_substituted(goal, theorem.statement, substitution)
+  }
+}
+
+spec fn are_substituted(cited: [Formula], premises: [Formula], substitution: Substitution) -> Bool {
+  cited.size == premises.size
+    and every at, premise in premises { is_substituted(cited[at], premise, substitution) }
+}
+
+fn gives_in_order(theorem: Sequent, cited: [Formula], goal: Formula) -> Bool {
+  cited.size == theorem.premises.size
+    and is_instance(chained(cited, goal), chained(theorem.premises, theorem.statement))
+}
+
+// Makes one formula, as in `P1 -> P2 -> last`, so that one substitution has to fit all of its
+// parts.
+fn chained(premises: [Formula], take last: Formula) -> Formula {
+  first = premises.first() else return last
+  :implication(first, chained(premises[1..], last))
+}
+
+fn is_instance(formula: Formula, statement: Formula) -> Bool {
   claim if result and is_tautology(statement) { is_tautology(formula) }
 
   // It's an instance if any substitution at all makes it one.

@@ -1,4 +1,5 @@
 import ./formula { parse }
+import ./samples { sequent }
 
 fn may_cite(line: Str, statement: Str) -> Bool { is_instance(parse(line), parse(statement)) }
 
@@ -15,4 +16,32 @@ test may_cite {
 
 test "a statement is an instance of itself" (statement: Formula) {
   expect is_instance(statement, statement)
+}
+
+fn is_right_use(step: Str, theorem: Str) -> Bool {
+  used = sequent(step)
+  gives(sequent(theorem), used.premises, used.statement)
+}
+
+test is_right_use {
+  "P -> Q & R, ~(Q & R) => ~P", "A -> B, ~B => ~A"           => true
+  "~(Q & R), P -> Q & R => ~P", "A -> B, ~B => ~A"           => true
+  "B -> A, ~A => ~B", "A -> B, ~B => ~A"                     => true
+  "P -> Q, ~Q => ~Q", "A -> B, ~B => ~A"                     => false
+  "P -> Q, ~R => ~P", "A -> B, ~B => ~A"                     => false
+  "P, ~P => Q & R", "A, ~A => B"                             => true
+  "P, ~R => Q", "A, ~A => B"                                 => false
+  "P, Q => P", "A, B => A"                                   => true
+  "P, Q => Q", "A, B => A"                                   => true
+  "P, Q => P", "A, A => A"                                   => false
+  "P | Q, P -> R, Q -> R => R", "A | B, A -> C, B -> C => C" => true
+  "P -> R, P | Q, Q -> R => R", "A | B, A -> C, B -> C => C" => false
+  "P | Q, Q -> R, P -> R => R", "A | B, A -> C, B -> C => C" => false
+}
+
+test "an implication can't stand in for a missing or an extra citation" {
+  expect not is_right_use("P -> Q => ~Q -> ~P", "A -> B, ~B => ~A")
+  expect not is_right_use("P -> P", "A => A")
+  expect not is_right_use("P => P", "A -> A")
+  expect not is_right_use("P, Q => R", "A => B")
 }

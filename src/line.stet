@@ -1,6 +1,7 @@
 // A line as it's stored. Lines cite each other by id, and are only numbered to be checked or shown,
 // so no edit has to mend a citation.
 import json { Json }
+import server/store
 import ./formula { Source }
 import ./inference { Rule }
 import ./refusal { Refusal }
@@ -40,7 +41,7 @@ pub Link is Shown, FromText {
   }
 }
 
-pub type Justification = assume | inference(Rule, List<Link>) | theorem(Text)
+pub type Justification = assume | inference(Rule, List<Link>) | theorem(Text, List<Link>)
 
 // What a line says and why, and the name of the member who wrote that.
 pub data Wording {
@@ -52,6 +53,36 @@ pub data Wording {
   // name. So it notes the edition of that theorem's draft.
   cited_edition: Size = 0,
 }
+
+pub Wording is store.Row {
+  version = 2
+
+  fn upgrade(take old: WordingV1) -> Wording {
+    justification: Justification = match old.justification {
+      :assume => :assume
+      :inference(rule, links) => :inference(rule, links)
+      :theorem(name) => :theorem(name, [])
+    }
+
+    Wording {
+      source: old.source,
+      justification,
+      author: old.author,
+      cited_edition: old.cited_edition,
+    }
+  }
+}
+
+// A wording as it was saved before a line that cites a theorem could cite lines too.
+data WordingV1 {
+  source: Source,
+  justification: JustificationV1,
+  author: Text,
+  cited_edition: Size = 0,
+}
+
+type JustificationV1 = assume | inference(Rule, List<Link>) | theorem(Text)
+pub WordingV1 is store.Row
 
 pub const max_rivals = 10
 
@@ -66,7 +97,7 @@ pub data Line {
 pub fn Wording.is_assumption(self) -> Bool { @justification is :assume }
 
 pub fn Wording.links(self) -> [Link] {
-  if @justification is :inference(_, links) { links } else { [] }
+  if @justification is :inference(_, links) | :theorem(_, links) { links } else { [] }
 }
 
 pub spec fn names_line(wording: Wording, id: LineId) -> Bool {
@@ -80,7 +111,7 @@ pub fn Wording.cited_lines(self) -> List<LineId> {
 }
 
 pub fn Wording.cited_theorem(self) -> Text? {
-  if @justification is :theorem(name) { name } else { none }
+  if @justification is :theorem(name, _) { name } else { none }
 }
 
 // Whether the line or one of its rivals cites `id`.

@@ -27,7 +27,7 @@ test "a rewrite from before a settlement starts a new dispute" {
 
 test "a rewrite needs a version that the line has had, and can't change its kind" {
   var line = rewritten()
-  step = Wording { ..assumed("B"), justification: :theorem("same") }
+  step = Wording { ..assumed("B"), justification: :theorem("same", []) }
   expect line.rewrite(3, assumed("C")) fails :unknown_version
   expect line.rewrite(each(1, 2), step) fails :changes_kind
   expect line == rewritten()

@@ -359,12 +359,13 @@ test "a theorem has at most ten premises, and each is one that a statement could
   })
 }
 
-// `reason` is a rule and what it cites, as in "and_intro L1 L2" or "theorem same".
+// `reason` is a rule and what it cites, as in "and_intro L1 L2" or "theorem mt L1 L2".
 fn wording(formula: Str, reason: Str) -> json.Writer {
   words = reason.words().list()
   body = json.object().put("formula", formula).put("rule", words[0])
   if words[0] == "theorem" {
-    body.put("theorem", words[1])
+    named = body.put("theorem", words[1])
+    if words.size > 2 { named.put("cites", words[2..].map(word => "{word}")) } else { named }
   } else {
     body.put("cites", words[1..].map(word => "{word}"))
   }
@@ -731,6 +732,38 @@ test "an edit meant for a removed theorem doesn't land in a new one of that name
     expect state_theorem(ann, "swap", "C | D -> D | C").int_at("lines.size") == 0
     expect insert(ann, "swap", "C | D", "assume").status() == 201
     expect rewrite(ann, "swap", "L1", 1, "B & A", "assume").text_at("error") == "unknown_line"
+  })
+}
+
+test "a theorem takes up to ten citations, and the other rules three" with scenarios {
+  with_server(() => {
+    ann = contributor("ann")
+    _ = state_rule(ann, "ten", List.filled(10, "A"), "A")
+    _ = state_theorem(ann, "t", "P -> P")
+    _ = insert(ann, "t", "P", "assume")
+    for (rule, count, status) in [
+      ("theorem ten", 11, 400),
+      ("repeat", 4, 400),
+      ("repeat", 3, 201),
+    ] {
+      expect insert(ann, "t", "P", rule + " L1".repeat(count), "inside L1").status() == status
+    }
+
+    cited = insert(ann, "t", "P", "theorem ten" + " L1".repeat(10), "inside L1")
+    expect cited.text_at("line.rests_on.theorem") == "ten" and cited.int_at("line.cites.size") == 10
+  })
+}
+
+test "a theorem with no premises takes no citations" with scenarios {
+  with_server(() => {
+    ann = contributor("ann")
+    prove_swap(ann)
+    prove_by(ann, "t", "P & Q -> Q & P", "swap")
+    expect insert(ann, "t", "P & Q -> Q & P", "theorem swap L1").text_at("line.mistake")
+      == "swap takes nothing, and gives A & B -> B & A"
+    expect insert(ann, "t", "P", "theorem swap").text_at("line.mistake")
+      == "isn't an instance of the theorem's statement"
+    expect column(ann, "t", "reason") == ["theorem swap", "theorem swap 1", "theorem swap"]
   })
 }
 

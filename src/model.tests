@@ -121,7 +121,7 @@ pub fn Model.is_wrong(self, tree: Tree, id: LineId) -> Bool {
   choices = parts(formula)
   match why {
     :assume => false
-    :theorem(name) =>
+    :theorem(name, _) =>
       not choices.any(a => choices.any(b => replaced(@trees[name].statement, a, b) == formula))
     :inference(rule, links) => not links.all(link => tree.can_cite(id, link))
       or not choices.any(free => tree.gives(rule, links, free).has(formula))
@@ -133,7 +133,7 @@ pub fn Model.blame(self, tree: Tree, id: LineId, trusted: [Text]) -> CauseView? 
   if @is_wrong(tree, id) { return CauseView { line: tree.number(id) } }
   match tree.node(id).said.why {
     :assume => none
-    :theorem(name) => if trusted.has(name) { none } else { CauseView { theorem: name } }
+    :theorem(name, _) => if trusted.has(name) { none } else { CauseView { theorem: name } }
     :inference(_, links) => links.filter_map(link => @blame(tree, link.line, trusted)).first()
   }
 }
@@ -142,7 +142,7 @@ pub fn Tree.conclusion(self) -> LineId? {
   @order().filter(id => @assumptions(id).is_empty() and @node(id).said.formula == @statement).last()
 }
 
-pub fn Said.cites(self, name: Str) -> Bool { @why is :theorem(cited) and cited == name }
+pub fn Said.cites(self, name: Str) -> Bool { @why is :theorem(cited, _) and cited == name }
 
 pub fn Said.cites_line(self, id: LineId) -> Bool {
   @why is :inference(_, links) and links.any(link => link.line == id or link.assumption == id)
@@ -151,7 +151,7 @@ pub fn Said.cites_line(self, id: LineId) -> Bool {
 pub fn Tree.cites(self, name: Str) -> Bool { @nodes.any(node => node.said.cites(name)) }
 
 pub fn Model.lacks_cited(self, said: Said) -> Bool {
-  said.why is :theorem(name) and not @trees.has(name)
+  said.why is :theorem(name, _) and not @trees.has(name)
 }
 
 pub fn Model.remove(edit self, name: Str) {

@@ -1,6 +1,6 @@
 // Turns a draft's ids into positions, as they are now.
 import ./draft { Draft }
-import ./formula { Formula }
+import ./formula { Sequent }
 import ./line { Justification, Line, LineId, Link, Wording }
 import ./outline { has_line, leads_to_lines }
 import ./steps { Citation, Reason, Step, is_outline }
@@ -41,12 +41,18 @@ pub fn Numbering.citation(self, link: Link) -> Citation {
 pub spec fn is_reason_of(reason: Reason, justification: Justification, lines: [Line]) -> Bool {
   match justification {
     :assume => reason is :assume
-    :theorem(name) => reason is :theorem(cited, _) and cited == name
+    :theorem(name, links) => reason is :theorem(cited, _, citations)
+      and cited == name
+      and are_citations_of(citations, links, lines)
     :inference(rule, links) => reason is :inference(used, citations)
       and used == rule
-      and citations.size == links.size
-      and every at, link in links { is_citation_of(citations[at], link, lines) }
+      and are_citations_of(citations, links, lines)
   }
+}
+
+spec fn are_citations_of(citations: [Citation], links: [Link], lines: [Line]) -> Bool {
+  citations.size == links.size
+    and every at, link in links { is_citation_of(citations[at], link, lines) }
 }
 
 // Whether each step says what its line does, for the same reason.
@@ -58,37 +64,37 @@ pub spec fn are_steps_of(steps: [Step], lines: [Line]) -> Bool {
   }
 }
 
-// Returns the proof as the checker reads it. `statements` has those of the theorems that it cites.
-pub fn numbered(draft: Draft, statements: Map<Text, Formula>) -> List<Step> {
+// Returns the proof as the checker reads it. `sequents` has those of the theorems that it cites.
+pub fn numbered(draft: Draft, sequents: Map<Text, Sequent>) -> List<Step> {
   proved require every line in draft.lines {
-    if line.wording.justification is :theorem(name) { statements.has(name) }
+    if line.wording.justification is :theorem(name, _) { sequents.has(name) }
   }
 
   claim are_steps_of(result, draft.lines) and is_outline(result)
   claim every step in result {
-    if step.reason is :theorem(name, statement) { statements.get(name) == statement }
+    if step.reason is :theorem(name, sequent, _) { sequents.get(name) == sequent }
   }
 
   numbering = Numbering(draft.lines)
   var steps = List<Step>()
   for line in draft.lines {
-    reason = numbering.reason(line.wording, statements)
+    reason = numbering.reason(line.wording, sequents)
     steps.push(Step { level: line.level, formula: line.wording.source.formula(), reason })
   }
 
   steps
 }
 
-fn Numbering.reason(self, wording: Wording, statements: Map<Text, Formula>) -> Reason {
+fn Numbering.reason(self, wording: Wording, sequents: Map<Text, Sequent>) -> Reason {
   proved require leads_to_lines(wording, @lines)
-  proved require if wording.justification is :theorem(name) { statements.has(name) }
+  proved require if wording.justification is :theorem(name, _) { sequents.has(name) }
   claim never panics
   claim is_reason_of(result, wording.justification, @lines)
-  claim if result is :theorem(name, statement) { statements.get(name) == statement }
+  claim if result is :theorem(name, sequent, _) { sequents.get(name) == sequent }
 
   match wording.justification {
     :assume => :assume
     :inference(rule, links) => :inference(rule, links.map(link => @citation(link)))
-    :theorem(name) => :theorem(name, statements[name])
+    :theorem(name, links) => :theorem(name, sequents[name], links.map(link => @citation(link)))
   }
 }

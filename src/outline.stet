@@ -8,7 +8,7 @@ pub spec fn has_line(lines: [Line], id: LineId) -> Bool {
 
 pub spec fn cites_theorem(lines: [Line], name: Text) -> Bool {
   any line in lines {
-    line.wording.justification is :theorem(cited) and cited == name
+    line.wording.justification is :theorem(cited, _) and cited == name
   }
 }
 

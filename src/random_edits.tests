@@ -139,7 +139,7 @@ fn Run.any_said(edit self, tree: Tree) -> Said {
   if kind < 2 {
     cited = pick(edit @rng, names)
     instance = replaced(@model.trees.get(cited)?.statement else formula, parse("~B"), parse("A"))
-    return Said { formula: if kind == 0 { formula } else { instance }, why: :theorem(cited) }
+    return Said { formula: if kind == 0 { formula } else { instance }, why: :theorem(cited, []) }
   }
 
   if kind < 4 or tree.nodes.is_empty() { return Said { formula, why: :assume } }
@@ -165,7 +165,7 @@ fn Run.add_theorem(edit self, name: Str) {
   @model.changes.increment(name)
   @read_version(name)
   if other is not none {
-    _ = @insert(name, Said { formula: statement, why: :theorem(cited) }, :end)
+    _ = @insert(name, Said { formula: statement, why: :theorem(cited, []) }, :end)
     return
   }
 
@@ -317,7 +317,7 @@ fn expect_wording(shown: WordingView, said: Said, tree: Tree) {
   expect parse(shown.formula) == said.formula
   match said.why {
     :assume => expect shown.reason == "assume"
-    :theorem(name) => expect shown.reason == "theorem {name}" and shown.theorem == name
+    :theorem(name, _) => expect shown.reason == "theorem {name}" and shown.theorem == name
     :inference(rule, links) => {
       numbers = links.map(link => {
         last = tree.number(link.line)

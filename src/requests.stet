@@ -21,8 +21,9 @@ pub data Seen is http.Query { version: Version }
 pub const max_premises = 10
 pub type Premises = List<Text> where it.size <= max_premises
 
-// No rule takes more than three.
-type Links = List<Link> where it.size <= 3
+// A theorem takes one for each premise, and no built-in rule takes more than three.
+type Links = List<Link> where it.size <= max_premises
+const max_built_in_links = 3
 
 pub data SentWording is Json { formula: Text, rule: Text, cites: Links = [], theorem: Name? = none }
 
@@ -36,10 +37,15 @@ fn SentWording.justification(self) -> Justification {
     fail invalid("theorem", "goes with the rule `theorem`, and with no other")
   }
 
+  if @theorem is some(name) { return :theorem(name, @cites) }
+  if @cites.size > max_built_in_links {
+    fail invalid("cites", "must have at most {max_built_in_links} items")
+  }
+
   if Rule.from_name(@rule) is some(rule) { return :inference(rule, @cites) }
-  if @rule != "assume" and @rule != "theorem" { fail invalid("rule", "isn't a known rule") }
+  if @rule != "assume" { fail invalid("rule", "isn't a known rule") }
   if not @cites.is_empty() { fail invalid("cites", "must be empty for this rule") }
-  if @theorem is some(name) { :theorem(name) } else { :assume }
+  :assume
 }
 
 pub fn source(field: Str, text: Str) -> Source {

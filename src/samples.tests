@@ -1,10 +1,11 @@
 // Lets tests write a proof as text, and a formula with all its parentheses.
-import ./formula { Formula, parse }
+import ./formula { Formula, Sequent, parse }
 import ./inference { Rule }
 import ./steps { Citation, Reason, Step }
 
 // Each line is a formula, a colon and a reason, and is indented by two spaces for each level. A
-// reason cites lines by their numbers, from 1, or is `theorem NAME STATEMENT`.
+// reason cites lines by their numbers, from 1, or is `theorem NAME SEQUENT`, which may be followed
+// by `of` and its citations.
 pub fn written(text: Str) -> List<Step> {
   text.lines().map(line => {
     (formula, some(reason)) = line.cut(':') else panic("a line needs a reason")
@@ -16,12 +17,22 @@ pub fn written(text: Str) -> List<Step> {
 fn written_reason(words: [Str]) -> Reason {
   match words {
     ["assume"] => :assume
-    ["theorem", name, ..] => :theorem(name, parse(words[2..].join(" ")))
+    ["theorem", name, ..] => {
+      end = words.find("of") else words.size
+      citations = words[min(end + 1, words.size)..].map(word => written_citation(word))
+      :theorem(name, sequent(words[2..end].join(" ")), citations)
+    }
     else => {
       rule = Rule.from_name(words[0]) else panic("there's no such rule")
       :inference(rule, words[1..].map(word => written_citation(word)))
     }
   }
+}
+
+// Reads a statement, with any premises before it, as in `A -> B, ~B => ~A`.
+pub fn sequent(text: Str) -> Sequent {
+  (premises, some(statement)) = text.cut_text("=>") else return Sequent { statement: parse(text) }
+  Sequent { premises: premises.split(',').map(each => parse(each)), statement: parse(statement) }
 }
 
 fn written_citation(word: Str) -> Citation {

@@ -11,7 +11,7 @@ import ./collection {
   is_right, keeps_circles, needs_only_cited,
 }
 import ./draft { Draft }
-import ./formula { Formula, Source }
+import ./formula { Formula, Sequent, Source }
 import ./line { LineId, Merge, Winner, Wording }
 import ./numbering { are_steps_of }
 import ./outline { cites_theorem }
@@ -28,6 +28,12 @@ pub data Theorem {
   premises: List<Source> = [],
   summary: Summary = Summary {},
   disputed_lines: Size = 0,
+}
+
+pub fn Theorem.sequent(self) -> Sequent {
+  claim @says(result)
+
+  Sequent { premises: @premises.map(premise => premise.formula()), statement: @statement.formula() }
 }
 
 // Each table has a row for every theorem, under its name. They're kept apart so that a recheck
@@ -178,21 +184,19 @@ fn State.edition_cited_by(self, wording: Wording) -> Size? {
 
 // Returns a draft as the checker reads it.
 pub fn State.steps(self, draft: Draft) -> List<Step> {
-  claim if succeeds {
-    are_steps_of(result, draft.lines) and @has_statements(result)
-  }
+  claim if succeeds { are_steps_of(result, draft.lines) and @has_sequents(result) }
 
   claim succeeds == every name: Text {
     if cites_theorem(draft.lines, name) { @theorems.row(name) is not none }
   }
 
-  var statements = Map<Text, Formula>()
+  var sequents = Map<Text, Sequent>()
   for name in draft.cited_theorems() {
     cited = @theorems.get(name) else fail Refusal.unknown_theorem
-    statements[name] = cited.statement.formula()
+    sequents[name] = cited.sequent()
   }
 
-  numbering.numbered(draft, statements)
+  numbering.numbered(draft, sequents)
 }
 
 fn State.recheck(edit self) {

@@ -70,13 +70,16 @@ test "the collection has at most 5,000 theorems, and a proof cites at most 50" {
   var small = State {}
   for number in 0..=50 { small.add_theorem("t{number}", Source("A")) }
   for number in 0..50 {
-    _ = small.edit_draft("t0", draft => draft.insert(:end, wording("A", :theorem("t{number}"))))
+    _ = small.edit_draft("t0", draft => draft.insert(:end, wording("A", :theorem("t{number}", []))))
   }
 
-  expect small.edit_draft("t0", draft => draft.insert(:end, wording("A", :theorem("t1")))) succeeds
   expect small.edit_draft(
     "t0",
-    draft => draft.insert(:end, wording("A", :theorem("t50"))),
+    draft => draft.insert(:end, wording("A", :theorem("t1", []))),
+  ) succeeds
+  expect small.edit_draft(
+    "t0",
+    draft => draft.insert(:end, wording("A", :theorem("t50", []))),
   ) fails :too_many_citations
 }
 

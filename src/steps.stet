@@ -1,14 +1,17 @@
 // Checks one step of a proof, taking the lines that it cites on trust.
-import ./formula { Formula }
+import ./formula { Formula, Sequent }
 import ./inference { Evidence, Rule, evidence_holds, follows }
-import ./instance { is_instance }
-import ./truth { World, holds, is_tautology }
+import ./instance { gives }
+import ./truth { World, holds, is_sound }
 
 // A proof is an outline. An assumption is the heading of a block, whose lines are those after it
 // that have a higher level. So the first line that doesn't have one closes the block.
 pub data Step { level: Size, formula: Formula, reason: Reason }
 
-pub type Reason = assume | inference(Rule, List<Citation>) | theorem(name: Text, statement: Formula)
+pub type Reason =
+  | assume
+  | inference(Rule, List<Citation>)
+  | theorem(name: Text, sequent: Sequent, citations: List<Citation>)
 
 // Cites `line` itself, or else the block that derives it from `assumption`. Both are positions.
 pub data Citation { assumption: Size? = none, line: Size }
@@ -19,10 +22,11 @@ pub type Fault =
   | not_a_block(Citation)
   | block_still_open(Citation)
   | does_not_follow(Rule)
-  | not_an_instance
+  | not_an_instance  // of a theorem with no premises, by a step with no citations
+  | does_not_fit(theorem: Text)
 
 pub fn Step.citations(self) -> [Citation] {
-  if @reason is :inference(_, citations) { citations } else { [] }
+  if @reason is :inference(_, citations) | :theorem(_, _, citations) { citations } else { [] }
 }
 
 // How many assumptions are in force at this line, counting its own.
@@ -90,34 +94,44 @@ pub fn fault(steps: [Step], at: Size) -> Fault? {
 
   // A step has a fault only if it cites what it may not, or isn't what its rule or theorem gives.
   claim if is_outline(steps) {
-    (result is none) == match steps[at].reason {
-      :assume => true
-      :theorem(_, statement) => is_instance(steps[at].formula, statement)
-      :inference(rule, citations) => citations.all(citation => may_cite(steps, citation, at))
-        and follows(rule, citations.map(citation => evidence(steps, citation)), steps[at].formula)
-    }
+    (result is none)
+      == (steps[at].citations().all(citation => may_cite(steps, citation, at))
+        and match steps[at].reason {
+          :assume => true
+          :theorem(_, sequent, citations) => gives(
+            sequent,
+            citations.map(citation => evidence(steps, citation).formula()),
+            steps[at].formula,
+          )
+          :inference(rule, citations) =>
+            follows(rule, citations.map(citation => evidence(steps, citation)), steps[at].formula)
+        })
   }
 
   // A step without a fault is as true as what it cites.
   claim if result is none
       and every citation in steps[at].citations() { is_entailed(steps, citation.line) }
-      and (if steps[at].reason is :theorem(_, statement) { is_tautology(statement) }) {
+      and (if steps[at].reason is :theorem(_, sequent, _) { is_sound(sequent) }) {
     is_entailed(steps, at)
   }
 
   step = steps[at]
+  for citation in step.citations() {
+    if scope_fault(steps, citation, at) is some(found) { return found }
+  }
+
   match step.reason {
     :assume => none
-    :theorem(_, statement) => if is_instance(step.formula, statement) {
-      none
-    } else {
-      :not_an_instance
+    :theorem(name, sequent, citations) => {
+      cited = citations.map(citation => evidence(steps, citation).formula())
+      if gives(sequent, cited, step.formula) { return none }
+      if sequent.premises.is_empty() and cited.is_empty() {
+        :not_an_instance
+      } else {
+        :does_not_fit(name)
+      }
     }
     :inference(rule, citations) => {
-      for citation in citations {
-        if scope_fault(steps, citation, at) is some(found) { return found }
-      }
-
       cited = citations.map(citation => evidence(steps, citation))
       if follows(rule, cited, step.formula) { none } else { :does_not_follow(rule) }
     }

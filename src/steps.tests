@@ -66,3 +66,13 @@ test "a step has to fit its rule or its theorem" {
   expect seventh("B & C -> B & C: theorem same A -> A") is none
   expect seventh("B -> C: theorem same A -> A") == :not_an_instance
 }
+
+test "a derived rule takes lines and blocks that are in reach, and a block as an implication" {
+  expect seventh("  C & C: theorem both A, B => A & B of 5 5") is none
+  expect seventh("(C -> C) & (A -> B -> A): theorem both A, B => A & B of 1-4 5-6") is none
+  expect seventh("C & C: theorem both A, B => A & B of 5-6 5-6") == :does_not_fit("both")
+  expect seventh("  C & A: theorem both A, B => A & B of 5 1") is some(:in_closed_block(_))
+  expect seventh("  C -> C: theorem same A => A of 5-6") is some(:block_still_open(_))
+  expect seventh("  C: theorem same A => A of 7") is some(:not_earlier(_))
+  expect seventh("  C -> C: theorem same A -> A of 5") == :does_not_fit("same")
+}

@@ -1,5 +1,5 @@
 // What formulas mean. The claims use this, and the program never does.
-import ./formula { Formula }
+import ./formula { Formula, Sequent }
 
 // One row of a truth table.
 pub spec data World { true_atoms: List<Text> }
@@ -16,4 +16,15 @@ pub spec fn holds(formula: Formula, world: World) -> Bool {
 
 pub spec fn is_tautology(formula: Formula) -> Bool {
   every world: World { holds(formula, world) }
+}
+
+pub spec fn all_hold(formulas: [Formula], world: World) -> Bool {
+  every formula in formulas { holds(formula, world) }
+}
+
+// Whether the statement is true in every row where all of the premises are.
+pub spec fn is_sound(sequent: Sequent) -> Bool {
+  every world: World {
+    if all_hold(sequent.premises, world) { holds(sequent.statement, world) }
+  }
 }

@@ -63,7 +63,7 @@ pub fn theorem(state: State, name: Str) -> TheoremView {
   verdict = state.verdict(name)
 
   prove every step in read.steps {
-    if step.reason is :theorem(cited, _) {
+    if step.reason is :theorem(cited, ..) {
       proved.has(cited) == (state.verdicts.row(cited) == :proved)
     }
   }
@@ -81,11 +81,11 @@ pub fn theorem(state: State, name: Str) -> TheoremView {
     status: verdict,
     version: draft.version,
     conclusion: conclusion.map(at => at + 1),
-    lines: line_views(draft, read.steps, standings),
+    lines: line_views(state, draft, read.steps, standings),
   }
 }
 
-fn line_views(draft: Draft, steps: [Step], standings: [Standing]) -> List<LineView> {
+fn line_views(state: State, draft: Draft, steps: [Step], standings: [Standing]) -> List<LineView> {
   claim result.size == standings.size
   claim every at, shown in result { (shown.status == "valid") == (standings[at] is :valid) }
 
@@ -99,7 +99,7 @@ fn line_views(draft: Draft, steps: [Step], standings: [Standing]) -> List<LineVi
       depth: steps[at].depth(),
       wording: format.Flat(wording_view(line.wording, numbering)),
       status: status(standing),
-      mistake: if standing is :wrong(fault) { explained(fault) } else { none },
+      mistake: if standing is :wrong(fault) { explained(state, fault) } else { none },
       rests_on: if standing is :unsupported(cause) { cause_view(cause) } else { none },
       version: line.version,
       rivals: List.filled_by(line.rivals.size, rival => RivalView {
@@ -115,19 +115,19 @@ fn line_views(draft: Draft, steps: [Step], standings: [Standing]) -> List<LineVi
 fn wording_view(wording: Wording, numbering: Numbering) -> WordingView {
   proved require leads_to_lines(wording, numbering.lines)
 
-  (rule, cited): (Text, Text) = match wording.justification {
-    :assume => ("assume", "")
-    :theorem(name) => ("theorem", name)
-    :inference(rule, links) =>
-      (rule.name, links.map(link => numbers(numbering.citation(link))).join(", "))
+  (rule, title): (Text, Text) = match wording.justification {
+    :assume => ("assume", "assume")
+    :theorem(name, _) => ("theorem", "theorem {name}")
+    :inference(rule, _) => (rule.name, rule.name)
   }
 
+  cited = wording.links().map(link => numbers(numbering.citation(link))).join(", ")
   WordingView {
     formula: wording.source.text,
     rule,
     cites: wording.links(),
     theorem: wording.cited_theorem(),
-    reason: "{rule} {cited}".trim_end(),
+    reason: "{title} {cited}".trim_end(),
     author: wording.author,
   }
 }
@@ -143,7 +143,7 @@ table status(standing: Standing) -> Str {
   :unsupported(_) => "unsupported"
 }
 
-fn explained(fault: Fault) -> Text {
+fn explained(state: State, fault: Fault) -> Text {
   match fault {
     :not_earlier(cited) => "cites {numbers(cited)}, which doesn't come before it"
     :in_closed_block(cited) => "cites {numbers(cited)}, which is in a block that has closed"
@@ -152,6 +152,11 @@ fn explained(fault: Fault) -> Text {
     :block_still_open(cited) => "cites the block {numbers(cited)} from inside it"
     :does_not_follow(rule) => "{rule.name} takes {rule.needs}"
     :not_an_instance => "isn't an instance of the theorem's statement"
+    :does_not_fit(name) => {
+      cited = state.theorems.get(name) else panic("a theorem isn't removed while it's cited")
+      needs = cited.premises.map(premise => premise.text).join(", ")
+      "{name} takes {if needs.is_empty() { "nothing" } else { needs }}, and gives {cited.statement.text}"
+    }
   }
 }
 

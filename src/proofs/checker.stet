@@ -6,7 +6,7 @@ spec fn is_clear(steps: [Step], found: [Standing], proved: Set<Text>, last: Int)
   every at, step in steps {
     if depends_on(steps, last, at) {
       found.get(at) is some(:valid | :unsupported(_))
-        and if step.reason is :theorem(name, _) { proved.has(name) }
+        and if step.reason is :theorem(name, ..) { proved.has(name) }
     }
   }
 }

@@ -87,11 +87,11 @@ proof fn progress_is_exact(read: Proof, progress: Progress) {
 
   claim if progress is :complete(needs) and conclusion(read.steps, read.statement) is some(last) {
     (every at, step in read.steps {
-      if depends_on(read.steps, last, at) and step.reason is :theorem(name, _) { needs.has(name) }
+      if depends_on(read.steps, last, at) and step.reason is :theorem(name, ..) { needs.has(name) }
     })
       and every name in needs {
         any at, step in read.steps {
-          depends_on(read.steps, last, at) and step.reason is :theorem(cited, _) and cited == name
+          depends_on(read.steps, last, at) and step.reason is :theorem(cited, ..) and cited == name
         }
       }
   }
