@@ -3,7 +3,7 @@ part proofs/checker
 
 import ./formula { Formula }
 import ./steps { Fault, Step, fault, is_entailed, is_in_force }
-import ./truth { is_sound, is_tautology }
+import ./truth { entails, is_sound }
 
 pub type Standing = valid | wrong(Fault) | unsupported(Cause)
 
@@ -36,53 +36,58 @@ spec fn is_to_blame(cause: Cause, step: Step, found: [Standing], proved: Set<Tex
 spec fn is_right(
   standing: Standing,
   steps: [Step],
+  premises: [Formula],
   at: Size,
   found: [Standing],
   proved: Set<Text>,
 ) -> Bool {
   at < steps.size and match standing {
-    :valid => fault(steps, at) is none and is_supported(steps[at], found, proved)
-    :wrong(mistake) => fault(steps, at) == mistake
-    :unsupported(cause) => fault(steps, at) is none
+    :valid => fault(steps, premises, at) is none and is_supported(steps[at], found, proved)
+    :wrong(mistake) => fault(steps, premises, at) == mistake
+    :unsupported(cause) => fault(steps, premises, at) is none
       and not is_supported(steps[at], found, proved)
       and is_to_blame(cause, steps[at], found, proved)
   }
 }
 
 // The proofs don't know that `fault` returns, so this says that it does.
-pub spec fn has_no_fault(steps: [Step], at: Size) -> Bool {
-  at < steps.size and fault(steps, at) returns _ and fault(steps, at) is none
+pub spec fn has_no_fault(steps: [Step], premises: [Formula], at: Size) -> Bool {
+  at < steps.size and fault(steps, premises, at) returns _ and fault(steps, premises, at) is none
 }
 
-// Returns each line's standing, given the names of the theorems that are proved.
-pub fn standings(steps: [Step], proved: Set<Text>) -> List<Standing> {
+// Returns each line's standing, given the theorem's premises and the names of those that are
+// proved.
+pub fn standings(steps: [Step], premises: [Formula], proved: Set<Text>) -> List<Standing> {
   claim result.size == steps.size
-  claim every at, standing in result { is_right(standing, steps, at, result[..at], proved) }
+  claim every at, standing in result {
+    is_right(standing, steps, premises, at, result[..at], proved)
+  }
 
   // A line is valid exactly when every step that it depends on is right, however far back.
   claim every last, standing in result {
     (standing is :valid) == every at, step in steps {
       if depends_on(steps, last, at) {
-        has_no_fault(steps, at) and if step.reason is :theorem(name, ..) { proved.has(name) }
+        has_no_fault(steps, premises, at)
+          and if step.reason is :theorem(name, ..) { proved.has(name) }
       }
     }
   } by {
-    validity_spreads(steps, result, proved, last)
+    validity_spreads(steps, premises, result, proved, last)
   }
 
   var found = List<Standing>()
   for at, step in steps {
     invariant found.size == at
     invariant every done, standing in found {
-      (standing is not :wrong(_)) == has_no_fault(steps, done)
+      (standing is not :wrong(_)) == has_no_fault(steps, premises, done)
     }
 
     invariant every done, standing in found {
-      is_right(standing, steps, done, found[..done], proved)
+      is_right(standing, steps, premises, done, found[..done], proved)
     }
 
     found.push(
-      if fault(steps, at) is some(mistake) {
+      if fault(steps, premises, at) is some(mistake) {
         :wrong(mistake)
       } else {
         inherited(step, found, proved)
@@ -146,13 +151,14 @@ pub spec fn cites_by_name(step: Step, name: Text) -> Bool {
   step.reason is :theorem(cited, ..) and cited == name
 }
 
-pub fn progress(steps: [Step], statement: Formula) -> Progress {
+pub fn progress(steps: [Step], premises: [Formula], statement: Formula) -> Progress {
   claim (result is :no_conclusion) == (conclusion(steps, statement) is none)
 
   // A proof is flawed exactly when its conclusion depends on a step that has a fault.
   claim if conclusion(steps, statement) is some(last) {
-    (result is :flawed)
-      == any at in 0..steps.size { depends_on(steps, last, at) and not has_no_fault(steps, at) }
+    (result is :flawed) == any at in 0..steps.size {
+      depends_on(steps, last, at) and not has_no_fault(steps, premises, at)
+    }
   }
 
   // A complete proof needs just the theorems that those steps cite.
@@ -166,12 +172,14 @@ pub fn progress(steps: [Step], statement: Formula) -> Progress {
   // Every step that a complete proof's conclusion depends on is free of faults.
   claim if result is :complete(needs) {
     conclusion(steps, statement) is some(last) and any used: List<Bool> {
-      used.size == steps.size and used[last] and is_faultless_from(0, steps, used, needs)
+      used.size == steps.size and used[last] and is_faultless_from(0, steps, premises, used, needs)
     }
   }
 
-  // A complete proof's statement is true, if those of the theorems that it needs are.
-  claim if result is :complete(needs) and cites_truths(steps, needs) { is_tautology(statement) }
+  // A complete proof's premises entail its statement, if the theorems that it needs are sound.
+  claim if result is :complete(needs) and cites_truths(steps, needs) {
+    entails(premises, statement)
+  }
 
   last = conclusion(steps, statement) else return :no_conclusion
   var is_used = List.filled(steps.size, false), needs = List<Text>()
@@ -179,7 +187,7 @@ pub fn progress(steps: [Step], statement: Formula) -> Progress {
   for at in reverse 0..last + 1 {
     invariant is_used.size == steps.size and is_used[last]
     invariant every line in last + 1..steps.size { not is_used[line] }
-    invariant is_faultless_from(at, steps, is_used, needs)
+    invariant is_faultless_from(at, steps, premises, is_used, needs)
 
     invariant every line in 0..steps.size {
       if is_used[line] { depends_on(steps, last, line) }
@@ -190,7 +198,7 @@ pub fn progress(steps: [Step], statement: Formula) -> Progress {
     }
 
     invariant every line in at..steps.size {
-      if is_used[line] { has_no_fault(steps, line) }
+      if is_used[line] { has_no_fault(steps, premises, line) }
     }
 
     invariant every name in needs {
@@ -199,34 +207,40 @@ pub fn progress(steps: [Step], statement: Formula) -> Progress {
 
     // What's left to show is the used lines above this one.
     invariant if cites_truths(steps, needs) and every line in 0..at {
-      if is_used[line] { is_entailed(steps, line) }
+      if is_used[line] { is_entailed(steps, premises, line) }
     } {
-      is_entailed(steps, last)
+      is_entailed(steps, premises, last)
     }
 
     if not is_used[at] { continue }
-    if fault(steps, at) is not none { return :flawed }
+    if fault(steps, premises, at) is not none { return :flawed }
     if steps[at].reason is :theorem(name, ..) { needs.push_unique(name) }
     for citation in steps[at].citations() { is_used[citation.line] = true }
 
     // This line is as true as those that it cites, which are now among the ones left to show.
     prove if cites_truths(steps, needs) and every line in 0..at {
-      if is_used[line] { is_entailed(steps, line) }
+      if is_used[line] { is_entailed(steps, premises, line) }
     } {
-      is_entailed(steps, at)
+      is_entailed(steps, premises, at)
     }
   }
 
   prove every assumption in 0..steps.size { not is_in_force(steps, assumption, last) }
-  prove is_faultless_from(0, steps, is_used, needs)
+  prove is_faultless_from(0, steps, premises, is_used, needs)
   :complete(needs)
 }
 
 // Whether each used step from `first` on has no fault, and cites only used steps and `needs`.
-spec fn is_faultless_from(first: Int, steps: [Step], used: [Bool], needs: [Text]) -> Bool {
+spec fn is_faultless_from(
+  first: Int,
+  steps: [Step],
+  premises: [Formula],
+  used: [Bool],
+  needs: [Text],
+) -> Bool {
   every at, step in steps {
     if at >= first and used.get(at) == true {
-      fault(steps, at) is none
+      fault(steps, premises, at) is none
         and (if step.reason is :theorem(name, ..) { needs.has(name) })
         and every citation in step.citations() { used.get(citation.line) == true }
     }

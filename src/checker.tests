@@ -9,34 +9,34 @@ const swap = """
   A & B -> B & A: implies_intro 1-4
   """
 
-fn swap_progress(text: Str) -> Progress { progress(written(text), parse("A & B -> B & A")) }
+fn swap_progress(text: Str) -> Progress { progress(written(text), [], parse("A & B -> B & A")) }
 
 test "only the mistaken step is wrong, and those that rest on it point to it" {
   spoiled = swap.replace("A: and_elim", "A: repeat")
   blamed = Standing.unsupported(:wrong_line(1))
-  expect standings(written(spoiled), Set())
+  expect standings(written(spoiled), [], Set())
     == [:valid, :wrong(:does_not_follow(:repeat)), :valid, blamed, blamed]
   expect swap_progress(spoiled) == :flawed
 }
 
 test "a step with a mistake of its own is wrong, even if it also rests on one" {
-  found = standings(written("A: repeat 1\nB: repeat 1"), Set())
+  found = standings(written("A: repeat 1\nB: repeat 1"), [], Set())
   expect found[1] == :wrong(:does_not_follow(:repeat))
 }
 
 test "a step that rests on a theorem is valid once that's proved" {
   steps = written("B -> B: theorem same A -> A\nC | (B -> B): or_intro 1")
   waiting = Standing.unsupported(:unproved_theorem("same"))
-  expect standings(steps, Set()) == [waiting, waiting]
-  expect standings(steps, Set.of(["same"])) == [:valid, :valid]
-  expect progress(steps, parse("C | (B -> B)")) == :complete(["same"])
+  expect standings(steps, [], Set()) == [waiting, waiting]
+  expect standings(steps, [], Set.of(["same"])) == [:valid, :valid]
+  expect progress(steps, [], parse("C | (B -> B)")) == :complete(["same"])
 }
 
 test "a step by a derived rule rests on the lines that it cites as well as on the theorem" {
   steps = written("A: repeat 1\nA: theorem same B => B of 1")
-  expect standings(steps, Set.of(["same"]))[1] == :unsupported(:wrong_line(0))
-  expect standings(steps, Set())[1] == :unsupported(:unproved_theorem("same"))
-  expect progress(steps, parse("A")) == :flawed
+  expect standings(steps, [], Set.of(["same"]))[1] == :unsupported(:wrong_line(0))
+  expect standings(steps, [], Set())[1] == :unsupported(:unproved_theorem("same"))
+  expect progress(steps, [], parse("A")) == :flawed
 }
 
 test "lines that the conclusion doesn't use don't count against it" {

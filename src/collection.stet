@@ -5,7 +5,7 @@ import graph { Graph }
 import json { Json }
 import ./checker { Progress }
 import ./components { Region, are_connected, has_no_exit }
-import ./formula { Formula }
+import ./formula { Sequent }
 import ./steps { Step }
 
 // `cites` has every theorem that some line cites, whether or not the conclusion depends on it.

@@ -10,7 +10,8 @@ pub spec fn State.is_consistent(self) -> Bool {
 pub proof fn new_state_is_consistent() { claim State {}.is_consistent() }
 
 // A theorem is marked proved exactly when it's on no circle, and has a conclusion that depends on
-// no faulty step and only on theorems that are marked proved. It's then true.
+// no faulty step and only on theorems that are marked proved. It's then true wherever its
+// premises are.
 pub proof fn proved_means_valid(
   state: State,
   name: Text,
@@ -25,19 +26,19 @@ pub proof fn proved_means_valid(
 
   claim (state.verdicts.row(name) == :proved)
     == (state.verdicts.row(name) != :circular
-      and conclusion(read.steps, read.statement) is some(last)
+      and conclusion(read.steps, read.sequent.statement) is some(last)
       and every at, step in read.steps {
         if depends_on(read.steps, last, at) {
-          has_no_fault(read.steps, at)
+          has_no_fault(read.steps, read.sequent.premises, at)
             and if step.reason is :theorem(cited, ..) { state.verdicts.row(cited) == :proved }
         }
       })
 
-  claim if state.verdicts.row(name) == :proved { is_tautology(read.statement) }
+  claim if state.verdicts.row(name) == :proved { is_sound(read.sequent) }
 
   prove if state.verdicts.row(name) == :proved { state.is_true(name) }
-  prove every statement: Formula {
-    if theorem.statement.says(statement) { statement == read.statement }
+  prove every sequent: Sequent {
+    if theorem.says(sequent) { sequent == read.sequent }
   }
 
   prove every other: Proof {
@@ -50,7 +51,7 @@ pub proof fn proved_means_valid(
     prove has_progress(read, theorem.summary.progress)
     progress_is_exact(read, theorem.summary.progress)
     if theorem.summary.progress is :complete(needs)
-        and conclusion(read.steps, read.statement) is some(last) {
+        and conclusion(read.steps, read.sequent.statement) is some(last) {
       prove (state.verdicts.row(name) == :proved)
         == (state.verdicts.row(name) != :circular
           and needs.all(need => state.verdicts.row(need) == :proved))
@@ -59,9 +60,9 @@ pub proof fn proved_means_valid(
           state.verdicts.row(cited) == :proved
         }
       }
-    } else if conclusion(read.steps, read.statement) is some(last) {
+    } else if conclusion(read.steps, read.sequent.statement) is some(last) {
       prove any at, _ in read.steps {
-        depends_on(read.steps, last, at) and not has_no_fault(read.steps, at)
+        depends_on(read.steps, last, at) and not has_no_fault(read.steps, read.sequent.premises, at)
       }
     }
   }
@@ -118,9 +119,7 @@ spec fn State.is_summed_up(self, theorem: Theorem, draft: Draft) -> Bool {
 
 // Whether this is the theorem as the checker should read it.
 pub spec fn State.reads_as(self, theorem: Theorem, draft: Draft, read: Proof) -> Bool {
-  theorem.statement.says(read.statement)
-    and are_steps_of(read.steps, draft.lines)
-    and @has_sequents(read.steps)
+  theorem.says(read.sequent) and are_steps_of(read.steps, draft.lines) and @has_sequents(read.steps)
 }
 
 // Whether each step that cites a theorem was given its real premises and statement.
@@ -140,8 +139,8 @@ pub spec fn Theorem.says(self, sequent: Sequent) -> Bool {
 
 spec fn has_progress(read: Proof, progress: Progress) -> Bool {
   opaque
-  checker.progress(read.steps, read.statement) returns _
-    and checker.progress(read.steps, read.statement) == progress
+  checker.progress(read.steps, read.sequent.premises, read.sequent.statement) returns _
+    and checker.progress(read.steps, read.sequent.premises, read.sequent.statement) == progress
 }
 
 spec fn State.has_right_verdicts(self) -> Bool {
@@ -160,9 +159,8 @@ spec fn State.proves_only_truths(self) -> Bool {
 }
 
 pub spec fn State.is_true(self, name: Text) -> Bool {
-  @theorems.contents().get(name) is some(theorem) and any statement: Formula {
-    theorem.statement.says(statement) and is_tautology(statement)
-  }
+  @theorems.contents().get(name) is some(theorem)
+    and any sequent: Sequent { theorem.says(sequent) and is_sound(sequent) }
 }
 
 pub spec fn State.summaries(self) -> Summaries {

@@ -41,7 +41,7 @@ pub Link is Shown, FromText {
   }
 }
 
-pub type Justification = assume | inference(Rule, List<Link>) | theorem(Text, List<Link>)
+pub type Justification = assume | premise | inference(Rule, List<Link>) | theorem(Text, List<Link>)
 
 // What a line says and why, and the name of the member who wrote that.
 pub data Wording {

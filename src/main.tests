@@ -767,6 +767,52 @@ test "a theorem with no premises takes no citations" with scenarios {
   })
 }
 
+// Inserts each line at the end of the proof, or at the place that follows its reason and a comma.
+fn write_lines(client: TestClient, name: Str, lines: [(Str, Str)]) {
+  for (formula, rest) in lines {
+    (reason, place) = rest.cut_text(", ")
+    expect insert(client, name, formula, reason, place else "end").status() == 201
+  }
+}
+
+fn prove_mt(client: TestClient) {
+  expect state_rule(client, "mt", ["A -> B", "~B"], "~A").status() == 201
+  write_lines(client, "mt", [
+    ("A -> B", "premise"),
+    ("not B", "premise"),
+    ("A", "assume"),
+    ("B", "implies_elim L1 L3, inside L3"),
+    ("B & ~B", "and_intro L4 L2, inside L3"),
+    ("~A", "not_intro L3-L5"),
+  ])
+}
+
+test "a theorem is proved from its premises, and stays so after a restart" with scenarios {
+  with_server(() => {
+    ann = contributor("ann")
+    prove_mt(ann)
+    for _ in 0..2 {
+      expect status_of(ann, "mt") == "proved" and column(ann, "mt", "reason")[1] == "premise"
+      kill()
+      start([])
+    }
+  })
+}
+
+test "a premise is an ordinary step that cites nothing" with scenarios {
+  with_server(() => {
+    ann = contributor("ann")
+    _ = state_rule(ann, "same", ["A"], "A")
+    expect insert(ann, "same", "A", "premise").text_at("theorem_status") == "proved"
+    expect insert(ann, "same", "A", "premise L1").status() == 400
+    expect insert(ann, "same", "A", "repeat L1", "inside L1").text_at("error") == "not_a_block"
+    expect rewrite(ann, "same", "L1", 1, "A", "assume").text_at("error") == "changes_kind"
+
+    spoiled = rewrite(ann, "same", "L1", 1, "B", "premise")
+    expect spoiled.text_at("line.mistake") == "isn't one of this theorem's premises"
+  })
+}
+
 // With `only: []` there are no faults, and just the order of the server's tasks changes.
 test "an insertion, a move and a rewrite that are sent at once all take effect" with scenarios {
   with_server(() => {

@@ -21,7 +21,7 @@ pub data Node {
 }
 
 // Siblings are in their order. A node's position among the others means nothing.
-pub data Tree { statement: Formula, nodes: List<Node> = [] }
+pub data Tree { premises: List<Formula> = [], statement: Formula, nodes: List<Node> = [] }
 
 // `changes` counts all that's been done under each name, whichever theorem had it.
 pub data Model { trees: Map<Text, Tree> = Map(), changes: Map<Text, Int> = Map() }
@@ -121,6 +121,7 @@ pub fn Model.is_wrong(self, tree: Tree, id: LineId) -> Bool {
   choices = parts(formula)
   match why {
     :assume => false
+    :premise => not tree.premises.has(formula)
     :theorem(name, _) =>
       not choices.any(a => choices.any(b => replaced(@trees[name].statement, a, b) == formula))
     :inference(rule, links) => not links.all(link => tree.can_cite(id, link))
@@ -132,7 +133,7 @@ pub fn Model.is_wrong(self, tree: Tree, id: LineId) -> Bool {
 pub fn Model.blame(self, tree: Tree, id: LineId, trusted: [Text]) -> CauseView? {
   if @is_wrong(tree, id) { return CauseView { line: tree.number(id) } }
   match tree.node(id).said.why {
-    :assume => none
+    :assume | :premise => none
     :theorem(name, _) => if trusted.has(name) { none } else { CauseView { theorem: name } }
     :inference(_, links) => links.filter_map(link => @blame(tree, link.line, trusted)).first()
   }

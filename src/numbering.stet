@@ -41,6 +41,7 @@ pub fn Numbering.citation(self, link: Link) -> Citation {
 pub spec fn is_reason_of(reason: Reason, justification: Justification, lines: [Line]) -> Bool {
   match justification {
     :assume => reason is :assume
+    :premise => reason is :premise
     :theorem(name, links) => reason is :theorem(cited, _, citations)
       and cited == name
       and are_citations_of(citations, links, lines)
@@ -94,6 +95,7 @@ fn Numbering.reason(self, wording: Wording, sequents: Map<Text, Sequent>) -> Rea
 
   match wording.justification {
     :assume => :assume
+    :premise => :premise
     :inference(rule, links) => :inference(rule, links.map(link => @citation(link)))
     :theorem(name, links) => :theorem(name, sequents[name], links.map(link => @citation(link)))
   }

@@ -317,6 +317,7 @@ fn expect_wording(shown: WordingView, said: Said, tree: Tree) {
   expect parse(shown.formula) == said.formula
   match said.why {
     :assume => expect shown.reason == "assume"
+    :premise => expect shown.reason == "premise"
     :theorem(name, _) => expect shown.reason == "theorem {name}" and shown.theorem == name
     :inference(rule, links) => {
       numbers = links.map(link => {

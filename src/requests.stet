@@ -43,9 +43,9 @@ fn SentWording.justification(self) -> Justification {
   }
 
   if Rule.from_name(@rule) is some(rule) { return :inference(rule, @cites) }
-  if @rule != "assume" { fail invalid("rule", "isn't a known rule") }
+  if @rule != "assume" and @rule != "premise" { fail invalid("rule", "isn't a known rule") }
   if not @cites.is_empty() { fail invalid("cites", "must be empty for this rule") }
-  :assume
+  if @rule == "premise" { :premise } else { :assume }
 }
 
 pub fn source(field: Str, text: Str) -> Source {

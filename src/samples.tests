@@ -17,6 +17,7 @@ pub fn written(text: Str) -> List<Step> {
 fn written_reason(words: [Str]) -> Reason {
   match words {
     ["assume"] => :assume
+    ["premise"] => :premise
     ["theorem", name, ..] => {
       end = words.find("of") else words.size
       citations = words[min(end + 1, words.size)..].map(word => written_citation(word))

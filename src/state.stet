@@ -11,13 +11,13 @@ import ./collection {
   is_right, keeps_circles, needs_only_cited,
 }
 import ./draft { Draft }
-import ./formula { Formula, Sequent, Source }
+import ./formula { Sequent, Source }
 import ./line { LineId, Merge, Winner, Wording }
 import ./numbering { are_steps_of }
 import ./outline { cites_theorem }
 import ./refusal { Refusal }
 import ./steps { Step }
-import ./truth { is_tautology }
+import ./truth { is_sound }
 
 // These two bound the work of rechecking the whole collection, which other writers wait for.
 pub const max_theorems = 5_000
@@ -131,8 +131,8 @@ pub fn State.edit_draft<T>(edit self, name: Str, change: fn(edit Draft) -> T fai
 
   cites = draft.cited_theorems()
   if cites.size > max_cited_theorems { fail Refusal.too_many_citations }
-  read = Proof { steps: @steps(draft), statement: was.statement.formula() }
-  progress = checker.progress(read.steps, read.statement)
+  read = Proof { steps: @steps(draft), sequent: was.sequent() }
+  progress = checker.progress(read.steps, read.sequent.premises, read.sequent.statement)
   disputed_lines = draft.lines.count(line => not line.rivals.is_empty())
   now = Theorem { ..was, summary: Summary { cites, progress }, disputed_lines }
   prove @reads_as(now, draft, read) and has_progress(read, now.summary.progress)

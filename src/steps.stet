@@ -2,7 +2,7 @@
 import ./formula { Formula, Sequent }
 import ./inference { Evidence, Rule, evidence_holds, follows }
 import ./instance { gives }
-import ./truth { World, holds, is_sound }
+import ./truth { World, all_hold, holds, is_sound }
 
 // A proof is an outline. An assumption is the heading of a block, whose lines are those after it
 // that have a higher level. So the first line that doesn't have one closes the block.
@@ -10,6 +10,7 @@ pub data Step { level: Size, formula: Formula, reason: Reason }
 
 pub type Reason =
   | assume
+  | premise
   | inference(Rule, List<Citation>)
   | theorem(name: Text, sequent: Sequent, citations: List<Citation>)
 
@@ -21,6 +22,7 @@ pub type Fault =
   | in_closed_block(Citation)
   | not_a_block(Citation)
   | block_still_open(Citation)
+  | not_a_premise
   | does_not_follow(Rule)
   | not_an_instance  // of a theorem with no premises, by a step with no citations
   | does_not_fit(theorem: Text)
@@ -76,15 +78,17 @@ pub spec fn assumptions_hold(steps: [Step], at: Int, world: World) -> Bool {
   }
 }
 
-// Whether a line is true wherever the assumptions in force there are.
-pub spec fn is_entailed(steps: [Step], at: Int) -> Bool {
+// Whether a line is true wherever the theorem's premises and the assumptions in force there are.
+pub spec fn is_entailed(steps: [Step], premises: [Formula], at: Int) -> Bool {
   0 <= at < steps.size and every world: World {
-    if assumptions_hold(steps, at, world) { holds(steps[at].formula, world) }
+    if all_hold(premises, world) and assumptions_hold(steps, at, world) {
+      holds(steps[at].formula, world)
+    }
   }
 }
 
-// Returns the mistake in the step itself, if there is one.
-pub fn fault(steps: [Step], at: Size) -> Fault? {
+// Returns the mistake in the step itself, if there is one. `premises` are the theorem's own.
+pub fn fault(steps: [Step], premises: [Formula], at: Size) -> Fault? {
   require at < steps.size
 
   // No line relies on an assumption from a block that has closed.
@@ -98,6 +102,7 @@ pub fn fault(steps: [Step], at: Size) -> Fault? {
       == (steps[at].citations().all(citation => may_cite(steps, citation, at))
         and match steps[at].reason {
           :assume => true
+          :premise => premises.has(steps[at].formula)
           :theorem(_, sequent, citations) => gives(
             sequent,
             citations.map(citation => evidence(steps, citation).formula()),
@@ -110,9 +115,9 @@ pub fn fault(steps: [Step], at: Size) -> Fault? {
 
   // A step without a fault is as true as what it cites.
   claim if result is none
-      and every citation in steps[at].citations() { is_entailed(steps, citation.line) }
+      and every citation in steps[at].citations() { is_entailed(steps, premises, citation.line) }
       and (if steps[at].reason is :theorem(_, sequent, _) { is_sound(sequent) }) {
-    is_entailed(steps, at)
+    is_entailed(steps, premises, at)
   }
 
   step = steps[at]
@@ -122,6 +127,7 @@ pub fn fault(steps: [Step], at: Size) -> Fault? {
 
   match step.reason {
     :assume => none
+    :premise => if premises.has(step.formula) { none } else { :not_a_premise }
     :theorem(name, sequent, citations) => {
       cited = citations.map(citation => evidence(steps, citation).formula())
       if gives(sequent, cited, step.formula) { return none }

@@ -1,8 +1,9 @@
+import ./formula { parse }
 import ./samples { written }
 
-fn faults(text: Str) -> List<Fault?> {
+fn faults(text: Str, premises: [Formula] = []) -> List<Fault?> {
   steps = written(text)
-  List.filled_by(steps.size, at => fault(steps, at))
+  List.filled_by(steps.size, at => fault(steps, premises, at))
 }
 
 test "the law of the excluded middle has no faults" {
@@ -75,4 +76,18 @@ test "a derived rule takes lines and blocks that are in reach, and a block as an
   expect seventh("  C -> C: theorem same A => A of 5-6") is some(:block_still_open(_))
   expect seventh("  C: theorem same A => A of 7") is some(:not_earlier(_))
   expect seventh("  C -> C: theorem same A -> A of 5") == :does_not_fit("same")
+}
+
+test "a premise may stand anywhere, but not an instance of it, and it closes with its block" {
+  found = faults(
+    """
+      not A: premise
+      ~B: premise
+      C: assume
+        ~A: premise
+      ~A: repeat 4
+      """,
+    [parse("D"), parse("~A")],
+  )
+  expect found == [none, :not_a_premise, none, none, :in_closed_block(Citation { line: 3 })]
 }

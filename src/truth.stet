@@ -23,8 +23,10 @@ pub spec fn all_hold(formulas: [Formula], world: World) -> Bool {
 }
 
 // Whether the statement is true in every row where all of the premises are.
-pub spec fn is_sound(sequent: Sequent) -> Bool {
+pub spec fn entails(premises: [Formula], statement: Formula) -> Bool {
   every world: World {
-    if all_hold(sequent.premises, world) { holds(sequent.statement, world) }
+    if all_hold(premises, world) { holds(statement, world) }
   }
 }
+
+pub spec fn is_sound(sequent: Sequent) -> Bool { entails(sequent.premises, sequent.statement) }

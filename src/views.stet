@@ -56,10 +56,10 @@ pub fn theorem(state: State, name: Str) -> TheoremView {
   }
 
   (row, draft) = (state.theorem(name), state.draft(name))
-  read = Proof { steps: state.steps(draft), statement: row.statement.formula() }
+  read = Proof { steps: state.steps(draft), sequent: row.sequent() }
   proved = Set.of(draft.cited_theorems().filter(cited => state.verdict(cited) is :proved))
-  standings = checker.standings(read.steps, proved)
-  conclusion = checker.conclusion(read.steps, read.statement)
+  standings = checker.standings(read.steps, read.sequent.premises, proved)
+  conclusion = checker.conclusion(read.steps, read.sequent.statement)
   verdict = state.verdict(name)
 
   prove every step in read.steps {
@@ -117,6 +117,7 @@ fn wording_view(wording: Wording, numbering: Numbering) -> WordingView {
 
   (rule, title): (Text, Text) = match wording.justification {
     :assume => ("assume", "assume")
+    :premise => ("premise", "premise")
     :theorem(name, _) => ("theorem", "theorem {name}")
     :inference(rule, _) => (rule.name, rule.name)
   }
@@ -150,6 +151,7 @@ fn explained(state: State, fault: Fault) -> Text {
     :not_a_block(cited) =>
       "cites {numbers(cited)}, which doesn't run from an assumption to a line directly in its block"
     :block_still_open(cited) => "cites the block {numbers(cited)} from inside it"
+    :not_a_premise => "isn't one of this theorem's premises"
     :does_not_follow(rule) => "{rule.name} takes {rule.needs}"
     :not_an_instance => "isn't an instance of the theorem's statement"
     :does_not_fit(name) => {

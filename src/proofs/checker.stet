@@ -11,9 +11,18 @@ spec fn is_clear(steps: [Step], found: [Standing], proved: Set<Text>, last: Int)
   }
 }
 
-proof fn validity_spreads(steps: [Step], found: [Standing], proved: Set<Text>, last: Int) {
+proof fn validity_spreads(
+  steps: [Step],
+  premises: [Formula],
+  found: [Standing],
+  proved: Set<Text>,
+  last: Int,
+) {
   require found.size == steps.size, 0 <= last < steps.size
-  require every at, standing in found { is_right(standing, steps, at, found[..at], proved) }
+  require every at, standing in found {
+    is_right(standing, steps, premises, at, found[..at], proved)
+  }
+
   claim (found[last] is :valid) == is_clear(steps, found, proved, last)
 
   if found[last] is :valid {

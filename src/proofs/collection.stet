@@ -1,7 +1,7 @@
 // Why a theorem that is marked proved is true, and is on no circle.
 part of collection
 
-pub data Proof { statement: Formula, steps: List<Step> }
+pub data Proof { sequent: Sequent, steps: List<Step> }
 
 pub spec data Truths { names: List<Text> }
 

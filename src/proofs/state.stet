@@ -49,7 +49,7 @@ proof fn follows_from_truths(state: State, name: Text) {
       and needs.all(need => state.is_true(need)) {
     prove every read: Proof {
       if state.reads_as(theorem, draft, read) and has_progress(read, theorem.summary.progress) {
-        is_tautology(read.statement)
+        is_sound(read.sequent)
       }
     } by {
       prove cites_truths(read.steps, needs)
@@ -81,11 +81,13 @@ proof fn reads_one_way(state: State, theorem: Theorem, draft: Draft, one: Proof,
 proof fn progress_is_exact(read: Proof, progress: Progress) {
   require has_progress(read, progress)
   claim (progress is :complete(_))
-    == (conclusion(read.steps, read.statement) is some(last) and every at in 0..read.steps.size {
-      if depends_on(read.steps, last, at) { has_no_fault(read.steps, at) }
-    })
+    == (conclusion(read.steps, read.sequent.statement) is some(last)
+      and every at in 0..read.steps.size {
+        if depends_on(read.steps, last, at) { has_no_fault(read.steps, read.sequent.premises, at) }
+      })
 
-  claim if progress is :complete(needs) and conclusion(read.steps, read.statement) is some(last) {
+  claim if progress is :complete(needs)
+      and conclusion(read.steps, read.sequent.statement) is some(last) {
     (every at, step in read.steps {
       if depends_on(read.steps, last, at) and step.reason is :theorem(name, ..) { needs.has(name) }
     })
