@@ -105,7 +105,7 @@ pub fn parts(formula: Formula) -> List<Formula> {
   inner + [formula]
 }
 
-// The statements in these tests have no atoms but A and B.
+// The theorems in these tests have no atoms but A and B.
 pub fn replaced(formula: Formula, a: Formula, b: Formula) -> Formula {
   match formula {
     :atom(name) => if name == "A" { a } else { b }
@@ -116,16 +116,41 @@ pub fn replaced(formula: Formula, a: Formula, b: Formula) -> Formula {
   }
 }
 
+// All that a theorem gives from these citations, if each atom is a part of them or of `free`.
+pub fn Tree.derives(self, theorem: Tree, links: [Link], free: Formula) -> List<Formula> {
+  if links.size != theorem.premises.size { return [] }
+  cited: List<Formula> = links.map(link => {
+    reached = copy @node(link.line).said.formula
+    if link.assumption is some(id) {
+      Formula.implication(@node(id).said.formula, reached)
+    } else {
+      reached
+    }
+  })
+
+  var choices = List<Formula>(), given = List<Formula>()
+  for part in (cited + [free]).flat_map(each => parts(each)) { choices.push_unique(part) }
+  for a in choices {
+    for b in choices {
+      needed = theorem.premises.map(premise => replaced(premise, a, b))
+      if needed == cited or (cited.size == 2 and needed == cited.reversed()) {
+        given.push(replaced(theorem.statement, a, b))
+      }
+    }
+  }
+
+  given
+}
+
 pub fn Model.is_wrong(self, tree: Tree, id: LineId) -> Bool {
   Said { formula, why } = tree.node(id).said
-  choices = parts(formula)
   match why {
     :assume => false
     :premise => not tree.premises.has(formula)
-    :theorem(name, _) =>
-      not choices.any(a => choices.any(b => replaced(@trees[name].statement, a, b) == formula))
+    :theorem(name, links) => not links.all(link => tree.can_cite(id, link))
+      or not tree.derives(@trees[name], links, formula).has(formula)
     :inference(rule, links) => not links.all(link => tree.can_cite(id, link))
-      or not choices.any(free => tree.gives(rule, links, free).has(formula))
+      or not parts(formula).any(free => tree.gives(rule, links, free).has(formula))
   }
 }
 
@@ -134,9 +159,27 @@ pub fn Model.blame(self, tree: Tree, id: LineId, trusted: [Text]) -> CauseView? 
   if @is_wrong(tree, id) { return CauseView { line: tree.number(id) } }
   match tree.node(id).said.why {
     :assume | :premise => none
-    :theorem(name, _) => if trusted.has(name) { none } else { CauseView { theorem: name } }
-    :inference(_, links) => links.filter_map(link => @blame(tree, link.line, trusted)).first()
+    :theorem(name, _) if not trusted.has(name) => CauseView { theorem: name }
+    :inference(_, links) | :theorem(_, links) =>
+      links.filter_map(link => @blame(tree, link.line, trusted)).first()
   }
+}
+
+fn is_true(formula: Formula, a: Bool, b: Bool) -> Bool {
+  match formula {
+    :atom(name) => if name == "A" { a } else { b }
+    :negation(x) => not is_true(x, a, b)
+    :conjunction(x, y) => is_true(x, a, b) and is_true(y, a, b)
+    :disjunction(x, y) => is_true(x, a, b) or is_true(y, a, b)
+    :implication(x, y) => not is_true(x, a, b) or is_true(y, a, b)
+  }
+}
+
+// Whether some row of the truth table has true premises and a false statement.
+pub fn Tree.is_refuted(self) -> Bool {
+  [false, true].any(a => [false, true].any(b => {
+    @premises.all(premise => is_true(premise, a, b)) and not is_true(@statement, a, b)
+  }))
 }
 
 pub fn Tree.conclusion(self) -> LineId? {
@@ -146,7 +189,8 @@ pub fn Tree.conclusion(self) -> LineId? {
 pub fn Said.cites(self, name: Str) -> Bool { @why is :theorem(cited, _) and cited == name }
 
 pub fn Said.cites_line(self, id: LineId) -> Bool {
-  @why is :inference(_, links) and links.any(link => link.line == id or link.assumption == id)
+  @why is :inference(_, links) | :theorem(_, links)
+    and links.any(link => link.line == id or link.assumption == id)
 }
 
 pub fn Tree.cites(self, name: Str) -> Bool { @nodes.any(node => node.said.cites(name)) }

@@ -13,7 +13,8 @@ import ./views { CauseView, WordingView }
 const names: List<Text> = ["a", "b", "c"]
 
 // Random steps seldom add up to a proof, so most theorems start with one of these. Between them
-// they use every rule. The last line is the statement, and the last proof's is false.
+// they use every rule. The last line is the statement, and the last proof's is false. The
+// theorem's premises are the lines that say so.
 const first_drafts: List<Text> = [
   """
     A & B: assume
@@ -49,6 +50,24 @@ const first_drafts: List<Text> = [
         B: not_elim 1 2
       ~A -> B: implies_intro 2-3
     A -> ~A -> B: implies_intro 1-4
+    """,
+  """
+    A -> B: premise
+    ~B: premise
+    A: assume
+      B: implies_elim 1 3
+      B & ~B: and_intro 4 2
+    ~A: not_intro 3-5
+    """,
+  """
+    A -> B: premise
+    (A -> B) | A: or_intro 1
+    """,
+  """
+    A: premise
+    B: premise
+    A: premise
+    B & A: and_intro 2 3
     """,
   """
     A: assume
@@ -90,9 +109,12 @@ fn pick<T: Copy + Owned>(edit rng: random.Rng, choices: [T]) -> T {
   choices[rng.below(choices.size)]
 }
 
+fn source(formula: Formula) -> Source {
+  Source(samples.grouped(formula)) catch _ { panic("a formula is too long") }
+}
+
 fn wording(said: Said) -> Wording {
-  source = Source(samples.grouped(said.formula)) catch _ { panic("a formula is too long") }
-  Wording { source, justification: said.why, author: "ann" }
+  Wording { source: source(said.formula), justification: said.why, author: "ann" }
 }
 
 fn any_place(edit rng: random.Rng, tree: Tree) -> Place {
@@ -133,9 +155,25 @@ fn any_inference(edit rng: random.Rng, tree: Tree) -> Said {
   Said { formula: free, why: :inference(rule, links) }
 }
 
+// Often a step that fits the theorem, and sometimes one with too few citations or too many.
+fn any_derivation(edit rng: random.Rng, tree: Tree, name: Str, theorem: Tree) -> Said {
+  free = any_formula(edit rng, tree)
+  count = if rng.below(5) == 0 { rng.below(4) } else { theorem.premises.size }
+  var links = List<Link>()
+  for _ in 0..pick(edit rng, [1, 10, 10]) {
+    links = List.filled_by(count, _ => any_link(edit rng, tree))
+    given = tree.derives(theorem, links, free).filter(formula => parts(formula).size <= 20)
+    if not given.is_empty() {
+      return Said { formula: pick(edit rng, given), why: :theorem(name, links) }
+    }
+  }
+
+  Said { formula: free, why: :theorem(name, links) }
+}
+
 fn Run.any_said(edit self, tree: Tree) -> Said {
   formula = any_formula(edit @rng, tree)
-  kind = @rng.below(10)
+  kind = @rng.below(13)
   if kind < 2 {
     cited = pick(edit @rng, names)
     instance = replaced(@model.trees.get(cited)?.statement else formula, parse("~B"), parse("A"))
@@ -143,6 +181,15 @@ fn Run.any_said(edit self, tree: Tree) -> Said {
   }
 
   if kind < 4 or tree.nodes.is_empty() { return Said { formula, why: :assume } }
+  if kind == 4 {
+    return Said { formula: pick(edit @rng, tree.premises + [formula]), why: :premise }
+  }
+
+  name = pick(edit @rng, names)
+  if kind < 7 and @model.trees.get(name) is some(theorem) {
+    return any_derivation(edit @rng, tree, name, theorem)
+  }
+
   any_inference(edit @rng, tree)
 }
 
@@ -154,18 +201,34 @@ fn Run.insert(edit self, name: Str, said: Said, place: Place) -> LineId {
   id
 }
 
-// The proof is a first draft, or a line that cites another theorem for the same statement.
+// Inserts a premise, and cites its line or, for some implications, a block that stands for it.
+fn Run.offer(edit self, name: Str, premise: Formula) -> Link {
+  given = Link { line: @insert(name, Said { formula: premise, why: :premise }, :end) }
+  :implication(assumed, reached) = premise else return given
+  if @rng.below(2) == 0 { return given }
+
+  first = @insert(name, Said { formula: assumed, why: :assume }, :end)
+  last = Said { formula: reached, why: :inference(:implies_elim, [given, Link { line: first }]) }
+  Link { assumption: first, line: @insert(name, last, :inside(first)) }
+}
+
+// The proof is a first draft, or derives the statement by another theorem that says the same.
 fn Run.add_theorem(edit self, name: Str) {
   steps = samples.written(pick(edit @rng, first_drafts))
   cited = pick(edit @rng, names)
   other = copy @model.trees.get(cited)
   statement = other?.statement else steps[steps.size - 1].formula
-  @state.add_theorem(name, Source(samples.grouped(statement)))
-  @model.trees[name] = Tree { statement }
+  premises =
+    other?.premises else steps.filter(step => step.reason is :premise).map(step => step.formula)
+  @state.add_theorem(name, source(statement), premises.map(premise => source(premise)))
+  @model.trees[name] = Tree { premises, statement }
   @model.changes.increment(name)
   @read_version(name)
   if other is not none {
-    _ = @insert(name, Said { formula: statement, why: :theorem(cited, []) }, :end)
+    var links = List<Link>()
+    for premise in premises { links.push(@offer(name, premise)) }
+    if @rng.below(3) == 0 { links.reverse() }
+    _ = @insert(name, Said { formula: statement, why: :theorem(cited, links) }, :end)
     return
   }
 
@@ -176,6 +239,8 @@ fn Run.add_theorem(edit self, name: Str) {
         assumption: each.assumption.map(first => ids[first]),
         line: ids[each.line],
       }))
+    } else if step.reason is :premise {
+      :premise
     } else {
       :assume
     }
@@ -318,16 +383,23 @@ fn expect_wording(shown: WordingView, said: Said, tree: Tree) {
   match said.why {
     :assume => expect shown.reason == "assume"
     :premise => expect shown.reason == "premise"
-    :theorem(name, _) => expect shown.reason == "theorem {name}" and shown.theorem == name
-    :inference(rule, links) => {
-      numbers = links.map(link => {
-        last = tree.number(link.line)
-        if link.assumption is some(first) { "{tree.number(first)}-{last}" } else { "{last}" }
-      })
-
-      expect shown.reason == "{rule.name} {numbers.join(", ")}".trim_end() and shown.cites == links
+    :theorem(name, links) => {
+      expect shown.reason == "theorem {name} {numbers(links, tree)}".trim_end()
+      expect shown.theorem == name and shown.cites == links
     }
+    :inference(rule, links) => expect shown.reason
+        == "{rule.name} {numbers(links, tree)}".trim_end()
+      and shown.cites == links
   }
+}
+
+fn numbers(links: [Link], tree: Tree) -> Text {
+  links
+    .map(link => {
+      last = tree.number(link.line)
+      if link.assumption is some(first) { "{tree.number(first)}-{last}" } else { "{last}" }
+    })
+    .join(", ")
 }
 
 // The version has risen since the last reading if anything has changed, and is otherwise the same.
@@ -350,6 +422,8 @@ fn Run.compare(edit self) {
   for name, tree in @model.trees {
     shown = views.theorem(@state, name)
     expect shown.status == @model.status(name, proved)
+    expect not (shown.status is :proved and tree.is_refuted())
+    expect shown.premises.map(text => parse(text)) == tree.premises
     expect shown.conclusion == tree.conclusion().map(id => tree.number(id))
     expect shown.lines.map(line => line.id) == tree.order()
     expect @state.theorem(name).summary.cites == names.filter(other => tree.cites(other))
@@ -369,6 +443,13 @@ fn Run.compare(edit self) {
       @seen.add("{status} {line.wording.value.rule}")
 
       node = tree.node(line.id)
+      if node.said.why is :theorem(_, links) {
+        @seen.add("{status} theorem of {links.size}")
+        if links.any(link => link.assumption is not none) {
+          @seen.add("{status} theorem of a block")
+        }
+      }
+
       expect line.version == node.version and line.rivals.size == node.rivals.size
       expect_wording(line.wording.value, node.said, tree)
       for before, rival in line.rivals {

@@ -91,13 +91,15 @@ test "after any edits, what's shown agrees with a plain model" (seed: u64) {
 test "those edits reach every status and kind of edit, and use each rule rightly and wrongly" {
   set_time_limit(120s)
   var seen = Set<Text>()
-  for seed in 0..40 { seen.add_all(random_edits.run(State {}, u64(seed))) }
+  for seed in 0..120 { seen.add_all(random_edits.run(State {}, u64(seed))) }
 
   for verdict in Verdict.all { expect seen.has(verdict.name) }
   for status in ["valid", "wrong", "unsupported"] {
     for rule in Rule.all { expect seen.has("{status} {rule.name}") }
-    expect seen.has("{status} theorem")
+    for cited in ["0", "1", "2", "3", "a block"] { expect seen.has("{status} theorem of {cited}") }
   }
+
+  expect seen.has("valid premise") and seen.has("wrong premise")
 
   for edited in ["line removed", "theorem removed", "theorem spared", "current won", "rival won"] {
     expect seen.has(edited)
