@@ -18,22 +18,12 @@ pub table Rule  | needs: Str {
 
 // What a citation offers to a rule: one line's formula, or what a block derives from its
 // assumption.
-pub type Evidence = fact(Formula) | derivation(assumed: Formula, reached: Formula)
+pub type Evidence = fact(read Formula) | derivation(assumed: read Formula, reached: read Formula)
 
 pub spec fn evidence_holds(evidence: Evidence, world: World) -> Bool {
   match evidence {
     :fact(formula) => holds(formula, world)
     :derivation(assumed, reached) => not holds(assumed, world) or holds(reached, world)
-  }
-}
-
-// To a derived rule, a block from A to B is the formula A -> B.
-pub fn Evidence.formula(take self) -> Formula {
-  claim every world: World { holds(result, world) == evidence_holds(old self, world) }
-
-  match take self {
-    :fact(formula) => formula
-    :derivation(assumed, reached) => :implication(assumed, reached)
   }
 }
 

@@ -2,10 +2,13 @@ import ./formula { parse }
 
 // Commas separate the citations, and "A => B" is a block from A to B.
 fn gives(rule: Rule, cited: Str, goal: Str) -> Bool {
-  evidence = cited.split(',').filter(text => not text.is_empty()).map(text => {
-    match text.cut_text("=>") {
-      (assumed, some(reached)) => Evidence.derivation(parse(assumed), parse(reached))
-      (line, none) => Evidence.fact(parse(line))
+  texts = cited.split(',').filter(text => not text.is_empty())
+  formulas = texts.map(text => text.split_text("=>").map(half => parse(half)))
+  evidence = formulas.map(each => {
+    if each is [assumed, reached] {
+      Evidence.derivation(assumed, reached)
+    } else {
+      Evidence.fact(each[0])
     }
   })
 

@@ -3,15 +3,22 @@
 part proofs/instance
 
 import ./formula { Formula, Sequent }
-import ./truth { World, all_hold, holds, is_sound, is_tautology }
+import ./inference { Evidence, evidence_holds }
+import ./truth { World, all_hold, holds, is_sound }
 
-type Substitution = Map<Text, Formula>
+type Substitution = SpecMap<Text, Formula>
+
+// What each atom has been found to stand for. It borrows, since copying what ten blocks say for
+// each line of the longest proof would take longer than an edit may.
+type Bindings = Map<Text, Evidence>
 
 // Whether a theorem, used as a rule, gives `goal` from what's cited.
-pub fn gives(theorem: Sequent, cited: [Formula], goal: Formula) -> Bool {
+pub fn gives(theorem: Sequent, cited: [Evidence], goal: Formula) -> Bool {
   // A sound theorem never leads from true citations to a false conclusion.
   claim every world: World {
-    if result and is_sound(theorem) and all_hold(cited, world) { holds(goal, world) }
+    if result and is_sound(theorem) and cited.all(each => evidence_holds(each, world)) {
+      holds(goal, world)
+    }
   }
 
   // Two citations may come in either order, and any other number follow the premises' order.
@@ -24,49 +31,21 @@ pub fn gives(theorem: Sequent, cited: [Formula], goal: Formula) -> Bool {
 
 // Whether one substitution turns each premise into what's cited for it, and the statement into
 // `goal`.
-spec fn is_use_of(theorem: Sequent, cited: [Formula], goal: Formula) -> Bool {
-  any substitution: Substitution {
-    are_substituted(cited, theorem.premises, substitution)
-      and is_substituted(goal, theorem.statement, substitution)
+spec fn is_use_of(theorem: Sequent, cited: [Evidence], goal: Formula) -> Bool {
+  cited.size == theorem.premises.size and any substitution: Substitution {
+    is_substituted(goal, theorem.statement, substitution)
+      and every at, premise in theorem.premises {
+        is_substituted(formula_of(cited[at]), premise, substitution)
+      }
   }
 }
 
-spec fn are_substituted(cited: [Formula], premises: [Formula], substitution: Substitution) -> Bool {
-  cited.size == premises.size
-    and every at, premise in premises { is_substituted(cited[at], premise, substitution) }
-}
-
-fn gives_in_order(theorem: Sequent, cited: [Formula], goal: Formula) -> Bool {
-  cited.size == theorem.premises.size
-    and is_instance(chained(cited, goal), chained(theorem.premises, theorem.statement))
-}
-
-// Makes one formula, as in `P1 -> P2 -> last`, so that one substitution has to fit all of its
-// parts.
-fn chained(premises: [Formula], take last: Formula) -> Formula {
-  first = premises.first() else return last
-  :implication(first, chained(premises[1..], last))
-}
-
-fn is_instance(formula: Formula, statement: Formula) -> Bool {
-  claim if result and is_tautology(statement) { is_tautology(formula) }
-
-  // It's an instance if any substitution at all makes it one.
-  claim every other: Substitution {
-    if is_substituted(formula, statement, other) { result }
+// A block from A to B counts as the formula A -> B.
+spec fn formula_of(evidence: Evidence) -> Formula {
+  match evidence {
+    :fact(formula) => formula
+    :derivation(assumed, reached) => :implication(assumed, reached)
   }
-
-  var substitution = Substitution()
-  guess(formula, statement, edit substitution)
-  prove every other: Substitution {
-    if is_substituted(formula, statement, other) {
-      is_substituted(formula, statement, substitution)
-    }
-  } by {
-    fits_alike(formula, statement, other, substitution)
-  }
-
-  fits(formula, statement, substitution)
 }
 
 spec fn is_substituted(formula: Formula, statement: Formula, substitution: Substitution) -> Bool {
@@ -86,56 +65,40 @@ spec fn is_substituted(formula: Formula, statement: Formula, substitution: Subst
   }
 }
 
-// Gives each atom the part of the formula that's in its place. `fits` judges the guess.
-fn guess(formula: Formula, statement: Formula, edit substitution: Substitution) {
-  claim every other: Substitution {
-    if is_substituted(formula, statement, other) {
-      every name: Text {
-        substitution.get(name)
-          == if has_atom(statement, name) { other.get(name) } else { (old substitution).get(name) }
-      }
-    }
+fn gives_in_order(theorem: Sequent, cited: [Evidence], goal: Formula) -> Bool {
+  claim result == is_use_of(theorem, cited, goal)
+
+  if cited.size != theorem.premises.size { return false }
+  var bindings = Bindings()
+  for at, premise in theorem.premises {
+    if not bind(cited[at], premise, edit bindings) { return false }
   }
 
-  match (statement, formula) {
-    (:atom(name), _) => substitution[name] = formula
-    (:negation(pattern), :negation(inner)) => guess(inner, pattern, edit substitution)
-    (:conjunction(first, second), :conjunction(left, right))
-        | (:disjunction(first, second), :disjunction(left, right))
-        | (:implication(first, second), :implication(left, right)) => {
-      guess(left, first, edit substitution)
-      guess(right, second, edit substitution)
-    }
-    else => {}
-  }
+  bind(:fact(goal), theorem.statement, edit bindings)
 }
 
-fn fits(formula: Formula, statement: Formula, substitution: Substitution) -> Bool {
-  claim result == is_substituted(formula, statement, substitution)
-  claim every world: World {
-    if result {
-      holds(formula, world) == holds(statement, seen_through(substitution, world))
-    }
-  }
-
-  match (statement, formula) {
-    (:atom(name), _) => substitution.get(name) == formula
-    (:negation(pattern), :negation(inner)) => fits(inner, pattern, substitution)
-    (:conjunction(first, second), :conjunction(left, right))
-      | (:disjunction(first, second), :disjunction(left, right))
-      | (:implication(first, second), :implication(left, right)) =>
-        fits(left, first, substitution) and fits(right, second, substitution)
+// Gives each of the pattern's atoms the part that's in its place. Returns false if their shapes
+// differ, or an atom already stands for something else.
+fn bind(take found: Evidence, pattern: Formula, edit bindings: Bindings) -> Bool {
+  match (pattern, found) {
+    (:atom(name), _) => are_alike(bindings.get_or_insert(name, found), found)
+    (:negation(part), :fact(:negation(inner))) => bind(:fact(inner), part, edit bindings)
+    (:conjunction(first, second), :fact(:conjunction(left, right)))
+      | (:disjunction(first, second), :fact(:disjunction(left, right)))
+      | (:implication(first, second), :fact(:implication(left, right))) =>
+        bind(:fact(left), first, edit bindings) and bind(:fact(right), second, edit bindings)
+    (:implication(first, second), :derivation(assumed, reached)) =>
+      bind(:fact(assumed), first, edit bindings) and bind(:fact(reached), second, edit bindings)
     else => false
   }
 }
 
-// The world in which each atom is as true as the formula that replaces it.
-spec fn seen_through(substitution: Substitution, world: World) -> World {
-  claim every name, formula in substitution { result.true_atoms.has(name) == holds(formula, world) }
+fn are_alike(one: Evidence, other: Evidence) -> Bool {
+  claim result == (formula_of(one) == formula_of(other))
 
-  World {
-    true_atoms: substitution.keys().filter(name => {
-      substitution.get(name) is some(formula) and holds(formula, world)
-    }),
+  match (one, other) {
+    (:fact(:implication(a, b)), :derivation(c, d)) => a == c and b == d
+    (:derivation(a, b), :fact(:implication(c, d))) => a == c and b == d
+    else => one == other
   }
 }

@@ -1,7 +1,7 @@
 import ./formula { parse }
 import ./samples { sequent }
 
-fn may_cite(line: Str, statement: Str) -> Bool { is_instance(parse(line), parse(statement)) }
+fn may_cite(line: Str, statement: Str) -> Bool { gives(sequent(statement), [], parse(line)) }
 
 test may_cite {
   "A | ~A", "A | ~A"                 => true
@@ -15,12 +15,12 @@ test may_cite {
 }
 
 test "a statement is an instance of itself" (statement: Formula) {
-  expect is_instance(statement, statement)
+  expect gives(Sequent { statement }, [], statement)
 }
 
 fn is_right_use(step: Str, theorem: Str) -> Bool {
   used = sequent(step)
-  gives(sequent(theorem), used.premises, used.statement)
+  gives(sequent(theorem), used.premises.map(each => Evidence.fact(each)), used.statement)
 }
 
 test is_right_use {
@@ -44,4 +44,16 @@ test "an implication can't stand in for a missing or an extra citation" {
   expect not is_right_use("P -> P", "A => A")
   expect not is_right_use("P => P", "A -> A")
   expect not is_right_use("P, Q => R", "A => B")
+}
+
+test "a block and the implication that it counts as can stand for one atom" {
+  (p, q) = (parse("P"), parse("Q"))
+  (same, converse) = (parse("P -> Q"), parse("Q -> P"))
+  (block, repeated) = (Evidence.derivation(p, q), sequent("A, A, A => A"))
+  expect gives(repeated, [block, :fact(same), block], same)
+  expect gives(repeated, [:fact(same), block, block], same)
+  expect not gives(repeated, [block, block, block], converse)
+  expect not gives(repeated, [:fact(converse), block, block], converse)
+  expect not gives(repeated, [block, :derivation(p, p), block], same)
+  expect not gives(sequent("A & B => A"), [block], p)
 }

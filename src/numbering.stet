@@ -66,7 +66,7 @@ pub spec fn are_steps_of(steps: [Step], lines: [Line]) -> Bool {
 }
 
 // Returns the proof as the checker reads it. `sequents` has those of the theorems that it cites.
-pub fn numbered(draft: Draft, sequents: Map<Text, Sequent>) -> List<Step> {
+pub fn numbered(draft: Draft, sequents: Map<Text, Frozen<Sequent>>) -> List<Step> {
   proved require every line in draft.lines {
     if line.wording.justification is :theorem(name, _) { sequents.has(name) }
   }
@@ -86,7 +86,7 @@ pub fn numbered(draft: Draft, sequents: Map<Text, Sequent>) -> List<Step> {
   steps
 }
 
-fn Numbering.reason(self, wording: Wording, sequents: Map<Text, Sequent>) -> Reason {
+fn Numbering.reason(self, wording: Wording, sequents: Map<Text, Frozen<Sequent>>) -> Reason {
   proved require leads_to_lines(wording, @lines)
   proved require if wording.justification is :theorem(name, _) { sequents.has(name) }
   claim never panics

@@ -21,7 +21,7 @@ fn written_reason(words: [Str]) -> Reason {
     ["theorem", name, ..] => {
       end = words.find("of") else words.size
       citations = words[min(end + 1, words.size)..].map(word => written_citation(word))
-      :theorem(name, sequent(words[2..end].join(" ")), citations)
+      :theorem(name, Frozen.of(sequent(words[2..end].join(" "))), citations)
     }
     else => {
       rule = Rule.from_name(words[0]) else panic("there's no such rule")

@@ -190,10 +190,10 @@ pub fn State.steps(self, draft: Draft) -> List<Step> {
     if cites_theorem(draft.lines, name) { @theorems.row(name) is not none }
   }
 
-  var sequents = Map<Text, Sequent>()
+  var sequents = Map<Text, Frozen<Sequent>>()
   for name in draft.cited_theorems() {
     cited = @theorems.get(name) else fail Refusal.unknown_theorem
-    sequents[name] = cited.sequent()
+    sequents[name] = Frozen.of(cited.sequent())
   }
 
   numbering.numbered(draft, sequents)

@@ -12,7 +12,7 @@ pub type Reason =
   | assume
   | premise
   | inference(Rule, List<Citation>)
-  | theorem(name: Text, sequent: Sequent, citations: List<Citation>)
+  | theorem(name: Text, sequent: Frozen<Sequent>, citations: List<Citation>)
 
 // Cites `line` itself, or else the block that derives it from `assumption`. Both are positions.
 pub data Citation { assumption: Size? = none, line: Size }
@@ -103,11 +103,8 @@ pub fn fault(steps: [Step], premises: [Formula], at: Size) -> Fault? {
         and match steps[at].reason {
           :assume => true
           :premise => premises.has(steps[at].formula)
-          :theorem(_, sequent, citations) => gives(
-            sequent,
-            citations.map(citation => evidence(steps, citation).formula()),
-            steps[at].formula,
-          )
+          :theorem(_, sequent, citations) =>
+            gives(sequent, citations.map(citation => evidence(steps, citation)), steps[at].formula)
           :inference(rule, citations) =>
             follows(rule, citations.map(citation => evidence(steps, citation)), steps[at].formula)
         })
@@ -129,7 +126,7 @@ pub fn fault(steps: [Step], premises: [Formula], at: Size) -> Fault? {
     :assume => none
     :premise => if premises.has(step.formula) { none } else { :not_a_premise }
     :theorem(name, sequent, citations) => {
-      cited = citations.map(citation => evidence(steps, citation).formula())
+      cited = citations.map(citation => evidence(steps, citation))
       if gives(sequent, cited, step.formula) { return none }
       if sequent.premises.is_empty() and cited.is_empty() {
         :not_an_instance
