@@ -75,6 +75,13 @@ pub fn standings(steps: [Step], premises: [Formula], proved: Set<Text>) -> List<
     validity_spreads(steps, premises, result, proved, last)
   }
 
+  // No derived rule makes a valid line out of one that isn't, or out of an unproved theorem.
+  claim every at, step in steps {
+    if result[at] is :valid and step.reason is :theorem(name, _, citations) {
+      proved.has(name) and citations.all(citation => result.get(citation.line) == :valid)
+    }
+  }
+
   var found = List<Standing>()
   for at, step in steps {
     invariant found.size == at
@@ -215,7 +222,14 @@ pub fn progress(steps: [Step], premises: [Formula], statement: Formula) -> Progr
     if not is_used[at] { continue }
     if fault(steps, premises, at) is not none { return :flawed }
     if steps[at].reason is :theorem(name, ..) { needs.push_unique(name) }
+    spec was_used = is_used
     for citation in steps[at].citations() { is_used[citation.line] = true }
+    prove every line in 0..steps.size {
+      is_used[line] == (was_used[line] or cites_line(steps[at], line))
+    }
+
+    prove every citation in steps[at].citations() { citation.line < at and is_used[citation.line] }
+    prove is_faultless_from(at + 1, steps, premises, is_used, needs)
 
     // This line is as true as those that it cites, which are now among the ones left to show.
     prove if cites_truths(steps, needs) and every line in 0..at {

@@ -19,6 +19,9 @@ pub fn gives(theorem: Sequent, cited: [Evidence], goal: Formula) -> Bool {
     if result and is_sound(theorem) and cited.all(each => evidence_holds(each, world)) {
       holds(goal, world)
     }
+  } by {
+    uses_are_sound(theorem, cited, goal, world)
+    if cited is [a, b] { uses_are_sound(theorem, [b, a], goal, world) }
   }
 
   // Two citations may come in either order, and any other number follow the premises' order.
@@ -71,15 +74,29 @@ fn gives_in_order(theorem: Sequent, cited: [Evidence], goal: Formula) -> Bool {
   if cited.size != theorem.premises.size { return false }
   var bindings = Bindings()
   for at, premise in theorem.premises {
+    invariant every substitution: Substitution {
+      agrees(substitution, bindings) == every done in 0..at {
+        is_substituted(formula_of(cited[done]), theorem.premises[done], substitution)
+      }
+    }
+
     if not bind(cited[at], premise, edit bindings) { return false }
   }
 
-  bind(:fact(goal), theorem.statement, edit bindings)
+  fits = bind(:fact(goal), theorem.statement, edit bindings)
+  prove agrees(substitution_of(bindings, bindings.keys()), bindings)
+  fits
 }
 
 // Gives each of the pattern's atoms the part that's in its place. Returns false if their shapes
 // differ, or an atom already stands for something else.
 fn bind(take found: Evidence, pattern: Formula, edit bindings: Bindings) -> Bool {
+  claim every substitution: Substitution {
+    (result and agrees(substitution, bindings))
+      == (agrees(substitution, old bindings)
+        and is_substituted(formula_of(old found), pattern, substitution))
+  }
+
   match (pattern, found) {
     (:atom(name), _) => are_alike(bindings.get_or_insert(name, found), found)
     (:negation(part), :fact(:negation(inner))) => bind(:fact(inner), part, edit bindings)

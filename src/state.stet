@@ -196,6 +196,10 @@ pub fn State.steps(self, draft: Draft) -> List<Step> {
     sequents[name] = Frozen.of(cited.sequent())
   }
 
+  prove every name, sequent in sequents {
+    @theorems.row(name) is some(cited) and cited.says(sequent)
+  }
+
   numbering.numbered(draft, sequents)
 }
 

@@ -52,7 +52,27 @@ proof fn follows_from_truths(state: State, name: Text) {
         is_sound(read.sequent)
       }
     } by {
+      prove every step in read.steps {
+        if step.reason is :theorem(cited, sequent, _) and needs.has(cited) { is_sound(sequent) }
+      } by {
+        if step.reason is :theorem(cited, sequent, _) { true_means_sound(state, cited, sequent) }
+      }
+
       prove cites_truths(read.steps, needs)
+    }
+  }
+}
+
+proof fn true_means_sound(state: State, name: Text, sequent: Sequent) {
+  claim if state.is_true(name)
+      and state.theorems.row(name) is some(theorem)
+      and theorem.says(sequent) {
+    is_sound(sequent)
+  }
+
+  if state.theorems.row(name) is some(theorem) and theorem.says(sequent) {
+    prove every other: Sequent {
+      if theorem.says(other) { other == sequent }
     }
   }
 }
