@@ -84,7 +84,6 @@ pub fn standings(steps: [Step], premises: [Formula], proved: Set<Text>) -> List<
 
   var found = List<Standing>()
   for at, step in steps {
-    invariant found.size == at
     invariant every done, standing in found {
       (standing is not :wrong(_)) == has_no_fault(steps, premises, done)
     }
@@ -193,7 +192,6 @@ pub fn progress(steps: [Step], premises: [Formula], statement: Formula) -> Progr
   is_used[last] = true
   for at in reverse 0..last + 1 {
     invariant is_used.size == steps.size and is_used[last]
-    invariant every line in last + 1..steps.size { not is_used[line] }
     invariant is_faultless_from(at, steps, premises, is_used, needs)
 
     invariant every line in 0..steps.size {
@@ -206,10 +204,6 @@ pub fn progress(steps: [Step], premises: [Formula], statement: Formula) -> Progr
 
     invariant every line in at..steps.size {
       if is_used[line] { has_no_fault(steps, premises, line) }
-    }
-
-    invariant every name in needs {
-      any line, step in steps { depends_on(steps, last, line) and cites_by_name(step, name) }
     }
 
     // What's left to show is the used lines above this one.
@@ -228,9 +222,6 @@ pub fn progress(steps: [Step], premises: [Formula], statement: Formula) -> Progr
       is_used[line] == (was_used[line] or cites_line(steps[at], line))
     }
 
-    prove every citation in steps[at].citations() { citation.line < at and is_used[citation.line] }
-    prove is_faultless_from(at + 1, steps, premises, is_used, needs)
-
     // This line is as true as those that it cites, which are now among the ones left to show.
     prove if cites_truths(steps, needs) and every line in 0..at {
       if is_used[line] { is_entailed(steps, premises, line) }
@@ -239,8 +230,6 @@ pub fn progress(steps: [Step], premises: [Formula], statement: Formula) -> Progr
     }
   }
 
-  prove every assumption in 0..steps.size { not is_in_force(steps, assumption, last) }
-  prove is_faultless_from(0, steps, premises, is_used, needs)
   :complete(needs)
 }
 

@@ -21,6 +21,8 @@ pub fn gives(theorem: Sequent, cited: [Evidence], goal: Formula) -> Bool {
     }
   } by {
     uses_are_sound(theorem, cited, goal, world)
+
+    // Two citations are just as true when they're swapped.
     if cited is [a, b] { uses_are_sound(theorem, [b, a], goal, world) }
   }
 

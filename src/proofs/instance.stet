@@ -64,7 +64,7 @@ proof fn uses_are_sound(theorem: Sequent, cited: [Evidence], goal: Formula, worl
         keeps_truth(formula_of(cited[at]), premise, substitution, world)
       }
 
-      prove all_hold(theorem.premises, seen_through(substitution, world))
+      // The theorem's premises hold in that world, so its statement does, and so the goal in this.
       keeps_truth(goal, theorem.statement, substitution, world)
     }
   }

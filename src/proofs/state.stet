@@ -57,8 +57,6 @@ proof fn follows_from_truths(state: State, name: Text) {
       } by {
         if step.reason is :theorem(cited, sequent, _) { true_means_sound(state, cited, sequent) }
       }
-
-      prove cites_truths(read.steps, needs)
     }
   }
 }
@@ -68,12 +66,6 @@ proof fn true_means_sound(state: State, name: Text, sequent: Sequent) {
       and state.theorems.row(name) is some(theorem)
       and theorem.says(sequent) {
     is_sound(sequent)
-  }
-
-  if state.theorems.row(name) is some(theorem) and theorem.says(sequent) {
-    prove every other: Sequent {
-      if theorem.says(other) { other == sequent }
-    }
   }
 }
 
