@@ -30,11 +30,17 @@ fn start() -> exec.Child {
   server
 }
 
-fn state_theorem(api: web.Client, name: Str, statement: Str) {
-  _ = api.post(
-    "/theorems",
-    :json(json.object().put("name", name).put("statement", statement).finish()),
-  )
+fn log_in() -> web.Client {
+  url = settings.url("URL") else panic("URL isn't set")
+  var api = web.Client { site: web.site(url) }
+  session = api.post_json<Session>("/login", `{"name":"founder","password":"a long password"}`)
+  api.auth = web.bearer_from_secret(copy session.token, url)
+  api
+}
+
+fn state_theorem(api: web.Client, name: Str, statement: Str, premises: List<Text> = []) {
+  body = json.object().put("name", name).put("premises", premises).put("statement", statement)
+  _ = api.post("/theorems", :json(body.finish()))
 }
 
 fn line(formula: Str, rule: Str, cites: List<Text> = []) -> json.Writer {
@@ -43,6 +49,11 @@ fn line(formula: Str, rule: Str, cites: List<Text> = []) -> json.Writer {
 
 fn insert(api: web.Client, name: Str, take body: json.Writer) {
   _ = api.post("/theorems/{name}/lines", :json(body.finish()))
+}
+
+fn rewrite(api: web.Client, name: Str, id: Str, take wording: json.Writer) {
+  body = wording.put("version", 1).finish()
+  _ = api.request("/theorems/{name}/lines/{id}", web.Request { method: "PUT", body: :json(body) })
 }
 
 fn expect_status(api: web.Client, name: Str, status: Str) {
@@ -60,10 +71,8 @@ fn write_longest_proof(api: web.Client, statement: Str, half: Str) {
 
 // Every formula has 500 bytes. More `negations` make it deeper, and so slower to check.
 pub fn run(theorems: Int, negations: Size) {
-  url = settings.url("URL") else panic("URL isn't set")
-  var api = web.Client { site: web.site(url) }, server = start()
-  session = api.post_json<Session>("/login", `{"name":"founder","password":"a long password"}`)
-  api.auth = web.bearer_from_secret(copy session.token, url)
+  var server = start()
+  api = log_in()
 
   half = "~".repeat(negations) + "A".repeat(249 - negations)
   statement = "{half}->{half}"
@@ -77,8 +86,7 @@ pub fn run(theorems: Int, negations: Size) {
   expect_status(api, top, "proved")
 
   // One wrong step at the bottom reaches every line and every theorem.
-  wrong = line(statement, "repeat").put("version", 1).finish()
-  _ = api.request("/theorems/t0/lines/L2", web.Request { method: "PUT", body: :json(wrong) })
+  rewrite(api, "t0", "L2", line(statement, "repeat"))
   _ = exec.stop(server, :kill, 0s)
   server = start()
 
@@ -87,6 +95,33 @@ pub fn run(theorems: Int, negations: Size) {
   if lines.count(each => each.status == "unsupported") != max_lines - 2 {
     panic("a line wasn't rechecked")
   }
+
+  if exec.stop(server, :term, 10s) is not :exited(0) { panic("the server didn't stop cleanly") }
+}
+
+// Every theorem has ten premises, and each line of the longest proof cites ten lines for one of
+// them. A formula has this many `atoms`, each of which is looked up as the line is checked.
+pub fn run_derived(theorems: Int, atoms: Size) {
+  server = start()
+  api = log_in()
+  formula = List.filled(atoms, "A").join("&")
+  for number in 0..theorems {
+    state_theorem(api, "t{number}", formula, List.filled(10, formula))
+  }
+
+  // The first line is mended last, since until then the others are quickly found not to fit.
+  insert(api, "t1", line("B", "premise"))
+  for last in 1..max_lines {
+    cites = List.filled_by(10, at => "L{if at < 9 { 1 } else { last }}")
+    insert(api, "t1", line(formula, "theorem", cites).put("theorem", "t0"))
+  }
+
+  expect_status(api, "t1", "flawed")
+  rewrite(api, "t1", "L1", line(formula, "premise"))
+  expect_status(api, "t1", "waiting")
+  insert(api, "t0", line(formula, "premise"))
+  expect_status(api, "t1", "proved")
+  _ = api.get("/theorems?limit=200")
 
   if exec.stop(server, :term, 10s) is not :exited(0) { panic("the server didn't stop cleanly") }
 }
