@@ -43,3 +43,15 @@ test "a line keeps ten rivals, and a settlement has to name one of them" {
   line.settle(12, :rival(10))
   expect line.wording == assumed("C10")
 }
+
+test "a wording from the last release is kept whole, and a theorem's has no citations" {
+  links: List<Link> = [Link { line: LineId { serial: 1 } }]
+  (was, now): (JustificationV1, Justification) = each(
+    (:assume, :assume),
+    (:inference(:repeat, links), :inference(:repeat, links)),
+    (:theorem("same"), :theorem("same", [])),
+  )
+
+  saved = WordingV1 { source: Source("A"), justification: was, author: "ann", cited_edition: 2 }
+  expect Wording.upgrade(saved) == Wording { ..assumed("A"), justification: now, cited_edition: 2 }
+}
