@@ -28,6 +28,16 @@ Rewrite a line twice from the same version. The first spoils the proof, and the 
     api /theorems/left/lines/L2 -X PUT --json '{"version":1,"formula":"A","rule":"and_elim","cites":["L1"]}'
     api /theorems/left/lines/L2/settle --json '{"version":3,"winner":{"rival":1}}'
 
+State a theorem with premises, and cite it as a rule:
+
+    api /theorems --json '{"name":"second","premises":["A & B"],"statement":"B"}'
+    api /theorems/second/lines --json '{"formula":"A & B","rule":"premise"}'
+    api /theorems/second/lines --json '{"formula":"B","rule":"and_elim","cites":["L1"]}'
+    api /theorems/left/lines --json '{"formula":"B","rule":"theorem","theorem":"second","cites":["L1"],"place":{"inside":"L1"}}'
+
+### Upgrading
+Data from a release without premises opens as it is, but back it up first. That release can't start on it again afterward.
+
 ### Retiring the first maintainer
 If that account is stolen, or its password is lost, restart the server on the same data with a new name and password:
 
@@ -59,7 +69,7 @@ A member joins as a reader, and each role may do all that the one before may.
 | maintainer | `PUT /members/:member/role` | `role`: `reader`, `contributor` or `maintainer` |
 
 - A line has a `number`, which changes, and an `id` such as `L7`, which doesn't. Requests use ids.
-- A **wording** is a `formula` and a `rule`, with its `cites` or its `theorem`.
+- A **wording** is a `formula` and a `rule`, with any `cites`, and for the rule `theorem`, its `theorem`.
 - A **place** is `"end"`, which is the default, or one of `{"before":"L7"}`, `{"after":"L7"}` and `{"inside":"L7"}`. An assumption moves with its block. `after` it is past that block, and `inside` it is last in the block.
 - `version` is the line's, as you last saw it. If someone else rewrote it meanwhile, or it's already disputed, your rewrite gets 202 and joins its `rivals`.
 - A theorem has a `version` too, which rises with each edit to its proof. To remove the theorem, send the one that you last read. If it has changed since, you get 409 `out_of_date`.
@@ -72,6 +82,7 @@ From tightest to loosest, the connectives are `~`, `&`, `|` and `->`, which grou
 | Rule | Cites | Gives |
 |-|-|-|
 | `assume` | | anything, and opens a block |
+| `premise` | | one of this theorem's premises, as it stands |
 | `repeat` | A | A |
 | `and_intro` | A, B | A & B |
 | `and_elim` | A & B | A, or B |
@@ -82,7 +93,9 @@ From tightest to loosest, the connectives are `~`, `&`, `|` and `->`, which grou
 | `not_intro` | a block from A to B & ~B | ~A |
 | `not_elim` | A, ~A | anything |
 | `double_not` | ~~A | A |
-| `theorem` | the one named in `theorem` | its statement, with any formula for each atom |
+| `theorem` | a line or a block for each premise of the one named in `theorem` | its statement |
+
+A theorem is cited with any formula for each atom, so long as that's the same throughout its premises and its statement. The citations go in the premises' order, though with exactly two, either order will do. A block from A to B counts as `A -> B`.
 
 A line is `valid`, or `wrong` with its `mistake`, or `unsupported` with the wrong line or unproved theorem that it `rests_on`. A theorem is `proved`, `unfinished` (no line concludes it), `flawed` (its conclusion is wrong or rests on a wrong line), `waiting` (on another theorem) or `circular`.
 
@@ -91,7 +104,7 @@ The proofs take the parser's word for what a formula's text means, and the store
 
 **Of the saved data, after every change by any route** (src/consistency.stet, and the claims in src/main.stet):
 - A theorem is marked proved exactly when it isn't circular, its saved proof has a conclusion, no step that the conclusion depends on has a mistake, and the theorems that those steps cite are marked proved too.
-- Such a theorem is true in every row of its truth table.
+- Such a theorem is true in every row of its truth table where all of its premises are true.
 - Every theorem's status is the one that its saved proof and the others' statuses call for, so none is out of date. Its list of cited theorems has just those that its lines cite, they all exist, and its count of disputed lines is right.
 - Unless a theorem is circular, the status that's shown with its proof is `proved` exactly when its conclusion is shown as `valid`. This stops short of the JSON.
 - A theorem's version rises whenever its lines change or it's removed, and the version under a name never falls.
@@ -100,8 +113,9 @@ These hold of data that starts empty. Nothing checks them as the server runs, so
 
 **Of the checker:**
 - A step that it accepts relies on no assumption from a block that has closed.
-- A step has a mistake only if it cites a line or a block that it may not, doesn't fit its rule, or is no instance of the theorem that it cites. Each rule accepts the step in the table above, and none leads from true citations to a false conclusion.
-- A line is valid exactly when no step that it depends on has a mistake or cites a theorem that isn't proved. It's wrong only for a mistake of its own. An unsupported line points to a wrong line or an unproved theorem that it does rest on.
+- A step has a mistake only if it cites a line or a block that it may not, or doesn't fit its rule. Each rule accepts the step in the table above, and none leads from true citations to a false conclusion, unless it cites a theorem that's false.
+- A line by `premise` is right exactly when its formula is one of the theorem's premises. A step fits the theorem that it cites exactly when one choice of a formula for each atom turns the premises into what's cited, in order or as a swapped pair, and the statement into the line's formula.
+- A line is valid exactly when no step that it depends on has a mistake or cites a theorem that isn't proved. A step by a theorem depends on all the lines that it cites, as any other does. A line is wrong only for a mistake of its own. An unsupported line points to a wrong line or an unproved theorem that it does rest on.
 
 **Of edits** (src/draft.stet, src/line.stet, src/numbering.stet and src/state.stet):
 - A proof is always well formed: its lines' ids differ, every citation leads to a line, even a rival's, and only an assumption has lines inside it. A proof never gives out an id twice.
@@ -121,11 +135,13 @@ These hold of data that starts empty. Nothing checks them as the server runs, so
 
 ## What's only tested
 - Reading formulas, including every one with up to four connectives.
-- That each rule accepts no step but those in the table, and takes its citations in either order.
-- That a route makes the edit that it was sent and saves it, and the rest of each reply, including the list of theorems. Below the routes, random edits are compared with a plain model (src/model.tests). They use every rule and several statements, insert, move, rewrite and remove lines, make rivals and settle them, and remove theorems and state them again.
+- That each rule of inference, from `repeat` to `double_not`, accepts no step but those in the table, and takes its citations in either order.
+- That a route makes the edit that it was sent and saves it, and the rest of each reply, including the list of theorems. Below the routes, random edits are compared with a plain model (src/model.tests). They use every rule and several theorems, with and without premises, insert, move, rewrite and remove lines, make rivals and settle them, and remove theorems and state them again.
+- That a theorem is saved with the premises that were sent, and is shown with them.
+- That a line which the last release saved keeps its wording. Opening a whole data folder of that release was tried by hand.
 - That a reader is shown a theorem's saved version, that a removal is given the version that was sent, and that nothing but an edit to its proof changes a version.
 - That a rival can't win once the theorem that it cites has been removed, and that other removals, rewrites and settlements are accepted when they should be.
 - That a change of password shuts out the old one and every earlier token, even if a thief logs in at the same time.
 - That a start retires every earlier first maintainer exactly when it creates a new one, even through a crash or a failing disk.
 - The roles, the other limits, edits that race, and that an acknowledged edit survives a crash or a failing disk.
-- The largest sizes, in test/run.stet and slow/largest.stet. An edit to the largest proof takes about 0.1 s, and so does a recheck of the largest collection.
+- The largest sizes, in test/ and slow/. An edit to the largest proof takes about 0.1 s, or up to 0.5 s if each line cites ten of the longest formulas for a derived rule. A recheck of the largest collection takes at most about 0.1 s.

@@ -26,7 +26,7 @@ fn add_routes(edit router: http.Router<Text>) {
   accounts.add_routes(edit router)
   theorems.add_routes(edit router)
 
-  // Rechecking the largest collection takes about 0.1 s, which is too near the usual limit.
+  // Rechecking the largest proof takes up to 0.5 s, which is over the usual limit.
   router.with(http.Options { cpu: 1s }, group => edits.add_routes(edit group))
   router.health("/healthz", () => true)
 }
