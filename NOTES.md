@@ -1,5 +1,8 @@
 # Notes
 
+## Open question
+- May a contributor remove a block that has a disputed line? The ticket on removing blocks says that the lines go "whatever their status", but that would throw out competing rewrites, which only a maintainer settles (rule 6). For now the rule wins: a contributor gets 409 `disputed`, and a maintainer may remove the block.
+
 ## What must always hold
 1. A theorem is marked proved only when every step that it depends on is valid. So it's true in every row of the truth table where all of its premises are true.
 2. No line relies on an assumption from a block that has closed.
@@ -12,6 +15,8 @@
 9. Once I've changed my password, neither the old one nor any earlier token gets anyone in.
 10. A retired first maintainer can change no proof and no role until given a role again, and a retirement always leaves a maintainer who can demote the others.
 11. A step that uses a derived rule rests on all that it cites, just as one that uses a built-in rule does.
+12. A block is removed whole or not at all, and a refused removal changes nothing.
+13. When a block is removed, every line outside it keeps its id, wording, version, order and depth.
 
 ## Other rules
 - The logic is classical natural deduction, in Fitch's style. There's no constant for falsehood, so a contradiction is written `A & ~A`.
@@ -22,14 +27,15 @@
 - A line that cites a theorem needs one citation for each premise, in their order, though with exactly two either order will do. A block from A to B counts as `A -> B`. One choice of a formula for each atom has to fit every premise and the statement. Otherwise the line is wrong, whether or not the theorem is proved.
 - A citation that's out of reach is reported ahead of a step that doesn't fit. If a right step cites both an unproved theorem and a line that isn't valid, its `rests_on` names the theorem.
 - A statement and its premises can't be edited, since other proofs rest on them. A maintainer can remove a theorem that no other cites, along with its disputes, and its name may then be used again. A late insertion that names no line may land in the new theorem, where it's checked like any other.
-- A theorem's version rises with each insertion, move, rewrite, new rival, settlement and removal of a line in its proof, even a move that leaves the line where it was. Nothing else changes it, even if a change to another theorem gives it a new status. A theorem under a name that was used before starts above every version that the name has had.
+- A theorem's version rises with each insertion, move, rewrite, new rival, settlement and removal of a line in its proof, even a move that leaves the line where it was. Removing a whole block raises it by one. Nothing else changes it, even if a change to another theorem gives it a new status. A theorem under a name that was used before starts above every version that the name has had.
 - Removing a theorem at any version but its current one gets 409 `out_of_date`, ahead of `theorem_is_cited`. With no version, or one below 1, it gets 400.
 - A wrong step is saved and shown as wrong. But an edit that names a line or cites a theorem that doesn't exist gets 409, as when it was removed meanwhile. An edit to a theorem that doesn't exist gets 404.
 - Where a rule cites two lines, or two blocks, they may come in either order.
 - Insertions and moves never compete. They take effect in the order that they arrive, so of two moves of one line, the later wins.
 - A rewrite replaces the whole wording. A late one that says what the line or a rival already does is accepted, and changes nothing. A late one competes even with its author's own earlier rewrite.
 - A rewrite can't turn an assumption into a step, or a step into an assumption.
-- A line can't be removed if it's disputed, has changed since the given version, has lines in its block, or is cited by another line or that line's rival.
+- A single line can't be removed if it's disputed, has changed since the given version, has lines in its block, or is cited by another line or that line's rival.
+- Removing a block takes out its assumption and every line inside it, whoever wrote them and whether or not they're valid. The block may be empty. With no version, or one below 1, the removal gets 400. Otherwise it gets 409 for the first of these that applies: `out_of_date` at any version but the theorem's current one, `unknown_line`, `not_a_block` if the line isn't an assumption, `line_is_cited` if a line outside the block or that line's rival cites one of its lines, and `disputed` if one of its lines is disputed and the caller isn't a maintainer. The assumption counts as one of its lines.
 - A rival that cites a theorem which has since been removed can't win, even if another theorem has taken that name. Nor can a rival win while that would make its proof cite more than 50 theorems. Both are still shown as rivals.
 - Anyone may join and read. Only those whom a maintainer lets in may edit, and they have no quota.
 - A member's name is whatever they chose on joining. It isn't checked to be theirs, even if it looks like a colleague's name or an email address.
