@@ -254,6 +254,31 @@ pub fn Draft.remove(edit self, id: LineId, seen: Int) {
   prove citations_lead_to_lines(@lines)
 }
 
+// Removes an assumption and every line inside it, if the proof is still as the caller saw it. That
+// would end any dispute over those lines, which takes a caller who `may_settle`.
+pub fn Draft.remove_block(edit self, id: LineId, seen: Int, may_settle: Bool) {
+  if seen != @version { fail Refusal.out_of_date }
+  from = located(@lines, id)
+  if not @lines[from].wording.is_assumption() { fail Refusal.not_a_block }
+
+  to = block_end(@lines, from)
+  if is_cited_from_outside(@lines, from, to) { fail Refusal.line_is_cited }
+  if not may_settle and @lines[from..to].any(line => not line.rivals.is_empty()) {
+    fail Refusal.disputed
+  }
+
+  @lines.remove_range(from, to)
+  @version += 1
+}
+
+// Whether a line that's not in `from..to`, or a rival of one, cites a line that is.
+fn is_cited_from_outside(lines: [Line], from: Size, to: Size) -> Bool {
+  require from <= to <= lines.size
+
+  ids = Set.of(lines[from..to].map(line => line.id))
+  lines[..from].any(line => line.cites_any(ids)) or lines[to..].any(line => line.cites_any(ids))
+}
+
 pub fn Draft.clear(edit self) {
   @lines.clear()
   @edition += 1

@@ -1,5 +1,5 @@
 import ./formula { Source }
-import ./line { Link }
+import ./line { Justification, Link }
 import ./numbering { numbered }
 
 fn assumed(text: Str) -> Wording {
@@ -125,4 +125,63 @@ test "a removed line's id isn't given to another" {
   draft.remove(b, 1)
   expect draft.insert(:end, repeated("C", a)) != b
   expect draft.rewrite(b, 1, repeated("D", a)) fails :unknown_line
+}
+
+test "a block is removed with all that's inside it, and the other lines stay as they were" {
+  var (draft, a, b) = one_block()
+  _ = draft.insert(:end, repeated("Z", b))
+  others = copy draft.lines
+  c = draft.insert(each(Place.before(a), :before(b), :inside(a), :end), assumed("C"))
+  d = draft.insert(:inside(c), assumed("D"))
+  e = draft.insert(:inside(d), repeated("E", c))
+  f = draft.insert(:inside(c), repeated("F", e))
+  _ = draft.rewrite(e, 1, repeated("E", f))
+
+  draft.remove_block(c, 9, may_settle: false)
+  expect draft.lines == others and draft.version == 10
+  expect draft.insert(:end, assumed("G")).serial == 8
+}
+
+test "a block's removal needs the current version, and then an assumption" {
+  var (draft, a, b) = one_block()
+  (was, missing) = (copy draft, LineId { serial: 3 })
+  expect draft.remove_block(each(a, b, missing), each(2, 4), may_settle: true) fails :out_of_date
+  expect draft.remove_block(missing, 3, may_settle: true) fails :unknown_line
+  expect draft.remove_block(b, 3, may_settle: true) fails :not_a_block
+  expect draft == was
+}
+
+test "a block stays while a line outside it, or that line's rival, cites any of it" {
+  var (draft, a, b) = one_block()
+  z = draft.insert(:end, assumed("Z"))
+  c = draft.insert(each(Place.before(a), :after(a)), repeated("C", z))
+  link = each(Link { line: a }, Link { line: b }, Link { assumption: a, line: z })
+  justification = each(Justification.inference(:repeat, [link]), :theorem("t", [link]))
+  if each(true, false) { _ = draft.rewrite(c, 1, repeated("D", z)) }
+  _ = draft.rewrite(c, 1, Wording { ..assumed("E"), justification })
+
+  was = copy draft
+  expect draft.remove_block(a, was.version, may_settle: each(true, false)) fails :line_is_cited
+  expect draft == was
+}
+
+test "only someone who may settle a dispute can remove it with its block" {
+  var (draft, a, b) = one_block()
+  c = draft.insert(:end, assumed("C"))
+  is_assumption = each(true, false)
+  for text in ["X", "Y"] {
+    _ = if is_assumption {
+      draft.rewrite(a, 1, assumed(text))
+    } else {
+      draft.rewrite(b, 1, repeated(text, a))
+    }
+  }
+
+  draft.remove_block(c, 6, may_settle: false)
+  was = copy draft
+  expect draft.remove_block(a, 7, may_settle: false) fails :disputed
+  expect draft == was
+
+  draft.remove_block(a, 7, may_settle: true)
+  expect draft.lines.is_empty()
 }

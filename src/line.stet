@@ -121,6 +121,12 @@ pub fn Line.cites(self, id: LineId) -> Bool {
   @wording.cited_lines().has(id) or @rivals.any(rival => rival.cited_lines().has(id))
 }
 
+// Whether the line or one of its rivals cites any of `ids`.
+pub fn Line.cites_any(self, ids: Set<LineId>) -> Bool {
+  @wording.cited_lines().any(id => ids.has(id))
+    or @rivals.any(rival => rival.cited_lines().any(id => ids.has(id)))
+}
+
 // Whether the two differ only in spelling and author.
 fn Wording.agrees_with(self, other: Wording) -> Bool {
   @justification == other.justification and @source.formula() == other.source.formula()
