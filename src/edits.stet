@@ -3,7 +3,7 @@ import format
 import json { Json }
 import server/http { Request, Response, SignedIn }
 import server/verbs { Verbs }
-import ./access { Contributor, Maintainer }
+import ./access { Contributor, Maintainer, maintainer_rank }
 import ./collection { Verdict }
 import ./draft { Place }
 import ./line { LineId, Winner }
@@ -16,6 +16,7 @@ pub fn add_routes(edit router: http.Router<Text>) {
   router.write("POST /theorems/:name/lines", insert)
   router.write("PUT /theorems/:name/lines/:id", rewrite)
   router.write("DELETE /theorems/:name/lines/:id", remove)
+  router.write("DELETE /theorems/:name/lines/:id/block", remove_block)
   router.write("POST /theorems/:name/lines/:id/move", move)
   router.write("POST /theorems/:name/lines/:id/settle", settle)
 }
@@ -53,6 +54,15 @@ fn rewrite(by: Contributor, request: Request, name: Name, id: LineId, sent: Rewr
 fn remove(by: Contributor, request: Request, name: Name, id: LineId, seen: Seen) -> Response {
   database.write(request, by.caller, (state, _) => reported(() => {
     state.edit_draft(name, draft => draft.remove(id, seen.version))
+    http.empty(204)
+  }))
+}
+
+// Here the version is the theorem's, since a block has none of its own.
+fn remove_block(by: Contributor, request: Request, name: Name, id: LineId, seen: Seen) -> Response {
+  database.write(request, by.caller, (state, tx) => reported(() => {
+    may_settle = tx.role >= maintainer_rank
+    state.edit_draft(name, draft => draft.remove_block(id, seen.version, may_settle))
     http.empty(204)
   }))
 }

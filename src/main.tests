@@ -967,6 +967,166 @@ test "derived rules that use each other are circular" with scenarios {
   })
 }
 
+// This gives the theorem's current version, unless it's passed another.
+fn remove_block(client: TestClient, name: Str, id: Str, version: Int? = none) -> Reply {
+  client.delete("/theorems/{name}/lines/{id}/block?version={version else version_of(client, name)}")
+}
+
+fn conflict(reply: Reply) -> Text {
+  expect reply.status() == 409
+  reply.text_at("error")
+}
+
+// Proves `swap` in L1 to L5, and then puts L6's block, which leads nowhere, in the middle of it.
+fn write_dead_end(client: TestClient) {
+  prove_swap(client)
+  write_lines(client, "swap", [
+    ("C", "assume, before L3"),
+    ("D", "assume, inside L6"),
+    ("C & D", "and_intro L6 L7, inside L7"),
+    ("B", "repeat L2, inside L6"),
+  ])
+}
+
+const swap_ids: List<Text> = ["L1", "L2", "L3", "L4", "L5"]
+
+test "a colleague removes a whole block in one edit, and the rest is renumbered" with scenarios {
+  with_server(() => {
+    (ann, bo) = (contributor("ann"), contributor("bo"))
+    write_dead_end(ann)
+    expect column(ann, "swap", "status")[5] == "wrong" and version_of(ann, "swap") == 10
+    expect column(ann, "swap", "reason")[8] == "implies_intro 1-8"
+
+    expect remove_block(bo, "swap", "L6").status() == 204
+    for _ in 0..2 {
+      expect column(ann, "swap", "id") == swap_ids
+      expect column(ann, "swap", "reason")[4] == "implies_intro 1-4"
+      expect status_of(ann, "swap") == "proved" and version_of(ann, "swap") == 11
+      kill()
+      start([])
+    }
+  })
+}
+
+test "a block's removal that's refused says why, and changes nothing" with scenarios {
+  with_server(() => {
+    ann = contributor("ann")
+    write_dead_end(ann)
+    _ = remove_block(ann, "swap", "L6")
+    shown = ann.get("/theorems/swap").body
+
+    for (id, code) in [("L1", "line_is_cited"), ("L2", "not_a_block"), ("L6", "unknown_line")] {
+      expect conflict(remove_block(ann, "swap", id)) == code
+      for version in [10, 12] {
+        expect is_out_of_date(remove_block(ann, "swap", id, version))
+      }
+    }
+
+    for version in [0, -1] {
+      expect remove_block(ann, "swap", "L1", version).status() == 400
+    }
+
+    expect remove_block(ann, "missing", "L1", 1).status() == 404
+    expect ann.get("/theorems/swap").body == shown and version_of(ann, "swap") == 11
+  })
+}
+
+test "a block is removed only by a contributor who has seen all that's in it" with scenarios {
+  with_server(() => {
+    (ann, bo) = (contributor("ann"), contributor("bo"))
+    write_dead_end(ann)
+    _ = remove_block(bo, "swap", "L6")
+    expect insert(ann, "swap", "C", "assume").text_at("line.id") == "L10"
+    expect version_of(ann, "swap") == 12
+    _ = insert(bo, "swap", "C", "repeat L10", "inside L10")
+
+    expect is_out_of_date(remove_block(ann, "swap", "L10", 12))
+    expect ann.delete("/theorems/swap/lines/L10/block").status() == 400
+    expect remove_block(reader("cy"), "swap", "L10", 13).status() == 403
+    expect conflict(ann.delete("/theorems/swap/lines/L10?version=1")) == "block_not_empty"
+    expect remove_block(ann, "swap", "L10", 13).status() == 204
+  })
+}
+
+test "citations inside a block don't hold it back, but a wrong one from outside does"
+    with scenarios {
+  with_server(() => {
+    ann = contributor("ann")
+    write_dead_end(ann)
+    _ = remove_block(ann, "swap", "L6")
+    write_lines(ann, "swap", [("C", "assume"), ("C", "repeat L10, inside L10")])
+    _ = remove_block(ann, "swap", "L10")
+
+    write_lines(ann, "swap", [
+      ("C", "assume"),
+      ("C", "repeat L12, inside L12"),
+      ("C", "repeat L13, inside L12"),
+    ])
+
+    expect rewrite(ann, "swap", "L13", 1, "C", "repeat L14").status() == 200
+    expect insert(ann, "swap", "C", "repeat L14").text_at("line.status") == "wrong"
+    expect conflict(remove_block(ann, "swap", "L12")) == "line_is_cited"
+
+    expect ann.delete("/theorems/swap/lines/L15?version=1").status() == 204
+    expect remove_block(ann, "swap", "L12").status() == 204
+    expect column(ann, "swap", "id") == swap_ids
+  })
+}
+
+// Proves `ping` and `pong`, and then makes them circular by a citation in L3's block.
+fn write_circle_in_block(client: TestClient) {
+  _ = state_theorem(client, "ping", "A -> A")
+  prove_same(client, "ping")
+  prove_by(client, "pong", "A -> A", "ping")
+  write_lines(client, "ping", [("B", "assume"), ("A -> A", "theorem pong, inside L3")])
+}
+
+test "removing the block that closes a circle proves its theorems, and frees the one it cited"
+    with scenarios {
+  with_server(() => {
+    (ann, names) = (contributor("ann"), ["ping", "pong"])
+    write_circle_in_block(ann)
+    version = version_of(ann, "pong")
+    expect names.all(name => status_of(ann, name) == "circular")
+
+    expect remove_block(ann, "ping", "L3").status() == 204
+    expect names.all(name => status_of(ann, name) == "proved")
+    expect ann.get("/theorems").json_at("theorems.0.cites") == "[]"
+    expect version_of(ann, "pong") == version
+    expect remove_theorem(founder(), "pong", version).status() == 204
+  })
+}
+
+test "a contributor can't end a dispute by removing its block, but a maintainer can"
+    with scenarios {
+  with_server(() => {
+    (ann, mo) = (contributor("ann"), member("mo", "maintainer"))
+    write_dead_end(ann)
+    for formula in ["X", "Y"] { _ = rewrite(ann, "swap", "L8", 1, formula, "repeat L6") }
+    shown = ann.get("/theorems/swap").body
+    expect conflict(remove_block(ann, "swap", "L6")) == "disputed"
+    expect conflict(remove_block(ann, "swap", "L1")) == "line_is_cited"
+    expect is_out_of_date(remove_block(mo, "swap", "L6", 11))
+    expect ann.get("/theorems/swap").body == shown
+
+    is_settled_first = each(true, false)
+    if is_settled_first { _ = settle(mo, "swap", "L8", 3, `"current"`) }
+    expect remove_block(if is_settled_first { ann } else { mo }, "swap", "L6").status() == 204
+    expect column(ann, "swap", "id") == swap_ids
+    expect ann.get("/theorems?disputed=true").int_at("theorems.size") == 0
+  })
+}
+
+test "a dispute outside a block neither holds it back nor ends with it" with scenarios {
+  with_server(() => {
+    ann = contributor("ann")
+    write_dead_end(ann)
+    for formula in ["B", "C"] { _ = rewrite(ann, "swap", "L3", 1, formula, "and_elim L1") }
+    expect remove_block(ann, "swap", "L6").status() == 204
+    expect ann.get("/theorems/swap").text_at("lines.2.rivals.0.formula") == "C"
+  })
+}
+
 // With `only: []` there are no faults, and just the order of the server's tasks changes.
 test "an insertion, a move and a rewrite that are sent at once all take effect" with scenarios {
   with_server(() => {
@@ -1089,6 +1249,9 @@ fn set_up_group(name: Str) -> Customer {
   _ = state_rule(writer, "{name}-rule", ["A"], "A")
   _ = insert(writer, "{name}-rule", "A", "premise")
   _ = insert(writer, theorem, "B -> B", "theorem {name}-rule L1")
+  _ = insert(writer, "{name}-rule", "B", "assume")
+  _ = insert(writer, "{name}-rule", "B", "repeat L2", "inside L2")
+  _ = remove_block(writer, "{name}-rule", "L2")
   _ = state_theorem(writer, "{name}-typo", "A")
   _ = remove_theorem(maintainer, "{name}-typo", 1)
 
