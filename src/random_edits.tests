@@ -251,10 +251,13 @@ fn Run.add_theorem(edit self, name: Str) {
   }
 }
 
-// The maintainer goes by the latest reading, the one before, or any at all, even of an earlier
-// theorem of this name.
+// The latest reading, the one before, or any at all, even of an earlier theorem of this name.
+fn Run.any_reading(edit self, name: Str) -> Reading {
+  pick(edit @rng, @readings[name].last_items(pick(edit @rng, [1, 1, 2, 1_000])))
+}
+
 fn Run.remove_theorem(edit self, name: Str) {
-  reading = pick(edit @rng, @readings[name].last_items(pick(edit @rng, [1, 1, 2, 1_000])))
+  reading = @any_reading(name)
   is_late = reading.changes != @model.changes[name]
   is_cited = @model.trees.any((other, tree) => other != name and tree.cites(name))
   grounds: List<(Refusal, Bool)> = [
@@ -345,6 +348,38 @@ fn Run.remove_line(edit self, name: Str, node: Node, version: Int) {
   }
 }
 
+fn Run.remove_block(edit self, name: Str, node: Node, is_maintainer: Bool) {
+  tree = copy @model.trees[name]
+  inside = tree.nodes.filter(each => tree.assumptions(each.id).has(node.id))
+  outside = tree.nodes.filter(each => not inside.has(each))
+  said_outside = outside.flat_map(each => each.rivals.map(rival => rival.said) + [each.said])
+  is_disputed = inside.any(each => not each.rivals.is_empty())
+  reading = @any_reading(name)
+  grounds: List<(Refusal, Bool)> = [
+    (:out_of_date, reading.changes != @model.changes[name]),
+    (:not_a_block, node.said.why is not :assume),
+    (:line_is_cited, said_outside.any(said => inside.any(each => said.cites_line(each.id)))),
+    (:disputed, is_disputed and not is_maintainer),
+  ]
+
+  // Only the first ground that applies may be given.
+  first = grounds.filter(ground => ground.1).first_items(1)
+  is_removed = @attempt(first, state => {
+    state.edit_draft(name, draft => draft.remove_block(node.id, reading.version, is_maintainer))
+  })
+
+  if not is_removed {
+    @seen.add("block {first[0].0}")
+    return
+  }
+
+  expect @state.version(name) == reading.version + 1
+  @model.trees[name].nodes = outside
+  @model.changes.increment(name)
+  @seen.add(if inside.size == 1 { "empty block removed" } else { "full block removed" })
+  if is_disputed { @seen.add("disputed block removed") }
+}
+
 fn Run.make_any_edit(edit self) {
   name = pick(edit @rng, names)
   tree = copy @model.trees.get(name) else return @add_theorem(name)
@@ -361,7 +396,7 @@ fn Run.make_any_edit(edit self) {
 
   node = pick(edit @rng, tree.nodes)
   version = max(node.version + pick(edit @rng, [-1, -1, 0, 0, 0, 0, 0, 1]), 1)
-  match @rng.below(16) {
+  match @rng.below(18) {
     0..=3 => @rewrite(name, node, version, said)
     4..=6 => @rewrite(name, node, version, Said { ..node.said, why: said.why })
     7 => for _ in 0..3 {  // Several people start from the same version.
@@ -370,6 +405,10 @@ fn Run.make_any_edit(edit self) {
     8 | 9 => @move(name, node, place)
     10 | 11 => @remove_line(name, node, version)
     12 => @remove_theorem(name)
+    13 | 14 => {
+      assumptions = tree.nodes.filter(each => each.said.why is :assume)
+      @remove_block(name, pick(edit @rng, assumptions + [node]), @rng.below(2) == 0)
+    }
     else => {
       disputed = tree.nodes.first_where(each => not each.rivals.is_empty()) else node
       seen = disputed.version + version - node.version
@@ -465,7 +504,7 @@ pub fn run(take state: State, seed: u64) -> Set<Text> {
   var run = Run { state, rng: random.new(seed) }
   for name in names { run.add_theorem(name) }
   run.compare()
-  for _ in 0..100 {
+  for _ in 0..112 {
     run.make_any_edit()
     run.compare()
   }

@@ -51,6 +51,9 @@ test "only a maintainer settles competing rewrites" {
     state => state.edit_draft("same", draft => draft.settle(first, 3, :current)),
   ) == (role == :maintainer)
   expect is_allowed(role, state => state.remove_theorem("same", 4)) == (role == :maintainer)
+  expect is_allowed(role, state => {
+    state.edit_draft("same", draft => draft.remove_block(first, 4, may_settle: true))
+  }) == (role == :maintainer)
 }
 
 test "only a maintainer sets a role" {
@@ -103,6 +106,11 @@ test "those edits reach every status and kind of edit, and use each rule rightly
 
   for edited in ["line removed", "theorem removed", "theorem spared", "current won", "rival won"] {
     expect seen.has(edited)
+  }
+
+  for kind in ["empty", "full", "disputed"] { expect seen.has("{kind} block removed") }
+  for ground in ["out_of_date", "not_a_block", "line_is_cited", "disputed"] {
+    expect seen.has("block {ground}")
   }
 
   refusals: List<Refusal> = [
