@@ -1177,6 +1177,29 @@ test "of an insertion and a removal that are sent at once, just one takes effect
   })
 }
 
+test "of a block's removal and an edit that touches it at once, just one takes effect"
+    with scenarios {
+  with_server(() => {
+    (ann, bo, kind) = (contributor("ann"), contributor("bo"), each(0..3))
+    write_dead_end(ann)
+    replies = simulate(only: [], () => tasks.map_index(2, i => match (i, kind) {
+      (0, _) => remove_block(ann, "swap", "L6", 10)
+      (_, 0) => insert(bo, "swap", "D", "repeat L7", "inside L7")
+      (_, 1) => insert(bo, "swap", "C", "repeat L6")
+      else => move(bo, "swap", "L3", "inside L6")
+    }))
+
+    ids = column(ann, "swap", "id")
+    expect version_of(ann, "swap") == 11
+    if replies[0].status() == 204 {
+      expect conflict(replies[1]) == "unknown_line" and ids == swap_ids
+    } else {
+      expect is_out_of_date(replies[0]) and ids.has(replies[1].text_at("line.id"))
+      expect ids.size == if kind == 2 { 9 } else { 10 }
+    }
+  })
+}
+
 test "two edits that close a circle at once leave neither theorem proved" with scenarios {
   with_server(() => {
     (ann, names) = (contributor("ann"), ["one", "two"])
@@ -1218,6 +1241,25 @@ test "whatever fails, an acknowledged edit is kept with its verdicts, and a retr
 
     for i in 0..2 { expect keyed_edit(ann, i).status() == 201 }
     expect column(ann, "swap", "id").size == 7 and status_of(ann, "again") == "waiting"
+  })
+}
+
+test "whatever fails, a block goes whole with its verdicts or not at all" with scenarios {
+  set_time_limit(120s)
+  with_server(() => {
+    ann = contributor("ann")
+    write_circle_in_block(ann)
+    keyed = ann.with_header("idempotency-key", "key")
+    reply = simulate(() => remove_block(keyed, "ping", "L3", 5))
+
+    is_removed = version_of(ann, "ping") == 6
+    if reply.end is :status(204) { expect is_removed }
+    expect column(ann, "ping", "id").join(" ") == if is_removed { "L1 L2" } else { "L1 L2 L3 L4" }
+    for name in ["ping", "pong"] {
+      expect status_of(ann, name) == if is_removed { "proved" } else { "circular" }
+    }
+
+    expect remove_block(keyed, "ping", "L3", 5).status() == 204 and version_of(ann, "ping") == 6
   })
 }
 
