@@ -10,7 +10,7 @@ const max_lines = 1_000
 
 data Session is Json { token: Text }
 data Line is Json { status: Text }
-data Theorem is Json { status: Text, lines: List<Line> }
+data Theorem is Json { status: Text, version: Int, lines: List<Line> }
 
 // Starts the server, and waits until it says that it's ready.
 fn start() -> exec.Child {
@@ -54,6 +54,14 @@ fn insert(api: web.Client, name: Str, take body: json.Writer) {
 fn rewrite(api: web.Client, name: Str, id: Str, take wording: json.Writer) {
   body = wording.put("version", 1).finish()
   _ = api.request("/theorems/{name}/lines/{id}", web.Request { method: "PUT", body: :json(body) })
+}
+
+// Returns how many lines are left.
+fn remove_block(api: web.Client, name: Str, id: Str) -> Int {
+  version = api.get_json<Theorem>("/theorems/{name}").version
+  removal = web.Request { method: "DELETE" }
+  _ = api.request("/theorems/{name}/lines/{id}/block?version={version}", removal)
+  api.get_json<Theorem>("/theorems/{name}").lines.size
 }
 
 fn expect_status(api: web.Client, name: Str, status: Str) {
@@ -122,6 +130,30 @@ pub fn run_derived(theorems: Int, atoms: Size) {
   insert(api, "t0", line(formula, "premise"))
   expect_status(api, "t1", "proved")
   _ = api.get("/theorems?limit=200")
+
+  // Removing a block looks at every citation outside it, and rechecks all the lines that are left.
+  _ = api.request("/theorems/t1/lines/L{max_lines}?version=1", web.Request { method: "DELETE" })
+  insert(api, "t1", line(formula, "assume"))
+  if remove_block(api, "t1", "L{max_lines + 1}") != max_lines - 1 { panic("the wrong lines went") }
+  expect_status(api, "t1", "proved")
+
+  if exec.stop(server, :term, 10s) is not :exited(0) { panic("the server didn't stop cleanly") }
+}
+
+// Every line is an assumption inside the one before.
+pub fn run_nested() {
+  server = start()
+  api = log_in()
+  state_theorem(api, "t", "A")
+  insert(api, "t", line("A", "assume"))
+  for last in 1..max_lines {
+    place = json.object().put("inside", "L{last}")
+    insert(api, "t", line("A", "assume").object("place", place))
+  }
+
+  if remove_block(api, "t", "L{max_lines}") != max_lines - 1 { panic("the wrong lines went") }
+  if remove_block(api, "t", "L1") != 0 { panic("some of the block is left") }
+  expect_status(api, "t", "unfinished")
 
   if exec.stop(server, :term, 10s) is not :exited(0) { panic("the server didn't stop cleanly") }
 }

@@ -1,0 +1,4 @@
+// Removes the deepest block and the largest, through the built server.
+import ./load
+
+fn main() { load.run_nested() }
