@@ -6,9 +6,9 @@ import json { Json }
 import server/store
 import ./line { Line, LineId, Merge, Winner, Wording, has_kept, names_line }
 import ./outline {
-  changes_only, cites_theorem, citations_lead_to_lines, deepest_at, has_line, has_place, ids_differ,
-  is_at, is_carried, is_linked, is_moved, is_nested, is_shifted, leads_to_lines, rivals_keep_kind,
-  spans, unplaced,
+  changes_only, cites_theorem, citations_lead_to_lines, deepest_at, has_line, has_outside_citation,
+  has_place, ids_differ, is_at, is_carried, is_linked, is_moved, is_nested, is_shifted,
+  leads_to_lines, rivals_keep_kind, spans, unplaced,
 }
 import ./refusal { Refusal }
 
@@ -257,6 +257,30 @@ pub fn Draft.remove(edit self, id: LineId, seen: Int) {
 // Removes an assumption and every line inside it, if the proof is still as the caller saw it. That
 // would end any dispute over those lines, which takes a caller who `may_settle`.
 pub fn Draft.remove_block(edit self, id: LineId, seen: Int, may_settle: Bool) {
+  claim if fails { self == old self }
+  claim if succeeds {
+    has_line(old @lines, id) and seen == old @version and @version == seen + 1
+  }
+
+  // The whole block goes, unless there's a reason to refuse, and every other line is as it was.
+  claim every from, line in old @lines {
+    every to in 0..=(old @lines).size {
+      if line.id == id and spans(old @lines, from, to) {
+        if seen == old @version
+            and line.wording.is_assumption()
+            and not has_outside_citation(old @lines, from, to)
+            and (may_settle or every at in from..to { (old @lines)[at].rivals.is_empty() }) {
+          succeeds and @lines == (old @lines)[..from] + (old @lines)[to..]
+        } else {
+          fails
+        }
+      }
+    }
+  }
+
+  // Nobody else can be rid of a competing rewrite this way.
+  claim may_settle or every line in old @lines { line.rivals.is_empty() or @lines.has(line) }
+
   if seen != @version { fail Refusal.out_of_date }
   from = located(@lines, id)
   if not @lines[from].wording.is_assumption() { fail Refusal.not_a_block }
@@ -269,11 +293,13 @@ pub fn Draft.remove_block(edit self, id: LineId, seen: Int, may_settle: Bool) {
 
   @lines.remove_range(from, to)
   @version += 1
+  proof cut_keeps_links(old @lines, from, to, @lines)
 }
 
 // Whether a line that's not in `from..to`, or a rival of one, cites a line that is.
 fn is_cited_from_outside(lines: [Line], from: Size, to: Size) -> Bool {
   require from <= to <= lines.size
+  claim result == has_outside_citation(lines, from, to)
 
   ids = Set.of(lines[from..to].map(line => line.id))
   lines[..from].any(line => line.cites_any(ids)) or lines[to..].any(line => line.cites_any(ids))

@@ -123,6 +123,10 @@ pub fn Line.cites(self, id: LineId) -> Bool {
 
 // Whether the line or one of its rivals cites any of `ids`.
 pub fn Line.cites_any(self, ids: Set<LineId>) -> Bool {
+  claim result == any id in ids {
+    names_line(@wording, id) or any rival in @rivals { names_line(rival, id) }
+  }
+
   @wording.cited_lines().any(id => ids.has(id))
     or @rivals.any(rival => rival.cited_lines().any(id => ids.has(id)))
 }

@@ -1,6 +1,6 @@
 // What the claims say about a draft's lines: that they're well formed, and where an edit puts them.
 import ./draft { Place, max_lines }
-import ./line { Line, LineId, Wording }
+import ./line { Line, LineId, Wording, names_line }
 
 pub spec fn has_line(lines: [Line], id: LineId) -> Bool {
   any line in lines { line.id == id }
@@ -70,6 +70,17 @@ pub spec fn spans(lines: [Line], from: Int, to: Int) -> Bool {
   0 <= from < to <= lines.size
     and (to == lines.size or lines[to].level <= lines[from].level)
     and every at in from + 1..to { lines[at].level > lines[from].level }
+}
+
+// Whether a line that's not in `from..to`, or a rival of one, names a line that is.
+pub spec fn has_outside_citation(lines: [Line], from: Int, to: Int) -> Bool {
+  any outer, line in lines {
+    not from <= outer < to and any inner, cited in lines {
+      from <= inner < to
+        and (names_line(line.wording, cited.id)
+          or any rival in line.rivals { names_line(rival, cited.id) })
+    }
+  }
 }
 
 // Whether the line that a place goes by is there, and has a block if it needs one.

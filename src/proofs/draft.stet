@@ -33,6 +33,20 @@ proof fn keeps_links(was: [Line], now: [Line]) {
   prove every line in was { has_line(now, line.id) }
 }
 
+// A line that's left cites only lines outside `from..to`, and those are all left too.
+proof fn cut_keeps_links(was: [Line], from: Int, to: Int, now: [Line]) {
+  require 0 <= from <= to <= was.size, now == was[..from] + was[to..]
+  require ids_differ(was), citations_lead_to_lines(was), not has_outside_citation(was, from, to)
+  claim ids_differ(now) and citations_lead_to_lines(now)
+
+  prove every at, line in was { from <= at < to or has_line(now, line.id) }
+  prove every at, line in was {
+    from <= at < to
+      or (leads_to_lines(line.wording, now)
+        and every rival in line.rivals { leads_to_lines(rival, now) })
+  }
+}
+
 proof fn lands_in_place(
   was: [Line],
   from: Int,
