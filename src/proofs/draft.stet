@@ -39,7 +39,6 @@ proof fn cut_keeps_links(was: [Line], from: Int, to: Int, now: [Line]) {
   require ids_differ(was), citations_lead_to_lines(was), not has_outside_citation(was, from, to)
   claim ids_differ(now) and citations_lead_to_lines(now)
 
-  prove every at, line in was { from <= at < to or has_line(now, line.id) }
   prove every at, line in was {
     from <= at < to
       or (leads_to_lines(line.wording, now)
