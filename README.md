@@ -64,6 +64,7 @@ A member joins as a reader, and each role may do all that the one before may.
 | contributor | `POST /theorems/:name/lines/:id/move` | `place` |
 | contributor | `PUT /theorems/:name/lines/:id` | a wording, `version` |
 | contributor | `DELETE /theorems/:name/lines/:id?version=1` | |
+| contributor | `DELETE /theorems/:name/lines/:id/block?version=1` | |
 | maintainer | `POST /theorems/:name/lines/:id/settle` | `version`, `winner`: `"current"` or `{"rival":1}` |
 | maintainer | `DELETE /theorems/:name?version=1` | |
 | maintainer | `PUT /members/:member/role` | `role`: `reader`, `contributor` or `maintainer` |
@@ -72,7 +73,8 @@ A member joins as a reader, and each role may do all that the one before may.
 - A **wording** is a `formula` and a `rule`, with any `cites`, and for the rule `theorem`, its `theorem`.
 - A **place** is `"end"`, which is the default, or one of `{"before":"L7"}`, `{"after":"L7"}` and `{"inside":"L7"}`. An assumption moves with its block. `after` it is past that block, and `inside` it is last in the block.
 - `version` is the line's, as you last saw it. If someone else rewrote it meanwhile, or it's already disputed, your rewrite gets 202 and joins its `rivals`.
-- A theorem has a `version` too, which rises with each edit to its proof. To remove the theorem, send the one that you last read. If it has changed since, you get 409 `out_of_date`.
+- A theorem has a `version` too, which rises with each edit to its proof. To remove the theorem or one of its blocks, send the one that you last read. If it has changed since, you get 409 `out_of_date`.
+- Removing a **block** takes out the assumption `:id` and every line inside it, in one edit. It gets 409 `line_is_cited` if a line outside the block, or that line's rival, cites any of them. If one of them is disputed, only a maintainer can remove the block, and a contributor gets 409 `disputed`.
 - A change of password replies with a new `token`, and ends all of your earlier ones.
 - A write that repeats an `idempotency-key` header isn't made twice. A refusal has an `error` code and a `message`.
 
@@ -124,6 +126,8 @@ These hold of data that starts empty. Nothing checks them as the server runs, so
 - A proof refuses an insertion or a move only if it names a missing line, puts a line inside one that isn't an assumption, places a line by itself or in its own block, or would pass 1,000 lines. The server also refuses a line that cites a missing theorem, or a 51st one.
 - A rewrite never replaces a wording that its author hasn't seen, or one that's disputed. Unless it's refused, it's kept as the line's wording or as a rival. A settlement leaves the chosen wording, and is refused if the line has changed since the maintainer looked. Neither changes another line.
 - A line's removal takes out just that line, and only if it's undisputed, at the version that was given, and has no lines inside it.
+- A block's removal takes out the assumption and all the lines inside it, and raises the version by one. Every other line keeps its id, wording, rivals, version, order and depth. A proof that refuses the removal is left as it was.
+- A proof accepts a block's removal exactly when it's at the version that was given, the line is an assumption, no line or rival outside the block cites any of it, and the block has no disputed line or the caller may settle disputes. Which refusal is given, and that it's maintainers who may settle, are only tested.
 - A theorem's removal takes out no other, and takes out that one only if it's at the version that was given.
 
 **Of a retirement** (src/accounts.stet): it gives no role but a reader's, and leaves the new maintainer's alone. Finding the accounts to retire is only tested.
@@ -136,11 +140,11 @@ These hold of data that starts empty. Nothing checks them as the server runs, so
 ## What's only tested
 - Reading formulas, including every one with up to four connectives.
 - That each rule of inference, from `repeat` to `double_not`, accepts no step but those in the table, and takes its citations in either order.
-- That a route makes the edit that it was sent and saves it, and the rest of each reply, including the list of theorems. Below the routes, random edits are compared with a plain model (src/model.tests). They use every rule and several theorems, with and without premises, insert, move, rewrite and remove lines, make rivals and settle them, and remove theorems and state them again.
+- That a route makes the edit that it was sent and saves it, and the rest of each reply, including the list of theorems. Below the routes, random edits are compared with a plain model (src/model.tests). They use every rule and several theorems, with and without premises, insert, move, rewrite and remove lines, remove blocks, make rivals and settle them, and remove theorems and state them again.
 - That a theorem is saved with the premises that were sent, and is shown with them.
 - That a line which the last release saved keeps its wording. Opening a whole data folder of that release was tried by hand.
 - That a reader is shown a theorem's saved version, that a removal is given the version that was sent, and that nothing but an edit to its proof changes a version.
-- That a rival can't win once the theorem that it cites has been removed, and that other removals, rewrites and settlements are accepted when they should be.
+- That a rival can't win once the theorem that it cites has been removed, and that other removals of lines and theorems, rewrites and settlements are accepted when they should be.
 - That a change of password shuts out the old one and every earlier token, even if a thief logs in at the same time.
 - That a start retires every earlier first maintainer exactly when it creates a new one, even through a crash or a failing disk.
 - The roles, the other limits, edits that race, and that an acknowledged edit survives a crash or a failing disk.
