@@ -102,16 +102,20 @@ A theorem is cited with any formula for each atom, so long as that's the same th
 A line is `valid`, or `wrong` with its `mistake`, or `unsupported` with the wrong line or unproved theorem that it `rests_on`. A theorem is `proved`, `unfinished` (no line concludes it), `flawed` (its conclusion is wrong or rests on a wrong line), `waiting` (on another theorem) or `circular`.
 
 ## What's proved
-The proofs take the parser's word for what a formula's text means, and the store's for its tables. They say nothing of a call that panics, which saves nothing.
+The proofs leave out these things:
+- **Requests and replies.** It's only tested that a route makes the edit that you sent, at the version that you gave, and saves it. Most of what a reply shows is only tested too, such as whether a line that isn't valid is labeled `wrong` or `unsupported`.
+- **Reading a formula, and the store.** The proofs trust the parser for what a formula's text means, and the store to keep what it's given.
+- **A request that panics.** It saves nothing.
 
 **Of the saved data, after every change by any route** (src/consistency.stet, and the claims in src/main.stet):
 - A theorem is marked proved exactly when it isn't circular, its saved proof has a conclusion, no step that the conclusion depends on has a mistake, and the theorems that those steps cite are marked proved too.
 - Such a theorem is true in every row of its truth table where all of its premises are true.
-- Every theorem's status is the one that its saved proof and the others' statuses call for, so none is out of date. Its list of cited theorems has just those that its lines cite, they all exist, and its count of disputed lines is right.
-- Unless a theorem is circular, the status that's shown with its proof is `proved` exactly when its conclusion is shown as `valid`. This stops short of the JSON.
+- No theorem's status is out of date, whether its own proof changed or one that it rests on did.
+- A theorem's list of cited theorems has just those that its lines cite, leaving out rivals, and they all exist. Its count of disputed lines is right too.
+- Unless a theorem is circular, it's `proved` exactly when its conclusion is `valid`.
 - A theorem's version rises whenever its lines change or it's removed, and the version under a name never falls.
 
-These hold of data that starts empty. Nothing checks them as the server runs, so they can't vouch for files that were changed some other way, or for verdicts that were saved by a release with other rules of inference. The part about circles rests on a check at run time, below.
+These hold for data that started empty and that only this server has changed. They aren't checked as it runs, so they don't cover files that were edited some other way, or statuses that were saved by a release with other rules of inference. The part about circles rests on a check at run time, below.
 
 **Of the checker:**
 - A step that it accepts relies on no assumption from a block that has closed.
@@ -120,17 +124,18 @@ These hold of data that starts empty. Nothing checks them as the server runs, so
 - A line is valid exactly when no step that it depends on has a mistake or cites a theorem that isn't proved. A step by a theorem depends on all the lines that it cites, as any other does. A line is wrong only for a mistake of its own. An unsupported line points to a wrong line or an unproved theorem that it does rest on.
 
 **Of edits** (src/draft.stet, src/line.stet, src/numbering.stet and src/state.stet):
-- A proof is always well formed: its lines' ids differ, every citation leads to a line, even a rival's, and only an assumption has lines inside it. A proof never gives out an id twice.
-- Numbering turns each citation into the position of the very line that it names.
+- A proof is always well formed: its lines' ids differ, every line that's cited exists, even if only a rival cites it, and only an assumption has lines inside it. A proof never gives out an id twice.
+- Wherever a line is moved, the checker follows each citation of it to that very line.
 - An insertion puts its line where it was asked to, and changes no other. A move does that for a line and its whole block, and changes only their order and nesting, so each line cites the same ids as before.
-- A proof refuses an insertion or a move only if it names a missing line, puts a line inside one that isn't an assumption, places a line by itself or in its own block, or would pass 1,000 lines. The server also refuses a line that cites a missing theorem, or a 51st one.
-- A rewrite never replaces a wording that its author hasn't seen, or one that's disputed. Unless it's refused, it's kept as the line's wording or as a rival. A settlement leaves the chosen wording, and is refused if the line has changed since the maintainer looked. Neither changes another line.
+- An insertion or a move is accepted unless it names a missing line, puts a line inside one that isn't an assumption, places a line next to itself or in its own block, or would pass 1,000 lines. The server also refuses a line that cites a missing theorem or a 51st one, but that limit of 50 is only tested.
+- A rewrite never replaces a wording that its author hasn't seen, or one that's disputed. Once it's accepted, the line or one of its rivals says what it said, though perhaps in someone else's spelling. It changes no other line.
+- A settlement leaves the chosen wording, and is refused if the line has changed since the maintainer looked. It changes no other line.
 - A line's removal takes out just that line, and only if it's undisputed, at the version that was given, and has no lines inside it.
-- A block's removal takes out the assumption and all the lines inside it, and raises the version by one. Every other line keeps its id, wording, rivals, version, order and depth. A proof that refuses the removal is left as it was.
-- A proof accepts a block's removal exactly when it's at the version that was given, the line is an assumption, no line or rival outside the block cites any of it, and the block has no disputed line or the caller may settle disputes. Which refusal is given, and that it's maintainers who may settle, are only tested.
+- A block's removal takes out the assumption and all the lines inside it, and raises the version by one. Every other line keeps its id, wording, rivals, version, order and depth. A refused removal leaves the proof as it was.
+- A block can be removed exactly when the theorem is at the version that was given, the line is an assumption, and no line or rival outside the block cites any of it. If it has a disputed line, the caller must also be allowed to settle disputes. A check at run time keeps that to maintainers. Which refusal you get is only tested.
 - A theorem's removal takes out no other, and takes out that one only if it's at the version that was given.
 
-**Of a retirement** (src/accounts.stet): it gives no role but a reader's, and leaves the new maintainer's alone. Finding the accounts to retire is only tested.
+**Of a retirement** (src/accounts.stet): the only role that it gives is a reader's, and never to the new maintainer. That it demotes each earlier first maintainer, and nobody else, is only tested.
 
 ## What's checked at run time
 - A theorem is called circular exactly when citations lead from it back to itself, so no theorem on a circle is marked proved. That's proved from the graph library's order and grouping of the theorems, which are checked on every recheck.
