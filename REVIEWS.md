@@ -23,3 +23,22 @@ These are as README.md or NOTES.md describes, but could hurt someone. I saw each
 7. **NOTES.md's open question stands.** Removing a block that has a disputed line gets 409 `disputed` for a contributor, though the ticket says "whatever their status". A maintainer gets 204, and the rivals go with it.
 
 Also, `not_intro` takes a block that ends in `~B & B`, as well as the `B & ~B` in README.md's table. That's sound, and a test asks for it.
+
+## 2027-01-07, second review, at 614b191
+**No bug found.** I looked where the review above didn't, and its seven points still await the owner.
+
+### What I tried
+All of it went through the built server. The largest data was loaded first by a throwaway build that makes many edits in one request.
+- **Proofs with a known answer.** I generated proofs of 100 random tautologies, with 13,713 lines, among them 513 by `or_elim`, 1,844 by `not_elim` and 700 by `theorem`. They were spelled in mixed ways, inserted and moved in random order, and rewritten six lines at a time. Each came out proved. Spoiling one line then made just that line wrong, and just those that rest on it unsupported.
+- **Upgrades.** Data folders from three earlier releases (634510b, cdd928b and f8c4cb5), both stopped and killed, kept their lines, rivals, statuses, tokens and idempotency keys. Sixty kills around the start of an upgrade lost nothing. Each older release then refused the data, and left it whole.
+- **Several limits at once.** Nearly 5,000 theorems had ten premises and cited 50 others each, and a 1,000-line proof had ten rivals on all but two lines. An edit took at most 0.4 s, and a read 0.13 s. The deepest formulas, the most distinct atoms and a misfit on every line were no slower, and nor was a page of 200 large proofs.
+- **A busy server.** Eight members edited that proof for 85 s while others read, and then I stopped the server. No edit or read was refused before the stop, and every acknowledged edit was kept. A login waited up to 5.5 s. The data folder grew from 260 MB to at least 1.2 GB before it shrank again.
+- **Running out of room.** With memory full, a write got 507, while reads, removals, a change of password and a retirement still worked. When the journal couldn't grow, a write got 507, and writes went on once it could.
+- Paging while theorems come and go, 60 reads of a large proof at once, requests still arriving at a demotion, misspelled and doubled fields, odd paths, and comments and control characters in formulas.
+
+### More for the owner to decide
+No rule forbids these, but they could hurt someone. I saw each happen.
+
+8. **A settlement doesn't bind the loser.** A maintainer kept ann's line, and the theorem was proved. Bob then sent his rejected wording again at the new version, and got 200. The theorem became `flawed`, with no dispute for a maintainer to find. To anyone who reads it, it's an ordinary rewrite.
+9. **A stranger at the same address can keep a member from logging in.** While I sent wrong passwords for `mo`, the right one got 429 from that address in eight tries of nine. It worked from another address, and so did the token that mo already had. That's the server library's way of slowing guesses. But behind a proxy everyone shares an address unless `STET_BEHIND_PROXY` is set, and README.md doesn't mention that setting.
+10. **A line's `author` is whoever saved it last.** Bob sent ann's line back unchanged at its current version, and it was then shown as his.
