@@ -620,6 +620,118 @@ fn prove_same(client: TestClient, name: Str) {
   expect insert(client, name, "A -> A", "implies_intro L1-L1").status() == 201
 }
 
+fn listed(client: TestClient, name: Str, field: Str) -> Text {
+  for theorem in json.parse(client.get("/theorems").body).at("theorems").items() {
+    if theorem.at("name").text() == name { return theorem.at(field).json() }
+  }
+
+  panic("the theorem isn't listed")
+}
+
+// A theorem's status and its conclusion, as in "proved 2". The list has to give the same status.
+fn outcome(client: TestClient, name: Str) -> Text {
+  shown = client.get("/theorems/{name}")
+  expect listed(client, name, "status") == shown.json_at("status")
+  "{shown.text_at("status")} {shown.int_at("conclusion")}"
+}
+
+fn remove_line(client: TestClient, name: Str, id: Str) {
+  expect client.delete("/theorems/{name}/lines/{id}?version=1").status() == 204
+}
+
+test "starting a second proof leaves a finished one proved" with scenarios {
+  with_server(() => {
+    ann = contributor("ann")
+    for name in ["base", "open"] { _ = state_theorem(ann, name, "A -> A") }
+    prove_same(ann, "base")
+    prove_by(ann, "use", "B -> B", "base")
+
+    (reason, status) = each(("repeat", "wrong"), ("theorem open", "unsupported"))
+    added = insert(ann, "base", "A -> A", reason)
+    expect added.text_at("line.status") == status and added.text_at("theorem_status") == "proved"
+    expect outcome(ann, "base") == "proved 2" and outcome(ann, "use") == "proved 1"
+
+    _ = rewrite(ann, "base", "L3", 1, "A -> A", "repeat L2")
+    expect outcome(ann, "base") == "proved 3"
+    _ = insert(ann, "base", "C -> C", "theorem use")
+    expect outcome(ann, "base") == "circular 3" and outcome(ann, "use") == "circular 1"
+    remove_line(ann, "base", "L4")
+    expect outcome(ann, "base") == "proved 3" and outcome(ann, "use") == "proved 1"
+  })
+}
+
+test "a change to a cited theorem can change which line is the conclusion" with scenarios {
+  with_server(() => {
+    ann = contributor("ann")
+    for name in ["one", "other", "goal"] { _ = state_theorem(ann, name, "A -> A") }
+    write_lines(ann, "goal", [("A -> A", "theorem one"), ("A -> A", "repeat")])
+    expect outcome(ann, "goal") == "waiting 1"
+    _ = insert(ann, "goal", "A -> A", "theorem other")
+    expect outcome(ann, "goal") == "waiting 3"
+
+    version = version_of(ann, "goal")
+    prove_same(ann, "one")
+    expect outcome(ann, "goal") == "proved 1" and version_of(ann, "goal") == version
+    prove_same(ann, "other")
+    expect outcome(ann, "goal") == "proved 3"
+    remove_line(ann, "other", "L2")
+    expect outcome(ann, "goal") == "proved 1"
+    remove_line(ann, "one", "L2")
+    expect outcome(ann, "goal") == "waiting 3"
+
+    for id in ["L1", "L3"] { remove_line(ann, "goal", id) }
+    expect outcome(ann, "goal") == "flawed 1"
+  })
+}
+
+// The release that took a proof's last statement for its conclusion saved these files. It had:
+// - `base`, flawed, with a valid L2 and a wrong L3, and `use`, waiting on it
+// - `goal`, flawed, whose L1 cites `open`, which has no lines, and whose L2 is wrong
+// - `loop`, circular, `wrong`, flawed, and `kept`, proved
+// - `host`, proved, whose L2 is at version 5 and has two rivals. The first cites a `lemma` that was
+//   then removed and stated again, and the second cites `kept`.
+const old_journal_0: [u8] = embed "../test/old_data/state.0"
+const old_journal_1: [u8] = embed "../test/old_data/state.1"
+
+// The scene starts the server itself.
+fn with_old_data(scenario: fn()) {
+  scenarios.run(
+    main,
+    autostart: false,
+    settings: ["MAINTAINER_NAME=mo", "MAINTAINER_PASSWORD=mo password"],
+    files: [("data/state.0", old_journal_0), ("data/state.1", old_journal_1)],
+    scenario,
+  )
+}
+
+test "an earlier release's data has today's statuses from the first read" with scenarios {
+  with_old_data(() => {
+    for _ in 0..2 {
+      start([])
+      mo = enter("/login", "mo")
+      for (name, expected, version) in [
+        ("base", "proved 2", 4),
+        ("use", "proved 1", 2),
+        ("goal", "waiting 1", 3),
+        ("loop", "circular 1", 2),
+        ("wrong", "flawed 1", 2),
+        ("host", "proved 2", 7),
+      ] {
+        expect outcome(mo, name) == expected
+        expect version_of(mo, name) == version and listed(mo, name, "version") == "{version}"
+      }
+
+      expect status_of(mo, "open") == "unfinished"
+      kill()
+    }
+
+    start([])
+    mo = enter("/login", "mo")
+    prove_same(mo, "open")
+    expect outcome(mo, "goal") == "proved 1"
+  })
+}
+
 test "a removal spares lines that the maintainer hasn't seen, and a new theorem of that name"
     with scenarios {
   with_server(() => {
