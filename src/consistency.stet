@@ -9,9 +9,9 @@ pub spec fn State.is_consistent(self) -> Bool {
 
 pub proof fn new_state_is_consistent() { claim State {}.is_consistent() }
 
-// A theorem is marked proved exactly when it's on no circle, and has a conclusion that depends on
-// no faulty step and only on theorems that are marked proved. It's then true wherever its
-// premises are.
+// A theorem is marked proved exactly when it's on no circle, and some line outside every block
+// states it and depends on no faulty step and only on theorems that are marked proved. It's then
+// true wherever its premises are.
 pub proof fn proved_means_valid(
   state: State,
   name: Text,
@@ -25,14 +25,14 @@ pub proof fn proved_means_valid(
   require state.reads_as(theorem, draft, read)
 
   claim (state.verdicts.row(name) == :proved)
-    == (state.verdicts.row(name) != :circular
-      and conclusion(read.steps, read.sequent.statement) is some(last)
-      and every at, step in read.steps {
+    == (state.verdicts.row(name) != :circular and any last, stated in read.steps {
+      concludes(stated, read.sequent.statement) and every at, step in read.steps {
         if depends_on(read.steps, last, at) {
           has_no_fault(read.steps, read.sequent.premises, at)
             and if step.reason is :theorem(cited, ..) { state.verdicts.row(cited) == :proved }
         }
-      })
+      }
+    })
 
   claim if state.verdicts.row(name) == :proved { is_sound(read.sequent) }
 

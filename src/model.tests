@@ -182,8 +182,16 @@ pub fn Tree.is_refuted(self) -> Bool {
   }))
 }
 
-pub fn Tree.conclusion(self) -> LineId? {
-  @order().filter(id => @assumptions(id).is_empty() and @node(id).said.formula == @statement).last()
+// Of the lines outside every block that state the theorem, this is the last that's valid, or else
+// the last that depends on no wrong step, or else the last.
+pub fn Model.conclusion(self, tree: Tree, proved: [Text]) -> LineId? {
+  stated = tree.order().filter(id => {
+    tree.assumptions(id).is_empty() and tree.node(id).said.formula == tree.statement
+  })
+
+  valid = stated.filter(id => @blame(tree, id, proved) is none)
+  faultless = stated.filter(id => @blame(tree, id, @trees.keys()) is none)
+  (stated + faultless + valid).last()
 }
 
 pub fn Said.cites(self, name: Str) -> Bool { @why is :theorem(cited, _) and cited == name }
@@ -219,7 +227,7 @@ fn Model.reaches(self, from: Str, to: Str, steps: Int) -> Bool {
 pub fn Model.status(self, name: Str, proved: [Text]) -> Verdict {
   tree = @trees[name]
   if @reaches(name, name, @trees.size) { return :circular }
-  last = tree.conclusion() else return :unfinished
+  last = @conclusion(tree, proved) else return :unfinished
   if @blame(tree, last, proved) is none { return :proved }
   if @blame(tree, last, @trees.keys()) is none { :waiting } else { :flawed }
 }

@@ -463,7 +463,7 @@ fn Run.compare(edit self) {
     expect shown.status == @model.status(name, proved)
     expect not (shown.status is :proved and tree.is_refuted())
     expect shown.premises.map(text => parse(text)) == tree.premises
-    expect shown.conclusion == tree.conclusion().map(id => tree.number(id))
+    expect shown.conclusion == @model.conclusion(tree, proved).map(id => tree.number(id))
     expect shown.lines.map(line => line.id) == tree.order()
     expect @state.theorem(name).summary.cites == names.filter(other => tree.cites(other))
     expect @state.theorem(name).disputed_lines == tree.nodes.count(it => not it.rivals.is_empty())

@@ -5,7 +5,7 @@ part consistency, proofs/state
 import server/saved_state { Tx }
 import server/store
 import ./access
-import ./checker { Progress, cites_truths, conclusion, depends_on, has_no_fault }
+import ./checker { Progress, cites_truths, concludes, conclusion, depends_on, has_no_fault }
 import ./collection {
   Proof, Summaries, Summary, Truths, Verdict, differ_only_at, follow, is_closed, is_grounded,
   is_right, keeps_circles, needs_only_cited,
