@@ -17,12 +17,13 @@
 11. A step that uses a derived rule rests on all that it cites, just as one that uses a built-in rule does.
 12. A block is removed whole or not at all, and a refused removal changes nothing.
 13. When a block is removed, every line outside it keeps its id, wording, version, order and depth.
+14. A theorem that's on no circle is proved exactly when some valid line outside every block states it.
 
 ## Other rules
 - The logic is classical natural deduction, in Fitch's style. There's no constant for falsehood, so a contradiction is written `A & ~A`.
 - A citation that a proof doesn't use counts toward a circle. Otherwise an unused line doesn't count against its theorem, even if it's wrong.
 - A dispute doesn't suspend a theorem. The line keeps the text that came first, and is checked by that, until a maintainer settles it.
-- A proof's conclusion is its last line outside every block that is the statement, however it's spelled.
+- A proof's conclusion is one of its lines outside every block that is the statement, however it's spelled. A circular theorem's is chosen as any other's is.
 - A theorem's premises may repeat or contradict each other, and its proof needn't use them all. A line by `premise` is an ordinary step, and is wrong unless its formula is one of them, however it's spelled. An instance of one won't do.
 - A line that cites a theorem needs one citation for each premise, in their order, though with exactly two either order will do. A block from A to B counts as `A -> B`. One choice of a formula for each atom has to fit every premise and the statement. Otherwise the line is wrong, whether or not the theorem is proved.
 - A citation that's out of reach is reported ahead of a step that doesn't fit. If a right step cites both an unproved theorem and a line that isn't valid, its `rests_on` names the theorem.

@@ -36,7 +36,7 @@ State a theorem with premises, and cite it as a rule:
     api /theorems/left/lines --json '{"formula":"B","rule":"theorem","theorem":"second","cites":["L1"],"place":{"inside":"L1"}}'
 
 ### Upgrading
-Data from a release without premises opens as it is, but back it up first. That release can't start on it again afterward.
+Data from an earlier release opens as it is, but back it up first. That release can't start on it again afterward. The first start checks every proof again before it listens, which may change statuses but no version.
 
 ### Retiring the first maintainer
 If that account is stolen, or its password is lost, restart the server on the same data with a new name and password:
@@ -99,7 +99,12 @@ From tightest to loosest, the connectives are `~`, `&`, `|` and `->`, which grou
 
 A theorem is cited with any formula for each atom, so long as that's the same throughout its premises and its statement. The citations go in the premises' order, though with exactly two, either order will do. A block from A to B counts as `A -> B`.
 
-A line is `valid`, or `wrong` with its `mistake`, or `unsupported` with the wrong line or unproved theorem that it `rests_on`. A theorem is `proved`, `unfinished` (no line concludes it), `flawed` (its conclusion is wrong or rests on a wrong line), `waiting` (on another theorem) or `circular`.
+A line is `valid`, or `wrong` with its `mistake`, or `unsupported` with the wrong line or unproved theorem that it `rests_on`. A theorem is `circular` if citations lead from it back to itself. Otherwise it's `unfinished` until a line outside every block states it. Of those lines, its `conclusion` is:
+- the last that's valid, and it's `proved`;
+- failing that, the last that depends on no wrong step, and it's `waiting` on another theorem;
+- failing that, the last, and it's `flawed`.
+
+So a change to a cited theorem can change which line that is.
 
 ## What's proved
 The proofs leave out these things:
@@ -108,20 +113,21 @@ The proofs leave out these things:
 - **A request that panics.** It saves nothing.
 
 **Of the saved data, after every change by any route** (src/consistency.stet, and the claims in src/main.stet):
-- A theorem is marked proved exactly when it isn't circular, its saved proof has a conclusion, no step that the conclusion depends on has a mistake, and the theorems that those steps cite are marked proved too.
+- A theorem is marked proved exactly when it isn't circular, and some line outside every block states it, depends on no step that has a mistake, and depends only on theorems that are marked proved too.
 - Such a theorem is true in every row of its truth table where all of its premises are true.
 - No theorem's status is out of date, whether its own proof changed or one that it rests on did.
 - A theorem's list of cited theorems has just those that its lines cite, leaving out rivals, and they all exist. Its count of disputed lines is right too.
 - Unless a theorem is circular, it's `proved` exactly when its conclusion is `valid`.
 - A theorem's version rises whenever its lines change or it's removed, and the version under a name never falls.
 
-These hold for data that started empty and that only this server has changed. They aren't checked as it runs, so they don't cover files that were edited some other way, or statuses that were saved by a release with other rules of inference. The part about circles rests on a check at run time, below.
+These hold for data that started empty and that only this server has changed. They aren't checked as it runs, so they don't cover files that were edited some other way, or data that an earlier release saved. The part about circles rests on a check at run time, below.
 
 **Of the checker:**
 - A step that it accepts relies on no assumption from a block that has closed.
 - A step has a mistake only if it cites a line or a block that it may not, or doesn't fit its rule. Each rule accepts the step in the table above, and none leads from true citations to a false conclusion, unless it cites a theorem that's false.
 - A line by `premise` is right exactly when its formula is one of the theorem's premises. A step fits the theorem that it cites exactly when one choice of a formula for each atom turns the premises into what's cited, in order or as a swapped pair, and the statement into the line's formula.
 - A line is valid exactly when no step that it depends on has a mistake or cites a theorem that isn't proved. A step by a theorem depends on all the lines that it cites, as any other does. A line is wrong only for a mistake of its own. An unsupported line points to a wrong line or an unproved theorem that it does rest on.
+- Of the lines outside every block that state the theorem, the conclusion is the last that's valid, or else the last that depends on no wrong step, or else the last.
 
 **Of edits** (src/draft.stet, src/line.stet, src/numbering.stet and src/state.stet):
 - A proof is always well formed: its lines' ids differ, every line that's cited exists, even if only a rival cites it, and only an assumption has lines inside it. A proof never gives out an id twice.
@@ -147,7 +153,7 @@ These hold for data that started empty and that only this server has changed. Th
 - That each rule of inference, from `repeat` to `double_not`, accepts no step but those in the table, and takes its citations in either order.
 - That a route makes the edit that it was sent and saves it, and the rest of each reply, including the list of theorems. Below the routes, random edits are compared with a plain model (src/model.tests). They use every rule and several theorems, with and without premises, insert, move, rewrite and remove lines, remove blocks, make rivals and settle them, and remove theorems and state them again.
 - That a theorem is saved with the premises that were sent, and is shown with them.
-- That a line which the last release saved keeps its wording. Opening a whole data folder of that release was tried by hand.
+- That a line which an earlier release saved keeps its wording, and that a data folder of the last release (test/old_data) has today's statuses from the first read, even after a crash or a failing disk during the upgrade.
 - That a reader is shown a theorem's saved version, that a removal is given the version that was sent, and that nothing but an edit to its proof changes a version.
 - That a rival can't win once the theorem that it cites has been removed, and that other removals of lines and theorems, rewrites and settlements are accepted when they should be.
 - That a change of password shuts out the old one and every earlier token, even if a thief logs in at the same time.

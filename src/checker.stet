@@ -3,6 +3,7 @@ part proofs/checker
 
 import ./formula { Formula }
 import ./steps { Fault, Step, fault, is_entailed, is_in_force }
+import ./subset { Subset }
 import ./truth { entails, is_sound }
 
 pub type Standing = valid | wrong(Fault) | unsupported(Cause)
@@ -63,6 +64,10 @@ pub fn standings(steps: [Step], premises: [Formula], proved: Set<Text>) -> List<
     is_right(standing, steps, premises, at, result[..at], proved)
   }
 
+  claim every at, standing in result {
+    (standing is not :wrong(_)) == has_no_fault(steps, premises, at)
+  }
+
   // A line is valid exactly when every step that it depends on is right, however far back.
   claim every last, standing in result {
     (standing is :valid) == every at, step in steps {
@@ -121,24 +126,6 @@ fn inherited(step: Step, found: [Standing], proved: Set<Text>) -> Standing {
   :valid
 }
 
-pub spec fn concludes(step: Step, statement: Formula) -> Bool {
-  step.level == 0 and step.reason is not :assume and step.formula == statement
-}
-
-// The line that concludes a proof is the last one outside every block that states the theorem.
-pub fn conclusion(steps: [Step], statement: Formula) -> Size? {
-  claim if result is some(last) { last < steps.size and concludes(steps[last], statement) }
-  claim every at, step in steps {
-    if concludes(step, statement) { result is some(last) and at <= last }
-  }
-
-  steps.find_last_where(step => step.depth() == 0 and step.formula == statement)
-}
-
-// How far a proof gets without knowing which theorems are proved. A complete one has a conclusion
-// that depends on no wrong step, and `needs` names the theorems that it does depend on.
-pub type Progress = no_conclusion | flawed | complete(needs: List<Text>)
-
 // Whether line `at` is line `last`, or is cited by a later line that `last` depends on.
 pub spec fn depends_on(steps: [Step], last: Int, at: Int) -> Bool {
   decreases max(last - at, 0)
@@ -153,105 +140,179 @@ pub spec fn cites_line(step: Step, at: Int) -> Bool {
   any citation in step.citations() { citation.line == at }
 }
 
-pub spec fn cites_by_name(step: Step, name: Text) -> Bool {
+pub fn cites_by_name(step: Step, name: Str) -> Bool {
   step.reason is :theorem(cited, ..) and cited == name
 }
 
-pub fn progress(steps: [Step], premises: [Formula], statement: Formula) -> Progress {
-  claim (result is :no_conclusion) == (conclusion(steps, statement) is none)
-
-  // A proof is flawed exactly when its conclusion depends on a step that has a fault.
-  claim if conclusion(steps, statement) is some(last) {
-    (result is :flawed) == any at in 0..steps.size {
-      depends_on(steps, last, at) and not has_no_fault(steps, premises, at)
-    }
-  }
-
-  // A complete proof needs just the theorems that those steps cite.
-  claim if result is :complete(needs) and conclusion(steps, statement) is some(last) {
-    every name: Text {
-      needs.has(name)
-        == any at, step in steps { depends_on(steps, last, at) and cites_by_name(step, name) }
-    }
-  }
-
-  // Every step that a complete proof's conclusion depends on is free of faults.
-  claim if result is :complete(needs) {
-    conclusion(steps, statement) is some(last) and any used: List<Bool> {
-      used.size == steps.size and used[last] and is_faultless_from(0, steps, premises, used, needs)
-    }
-  }
-
-  // A complete proof's premises entail its statement, if the theorems that it needs are sound.
-  claim if result is :complete(needs) and cites_truths(steps, needs) {
-    entails(premises, statement)
-  }
-
-  last = conclusion(steps, statement) else return :no_conclusion
-  var is_used = List.filled(steps.size, false), needs = List<Text>()
-  is_used[last] = true
-  for at in reverse 0..last + 1 {
-    invariant is_used.size == steps.size and is_used[last]
-    invariant is_faultless_from(at, steps, premises, is_used, needs)
-
-    invariant every line in 0..steps.size {
-      if is_used[line] { depends_on(steps, last, line) }
-    }
-
-    invariant every line in at..steps.size {
-      if depends_on(steps, last, line) { is_used[line] }
-    }
-
-    invariant every line in at..steps.size {
-      if is_used[line] { has_no_fault(steps, premises, line) }
-    }
-
-    // What's left to show is the used lines above this one.
-    invariant if cites_truths(steps, needs) and every line in 0..at {
-      if is_used[line] { is_entailed(steps, premises, line) }
-    } {
-      is_entailed(steps, premises, last)
-    }
-
-    if not is_used[at] { continue }
-    if fault(steps, premises, at) is not none { return :flawed }
-    if steps[at].reason is :theorem(name, ..) { needs.push_unique(name) }
-    spec was_used = is_used
-    for citation in steps[at].citations() { is_used[citation.line] = true }
-    prove every line in 0..steps.size {
-      is_used[line] == (was_used[line] or cites_line(steps[at], line))
-    }
-
-    // This line is as true as those that it cites, which are now among the ones left to show.
-    prove if cites_truths(steps, needs) and every line in 0..at {
-      if is_used[line] { is_entailed(steps, premises, line) }
-    } {
-      is_entailed(steps, premises, at)
-    }
-  }
-
-  :complete(needs)
+pub spec fn depends_on_theorem(steps: [Step], last: Int, name: Text) -> Bool {
+  any at, step in steps { depends_on(steps, last, at) and cites_by_name(step, name) }
 }
 
-// Whether each used step from `first` on has no fault, and cites only used steps and `needs`.
-spec fn is_faultless_from(
-  first: Int,
+spec fn depends_on_wrong(steps: [Step], found: [Standing], last: Int) -> Bool {
+  any at, standing in found { depends_on(steps, last, at) and standing is :wrong(_) }
+}
+
+// Whether `needs` has just those of `cites` that line `last` depends on.
+pub spec fn are_needs_of(needs: Subset, cites: [Text], steps: [Step], last: Int) -> Bool {
+  every at, name in cites { needs.has(at) == depends_on_theorem(steps, last, name) }
+}
+
+// What a line depends on, however far back: any wrong step, and which of the theorems in a list.
+data Basis { is_flawed: Bool, needs: Subset }
+
+fn bases(steps: [Step], found: [Standing], cites: [Text]) -> List<Basis> {
+  require found.size == steps.size
+  claim result.size == steps.size
+  claim every at, basis in result { basis.is_flawed == depends_on_wrong(steps, found, at) }
+  claim every at, basis in result { are_needs_of(basis.needs, cites, steps, at) }
+
+  var known = List<Basis>()
+  for at, step in steps {
+    invariant known.size == at
+    invariant every done, basis in known { basis.is_flawed == depends_on_wrong(steps, found, done) }
+    invariant every done, basis in known { are_needs_of(basis.needs, cites, steps, done) }
+
+    var is_flawed = found[at] is :wrong(_)
+    var needs = Subset.of(cites.map(name => cites_by_name(step, name)))
+    for seen, citation in step.citations() {
+      invariant is_flawed
+        == (found[at] is :wrong(_) or any each in step.citations()[..seen] {
+          each.line < at and depends_on_wrong(steps, found, each.line)
+        })
+
+      invariant every place, name in cites {
+        needs.has(place)
+          == (cites_by_name(step, name) or any each in step.citations()[..seen] {
+            each.line < at and depends_on_theorem(steps, each.line, name)
+          })
+      }
+
+      cited = known.get(citation.line) else continue
+      is_flawed = is_flawed or cited.is_flawed
+      needs = needs.union(cited.needs)
+    }
+
+    proof depends_through_citations(steps, at)
+    prove is_flawed == depends_on_wrong(steps, found, at)
+    prove are_needs_of(needs, cites, steps, at)
+    known.push(Basis { is_flawed, needs })
+  }
+
+  known
+}
+
+pub spec fn concludes(step: Step, statement: Formula) -> Bool {
+  step.level == 0 and step.reason is not :assume and step.formula == statement
+}
+
+// The positions of the lines outside every block that state the theorem.
+fn candidates(steps: [Step], statement: Formula) -> List<Size> {
+  claim every at: Size {
+    result.has(at) == (at < steps.size and concludes(steps[at], statement))
+  }
+
+  claim result.is_sorted()
+
+  var found = List<Size>()
+  for at, step in steps {
+    if step.depth() == 0 and step.formula == statement { found.push(at) }
+  }
+
+  found
+}
+
+// How good a conclusion this line would be. A higher grade is better.
+spec fn grade(steps: [Step], found: [Standing], at: Int) -> Int {
+  if found.get(at) == :valid { 2 } else if depends_on_wrong(steps, found, at) { 0 } else { 1 }
+}
+
+// Of the lines outside every block that state the theorem, this is the last that's valid, or else
+// the last that depends on no wrong step, or else the last. `found` has each line's standing.
+pub fn conclusion(steps: [Step], statement: Formula, found: [Standing]) -> Size? {
+  require found.size == steps.size
+  claim if result is some(last) { last < steps.size and concludes(steps[last], statement) }
+  claim every at, step in steps {
+    if concludes(step, statement) {
+      result is some(last)
+        and grade(steps, found, at) <= grade(steps, found, last)
+        and (at <= last or grade(steps, found, at) < grade(steps, found, last))
+    }
+  }
+
+  (stated, known) = (candidates(steps, statement), bases(steps, found, []))
+  stated.last_where(at => found[at] is :valid)
+    else stated.last_where(at => not known[at].is_flawed)
+    else stated.last()
+}
+
+// How far a proof gets without knowing which theorems are proved. A complete one has lines that
+// could conclude it and depend on no wrong step. Each of its `ways` is the theorems that such a
+// line does depend on, among those that the proof cites, and any one way is enough to prove it.
+pub type Progress = no_conclusion | flawed | complete(ways: List<Subset>)
+
+// Whether line `last` could conclude the proof, and depends on no step that has a fault.
+pub spec fn completes(steps: [Step], premises: [Formula], statement: Formula, last: Int) -> Bool {
+  0 <= last < steps.size and concludes(steps[last], statement) and every at in 0..steps.size {
+    if depends_on(steps, last, at) { has_no_fault(steps, premises, at) }
+  }
+}
+
+// `cites` names the theorems that the steps cite.
+pub fn progress(steps: [Step], premises: [Formula], statement: Formula, cites: [Text]) -> Progress {
+  claim (result is :no_conclusion) == not any step in steps { concludes(step, statement) }
+  claim (result is :complete(_))
+    == any last in 0..steps.size { completes(steps, premises, statement, last) }
+
+  // Each way is that of a line that completes the proof, and no such line's way is left out.
+  claim if result is :complete(ways) {
+    every way in ways {
+      any last in 0..steps.size {
+        completes(steps, premises, statement, last) and are_needs_of(way, cites, steps, last)
+      }
+    }
+  }
+
+  claim every last in 0..steps.size {
+    if completes(steps, premises, statement, last) {
+      result is :complete(ways) and any way in ways { are_needs_of(way, cites, steps, last) }
+    }
+  }
+
+  stated = candidates(steps, statement)
+  if stated.is_empty() { return :no_conclusion }
+
+  known = bases(steps, standings(steps, premises, Set()), cites)
+  prove every at in stated {
+    known[at].is_flawed != completes(steps, premises, statement, at)
+  }
+
+  var ways = List<Subset>()
+  for at in stated {
+    if not known[at].is_flawed { ways.push_unique(known[at].needs) }
+  }
+
+  if ways.is_empty() { :flawed } else { :complete(ways) }
+}
+
+// A complete proof's premises entail its statement, if the theorems that it depends on are sound.
+pub proof fn complete_means_entailed(
   steps: [Step],
   premises: [Formula],
-  used: [Bool],
-  needs: [Text],
-) -> Bool {
-  every at, step in steps {
-    if at >= first and used.get(at) == true {
-      fault(steps, premises, at) is none
-        and (if step.reason is :theorem(name, ..) { needs.has(name) })
-        and every citation in step.citations() { used.get(citation.line) == true }
+  statement: Formula,
+  last: Int,
+) {
+  require completes(steps, premises, statement, last)
+  require every at, step in steps {
+    if depends_on(steps, last, at) and step.reason is :theorem(_, sequent, _) { is_sound(sequent) }
+  }
+
+  claim entails(premises, statement)
+
+  prove every count in 0..=last + 1 {
+    every at in 0..count {
+      if depends_on(steps, last, at) { is_entailed(steps, premises, at) }
     }
   }
-}
 
-pub spec fn cites_truths(steps: [Step], names: [Text]) -> Bool {
-  every step in steps {
-    if step.reason is :theorem(name, sequent, _) and names.has(name) { is_sound(sequent) }
-  }
+  prove is_entailed(steps, premises, last)
 }

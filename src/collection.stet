@@ -3,13 +3,33 @@ part proofs/collection
 
 import graph { Graph }
 import json { Json }
+import server/store
 import ./checker { Progress }
 import ./components { Region, are_connected, has_no_exit }
 import ./formula { Sequent }
 import ./steps { Step }
+import ./subset { Subset }
 
 // `cites` has every theorem that some line cites, whether or not the conclusion depends on it.
-pub data Summary { cites: List<Text> = [], progress: Progress = :no_conclusion }
+pub data Summary {
+  cites: List<Text> = [],
+  progress: Progress = :no_conclusion,
+  is_outdated: Bool = false,  // It's from an earlier release, and the next start replaces it.
+}
+
+pub Summary is store.Row {
+  version = 2
+
+  fn upgrade(take old: SummaryV1) -> Summary {
+    _ = old.progress  // It tells of one line, and the others can only be found from the draft.
+    Summary { cites: old.cites, is_outdated: true }
+  }
+}
+
+// A summary as it was saved when only the last line that states a theorem could conclude it.
+data SummaryV1 { cites: List<Text> = [], progress: ProgressV1 = :no_conclusion }
+type ProgressV1 = no_conclusion | flawed | complete(needs: List<Text>)
+pub SummaryV1 is store.Row
 
 pub type Verdict =
   | proved
@@ -52,41 +72,42 @@ pub spec fn is_right(
     and if leads(summaries, name, name) {
       verdict is :circular
     } else {
-      match summary.progress {
-        :no_conclusion => verdict is :unfinished
-        :flawed => verdict is :flawed
-        :complete(needs) => if needs.all(need => found.get(need) == :proved) {
-          verdict is :proved
-        } else {
-          verdict is :waiting
-        }
-      }
+      is_judged(verdict, summary, found)
     }
 }
 
-pub spec fn needs_only_cited(summary: Summary) -> Bool {
-  if summary.progress is :complete(needs) { needs.all(need => summary.cites.has(need)) }
+// The same for a theorem that's on no circle.
+spec fn is_judged(verdict: Verdict, summary: Summary, found: SpecMap<Text, Verdict>) -> Bool {
+  match summary.progress {
+    :no_conclusion => verdict is :unfinished
+    :flawed => verdict is :flawed
+    :complete(_) => if is_backed(summary, found) { verdict is :proved } else { verdict is :waiting }
+  }
 }
 
-// Whether the summary's proof is complete, and needs only theorems that were found to be proved.
-spec fn is_backed(summary: Summary?, found: Map<Text, Verdict>) -> Bool {
-  summary?.progress is some(:complete(needs)) and needs.all(need => found.get(need) == :proved)
+// Whether the summary's proof is complete, in a way that needs only theorems found to be proved.
+pub spec fn is_backed(summary: Summary, found: SpecMap<Text, Verdict>) -> Bool {
+  summary.progress is :complete(ways) and any way in ways {
+    every at, cited in summary.cites {
+      if way.has(at) { found.get(cited) == :proved }
+    }
+  }
 }
 
 // Every theorem that's cited has to be in `summaries`.
 pub fn verdicts(summaries: Map<Text, Summary>) -> Map<Text, Verdict> {
   claim every name, verdict in result {
-    if verdict is :proved { is_backed(summaries.get(name), result) }
+    if verdict is :proved {
+      summaries.get(name) is some(summary) and is_backed(summary, SpecMap.of(result))
+    }
   }
 
   claim is_grounded(result, summaries)
 
   // Every theorem gets a verdict, and it's the right one.
   claim every name: Text { result.has(name) == summaries.has(name) }
-  claim if every _, summary in summaries { needs_only_cited(summary) } {
-    every name, verdict in result {
-      is_right(verdict, name, SpecMap.of(summaries), SpecMap.of(result))
-    }
+  claim every name, verdict in result {
+    is_right(verdict, name, SpecMap.of(summaries), SpecMap.of(result))
   }
 
   // No chain of citations leads from a proved theorem back to itself.
@@ -101,10 +122,6 @@ pub fn verdicts(summaries: Map<Text, Summary>) -> Map<Text, Verdict> {
   for name, rank in ranks {
     invariant every done: Text { found.has(done) == (ranks.has(done) and not _rest.has(done)) }
     invariant every done, verdict in found {
-      if verdict is :proved { is_backed(summaries.get(done), found) }
-    }
-
-    invariant every done, verdict in found {
       (verdict is :circular) == leads(SpecMap.of(summaries), done, done)
     }
 
@@ -112,7 +129,7 @@ pub fn verdicts(summaries: Map<Text, Summary>) -> Map<Text, Verdict> {
       summaries.get(done) is some(each)
         and (verdict is :circular
           or (each.cites.all(cited => found.has(cited))
-            and if needs_only_cited(each) { verdict == judged(each.progress, found) }))
+            and is_judged(verdict, each, SpecMap.of(found))))
     }
 
     invariant is_grounded(found, summaries)
@@ -120,7 +137,7 @@ pub fn verdicts(summaries: Map<Text, Summary>) -> Map<Text, Verdict> {
     summary = summaries[name]
     is_circular = summary.cites.any(cited => ranks[cited] == rank)
     prove is_circular or summary.cites.all(cited => found.has(cited))
-    found[name] = if is_circular { :circular } else { judged(summary.progress, found) }
+    found[name] = if is_circular { :circular } else { judged(summary, found) }
   }
 
   prove every path: List<Text> {
@@ -134,14 +151,15 @@ pub fn verdicts(summaries: Map<Text, Summary>) -> Map<Text, Verdict> {
   found
 }
 
-fn judged(progress: Progress, found: Map<Text, Verdict>) -> Verdict {
-  match progress {
+fn judged(summary: Summary, found: Map<Text, Verdict>) -> Verdict {
+  claim is_judged(result, summary, SpecMap.of(found))
+
+  match summary.progress {
     :no_conclusion => :unfinished
     :flawed => :flawed
-    :complete(needs) => if needs.all(need => found.get(need) == :proved) {
-      :proved
-    } else {
-      :waiting
+    :complete(ways) => {
+      unproved = Subset.of(summary.cites.map(cited => found.get(cited) != :proved))
+      if ways.all(way => way.overlaps(unproved)) { :waiting } else { :proved }
     }
   }
 }

@@ -1,4 +1,6 @@
-fn needing(names: List<Text>) -> Summary { Summary { cites: names, progress: :complete(names) } }
+fn needing(names: List<Text>) -> Summary {
+  Summary { cites: names, progress: :complete([Subset.of(names.map(_ => true))]) }
+}
 
 fn verdicts_of(summaries: List<(Text, Summary)>) -> List<Verdict> {
   found = verdicts(Map.of_pairs(summaries))
@@ -18,14 +20,16 @@ test "a circle is never proved, and nor is what rests on it" {
 }
 
 test "an unused citation only matters if it closes a circle" {
-  mentions_b = Summary { cites: ["b"], progress: :complete([]) }
+  mentions_b = Summary { cites: ["b"], progress: :complete([Subset.of([false])]) }
   expect verdicts_of([("a", mentions_b), ("b", Summary { progress: :flawed })])
     == [:proved, :flawed]
   expect verdicts_of([("a", mentions_b), ("b", needing(["a"]))]) == [:circular, :circular]
 }
 
 type Topic = a | b | c | d | e
-data Reference { from: Topic, to: Topic, is_used: Bool }
+
+// A proof has two ways to its statement, and each may use any of its references.
+data Reference { from: Topic, to: Topic, is_used: [Bool; 2] }
 
 fn reaches(references: [Reference], from: Topic, to: Topic, steps: Int) -> Bool {
   steps > 0 and Topic.all.any(next => {
@@ -38,21 +42,25 @@ fn plain_verdict(references: [Reference], flawed: [Topic], topic: Topic) -> Verd
   if reaches(references, topic, topic, Topic.all.size) { return :circular }
   if flawed.has(topic) { return :flawed }
 
-  used = references.filter(each => each.from == topic and each.is_used)
-  if used.all(each => plain_verdict(references, flawed, each.to) == :proved) {
-    :proved
-  } else {
-    :waiting
-  }
+  has_way = [0, 1].any(way => {
+    used = references.filter(each => each.from == topic and each.is_used[way])
+    used.all(each => plain_verdict(references, flawed, each.to) == :proved)
+  })
+
+  if has_way { :proved } else { :waiting }
 }
 
 test "the verdicts agree with a plain search" (references: List<Reference>, flawed: Topic?) {
   spoiled = Topic.all.filter(topic => flawed == topic)
   summaries: List<(Text, Summary)> = Topic.all.map(topic => {
     own = references.filter(each => each.from == topic)
-    needs: List<Text> = own.filter(each => each.is_used).map(each => "{each.to.name}")
-    progress: Progress = if flawed == topic { :flawed } else { :complete(needs) }
-    ("{topic.name}", Summary { cites: own.map(each => "{each.to.name}"), progress })
+    cited = Topic.all.filter(to => own.any(each => each.to == to))
+    ways: List<Subset> = [0, 1].map(way => {
+      Subset.of(cited.map(to => own.any(each => each.to == to and each.is_used[way])))
+    })
+
+    progress: Progress = if flawed == topic { :flawed } else { :complete(ways) }
+    ("{topic.name}", Summary { cites: cited.map(to => "{to.name}"), progress })
   })
 
   expect verdicts_of(summaries) == Topic.all.map(topic => plain_verdict(references, spoiled, topic))

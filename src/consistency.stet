@@ -48,22 +48,28 @@ pub proof fn proved_means_valid(
   }
 
   if not draft.lines.is_empty() {
-    prove has_progress(read, theorem.summary.progress)
-    progress_is_exact(read, theorem.summary.progress)
-    if theorem.summary.progress is :complete(needs)
-        and conclusion(read.steps, read.sequent.statement) is some(last) {
-      prove (state.verdicts.row(name) == :proved)
-        == (state.verdicts.row(name) != :circular
-          and needs.all(need => state.verdicts.row(need) == :proved))
-      prove needs.all(need => state.verdicts.row(need) == :proved) == every at, step in read.steps {
-        if depends_on(read.steps, last, at) and step.reason is :theorem(cited, ..) {
-          state.verdicts.row(cited) == :proved
-        }
-      }
-    } else if conclusion(read.steps, read.sequent.statement) is some(last) {
-      prove any at, _ in read.steps {
-        depends_on(read.steps, last, at) and not has_no_fault(read.steps, read.sequent.premises, at)
-      }
+    prove has_progress(read, theorem.summary)
+    proved = Truths {
+      names: theorem.summary.cites.filter(cited => state.verdicts.row(cited) == :proved),
+    }
+
+    prove every step in read.steps {
+      if step.reason is :theorem(cited, ..) { theorem.summary.cites.has(cited) }
+    }
+
+    progress_is_exact(read, theorem.summary, proved)
+    prove is_backed(theorem.summary, state.verdicts.contents())
+      == needs_only(theorem.summary, proved)
+    prove (state.verdicts.row(name) == :proved)
+      == (state.verdicts.row(name) != :circular and needs_only(theorem.summary, proved))
+    prove every last, stated in read.steps {
+      follows_from(read, last, proved)
+        == (concludes(stated, read.sequent.statement) and every at, step in read.steps {
+          if depends_on(read.steps, last, at) {
+            has_no_fault(read.steps, read.sequent.premises, at)
+              and if step.reason is :theorem(cited, ..) { state.verdicts.row(cited) == :proved }
+          }
+        })
     }
   }
 }
@@ -110,10 +116,9 @@ spec fn State.is_summed_up(self, theorem: Theorem, draft: Draft) -> Bool {
   summary = theorem.summary
   (every name: Text { summary.cites.has(name) == cites_theorem(draft.lines, name) })
     and summary.cites.all(name => @theorems.row(name) is not none)
-    and needs_only_cited(summary)
     and theorem.disputed_lines == draft.lines.count(line => not line.rivals.is_empty())
     and ((draft.lines.is_empty() and summary.progress is :no_conclusion) or any read: Proof {
-      @reads_as(theorem, draft, read) and has_progress(read, summary.progress)
+      @reads_as(theorem, draft, read) and has_progress(read, summary)
     })
 }
 
@@ -137,10 +142,11 @@ pub spec fn Theorem.says(self, sequent: Sequent) -> Bool {
     and every at, premise in @premises { premise.says(sequent.premises[at]) }
 }
 
-spec fn has_progress(read: Proof, progress: Progress) -> Bool {
+spec fn has_progress(read: Proof, summary: Summary) -> Bool {
   opaque
-  checker.progress(read.steps, read.sequent.premises, read.sequent.statement) returns _
-    and checker.progress(read.steps, read.sequent.premises, read.sequent.statement) == progress
+  Sequent { premises, statement } = read.sequent
+  checker.progress(read.steps, premises, statement, summary.cites) returns _
+    and checker.progress(read.steps, premises, statement, summary.cites) == summary.progress
 }
 
 spec fn State.has_right_verdicts(self) -> Bool {

@@ -7,6 +7,7 @@ import server/auth
 import server/config
 import server/http
 import server/members
+import server/rules
 import server/saved_state
 import ./access
 import ./accounts
@@ -35,6 +36,18 @@ fn sign_in(request: http.SignInRequest) -> auth.SignIn<Text> {
   members.identify_caller(request, database.members())
 }
 
+// Finds the statuses that an earlier release left out of date. It takes several changes, since one
+// may only write so much, and a start that's cut short leaves the rest to the next.
+fn update_statuses() {
+  for names in database.state().outdated_theorems().chunks(200) {
+    database.change(rules.no_caller(), (state, tx) => {
+      // Otherwise a full server couldn't start, and so couldn't be cleared out.
+      tx.allow_when_full()
+      state.check_again(names)
+    })
+  }
+}
+
 fn main() {
   system.private_file_modes()  // so that this machine's other users can't read what it saves
   host = settings.host("HOST") else "127.0.0.1"
@@ -48,6 +61,7 @@ fn main() {
   // Check the settings first, since opening the data may upgrade it, and that can't be undone.
   http_config.validate(host)
   with saved_state.Store = database.open() {
+    update_statuses()
     accounts.add_founder()
     cores.each(config.core_count(port), _ => {
       http.serve(

@@ -1326,10 +1326,10 @@ test "two edits that close a circle at once leave neither theorem proved" with s
   })
 }
 
-// The first edit is a new, wrong conclusion, and the second is a line that nothing uses.
+// The first edit closes a circle, and the second is a line that nothing uses.
 fn keyed_edit(client: TestClient, i: Int) -> Reply {
-  formula = if i == 0 { "A & B -> B & A" } else { "Z" }
-  insert(client.with_header("idempotency-key", "key-{i}"), "swap", formula, "repeat")
+  (formula, reason) = if i == 0 { ("A & B -> B & A", "theorem again") } else { ("Z", "repeat") }
+  insert(client.with_header("idempotency-key", "key-{i}"), "swap", formula, reason)
 }
 
 // This runs many times, with a crash, a power loss, a full disk or a failed sync at each write.
@@ -1348,11 +1348,12 @@ test "whatever fails, an acknowledged edit is kept with its verdicts, and a retr
     }
 
     is_spoiled = column(ann, "swap", "formula")[5..].has("A & B -> B & A")
-    expect status_of(ann, "swap") == if is_spoiled { "flawed" } else { "proved" }
-    expect status_of(ann, "again") == if is_spoiled { "waiting" } else { "proved" }
+    for name in ["swap", "again"] {
+      expect status_of(ann, name) == if is_spoiled { "circular" } else { "proved" }
+    }
 
     for i in 0..2 { expect keyed_edit(ann, i).status() == 201 }
-    expect column(ann, "swap", "id").size == 7 and status_of(ann, "again") == "waiting"
+    expect column(ann, "swap", "id").size == 7 and status_of(ann, "again") == "circular"
   })
 }
 
@@ -1372,6 +1373,18 @@ test "whatever fails, a block goes whole with its verdicts or not at all" with s
     }
 
     expect remove_block(keyed, "ping", "L3", 5).status() == 204 and version_of(ann, "ping") == 6
+  })
+}
+
+test "whatever fails as an earlier release's data is upgraded, the next start finishes it"
+    with scenarios {
+  set_time_limit(120s)
+  with_old_data(() => {
+    simulate(() => start(["MAINTAINER_NAME="]))
+    start(["MAINTAINER_NAME=mo"])
+    mo = enter("/login", "mo")
+    expect ["base", "use", "goal"].map(name => outcome(mo, name))
+      == ["proved 2", "proved 1", "waiting 1"]
   })
 }
 

@@ -5,10 +5,12 @@ part consistency, proofs/state
 import server/saved_state { Tx }
 import server/store
 import ./access
-import ./checker { Progress, cites_truths, concludes, conclusion, depends_on, has_no_fault }
+import ./checker {
+  Progress, are_needs_of, complete_means_entailed, completes, concludes, depends_on, has_no_fault,
+}
 import ./collection {
-  Proof, Summaries, Summary, Truths, Verdict, differ_only_at, follow, is_closed, is_grounded,
-  is_right, keeps_circles, needs_only_cited,
+  Proof, Summaries, Summary, Truths, Verdict, differ_only_at, follow, is_backed, is_closed,
+  is_grounded, is_right, keeps_circles, needs_only,
 }
 import ./draft { Draft }
 import ./formula { Sequent, Source }
@@ -21,7 +23,7 @@ import ./truth { is_sound }
 
 // These two bound the work of rechecking the whole collection, which other writers wait for.
 pub const max_theorems = 5_000
-pub const max_cited_theorems = 50
+pub const max_cited_theorems = 50  // A Subset has room for 64.
 
 pub data Theorem {
   statement: Source,
@@ -117,6 +119,15 @@ pub fn State.remove_theorem(edit self, name: Str, seen: Int) {
   }
 
   prove if (old self).is_consistent() { differ_only_at((old self).summaries(), @summaries(), name) }
+
+  // This step makes the proof quicker and steadier.
+  prove every other: Text {
+    if @theorems.row(other) is some(row) {
+      is_backed(row.summary, @verdicts.contents())
+        == is_backed(row.summary, (old @verdicts).contents())
+    }
+  }
+
   prove if (old self).is_consistent() { @has_right_verdicts() }
 }
 
@@ -128,18 +139,26 @@ pub fn State.edit_draft<T>(edit self, name: Str, change: fn(edit Draft) -> T fai
   was = @theorem(name)
   var draft = @draft(name)
   outcome = change(edit draft)
+  @save(name, @summed_up(was, draft), draft)
+  outcome
+}
+
+// Returns the theorem's row as it should be with this proof.
+fn State.summed_up(self, theorem: Theorem, draft: Draft) -> Theorem {
+  claim if succeeds {
+    result.statement == theorem.statement
+      and result.premises == theorem.premises
+      and @is_summed_up(result, draft)
+  }
 
   cites = draft.cited_theorems()
   if cites.size > max_cited_theorems { fail Refusal.too_many_citations }
-  read = Proof { steps: @steps(draft), sequent: was.sequent() }
-  progress = checker.progress(read.steps, read.sequent.premises, read.sequent.statement)
+  read = Proof { steps: @steps(draft), sequent: theorem.sequent() }
+  progress = checker.progress(read.steps, read.sequent.premises, read.sequent.statement, cites)
   disputed_lines = draft.lines.count(line => not line.rivals.is_empty())
-  now = Theorem { ..was, summary: Summary { cites, progress }, disputed_lines }
-  prove @reads_as(now, draft, read) and has_progress(read, now.summary.progress)
-  prove needs_only_cited(now.summary)
-
-  @save(name, now, draft)
-  outcome
+  now = Theorem { ..theorem, summary: Summary { cites, progress }, disputed_lines }
+  prove @reads_as(now, draft, read) and has_progress(read, now.summary)
+  now
 }
 
 fn State.save(edit self, name: Str, take theorem: Theorem, take draft: Draft) {
@@ -154,6 +173,30 @@ fn State.save(edit self, name: Str, take theorem: Theorem, take draft: Draft) {
   prove if (old self).is_consistent() { @has_right_summaries() }
   proof keeps_circles((old self).summaries(), @summaries(), none)
   if is_changed { @recheck() }
+}
+
+pub fn State.outdated_theorems(self) -> List<Text> {
+  @theorems.all().keys().filter(name => @theorems.get(name)?.summary.is_outdated == true)
+}
+
+// Checks these theorems' proofs afresh, and changes none of them.
+pub fn State.check_again(edit self, names: [Text]) {
+  claim if succeeds and (old self).is_consistent() { @is_consistent() }
+  claim if succeeds { @has_versions_after(old self) }
+
+  for name in names {
+    invariant identical(@drafts, old @drafts) and identical(@verdicts, old @verdicts)
+    invariant every each: Text {
+      @theorems.row(each)?.statement == (old @theorems).row(each)?.statement
+        and @theorems.row(each)?.premises == (old @theorems).row(each)?.premises
+    }
+
+    invariant if (old self).is_consistent() { @has_right_summaries() }
+
+    @theorems.put(name, @summed_up(@theorem(name), @draft(name)))
+  }
+
+  @recheck()
 }
 
 pub fn State.rewrite_line(edit self, name: Str, id: LineId, seen: Int, wording: Wording) -> Merge {
@@ -238,9 +281,15 @@ fn State.recheck(edit self) {
   }
 
   prove identical(@summaries(), (old self).summaries())
+
+  // These steps make the proof quicker and steadier.
   prove if (old self).has_right_summaries() {
-    every _, summary in summaries { needs_only_cited(summary) }
+    every _, summary in summaries {
+      is_backed(summary, @verdicts.contents()) == is_backed(summary, SpecMap.of(found))
+    }
   }
+
+  prove if (old self).has_right_summaries() { @has_right_summaries() }
 }
 
 pub State is saved_state.Stored {

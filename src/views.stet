@@ -59,7 +59,7 @@ pub fn theorem(state: State, name: Str) -> TheoremView {
   read = Proof { steps: state.steps(draft), sequent: row.sequent() }
   proved = Set.of(draft.cited_theorems().filter(cited => state.verdict(cited) is :proved))
   standings = checker.standings(read.steps, read.sequent.premises, proved)
-  conclusion = checker.conclusion(read.steps, read.sequent.statement)
+  conclusion = checker.conclusion(read.steps, read.sequent.statement, standings)
   verdict = state.verdict(name)
 
   prove every step in read.steps {

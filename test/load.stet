@@ -10,7 +10,7 @@ const max_lines = 1_000
 
 data Session is Json { token: Text }
 data Line is Json { status: Text }
-data Theorem is Json { status: Text, version: Int, lines: List<Line> }
+data Theorem is Json { status: Text, version: Int, conclusion: Int?, lines: List<Line> }
 
 // Starts the server, and waits until it says that it's ready.
 fn start() -> exec.Child {
@@ -67,6 +67,13 @@ fn remove_block(api: web.Client, name: Str, id: Str) -> Int {
 fn expect_status(api: web.Client, name: Str, status: Str) {
   found = api.get_json<Theorem>("/theorems/{name}").status
   if found != status { panic("{name} is {found}, and should be {status}") }
+}
+
+fn expect_proved_by(api: web.Client, name: Str, conclusion: Int) {
+  expect_status(api, name, "proved")
+  if api.get_json<Theorem>("/theorems/{name}").conclusion != conclusion {
+    panic("line {conclusion} should conclude {name}")
+  }
 }
 
 // Each line rests on the one before.
@@ -126,9 +133,9 @@ pub fn run_derived(theorems: Int, atoms: Size) {
 
   expect_status(api, "t1", "flawed")
   rewrite(api, "t1", "L1", line(formula, "premise"))
-  expect_status(api, "t1", "waiting")
+  expect_proved_by(api, "t1", 1)
   insert(api, "t0", line(formula, "premise"))
-  expect_status(api, "t1", "proved")
+  expect_proved_by(api, "t1", max_lines)
   _ = api.get("/theorems?limit=200")
 
   // Removing a block looks at every citation outside it, and rechecks all the lines that are left.

@@ -41,3 +41,33 @@ proof fn validity_spreads(
     }
   }
 }
+
+// A line depends on itself, and on all that the earlier lines which it cites do.
+proof fn depends_through_citations(steps: [Step], last: Int) {
+  require 0 <= last < steps.size
+  claim every at in 0..steps.size {
+    depends_on(steps, last, at) == (at == last or is_behind(steps, last, at))
+  }
+
+  prove every citation in steps[last].citations() {
+    every back in 0..=last {
+      every at in last - back..=last {
+        if citation.line < last and depends_on(steps, citation.line, at) {
+          depends_on(steps, last, at)
+        }
+      }
+    }
+  }
+
+  prove every back in 0..=last {
+    every at in last - back..last {
+      if depends_on(steps, last, at) { is_behind(steps, last, at) }
+    }
+  }
+}
+
+spec fn is_behind(steps: [Step], last: Int, at: Int) -> Bool {
+  0 <= last < steps.size and any citation in steps[last].citations() {
+    citation.line < last and depends_on(steps, citation.line, at)
+  }
+}

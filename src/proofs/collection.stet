@@ -5,12 +5,19 @@ pub data Proof { sequent: Sequent, steps: List<Step> }
 
 pub spec data Truths { names: List<Text> }
 
-// Whether `truths` has every theorem whose complete proof needs only truths.
+// Whether the summary's proof is complete, in a way that needs only truths.
+pub spec fn needs_only(summary: Summary, truths: Truths) -> Bool {
+  summary.progress is :complete(ways) and any way in ways {
+    every at, cited in summary.cites {
+      if way.has(at) { truths.names.has(cited) }
+    }
+  }
+}
+
+// Whether `truths` has every theorem whose proof needs only truths.
 pub spec fn is_closed(truths: Truths, summaries: Map<Text, Summary>) -> Bool {
   every name, summary in summaries {
-    if summary.progress is :complete(needs) and needs.all(need => truths.names.has(need)) {
-      truths.names.has(name)
-    }
+    if needs_only(summary, truths) { truths.names.has(name) }
   }
 }
 

@@ -25,37 +25,41 @@ proof fn truths_are_closed(state: State, summaries: Map<Text, Summary>, found: M
 
   truths = Truths { names: summaries.keys().filter(name => state.is_true(name)) }
   prove every name, summary in summaries {
-    if summary.progress is :complete(needs) and needs.all(need => state.is_true(need)) {
-      state.is_true(name)
-    }
+    if needs_only(summary, truths) { state.is_true(name) }
   } by {
-    follows_from_truths(state, name)
+    follows_from_truths(state, name, truths)
   }
 
   prove is_closed(truths, summaries)
 }
 
-proof fn follows_from_truths(state: State, name: Text) {
-  require state.has_right_summaries()
-  claim if state.theorems.row(name) is some(theorem)
-      and theorem.summary.progress is :complete(needs)
-      and needs.all(need => state.is_true(need)) {
+proof fn follows_from_truths(state: State, name: Text, truths: Truths) {
+  require state.has_right_summaries(), truths.names.all(each => state.is_true(each))
+  claim if state.theorems.row(name) is some(theorem) and needs_only(theorem.summary, truths) {
     state.is_true(name)
   }
 
   if state.theorems.row(name) is some(theorem)
       and state.drafts.row(name) is some(draft)
-      and theorem.summary.progress is :complete(needs)
-      and needs.all(need => state.is_true(need)) {
+      and needs_only(theorem.summary, truths) {
     prove every read: Proof {
-      if state.reads_as(theorem, draft, read) and has_progress(read, theorem.summary.progress) {
+      if state.reads_as(theorem, draft, read) and has_progress(read, theorem.summary) {
         is_sound(read.sequent)
       }
     } by {
+      progress_is_exact(read, theorem.summary, truths)
       prove every step in read.steps {
-        if step.reason is :theorem(cited, sequent, _) and needs.has(cited) { is_sound(sequent) }
+        if step.reason is :theorem(cited, sequent, _) and truths.names.has(cited) {
+          is_sound(sequent)
+        }
       } by {
         if step.reason is :theorem(cited, sequent, _) { true_means_sound(state, cited, sequent) }
+      }
+
+      prove every last in 0..read.steps.size {
+        if follows_from(read, last, truths) { is_sound(read.sequent) }
+      } by {
+        complete_means_entailed(read.steps, read.sequent.premises, read.sequent.statement, last)
       }
     }
   }
@@ -90,23 +94,35 @@ proof fn reads_one_way(state: State, theorem: Theorem, draft: Draft, one: Proof,
   claim one == other
 }
 
-proof fn progress_is_exact(read: Proof, progress: Progress) {
-  require has_progress(read, progress)
-  claim (progress is :complete(_))
-    == (conclusion(read.steps, read.sequent.statement) is some(last)
-      and every at in 0..read.steps.size {
-        if depends_on(read.steps, last, at) { has_no_fault(read.steps, read.sequent.premises, at) }
-      })
+// Whether line `last` completes the proof, and depends on no theorems but `truths`.
+spec fn follows_from(read: Proof, last: Int, truths: Truths) -> Bool {
+  completes(read.steps, read.sequent.premises, read.sequent.statement, last)
+    and every at, step in read.steps {
+      if depends_on(read.steps, last, at) and step.reason is :theorem(cited, ..) {
+        truths.names.has(cited)
+      }
+    }
+}
 
-  claim if progress is :complete(needs)
-      and conclusion(read.steps, read.sequent.statement) is some(last) {
-    (every at, step in read.steps {
-      if depends_on(read.steps, last, at) and step.reason is :theorem(name, ..) { needs.has(name) }
-    })
-      and every name in needs {
-        any at, step in read.steps {
-          depends_on(read.steps, last, at) and step.reason is :theorem(cited, ..) and cited == name
+proof fn progress_is_exact(read: Proof, summary: Summary, truths: Truths) {
+  require has_progress(read, summary)
+  require every step in read.steps {
+    if step.reason is :theorem(cited, ..) { summary.cites.has(cited) }
+  }
+
+  claim needs_only(summary, truths)
+    == any last in 0..read.steps.size { follows_from(read, last, truths) }
+
+  if summary.progress is :complete(ways) {
+    prove every way in ways {
+      every last in 0..read.steps.size {
+        if are_needs_of(way, summary.cites, read.steps, last)
+            and completes(read.steps, read.sequent.premises, read.sequent.statement, last) {
+          follows_from(read, last, truths) == every at, cited in summary.cites {
+            if way.has(at) { truths.names.has(cited) }
+          }
         }
       }
+    }
   }
 }
