@@ -147,6 +147,52 @@ pub fn run_derived(theorems: Int, atoms: Size) {
   if exec.stop(server, :term, 10s) is not :exited(0) { panic("the server didn't stop cleanly") }
 }
 
+// Every line states the theorem, and between them they cite as many theorems as a proof may.
+pub fn run_choices() {
+  server = start()
+  api = log_in()
+  same = "A -> A"
+  for number in 0..50 { state_theorem(api, "t{number}", same) }
+  prove_same(api, "t0")
+
+  state_theorem(api, "turns", same)
+  for at in 0..max_lines {
+    insert(api, "turns", line(same, "theorem").put("theorem", "t{at % 50}"))
+  }
+
+  expect_proved_by(api, "turns", 951)
+
+  // After the first 49, each line joins two of those, so no two lines need the same theorems.
+  state_theorem(api, "join", "A", ["A", "A"])
+  insert(api, "join", line("A", "premise"))
+  state_theorem(api, "pairs", same)
+  for number in 1..50 {
+    insert(api, "pairs", line(same, "theorem").put("theorem", "t{number}"))
+  }
+
+  var pairs = List<List<Text>>()
+  for later in reverse 2..50 {
+    for earlier in reverse 1..later { pairs.push(["L{earlier}", "L{later}"]) }
+  }
+
+  for pair in pairs.first_items(max_lines - 49) {
+    insert(api, "pairs", line(same, "theorem", pair).put("theorem", "join"))
+  }
+
+  expect_status(api, "pairs", "waiting")
+  prove_same(api, "t49")
+  expect_proved_by(api, "pairs", 49)
+  prove_same(api, "t1")
+  expect_proved_by(api, "pairs", 49 + 48)
+
+  if exec.stop(server, :term, 10s) is not :exited(0) { panic("the server didn't stop cleanly") }
+}
+
+fn prove_same(api: web.Client, name: Str) {
+  insert(api, name, line("A", "assume"))
+  insert(api, name, line("A -> A", "implies_intro", ["L1-L1"]))
+}
+
 // Every line is an assumption inside the one before.
 pub fn run_nested() {
   server = start()
