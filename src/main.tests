@@ -256,6 +256,37 @@ fn start_with_founder(name: Str) {
 
 fn rank_of(name: Str) -> Int { send_login("/login", name, "{name} password").int_at("role") }
 
+// Each member that `GET /members` lists, as in "mo maintainer".
+fn staff(client: TestClient) -> List<Text> {
+  shown = client.get("/members")
+  List.filled_by(shown.int_at("members.size"), at => {
+    "{shown.text_at("members.{at}.name")} {shown.text_at("members.{at}.role")}"
+  })
+}
+
+test "a maintainer can find whom a thief let in, before a retirement and after" with scenarios {
+  with_server(() => {
+    (mo, pal, rea, ann) = (founder(), reader("pal"), reader("rea"), reader("ann"))
+    expect mo.get("/members").body == `{"members":[{"name":"founder","role":"maintainer"}]}`
+    expect set_role(mo, "ann", "contributor") == 204 and set_role(mo, "pal", "maintainer") == 204
+    for client in [mo, pal] {
+      expect staff(client) == ["founder maintainer", "pal maintainer", "ann contributor"]
+    }
+
+    for client in [ann, rea] { expect client.get("/members").status() == 403 }
+    expect anonymous().get("/members").status() == 401
+
+    start_with_founder("mo2")
+    mo2 = enter("/login", "mo2")
+    expect staff(mo2) == ["pal maintainer", "ann contributor", "mo2 maintainer"]
+    expect mo.get("/members").status() == 403
+
+    expect set_role(mo2, "pal", "reader") == 204
+    expect staff(mo2) == ["ann contributor", "mo2 maintainer"]
+    expect pal.get("/members").status() == 403
+  })
+}
+
 test "a new first maintainer retires the last, and a start that creates nobody changes nobody"
     with scenarios {
   with_server(() => {
