@@ -287,6 +287,45 @@ test "a maintainer can find whom a thief let in, before a retirement and after" 
   })
 }
 
+type RoleChange = give(by: u8, to: u8, role: Role) | retire
+
+// A member's rights are found by using them, so the list can't share a mistake with the test.
+test "whoever can edit a proof or give a role is listed, and nobody else" (changes: [RoleChange; 8])
+    with scenarios {
+  set_time_limit(120s)
+  with_server(() => {
+    var names: List<Text> = ["founder", "zed", "ann@uni.edu", "pal"]
+    var clients = [founder()] + names[1..].map(name => reader(name)), chief = founder()
+    _ = reader("onlooker")
+    for change in changes {
+      match change {
+        :give(by, to, role) => {
+          giver = clients.get(by % 8) else chief
+          _ = set_role(giver, names[to % names.size], role.name)
+        }
+        :retire => {
+          name = "mo{names.size}"
+          start_with_founder(name)
+          chief = enter("/login", name)
+          names.push(name)
+          clients.push(chief)
+        }
+      }
+    }
+
+    var able = List<Text>()
+    for at, client in clients {
+      if set_role(client, "onlooker", "reader") == 204 {
+        able.push("{names[at]} maintainer")
+      } else if state_theorem(client, "t{at}", "A").status() == 201 {
+        able.push("{names[at]} contributor")
+      }
+    }
+
+    expect staff(chief) == able
+  })
+}
+
 test "a new first maintainer retires the last, and a start that creates nobody changes nobody"
     with scenarios {
   with_server(() => {
