@@ -46,7 +46,7 @@ If that account is stolen, or its password is lost, restart the server on the sa
 That creates mo2, and in the same change makes each earlier first maintainer a reader, unless they were retired before.
 
 1. Log in as mo2, and see that the reply has `"role":3`. If it doesn't, nobody was retired. The name may have been used before or be a member's, or the password may be one that joining refuses. Restart with others.
-2. The other maintainers keep their role, including any that a thief appointed, and each can give the retired account a role again. So as mo2, demote those whom you don't trust.
+2. The other maintainers keep their role, including any that a thief appointed, and each can give the retired account a role again. So as mo2, call `GET /members`, and make a reader of each maintainer or contributor whom you don't trust, and of the retired account if it's listed. Until they're demoted they can appoint others, so list the members again until you trust them all.
 3. The retired account's password and tokens still work, with a reader's rights. Give it a role again only once its owner has changed its password.
 
 ## Routes
@@ -67,6 +67,7 @@ A member joins as a reader, and each role may do all that the one before may.
 | contributor | `DELETE /theorems/:name/lines/:id/block?version=1` | |
 | maintainer | `POST /theorems/:name/lines/:id/settle` | `version`, `winner`: `"current"` or `{"rival":1}` |
 | maintainer | `DELETE /theorems/:name?version=1` | |
+| maintainer | `GET /members` | |
 | maintainer | `PUT /members/:member/role` | `role`: `reader`, `contributor` or `maintainer` |
 
 - A line has a `number`, which changes, and an `id` such as `L7`, which doesn't. Requests use ids.
@@ -75,6 +76,7 @@ A member joins as a reader, and each role may do all that the one before may.
 - `version` is the line's, as you last saw it. If someone else rewrote it meanwhile, or it's already disputed, your rewrite gets 202 and joins its `rivals`.
 - A theorem has a `version` too, which rises with each edit to its proof. To remove the theorem or one of its blocks, send the one that you last read. If it has changed since, you get 409 `out_of_date`.
 - Removing a **block** takes out the assumption `:id` and every line inside it, in one edit. It gets 409 `line_is_cited` if a line outside the block, or that line's rival, cites any of them. If one of them is disputed, only a maintainer can remove the block, and a contributor gets 409 `disputed`.
+- `GET /members` gives every member who is more than a reader, in the order that they joined, as in `{"members":[{"name":"mo","role":"maintainer"}]}`. A first maintainer's role is `maintainer` too.
 - A change of password replies with a new `token`, and ends all of your earlier ones.
 - A write that repeats an `idempotency-key` header isn't made twice. A refusal has an `error` code and a `message`.
 
@@ -158,5 +160,6 @@ These hold for data that started empty and that only this server has changed. Th
 - That a rival can't win once the theorem that it cites has been removed, and that other removals of lines and theorems, rewrites and settlements are accepted when they should be.
 - That a change of password shuts out the old one and every earlier token, even if a thief logs in at the same time.
 - That a start retires every earlier first maintainer exactly when it creates a new one, even through a crash or a failing disk.
+- That the list of members has just those who can edit a proof or give a role.
 - The roles, the other limits, edits that race, and that an acknowledged edit survives a crash or a failing disk.
 - The largest sizes, in test/ and slow/. An edit to the largest proof takes about 0.1 s, or up to 0.5 s if each line cites ten of the longest formulas for a derived rule. A recheck of the largest collection takes at most about 0.1 s.

@@ -19,6 +19,17 @@ pub table Role | rank: Int {
 
 pub Role is Json
 
+// A first maintainer's role is a maintainer's.
+pub fn Role.of(rank: Int) -> Role {
+  if rank >= maintainer_rank {
+    :maintainer
+  } else if rank >= contributor_rank {
+    :contributor
+  } else {
+    :reader
+  }
+}
+
 // A handler's first parameter is one of these, and anyone with a lower rank gets 403.
 pub type Reader = http.SignedIn<Text>
 pub type Contributor = verbs.HasRole<Text, contributor_rank>

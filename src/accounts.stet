@@ -1,4 +1,4 @@
-// Signing up, logging in and out, changing a password, and giving members their roles.
+// Signing up, logging in and out, changing a password, and giving and showing members' roles.
 import error
 import json { Json }
 import unicode
@@ -12,6 +12,7 @@ import ./state { database }
 
 pub fn add_routes(edit router: http.Router<Text>) {
   router.write("POST /logout", log_out)
+  router.read("GET /members", list)
   router.write("PUT /members/:member/role", set_role)
 
   // These hash a password, so they get a longer time limit.
@@ -59,6 +60,19 @@ fn PasswordChange.check(self, name: Str) {
   if unicode.nfc(@new_password) == unicode.nfc(@old_password) {
     fail error.bad_request("the new password can't be the old one", code: "bad_password")
   }
+}
+
+data Listed is Json { name: Text, role: Role }
+data Listing is Json { members: List<Listed> }
+
+// Anyone may join, so there may be very many readers to pass over.
+fn list(_: Maintainer, request: Request) -> Listing {
+  everyone = database.members()
+  request.compute(() => {
+    all = everyone.list().items
+      .map(member => Listed { name: member.name, role: Role.of(member.role) })
+    Listing { members: all.filter(member => member.role is not :reader) }
+  })
 }
 
 data NewRole is Json { role: Role }

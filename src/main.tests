@@ -1491,12 +1491,15 @@ fn set_up_group(name: Str) -> Customer {
   _ = remove_block(writer, "{name}-rule", "L2")
   _ = state_theorem(writer, "{name}-typo", "A")
   _ = remove_theorem(maintainer, "{name}-typo", 1)
+  _ = staff(maintainer)
 
   Customer {
     people: [maintainer, writer, onlooker],
     refused: [
       (onlooker, "POST PUT DELETE /theorems/*"),
+      (onlooker, "/members"),
       (onlooker, "/members/*"),
+      (writer, "/members"),
       (writer, "/members/*"),
       (writer, "DELETE /theorems/:name"),
       (writer, "/theorems/:name/lines/:id/settle"),
