@@ -864,6 +864,53 @@ test "a maintainer can remove a theorem once no other cites it" with scenarios {
   })
 }
 
+// Proves `host`, and then disputes its L2, which is left at version 3, with a rival by `cited`.
+fn write_rival(ann: TestClient, bob: TestClient, cited: Str) {
+  _ = state_theorem(ann, "host", "A -> A")
+  prove_same(ann, "host")
+  expect rewrite(ann, "host", "L2", 1, "A -> A", "implies_intro").status() == 200
+  expect rewrite(bob, "host", "L2", 1, "A -> A", "theorem {cited}").status() == 202
+}
+
+fn is_cited_in(reply: Reply, name: Str) -> Bool {
+  conflict(reply) == "theorem_is_cited" and reply.text_at("message").words().has(name)
+}
+
+test "a theorem can't be removed while a rival in another proof cites it" with scenarios {
+  with_server(() => {
+    (ann, bob, mo) = (contributor("ann"), contributor("bob"), founder())
+    _ = state_theorem(ann, "lemma", "A -> A")
+    prove_same(ann, "lemma")
+    write_rival(ann, bob, "lemma")
+    expect listed(mo, "host", "cites") == "[]"
+
+    version = version_of(mo, "lemma")
+    for _ in 0..2 {
+      expect is_cited_in(remove_theorem(mo, "lemma", version), "host")
+      expect is_out_of_date(remove_theorem(mo, "lemma", version - 1))
+      kill()
+      start([])
+    }
+
+    if each(true, false) {
+      expect settle(mo, "host", "L2", 3, `"current"`).status() == 200
+      expect remove_theorem(mo, "lemma", version).status() == 204
+    } else {
+      expect settle(mo, "host", "L2", 3, `{"rival":1}`).text_at("theorem_status") == "proved"
+      expect is_cited_in(remove_theorem(mo, "lemma", version), "host")
+    }
+  })
+}
+
+test "a rival in a theorem's own proof neither makes a circle nor holds it back" with scenarios {
+  with_server(() => {
+    ann = contributor("ann")
+    write_rival(ann, contributor("bob"), "host")
+    expect status_of(ann, "host") == "flawed"
+    expect remove_theorem(founder(), "host", version_of(ann, "host")).status() == 204
+  })
+}
+
 test "a rival that cites a removed theorem can't win once its name is used again" with scenarios {
   with_server(() => {
     (ann, mo) = (contributor("ann"), member("mo", "maintainer"))
