@@ -103,6 +103,23 @@ pub spec fn State.has_versions_after(self, was: State) -> Bool {
   }
 }
 
+// Whether each theorem that `was` there still is, and not just another of its name, unless no line
+// and no rival is left that cites it.
+pub spec fn State.spoils_nothing_in(self, was: State) -> Bool {
+  opaque
+  every name: Text {
+    if was.theorems.row(name) is not none and was.drafts.row(name) is some(earlier) {
+      (@theorems.row(name) is not none and @drafts.row(name)?.edition == earlier.edition)
+        or every other: Text {
+          if @drafts.row(other) is some(draft) {
+            not cites_theorem(draft.lines, name)
+              and not has_rival_citing(draft.lines, name, earlier.edition)
+          }
+        }
+    }
+  }
+}
+
 spec fn State.has_right_summaries(self) -> Bool {
   every name: Text {
     match @theorems.row(name) {

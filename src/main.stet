@@ -23,6 +23,11 @@ claim before State.rules(was, now, _) {
 // Nor can any route change or remove a theorem and leave its version as it was.
 claim before State.rules(was, now, _) { now.has_versions_after(was) }
 
+// Nor take away a theorem that a line or a rival cites.
+claim before State.rules(was, now, _) {
+  if was.is_consistent() { now.spoils_nothing_in(was) }
+}
+
 fn add_routes(edit router: http.Router<Text>) {
   accounts.add_routes(edit router)
   theorems.add_routes(edit router)

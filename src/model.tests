@@ -9,14 +9,11 @@ import ./views { CauseView }
 
 pub data Said { formula: Formula, why: Justification }
 
-// A rival lapses when the theorem that it cites is removed.
-pub data Rival { said: Said, has_lapsed: Bool = false }
-
 pub data Node {
   id: LineId,
   parent: LineId? = none,
   said: Said,
-  rivals: List<Rival> = [],
+  rivals: List<Said> = [],
   version: Int = 1,
 }
 
@@ -207,15 +204,13 @@ pub fn Model.lacks_cited(self, said: Said) -> Bool {
   said.why is :theorem(name, _) and not @trees.has(name)
 }
 
-pub fn Model.remove(edit self, name: Str) {
-  @trees.retain((other, _) => other != name)
-  for other in @trees.keys() {
-    for edit node in @trees[other].nodes {
-      for edit rival in node.rivals {
-        if rival.said.cites(name) { rival.has_lapsed = true }
-      }
-    }
-  }
+// The other theorems in whose proofs a line or a rival cites this one.
+pub fn Model.citers(self, name: Str) -> List<Text> {
+  @trees.keys().filter(other => {
+    other != name and @trees[other].nodes.any(node => {
+      node.said.cites(name) or node.rivals.any(rival => rival.cites(name))
+    })
+  })
 }
 
 fn Model.reaches(self, from: Str, to: Str, steps: Int) -> Bool {

@@ -12,6 +12,14 @@ pub spec fn cites_theorem(lines: [Line], name: Text) -> Bool {
   }
 }
 
+pub spec fn has_rival_citing(lines: [Line], name: Text, edition: Int) -> Bool {
+  any line in lines {
+    any rival in line.rivals {
+      rival.justification is :theorem(cited, _) and cited == name and rival.cited_edition == edition
+    }
+  }
+}
+
 pub spec fn ids_differ(lines: [Line]) -> Bool {
   every later in 0..lines.size {
     every earlier in 0..later { lines[earlier].id != lines[later].id }

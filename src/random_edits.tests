@@ -4,7 +4,7 @@ import ./draft { Place }
 import ./formula { Formula, Source, parse }
 import ./inference { Rule }
 import ./line { Justification, LineId, Link, Winner, Wording }
-import ./model { Model, Node, Rival, Said, Tree, parts, replaced }
+import ./model { Model, Node, Said, Tree, parts, replaced }
 import ./refusal { Refusal }
 import ./samples
 import ./state { State }
@@ -259,14 +259,14 @@ fn Run.any_reading(edit self, name: Str) -> Reading {
 fn Run.remove_theorem(edit self, name: Str) {
   reading = @any_reading(name)
   is_late = reading.changes != @model.changes[name]
-  is_cited = @model.trees.any((other, tree) => other != name and tree.cites(name))
+  is_cited = not @model.citers(name).is_empty()
   grounds: List<(Refusal, Bool)> = [
     (:out_of_date, is_late),
     (:theorem_is_cited, is_cited and not is_late),
   ]
 
   if @attempt(grounds, state => state.remove_theorem(name, reading.version)) {
-    @model.remove(name)
+    @model.trees.retain((other, _) => other != name)
     @seen.add("theorem removed")
   } else if not is_cited {
     @seen.add("theorem spared")
@@ -289,7 +289,7 @@ fn Run.move(edit self, name: Str, node: Node, place: Place) {
 fn Run.rewrite(edit self, name: Str, node: Node, version: Int, said: Said) {
   is_first = version == node.version and node.rivals.is_empty()
   is_rival = not is_first and said != node.said
-  is_new_rival = is_rival and not node.rivals.has(Rival { said })
+  is_new_rival = is_rival and not node.rivals.has(said)
   grounds: List<(Refusal, Bool)> = [
     (:unknown_version, version > node.version),
     (:changes_kind, (said.why is :assume) != (node.said.why is :assume)),
@@ -305,7 +305,7 @@ fn Run.rewrite(edit self, name: Str, node: Node, version: Int, said: Said) {
   if not is_accepted { return }
   edit now = @model.trees[name].node(node.id)
   if is_first { now.said = said }
-  if is_new_rival { now.rivals.push(Rival { said }) }
+  if is_new_rival { now.rivals.push(said) }
   if is_first or is_new_rival {
     now.version += 1
     @model.changes.increment(name)
@@ -319,12 +319,11 @@ fn Run.settle(edit self, name: Str, node: Node, version: Int, choice: Int) {
     (:not_disputed, node.rivals.is_empty()),
     (:out_of_date, version != node.version),
     (:unknown_rival, choice > node.rivals.size),
-    (:unknown_theorem, rival?.has_lapsed == true),
   ]
 
   winner: Winner = if choice == 0 { :current } else { :rival(choice) }
   if @attempt(grounds, state => state.settle_line(name, node.id, version, winner)) {
-    said = rival?.said else node.said
+    said = rival else node.said
     @model.trees[name].node(node.id) = Node { ..node, said, rivals: [], version: version + 1 }
     @model.changes.increment(name)
     @seen.add(if choice == 0 { "current won" } else { "rival won" })
@@ -338,7 +337,7 @@ fn Run.remove_line(edit self, name: Str, node: Node, version: Int) {
     (:out_of_date, version != node.version),
     (:block_not_empty, others.any(other => other.parent == node.id)),
     (:line_is_cited, others.any(other => other.said.cites_line(node.id))),
-    (:line_is_cited, others.any(other => other.rivals.any(it => it.said.cites_line(node.id)))),
+    (:line_is_cited, others.any(other => other.rivals.any(it => it.cites_line(node.id)))),
   ]
 
   if @attempt(grounds, state => state.edit_draft(name, draft => draft.remove(node.id, version))) {
@@ -352,7 +351,7 @@ fn Run.remove_block(edit self, name: Str, node: Node, is_maintainer: Bool) {
   tree = copy @model.trees[name]
   inside = tree.nodes.filter(each => tree.assumptions(each.id).has(node.id))
   outside = tree.nodes.filter(each => not inside.has(each))
-  said_outside = outside.flat_map(each => each.rivals.map(rival => rival.said) + [each.said])
+  said_outside = outside.flat_map(each => each.rivals + [each.said])
   is_disputed = inside.any(each => not each.rivals.is_empty())
   reading = @any_reading(name)
   grounds: List<(Refusal, Bool)> = [
@@ -493,7 +492,7 @@ fn Run.compare(edit self) {
       expect_wording(line.wording.value, node.said, tree)
       for before, rival in line.rivals {
         expect rival.number == before + 1
-        expect_wording(rival.wording.value, node.rivals[before].said, tree)
+        expect_wording(rival.wording.value, node.rivals[before], tree)
       }
     }
   }

@@ -16,7 +16,7 @@ import ./draft { Draft }
 import ./formula { Sequent, Source }
 import ./line { LineId, Merge, Winner, Wording }
 import ./numbering { are_steps_of }
-import ./outline { cites_theorem }
+import ./outline { cites_theorem, has_rival_citing }
 import ./refusal { Refusal }
 import ./steps { Step }
 import ./truth { is_sound }
@@ -74,6 +74,7 @@ pub fn State.add_theorem(
 ) {
   claim if succeeds and (old self).is_consistent() { @is_consistent() }
   claim if succeeds { @has_versions_after(old self) }
+  claim if succeeds and (old self).is_consistent() { @spoils_nothing_in(old self) }
 
   if @theorems.has(name) { fail Refusal.name_taken }
   if @theorems.size() >= max_theorems { fail Refusal.too_many_theorems }
@@ -90,6 +91,7 @@ pub fn State.add_theorem(
 pub fn State.remove_theorem(edit self, name: Str, seen: Int) {
   claim if succeeds and (old self).is_consistent() { @is_consistent() }
   claim if succeeds { @has_versions_after(old self) }
+  claim if succeeds and (old self).is_consistent() { @spoils_nothing_in(old self) }
 
   // Every proof is left as it was, unless it's the one that the maintainer named and has seen.
   claim every other: Text {
@@ -135,6 +137,7 @@ pub fn State.remove_theorem(edit self, name: Str, seen: Int) {
 pub fn State.edit_draft<T>(edit self, name: Str, change: fn(edit Draft) -> T fails Refusal) -> T {
   claim if succeeds and (old self).is_consistent() { @is_consistent() }
   claim if succeeds { @has_versions_after(old self) }
+  claim if succeeds and (old self).is_consistent() { @spoils_nothing_in(old self) }
 
   was = @theorem(name)
   var draft = @draft(name)
@@ -183,6 +186,7 @@ pub fn State.outdated_theorems(self) -> List<Text> {
 pub fn State.check_again(edit self, names: [Text]) {
   claim if succeeds and (old self).is_consistent() { @is_consistent() }
   claim if succeeds { @has_versions_after(old self) }
+  claim if succeeds and (old self).is_consistent() { @spoils_nothing_in(old self) }
 
   for name in names {
     invariant identical(@drafts, old @drafts) and identical(@verdicts, old @verdicts)
