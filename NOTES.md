@@ -18,16 +18,17 @@
 12. A block is removed whole or not at all, and a refused removal changes nothing.
 13. When a block is removed, every line outside it keeps its id, wording, version, order and depth.
 14. A theorem that's on no circle is proved exactly when some valid line outside every block states it.
+15. Removing a theorem never spoils a line or a rival in another proof.
 
 ## Other rules
 - The logic is classical natural deduction, in Fitch's style. There's no constant for falsehood, so a contradiction is written `A & ~A`.
-- A citation that a proof doesn't use counts toward a circle. Otherwise an unused line doesn't count against its theorem, even if it's wrong.
+- A citation that a proof doesn't use counts toward a circle, but a rival's doesn't. Otherwise an unused line doesn't count against its theorem, even if it's wrong.
 - A dispute doesn't suspend a theorem. The line keeps the text that came first, and is checked by that, until a maintainer settles it.
 - A proof's conclusion is one of its lines outside every block that is the statement, however it's spelled. A circular theorem's is chosen as any other's is.
 - A theorem's premises may repeat or contradict each other, and its proof needn't use them all. A line by `premise` is an ordinary step, and is wrong unless its formula is one of them, however it's spelled. An instance of one won't do.
 - A line that cites a theorem needs one citation for each premise, in their order, though with exactly two either order will do. A block from A to B counts as `A -> B`. One choice of a formula for each atom has to fit every premise and the statement. Otherwise the line is wrong, whether or not the theorem is proved.
 - A citation that's out of reach is reported ahead of a step that doesn't fit. If a right step cites both an unproved theorem and a line that isn't valid, its `rests_on` names the theorem.
-- A statement and its premises can't be edited, since other proofs rest on them. A maintainer can remove a theorem that no other cites, along with its disputes, and its name may then be used again. A late insertion that names no line may land in the new theorem, where it's checked like any other.
+- A statement and its premises can't be edited, since other proofs rest on them. A maintainer can remove a theorem that no line or rival in another proof cites, along with its disputes, and its name may then be used again. A late insertion that names no line may land in the new theorem, where it's checked like any other.
 - A theorem's version rises with each insertion, move, rewrite, new rival, settlement and removal of a line in its proof, even a move that leaves the line where it was. Removing a whole block raises it by one. Nothing else changes it, even if a change to another theorem gives it a new status. A theorem under a name that was used before starts above every version that the name has had.
 - Removing a theorem at any version but its current one gets 409 `out_of_date`, ahead of `theorem_is_cited`. With no version, or one below 1, it gets 400.
 - A wrong step is saved and shown as wrong. But an edit that names a line or cites a theorem that doesn't exist gets 409, as when it was removed meanwhile. An edit to a theorem that doesn't exist gets 404.
@@ -37,7 +38,7 @@
 - A rewrite can't turn an assumption into a step, or a step into an assumption.
 - A single line can't be removed if it's disputed, has changed since the given version, has lines in its block, or is cited by another line or that line's rival.
 - Removing a block takes out its assumption and every line inside it, whoever wrote them and whether or not they're valid. The block may be empty. With no version, or one below 1, the removal gets 400. Otherwise it gets 409 for the first of these that applies: `out_of_date` at any version but the theorem's current one, `unknown_line`, `not_a_block` if the line isn't an assumption, `line_is_cited` if a line outside the block or that line's rival cites one of its lines, and `disputed` if one of its lines is disputed and the caller isn't a maintainer. The assumption counts as one of its lines.
-- A rival that cites a theorem which has since been removed can't win, even if another theorem has taken that name. Nor can a rival win while that would make its proof cite more than 50 theorems. Both are still shown as rivals.
+- An earlier release's data may have a rival whose theorem was removed. It can't win, even if another theorem has taken that name, and it holds up no removal. Nor can a rival win while that would make its proof cite more than 50 theorems. Both are still shown as rivals.
 - Anyone may join and read. Only those whom a maintainer lets in may edit, and they have no quota.
 - A member's name is whatever they chose on joining. It isn't checked to be theirs, even if it looks like a colleague's name or an email address.
 - Any member can change their password, and keeps their name and role. A wrong old password gets 403, and a new one that joining would refuse gets 400. So does a new one that's the same as the old, which would otherwise go on working. None of those changes anything.

@@ -75,6 +75,7 @@ A member joins as a reader, and each role may do all that the one before may.
 - A **place** is `"end"`, which is the default, or one of `{"before":"L7"}`, `{"after":"L7"}` and `{"inside":"L7"}`. An assumption moves with its block. `after` it is past that block, and `inside` it is last in the block.
 - `version` is the line's, as you last saw it. If someone else rewrote it meanwhile, or it's already disputed, your rewrite gets 202 and joins its `rivals`.
 - A theorem has a `version` too, which rises with each edit to its proof. To remove the theorem or one of its blocks, send the one that you last read. If it has changed since, you get 409 `out_of_date`.
+- Removing a **theorem** gets 409 `theorem_is_cited` while a line or a rival in another proof cites it, and the message names one such theorem. The `cites` in the list of theorems leave out rivals.
 - Removing a **block** takes out the assumption `:id` and every line inside it, in one edit. It gets 409 `line_is_cited` if a line outside the block, or that line's rival, cites any of them. If one of them is disputed, only a maintainer can remove the block, and a contributor gets 409 `disputed`.
 - `GET /members` gives every member who is more than a reader, in the order that they joined, as in `{"members":[{"name":"mo","role":"maintainer"}]}`. A first maintainer's role is `maintainer` too.
 - A change of password replies with a new `token`, and ends all of your earlier ones.
@@ -121,6 +122,7 @@ The proofs leave out these things:
 - A theorem's list of cited theorems has just those that its lines cite, leaving out rivals, and they all exist. Its count of disputed lines is right too.
 - Unless a theorem is circular, it's `proved` exactly when its conclusion is `valid`.
 - A theorem's version rises whenever its lines change or it's removed, and the version under a name never falls.
+- No change removes a theorem, or puts another in its place, and leaves a line or a rival that cites it. That a rival notes which theorem it was sent for is only tested.
 
 These hold for data that started empty and that only this server has changed. They aren't checked as it runs, so they don't cover files that were edited some other way, or data that an earlier release saved. The part about circles rests on a check at run time, below.
 
@@ -157,7 +159,7 @@ These hold for data that started empty and that only this server has changed. Th
 - That a theorem is saved with the premises that were sent, and is shown with them.
 - That a line which an earlier release saved keeps its wording, and that a data folder of the last release (test/old_data) has today's statuses from the first read, even after a crash or a failing disk during the upgrade.
 - That a reader is shown a theorem's saved version, that a removal is given the version that was sent, and that nothing but an edit to its proof changes a version.
-- That a rival can't win once the theorem that it cites has been removed, and that other removals of lines and theorems, rewrites and settlements are accepted when they should be.
+- That a rival whose theorem an earlier release removed can't win and holds up no removal, that a refused removal names a theorem that cites this one, and that other removals of lines and theorems, rewrites and settlements are accepted when they should be.
 - That a change of password shuts out the old one and every earlier token, even if a thief logs in at the same time.
 - That a start retires every earlier first maintainer exactly when it creates a new one, even through a crash or a failing disk.
 - That the list of members has just those who can edit a proof or give a role.

@@ -7,8 +7,8 @@ import server/store
 import ./line { Line, LineId, Merge, Winner, Wording, has_kept, names_line }
 import ./outline {
   changes_only, cites_theorem, citations_lead_to_lines, deepest_at, has_line, has_outside_citation,
-  has_place, ids_differ, is_at, is_carried, is_linked, is_moved, is_nested, is_shifted,
-  leads_to_lines, rivals_keep_kind, spans, unplaced,
+  has_place, has_rival_citing, ids_differ, is_at, is_carried, is_linked, is_moved, is_nested,
+  is_shifted, leads_to_lines, rivals_keep_kind, spans, unplaced,
 }
 import ./refusal { Refusal }
 
@@ -53,6 +53,22 @@ pub fn Draft.cited_theorems(self) -> List<Text> {
   claim every name: Text { result.has(name) == cites_theorem(@lines, name) }
 
   Set.of(@lines.filter_map(line => line.wording.cited_theorem())).keys().sorted()
+}
+
+// The name and edition of each theorem that a rival cites.
+pub fn Draft.cited_by_rivals(self) -> Set<(Text, Int)> {
+  claim every cited: (Text, Int) {
+    result.has(cited) == has_rival_citing(@lines, cited.0, cited.1)
+  }
+
+  var found = Set<(Text, Int)>()
+  for line in @lines {
+    for rival in line.rivals {
+      if rival.cited_theorem() is some(name) { found.add((name, rival.cited_edition)) }
+    }
+  }
+
+  found
 }
 
 // Adds a line, and returns its id. An assumption opens an empty block.

@@ -49,8 +49,8 @@ pub data Wording {
   justification: Justification,
   author: Text,
 
-  // A rewrite may wait as a rival while the theorem that it cites is removed and another takes its
-  // name. So it notes the edition of that theorem's draft.
+  // A rewrite notes the edition of the cited theorem's draft. An earlier release's data may have a
+  // rival whose theorem was removed, and another may have taken that name.
   cited_edition: Size = 0,
 }
 

@@ -854,13 +854,9 @@ test "a maintainer can remove a theorem once no other cites it" with scenarios {
     version = version_of(mo, "itself")
     expect remove_theorem(mo, "itself", version).text_at("error") == "theorem_is_cited"
 
-    // A rival's citation doesn't hold a theorem back, so that rival can no longer win.
     _ = rewrite(ann, "other", "L1", 1, "A", "repeat")
-    expect rewrite(ann, "other", "L1", 1, "A", "theorem itself").status() == 202
     expect remove_theorem(mo, "itself", version).status() == 204
     expect mo.get("/theorems/itself").status() == 404
-    expect settle(mo, "other", "L1", 3, `{"rival":1}`).text_at("error") == "unknown_theorem"
-    expect settle(mo, "other", "L1", 3, `"current"`).status() == 200
   })
 }
 
@@ -911,21 +907,22 @@ test "a rival in a theorem's own proof neither makes a circle nor holds it back"
   })
 }
 
-test "a rival that cites a removed theorem can't win once its name is used again" with scenarios {
-  with_server(() => {
-    (ann, mo) = (contributor("ann"), member("mo", "maintainer"))
-    for name in ["lemma", "other"] { _ = state_theorem(ann, name, "A") }
-    _ = insert(ann, "other", "B", "repeat")
-    _ = rewrite(ann, "other", "L1", 1, "A", "repeat")
-    expect rewrite(ann, "other", "L1", 1, "A", "theorem lemma").status() == 202
-    expect remove_theorem(mo, "lemma", version_of(mo, "lemma")).status() == 204
-    expect state_theorem(ann, "lemma", "B -> B").status() == 201
-    expect settle(mo, "other", "L1", 3, `{"rival":1}`).status() == 409
+test "a rival that an earlier release spoiled can't win, and holds up no removal" with scenarios {
+  with_old_data(() => {
+    start([])
+    mo = enter("/login", "mo")
+    expect is_cited_in(remove_theorem(mo, "kept", 3), "host")
+    expect conflict(settle(mo, "host", "L2", 5, `{"rival":1}`)) == "unknown_theorem"
+    expect remove_theorem(mo, "lemma", 2).status() == 204
+    expect conflict(settle(mo, "host", "L2", 5, `{"rival":1}`)) == "unknown_theorem"
 
     // The same words now cite another theorem, so they're a new rival.
-    expect rewrite(ann, "other", "L1", 1, "A", "theorem lemma").int_at("line.rivals.size") == 2
-    expect settle(mo, "other", "L1", 4, `{"rival":1}`).text_at("error") == "unknown_theorem"
-    expect settle(mo, "other", "L1", 4, `{"rival":2}`).status() == 200
+    expect state_theorem(mo, "lemma", "B -> B").status() == 201
+    expect rewrite(mo, "host", "L2", 1, "A -> A", "theorem lemma").int_at("line.rivals.size") == 3
+    expect is_cited_in(remove_theorem(mo, "lemma", 3), "host")
+    expect conflict(settle(mo, "host", "L2", 6, `{"rival":1}`)) == "unknown_theorem"
+    expect settle(mo, "host", "L2", 6, each(`{"rival":3}`, `"current"`)).status() == 200
+    expect remove_theorem(mo, "kept", 3).status() == 204
   })
 }
 
@@ -1402,6 +1399,26 @@ test "of an insertion and a removal that are sent at once, just one takes effect
       expect statuses[1] == 409 and column(ann, "t", "id") == ["L1"]
     } else {
       expect statuses == [404, 204] and ann.get("/theorems/t").status() == 404
+    }
+  })
+}
+
+test "of a theorem's removal and a rival that cites it at once, just one takes effect"
+    with scenarios {
+  with_server(() => {
+    (ann, mo) = (contributor("ann"), founder())
+    _ = state_theorem(ann, "lemma", "A -> A")
+    write_rival(ann, ann, "host")
+    replies = simulate(only: [], () => tasks.map_index(2, i => match i {
+      0 => rewrite(ann, "host", "L2", 1, "A -> A", "theorem lemma")
+      else => remove_theorem(mo, "lemma", 1)
+    }))
+
+    if replies[0].status() == 202 {
+      expect is_cited_in(replies[1], "host")
+      expect settle(mo, "host", "L2", 4, `{"rival":2}`).status() == 200
+    } else {
+      expect conflict(replies[0]) == "unknown_theorem" and replies[1].status() == 204
     }
   })
 }

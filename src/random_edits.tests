@@ -5,7 +5,7 @@ import ./formula { Formula, Source, parse }
 import ./inference { Rule }
 import ./line { Justification, LineId, Link, Winner, Wording }
 import ./model { Model, Node, Said, Tree, parts, replaced }
-import ./refusal { Refusal }
+import ./refusal { Refusal, StillCited }
 import ./samples
 import ./state { State }
 import ./views { CauseView, WordingView }
@@ -259,17 +259,18 @@ fn Run.any_reading(edit self, name: Str) -> Reading {
 fn Run.remove_theorem(edit self, name: Str) {
   reading = @any_reading(name)
   is_late = reading.changes != @model.changes[name]
-  is_cited = not @model.citers(name).is_empty()
-  grounds: List<(Refusal, Bool)> = [
-    (:out_of_date, is_late),
-    (:theorem_is_cited, is_cited and not is_late),
-  ]
-
-  if @attempt(grounds, state => state.remove_theorem(name, reading.version)) {
+  citers = @model.citers(name)
+  if is_late {
+    expect @state.remove_theorem(name, reading.version) fails Refusal.out_of_date
+    if citers.is_empty() { @seen.add("theorem spared") }
+  } else if not citers.is_empty() {
+    expect @state.remove_theorem(name, reading.version) fails StillCited { by } and citers.has(by)
+    is_by_line = citers.any(other => @model.trees[other].cites(name))
+    @seen.add(if is_by_line { "held by a line" } else { "held by a rival" })
+  } else {
+    @state.remove_theorem(name, reading.version)
     @model.trees.retain((other, _) => other != name)
     @seen.add("theorem removed")
-  } else if not is_cited {
-    @seen.add("theorem spared")
   }
 }
 

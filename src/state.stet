@@ -17,7 +17,7 @@ import ./formula { Sequent, Source }
 import ./line { LineId, Merge, Winner, Wording }
 import ./numbering { are_steps_of }
 import ./outline { cites_theorem, has_rival_citing }
-import ./refusal { Refusal }
+import ./refusal { Refusal, StillCited }
 import ./steps { Step }
 import ./truth { is_sound }
 
@@ -38,11 +38,26 @@ pub fn Theorem.sequent(self) -> Sequent {
   Sequent { premises: @premises.map(premise => premise.formula()), statement: @statement.formula() }
 }
 
+// Finds the drafts in which a rival cites a theorem, by that theorem's name and edition. A rival
+// that cites an earlier edition can never win, and only an earlier release's data has those.
+pub data DraftIndexes { rival_cites: store.Index<(Text, Int)> }
+
+pub DraftIndexes is store.Indexes<Text, Draft> {
+  fn add_keys(edit self, _name: Text, draft: Draft) {
+    claim every cited: (Text, Int) {
+      @rival_cites.has(cited)
+        == ((old @rival_cites).has(cited) or has_rival_citing(draft.lines, cited.0, cited.1))
+    }
+
+    for cited in draft.cited_by_rivals() { @rival_cites.add(cited) }
+  }
+}
+
 // Each table has a row for every theorem, under its name. They're kept apart so that a recheck
 // reads no drafts, and writes only small rows.
 pub type State {
   pub readonly theorems: store.Table<Text, Theorem> = store.Table(),
-  pub readonly drafts: store.Table<Text, Draft> = store.Table(),
+  pub readonly drafts: store.Table<Text, Draft, store.InMemory, DraftIndexes> = store.Table(),
   pub readonly verdicts: store.Table<Text, Verdict> = store.Table(),
 }
 
@@ -60,6 +75,10 @@ pub fn State.draft(self, name: Str) -> Draft {
 
 pub fn State.version(self, name: Str) -> Int {
   @drafts.read(name, draft => draft.version) else panic("every theorem has a draft")
+}
+
+fn State.edition(self, name: Str) -> Size {
+  @drafts.read(name, draft => draft.edition) else panic("every theorem has a draft")
 }
 
 pub fn State.verdict(self, name: Str) -> Verdict {
@@ -103,7 +122,13 @@ pub fn State.remove_theorem(edit self, name: Str, seen: Int) {
   if not @theorems.has(name) { fail Refusal.no_such_theorem }
   if seen != @version(name) { fail Refusal.out_of_date }
   for row in @theorems.all() {
-    if row.key() != name and row.value().summary.cites.has(name) { fail Refusal.theorem_is_cited }
+    if row.key() != name and row.value().summary.cites.has(name) {
+      fail StillCited { by: row.key() }
+    }
+  }
+
+  for other in @drafts.all_with_key(it => it.rival_cites, (name, @edition(name))).keys() {
+    if other != name { fail StillCited { by: other } }
   }
 
   @theorems.remove(name)
@@ -226,7 +251,7 @@ pub fn State.settle_line(edit self, name: Str, id: LineId, seen: Int, winner: Wi
 // Returns none if the wording cites a theorem that doesn't exist, and 0 if it cites no theorem.
 fn State.edition_cited_by(self, wording: Wording) -> Size? {
   cited = wording.cited_theorem() else return 0
-  if @theorems.has(cited) { @drafts.read(cited, draft => draft.edition) } else { none }
+  if @theorems.has(cited) { @edition(cited) } else { none }
 }
 
 // Returns a draft as the checker reads it.

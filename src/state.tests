@@ -108,6 +108,7 @@ test "those edits reach every status and kind of edit, and use each rule rightly
     expect seen.has(edited)
   }
 
+  for holder in ["line", "rival"] { expect seen.has("held by a {holder}") }
   for kind in ["empty", "full", "disputed"] { expect seen.has("{kind} block removed") }
   for ground in ["out_of_date", "not_a_block", "line_is_cited", "disputed"] {
     expect seen.has("block {ground}")
@@ -124,7 +125,6 @@ test "those edits reach every status and kind of edit, and use each rule rightly
     :disputed,
     :block_not_empty,
     :line_is_cited,
-    :theorem_is_cited,
   ]
   for refusal in refusals { expect seen.has(refusal.name) }
 }
