@@ -802,6 +802,41 @@ test "an earlier release's data has today's statuses from the first read" with s
   })
 }
 
+test "a line that's sent back as it stands keeps its author and both versions" with scenarios {
+  with_server(() => {
+    (ann, bob) = (contributor("ann"), contributor("bob"))
+
+    // A rewrite notes whether the cited name was used before, and an insertion doesn't.
+    if each(false, true) {
+      _ = state_theorem(ann, "base", "A")
+      expect remove_theorem(founder(), "base", 1).status() == 204
+    }
+
+    _ = state_theorem(ann, "base", "A -> A")
+    prove_same(ann, "base")
+    prove_by(ann, "use", "B -> B", "base")
+    shown = ann.get("/theorems/use").body
+
+    same = rewrite(bob, "use", "L1", 1, "B -> B", "theorem base")
+    expect same.status() == 200 and same.text_at("line.author") == "ann"
+    expect same.int_at("line.version") == 1 and ann.get("/theorems/use").body == shown
+
+    respelled = rewrite(ann, "use", "L1", 1, "B implies B", "theorem base")
+    expect respelled.status() == 200 and respelled.int_at("line.version") == 2
+    expect respelled.text_at("line.formula") == "B implies B"
+  })
+}
+
+test "a new spacing or order of citations is still a rewrite" with scenarios {
+  with_server(() => {
+    prove_swap(contributor("ann"))
+    (formula, reason) = each(("B & A ", "and_intro L3 L2"), ("B & A", "and_intro L2 L3"))
+    changed = rewrite(contributor("bob"), "swap", "L4", 1, formula, reason)
+    expect changed.status() == 200 and changed.text_at("line.author") == "bob"
+    expect changed.int_at("line.version") == 2 and changed.text_at("line.formula") == formula
+  })
+}
+
 test "a removal spares lines that the maintainer hasn't seen, and a new theorem of that name"
     with scenarios {
   with_server(() => {
