@@ -4,7 +4,7 @@ part proofs/draft
 
 import json { Json }
 import server/store
-import ./line { Line, LineId, Merge, Winner, Wording, has_kept, names_line }
+import ./line { Line, LineId, Merge, Winner, Wording, has_kept, is_sent_back, names_line }
 import ./outline {
   changes_only, cites_theorem, citations_lead_to_lines, deepest_at, has_line, has_outside_citation,
   has_place, has_rival_citing, ids_differ, is_at, is_carried, is_linked, is_moved, is_nested,
@@ -187,10 +187,13 @@ fn exchange(edit lines: List<Line>, start: Size, middle: Size, end: Size) {
 pub fn Draft.rewrite(edit self, id: LineId, seen: Int, wording: Wording) -> Merge {
   claim changes_only(old @lines, @lines, id)
 
-  // Nobody overwrites a wording that they haven't seen, or one that's in dispute.
+  // A line that's sent back changes nothing, not even the theorem's version. Nobody overwrites a
+  // wording that they haven't seen, or one that's in dispute.
   claim every at, line in old @lines {
     if line.id == id and succeeds {
-      if seen == line.version and line.rivals.is_empty() {
+      if is_sent_back(wording, line.wording) {
+        self == old self
+      } else if seen == line.version and line.rivals.is_empty() {
         @lines[at].wording == wording
       } else {
         @lines[at].wording == line.wording and line.rivals.is_prefix_of(@lines[at].rivals)

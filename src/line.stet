@@ -157,6 +157,12 @@ spec fn says_the_same(kept: Wording, sent: Wording) -> Bool {
   kept.justification == sent.justification and kept.source.formula() == sent.source.formula()
 }
 
+// Whether `sent` has the same formula, character for character, and the same rule, citations and
+// theorem.
+pub spec fn is_sent_back(sent: Wording, kept: Wording) -> Bool {
+  sent.source.text == kept.source.text and sent.justification == kept.justification
+}
+
 // `seen` is the version that the author started from. While a line is disputed, every rewrite joins
 // the dispute, or a contributor could win one by sending theirs again.
 pub fn Line.rewrite(edit self, seen: Int, wording: Wording) -> Merge {
@@ -168,8 +174,14 @@ pub fn Line.rewrite(edit self, seen: Int, wording: Wording) -> Merge {
   claim (old @rivals).is_prefix_of(@rivals)
   claim if succeeds { has_kept(self, wording, result) }
 
-  // A rewrite that competes with nothing takes effect.
-  claim if seen == old @version
+  // Sending the line back unchanged changes nothing, whichever version it's sent at.
+  claim if is_sent_back(wording, old @wording) {
+    self == old self and if seen <= old @version { succeeds and result is :merged }
+  }
+
+  // Any other rewrite that competes with nothing takes effect.
+  claim if not is_sent_back(wording, old @wording)
+      and seen == old @version
       and (old @rivals).is_empty()
       and wording.is_assumption() == (old @wording).is_assumption() {
     succeeds and @wording == wording

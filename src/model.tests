@@ -13,7 +13,9 @@ pub data Node {
   id: LineId,
   parent: LineId? = none,
   said: Said,
+  author: Text = "ann",
   rivals: List<Said> = [],
+  rival_authors: List<Text> = [],
   version: Int = 1,
 }
 

@@ -11,6 +11,7 @@ import ./state { State }
 import ./views { CauseView, WordingView }
 
 const names: List<Text> = ["a", "b", "c"]
+const authors: List<Text> = ["ann", "bob"]  // Ann inserts every line, and either may rewrite it.
 
 // Random steps seldom add up to a proof, so most theorems start with one of these. Between them
 // they use every rule. The last line is the statement, and the last proof's is false. The
@@ -288,7 +289,8 @@ fn Run.move(edit self, name: Str, node: Node, place: Place) {
 }
 
 fn Run.rewrite(edit self, name: Str, node: Node, version: Int, said: Said) {
-  is_first = version == node.version and node.rivals.is_empty()
+  // These tests spell each formula in one way, so the same words are the line as it stands.
+  is_first = version == node.version and node.rivals.is_empty() and said != node.said
   is_rival = not is_first and said != node.said
   is_new_rival = is_rival and not node.rivals.has(said)
   grounds: List<(Refusal, Bool)> = [
@@ -298,15 +300,21 @@ fn Run.rewrite(edit self, name: Str, node: Node, version: Int, said: Said) {
     (:too_many_rivals, is_new_rival and node.rivals.size == 10),
   ]
 
+  author = pick(edit @rng, authors)
   is_accepted = @attempt(grounds, state => {
-    merge = state.rewrite_line(name, node.id, version, wording(said))
+    merge = state.rewrite_line(name, node.id, version, Wording { ..wording(said), author })
     expect (merge is :disputed) == is_rival
   })
 
   if not is_accepted { return }
   edit now = @model.trees[name].node(node.id)
-  if is_first { now.said = said }
-  if is_new_rival { now.rivals.push(said) }
+  if said == node.said { @seen.add("sent back") }
+  if is_first { now = Node { ..node, said, author } }
+  if is_new_rival {
+    now.rivals.push(said)
+    now.rival_authors.push(author)
+  }
+
   if is_first or is_new_rival {
     now.version += 1
     @model.changes.increment(name)
@@ -325,7 +333,16 @@ fn Run.settle(edit self, name: Str, node: Node, version: Int, choice: Int) {
   winner: Winner = if choice == 0 { :current } else { :rival(choice) }
   if @attempt(grounds, state => state.settle_line(name, node.id, version, winner)) {
     said = rival else node.said
-    @model.trees[name].node(node.id) = Node { ..node, said, rivals: [], version: version + 1 }
+    author = node.rival_authors.get(choice - 1) else node.author
+    @model.trees[name].node(node.id) = Node {
+      ..node,
+      said,
+      author,
+      rivals: [],
+      rival_authors: [],
+      version: version + 1,
+    }
+
     @model.changes.increment(name)
     @seen.add(if choice == 0 { "current won" } else { "rival won" })
   }
@@ -396,7 +413,7 @@ fn Run.make_any_edit(edit self) {
 
   node = pick(edit @rng, tree.nodes)
   version = max(node.version + pick(edit @rng, [-1, -1, 0, 0, 0, 0, 0, 1]), 1)
-  match @rng.below(18) {
+  match @rng.below(19) {
     0..=3 => @rewrite(name, node, version, said)
     4..=6 => @rewrite(name, node, version, Said { ..node.said, why: said.why })
     7 => for _ in 0..3 {  // Several people start from the same version.
@@ -409,6 +426,7 @@ fn Run.make_any_edit(edit self) {
       assumptions = tree.nodes.filter(each => each.said.why is :assume)
       @remove_block(name, pick(edit @rng, assumptions + [node]), @rng.below(2) == 0)
     }
+    15 => @rewrite(name, node, version, node.said)
     else => {
       disputed = tree.nodes.first_where(each => not each.rivals.is_empty()) else node
       seen = disputed.version + version - node.version
@@ -490,6 +508,8 @@ fn Run.compare(edit self) {
       }
 
       expect line.version == node.version and line.rivals.size == node.rivals.size
+      expect line.wording.value.author == node.author
+      expect line.rivals.map(rival => rival.wording.value.author) == node.rival_authors
       expect_wording(line.wording.value, node.said, tree)
       for before, rival in line.rivals {
         expect rival.number == before + 1
@@ -504,7 +524,7 @@ pub fn run(take state: State, seed: u64) -> Set<Text> {
   var run = Run { state, rng: random.new(seed) }
   for name in names { run.add_theorem(name) }
   run.compare()
-  for _ in 0..112 {
+  for _ in 0..118 {
     run.make_any_edit()
     run.compare()
   }

@@ -108,6 +108,7 @@ test "those edits reach every status and kind of edit, and use each rule rightly
     expect seen.has(edited)
   }
 
+  expect seen.has("sent back")
   for holder in ["line", "rival"] { expect seen.has("held by a {holder}") }
   for kind in ["empty", "full", "disputed"] { expect seen.has("{kind} block removed") }
   for ground in ["out_of_date", "not_a_block", "line_is_cited", "disputed"] {
