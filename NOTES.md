@@ -19,6 +19,7 @@
 13. When a block is removed, every line outside it keeps its id, wording, version, order and depth.
 14. A theorem that's on no circle is proved exactly when some valid line outside every block states it.
 15. Removing a theorem never spoils a line or a rival in another proof.
+16. Sending a line back unchanged changes nothing.
 
 ## Other rules
 - The logic is classical natural deduction, in Fitch's style. There's no constant for falsehood, so a contradiction is written `A & ~A`.
@@ -29,7 +30,7 @@
 - A line that cites a theorem needs one citation for each premise, in their order, though with exactly two either order will do. A block from A to B counts as `A -> B`. One choice of a formula for each atom has to fit every premise and the statement. Otherwise the line is wrong, whether or not the theorem is proved.
 - A citation that's out of reach is reported ahead of a step that doesn't fit. If a right step cites both an unproved theorem and a line that isn't valid, its `rests_on` names the theorem.
 - A statement and its premises can't be edited, since other proofs rest on them. A maintainer can remove a theorem that no line or rival in another proof cites, along with its disputes, and its name may then be used again. A late insertion that names no line may land in the new theorem, where it's checked like any other.
-- A theorem's version rises with each insertion, move, rewrite, new rival, settlement and removal of a line in its proof, even a move that leaves the line where it was. Removing a whole block raises it by one. Nothing else changes it, even if a change to another theorem gives it a new status. A theorem under a name that was used before starts above every version that the name has had.
+- A theorem's version rises with each insertion, move, change of wording, new rival, settlement and removal of a line in its proof, even a move that leaves the line where it was. Removing a whole block raises it by one. Nothing else changes it, even if a change to another theorem gives it a new status. A theorem under a name that was used before starts above every version that the name has had.
 - Removing a theorem at any version but its current one gets 409 `out_of_date`, ahead of `theorem_is_cited`. With no version, or one below 1, it gets 400.
 - A wrong step is saved and shown as wrong. But an edit that names a line or cites a theorem that doesn't exist gets 409, as when it was removed meanwhile. An edit to a theorem that doesn't exist gets 404.
 - Where a rule cites two lines, or two blocks, they may come in either order.

@@ -74,6 +74,7 @@ A member joins as a reader, and each role may do all that the one before may.
 - A **wording** is a `formula` and a `rule`, with any `cites`, and for the rule `theorem`, its `theorem`.
 - A **place** is `"end"`, which is the default, or one of `{"before":"L7"}`, `{"after":"L7"}` and `{"inside":"L7"}`. An assumption moves with its block. `after` it is past that block, and `inside` it is last in the block.
 - `version` is the line's, as you last saw it. If someone else rewrote it meanwhile, or it's already disputed, your rewrite gets 202 and joins its `rivals`.
+- A rewrite with the line's own formula, character for character, and the same rule, citations and theorem gets 200, and changes neither the line's `author` nor any version. A new spelling or order of citations is still a rewrite.
 - A theorem has a `version` too, which rises with each edit to its proof. To remove the theorem or one of its blocks, send the one that you last read. If it has changed since, you get 409 `out_of_date`.
 - Removing a **theorem** gets 409 `theorem_is_cited` while a line or a rival in another proof cites it, and the message names one such theorem. The `cites` in the list of theorems leave out rivals.
 - Removing a **block** takes out the assumption `:id` and every line inside it, in one edit. It gets 409 `line_is_cited` if a line outside the block, or that line's rival, cites any of them. If one of them is disputed, only a maintainer can remove the block, and a contributor gets 409 `disputed`.
@@ -138,7 +139,7 @@ These hold for data that started empty and that only this server has changed. Th
 - Wherever a line is moved, the checker follows each citation of it to that very line.
 - An insertion puts its line where it was asked to, and changes no other. A move does that for a line and its whole block, and changes only their order and nesting, so each line cites the same ids as before.
 - An insertion or a move is accepted unless it names a missing line, puts a line inside one that isn't an assumption, places a line next to itself or in its own block, or would pass 1,000 lines. The server also refuses a line that cites a missing theorem or a 51st one, but that limit of 50 is only tested.
-- A rewrite never replaces a wording that its author hasn't seen, or one that's disputed. Once it's accepted, the line or one of its rivals says what it said, though perhaps in someone else's spelling. It changes no other line.
+- A rewrite never replaces a wording that its author hasn't seen, or one that's disputed. Once it's accepted, the line or one of its rivals says what it said, though perhaps in someone else's spelling. It changes no other line, and one that sends the line back unchanged changes nothing in the proof, not even an author or a version.
 - A settlement leaves the chosen wording, and is refused if the line has changed since the maintainer looked. It changes no other line.
 - A line's removal takes out just that line, and only if it's undisputed, at the version that was given, and has no lines inside it.
 - A block's removal takes out the assumption and all the lines inside it, and raises the version by one. Every other line keeps its id, wording, rivals, version, order and depth. A refused removal leaves the proof as it was.

@@ -192,6 +192,10 @@ pub fn Line.rewrite(edit self, seen: Int, wording: Wording) -> Merge {
   // This would open or close a block around other people's lines.
   if wording.is_assumption() != @wording.is_assumption() { fail Refusal.changes_kind }
 
+  if wording.source == @wording.source and wording.justification == @wording.justification {
+    return :merged
+  }
+
   if seen == @version and @rivals.is_empty() {
     @wording = wording
     @version += 1

@@ -1382,7 +1382,7 @@ test "a dispute outside a block neither holds it back nor ends with it" with sce
   with_server(() => {
     ann = contributor("ann")
     write_dead_end(ann)
-    for formula in ["B", "C"] { _ = rewrite(ann, "swap", "L3", 1, formula, "and_elim L1") }
+    for formula in ["A", "C"] { _ = rewrite(ann, "swap", "L3", 1, formula, "and_elim L1") }
     expect remove_block(ann, "swap", "L6").status() == 204
     expect ann.get("/theorems/swap").text_at("lines.2.rivals.0.formula") == "C"
   })
