@@ -1015,6 +1015,23 @@ test "a theorem takes up to ten citations, and the other rules three" with scena
   })
 }
 
+test "a line with too many citations is told its own rule's limit" with scenarios {
+  with_server(() => {
+    ann = contributor("ann")
+    prove_swap(ann)
+    for (rule, count, limit) in [("repeat", 4, 3), ("repeat", 11, 3), ("theorem swap", 11, 10)] {
+      reason = rule + " L1".repeat(count)
+      for refused in [
+        insert(ann, "swap", "A", reason),
+        rewrite(ann, "swap", "L2", 1, "A", reason),
+      ] {
+        expect refused.status() == 400 and refused.text_at("field") == "cites"
+        expect refused.text_at("message") == "cites: must have at most {limit} items"
+      }
+    }
+  })
+}
+
 test "a theorem with no premises takes no citations" with scenarios {
   with_server(() => {
     ann = contributor("ann")
