@@ -45,4 +45,4 @@
 - Any member can change their password, and keeps their name and role. A wrong old password gets 403, and a new one that joining would refuse gets 400. So does a new one that's the same as the old, which would otherwise go on working. None of those changes anything.
 - A maintainer can change the role of anyone who isn't a maintainer. Only a first maintainer, who was created from the settings, can demote the others, and no member can demote such a one. Accounts can't be deleted.
 - A start that creates a first maintainer retires each earlier one who still outranks the other maintainers, and makes them a reader. Given a role again, they have just that role's rights. A start that creates nobody changes nobody.
-- Limits: 5,000 theorems; 1,000 lines and 50 cited theorems in a proof; 10 premises for a theorem; 10 rivals for a line, and 3 citations, or 10 if it cites a theorem; 500 bytes in a formula. A theorem's name is up to 64 lower-case letters, digits and hyphens. An atom is an ASCII letter and then any letters, digits and underscores.
+- Limits: 5,000 theorems; 1,000 lines and 50 cited theorems in a proof; 10 premises for a theorem; 10 rivals for a line, and 3 citations, or 10 if it cites a theorem, or none for `assume` and `premise`; 500 bytes in a formula. A line with too many citations is told its own rule's limit. A theorem's name is up to 64 lower-case letters, digits and hyphens. An atom is an ASCII letter and then any letters, digits and underscores.

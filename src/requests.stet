@@ -21,11 +21,16 @@ pub data Seen is http.Query { version: Version }
 pub const max_premises = 10
 pub type Premises = List<Text> where it.size <= max_premises
 
-// A theorem takes one for each premise, and no built-in rule takes more than three.
-type Links = List<Link> where it.size <= max_premises
+// A theorem takes one citation for each premise, and no built-in rule takes more than three.
 const max_built_in_links = 3
 
-pub data SentWording is Json { formula: Text, rule: Text, cites: Links = [], theorem: Name? = none }
+// How many `cites` there may be depends on the rule, so it's not in their type.
+pub data SentWording is Json {
+  formula: Text,
+  rule: Text,
+  cites: List<Link> = [],
+  theorem: Name? = none,
+}
 
 pub fn SentWording.by(self, author: Str) -> Wording {
   Wording { source: source("formula", @formula), justification: @justification(), author }
@@ -37,15 +42,16 @@ fn SentWording.justification(self) -> Justification {
     fail invalid("theorem", "goes with the rule `theorem`, and with no other")
   }
 
-  if @theorem is some(name) { return :theorem(name, @cites) }
-  if @cites.size > max_built_in_links {
-    fail invalid("cites", "must have at most {max_built_in_links} items")
-  }
-
-  if Rule.from_name(@rule) is some(rule) { return :inference(rule, @cites) }
+  if @theorem is some(name) { return :theorem(name, @links(max_premises)) }
+  if Rule.from_name(@rule) is some(rule) { return :inference(rule, @links(max_built_in_links)) }
   if @rule != "assume" and @rule != "premise" { fail invalid("rule", "isn't a known rule") }
   if not @cites.is_empty() { fail invalid("cites", "must be empty for this rule") }
   if @rule == "premise" { :premise } else { :assume }
+}
+
+fn SentWording.links(self, limit: Int) -> List<Link> {
+  if @cites.size > limit { fail invalid("cites", "must have at most {limit} items") }
+  @cites
 }
 
 pub fn source(field: Str, text: Str) -> Source {

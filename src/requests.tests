@@ -2,7 +2,7 @@
 fn refusal(rule: Str, count: Size) -> Text? {
   body = json.object().put("formula", "A").put("rule", rule).put("cites", List.filled(count, "L1"))
   named = if rule == "theorem" { body.put("theorem", "t") } else { body }
-  sent = json.decode<SentWording>(named.finish()) catch e { return "{e}".replace(`"`, "") }
+  sent = json.decode<SentWording>(named.finish())
   _ = sent.by("ann") catch e { return e.public_message() }
   none
 }
