@@ -1,15 +1,12 @@
 # Notes
 
-## Open question
-- May a contributor remove a block that has a disputed line? The ticket on removing blocks says that the lines go "whatever their status", but that would throw out competing rewrites, which only a maintainer settles (rule 6). For now the rule wins: a contributor gets 409 `disputed`, and a maintainer may remove the block.
-
 ## What must always hold
 1. A theorem is marked proved only when every step that it depends on is valid. So it's true in every row of the truth table where all of its premises are true.
 2. No line relies on an assumption from a block that has closed.
 3. Theorems that cite each other in a circle are never marked proved.
 4. A step is called wrong only for its own mistake, and not for one that it rests on.
 5. My citations keep pointing at the lines that I meant, wherever those are moved.
-6. Nobody overwrites a rewrite that they haven't seen. Only a maintainer settles competing ones.
+6. Nobody overwrites a rewrite that they haven't seen. Only a maintainer settles competing ones, or removes a block that has a disputed line.
 7. An edit that was acknowledged is kept, and the verdicts that I read already reflect it.
 8. Removing a theorem never discards a change that the maintainer hadn't seen.
 9. Once I've changed my password, neither the old one nor any earlier token gets anyone in.
