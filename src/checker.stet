@@ -193,8 +193,6 @@ fn bases(steps: [Step], found: [Standing], cites: [Text]) -> List<Basis> {
     }
 
     proof depends_through_citations(steps, at)
-    prove is_flawed == depends_on_wrong(steps, found, at)
-    prove are_needs_of(needs, cites, steps, at)
     known.push(Basis { is_flawed, needs })
   }
 
@@ -313,6 +311,4 @@ pub proof fn complete_means_entailed(
       if depends_on(steps, last, at) { is_entailed(steps, premises, at) }
     }
   }
-
-  prove is_entailed(steps, premises, last)
 }

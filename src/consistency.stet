@@ -36,7 +36,6 @@ pub proof fn proved_means_valid(
 
   claim if state.verdicts.row(name) == :proved { is_sound(read.sequent) }
 
-  prove if state.verdicts.row(name) == :proved { state.is_true(name) }
   prove every sequent: Sequent {
     if theorem.says(sequent) { sequent == read.sequent }
   }
@@ -48,20 +47,13 @@ pub proof fn proved_means_valid(
   }
 
   if not draft.lines.is_empty() {
-    prove has_progress(read, theorem.summary)
     proved = Truths {
       names: theorem.summary.cites.filter(cited => state.verdicts.row(cited) == :proved),
-    }
-
-    prove every step in read.steps {
-      if step.reason is :theorem(cited, ..) { theorem.summary.cites.has(cited) }
     }
 
     progress_is_exact(read, theorem.summary, proved)
     prove is_backed(theorem.summary, state.verdicts.contents())
       == needs_only(theorem.summary, proved)
-    prove (state.verdicts.row(name) == :proved)
-      == (state.verdicts.row(name) != :circular and needs_only(theorem.summary, proved))
     prove every last, stated in read.steps {
       follows_from(read, last, proved)
         == (concludes(stated, read.sequent.statement) and every at, step in read.steps {

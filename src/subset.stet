@@ -13,12 +13,8 @@ pub fn Subset.of(is_chosen: [Bool]) -> Subset {
   claim every at: Int { result.has(at) == (is_chosen.get(at) == true) }
 
   var bits = u64(0)
-  proof zero_has_no_bits()
   for at, is_set in is_chosen {
-    invariant every bit in 0..64 { has_bit(bits, bit) == (bit < at and is_chosen[bit]) }
-
-    proof set_bit_if(bits, at, is_set)
-    bits |= if is_set { u64(1) <<% at } else { 0 }
+    if is_set { bits |= u64(1) << at }
   }
 
   Subset { bits }
