@@ -140,7 +140,7 @@ pub spec fn cites_line(step: Step, at: Int) -> Bool {
   any citation in step.citations() { citation.line == at }
 }
 
-pub fn cites_by_name(step: Step, name: Str) -> Bool {
+pub spec fn cites_by_name(step: Step, name: Text) -> Bool {
   step.reason is :theorem(cited, ..) and cited == name
 }
 
@@ -173,7 +173,7 @@ fn bases(steps: [Step], found: [Standing], cites: [Text]) -> List<Basis> {
     invariant every done, basis in known { are_needs_of(basis.needs, cites, steps, done) }
 
     var is_flawed = found[at] is :wrong(_)
-    var needs = Subset.of(cites.map(name => cites_by_name(step, name)))
+    var needs = Subset.of(cites.map(name => step.reason is :theorem(own, ..) and own == name))
     for seen, citation in step.citations() {
       invariant is_flawed
         == (found[at] is :wrong(_) or any each in step.citations()[..seen] {
