@@ -33,6 +33,7 @@
 - Where a rule cites two lines, or two blocks, they may come in either order.
 - Insertions and moves never compete. They take effect in the order that they arrive, so of two moves of one line, the later wins.
 - A rewrite replaces the whole wording. A late one that says what the line or a rival already does is accepted, and changes nothing. A late one competes even with its author's own earlier rewrite.
+- A rewrite from a version that the line has never had gets 409 `unknown_version`, even if it sends the line back unchanged.
 - A rewrite can't turn an assumption into a step, or a step into an assumption.
 - A single line can't be removed if it's disputed, has changed since the given version, has lines in its block, or is cited by another line or that line's rival.
 - Removing a block takes out its assumption and every line inside it, whoever wrote them and whether or not they're valid. The block may be empty. With no version, or one below 1, the removal gets 400. Otherwise it gets 409 for the first of these that applies: `out_of_date` at any version but the theorem's current one, `unknown_line`, `not_a_block` if the line isn't an assumption, `line_is_cited` if a line outside the block or that line's rival cites one of its lines, and `disputed` if one of its lines is disputed and the caller isn't a maintainer. The assumption counts as one of its lines.

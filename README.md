@@ -36,7 +36,7 @@ State a theorem with premises, and cite it as a rule:
     api /theorems/left/lines --json '{"formula":"B","rule":"theorem","theorem":"second","cites":["L1"],"place":{"inside":"L1"}}'
 
 ### Upgrading
-Data from an earlier release opens as it is, but back it up first. That release can't start on it again afterward. The first start checks every proof again before it listens, which may change statuses but no version.
+Data from an earlier release opens as it is, but back it up first. That release can't start on it again afterward. The first start checks every proof again before it listens, which may change statuses but no version. If it can't save them, it stops, and the next start carries on.
 
 ### Retiring the first maintainer
 If that account is stolen, or its password is lost, restart the server on the same data with a new name and password:
