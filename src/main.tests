@@ -13,11 +13,25 @@ fn with_server(scenario: fn()) {
   scenarios.run(main, settings: settings, scenario)
 }
 
+fn crash_and_restart() {
+  kill()
+  start([])
+}
+
+// Runs `check` twice, so that it's also tried on what the server reads back from its disk.
+fn before_and_after_crash(check: fn()) {
+  check()
+  crash_and_restart()
+  check()
+}
+
 fn enter(path: Str, name: Str) -> TestClient {
   as_user(name).with_login(anonymous().post(path, "name={name}&password={name}+password", :form))
 }
 
-fn founder() -> TestClient { enter("/login", "founder") }
+fn log_in(name: Str) -> TestClient { enter("/login", name) }
+
+fn founder() -> TestClient { log_in("founder") }
 
 fn reader(name: Str) -> TestClient { enter("/join", name) }
 
@@ -33,8 +47,15 @@ fn member(name: Str, role: Str) -> TestClient {
 
 fn contributor(name: Str) -> TestClient { member(name, "contributor") }
 
-fn state_theorem(client: TestClient, name: Str, statement: Str) -> Reply {
-  client.post("/theorems", json.object().put("name", name).put("statement", statement).finish())
+fn state_theorem(
+  client: TestClient,
+  name: Str,
+  statement: Str,
+  premises: List<Text>? = none,
+) -> Reply {
+  body = json.object().put("name", name).put("statement", statement)
+  whole = if premises is some(given) { body.put("premises", given) } else { body }
+  client.post("/theorems", whole.finish())
 }
 
 test "a theorem's name stays taken after a crash" with scenarios {
@@ -43,8 +64,7 @@ test "a theorem's name stays taken after a crash" with scenarios {
     expect state_theorem(ann, "Same!", "A -> A").status() == 400
     expect state_theorem(ann, "same", "A -> A").status() == 201
 
-    kill()
-    start([])
+    crash_and_restart()
     expect state_theorem(ann, "same", "B -> B").status() == 409
   })
 }
@@ -109,19 +129,17 @@ fn change_password(client: TestClient, was: Str, now: Str) -> Reply {
 test "a new password ends the old one and every earlier token, and keeps the role" with scenarios {
   with_server(() => {
     (joined, bo) = (contributor("ann"), reader("bo"))
-    (first, second) = (enter("/login", "ann"), enter("/login", "ann"))
+    (first, second) = (log_in("ann"), log_in("ann"))
     changed = change_password(first, "ann password", "a new secret")
     expect changed.status() == 200
 
     ann = as_user("ann").with_login(changed)
     _ = state_theorem(ann, "t", "A -> A")
-    for _ in 0..2 {
+    before_and_after_crash(() => {
       expect not [joined, first, second].any(client => is_signed_in(client)) and is_signed_in(bo)
       expect not logs_in("ann", "ann password") and logs_in("ann", "a new secret")
       expect insert(ann, "t", "A", "assume").text_at("line.author") == "ann"
-      kill()
-      start([])
-    }
+    })
   })
 }
 
@@ -129,7 +147,7 @@ test "an edit that's still arriving when its token ends isn't saved" with scenar
   // If it took long, the library asks for it to be sent again, and only then says why it's refused.
   (duration, status) = each((2s, 401), (10s, 503))
   with_server(() => {
-    (ann, thief) = (contributor("ann"), enter("/login", "ann").with_slow_body(duration))
+    (ann, thief) = (contributor("ann"), log_in("ann").with_slow_body(duration))
     (stolen, changed) = tasks.all(
       () => state_theorem(thief, "t", "A"),
       () => {
@@ -222,7 +240,7 @@ test "a new password is refused just when joining would refuse it, or it's the o
 test "a thief who logs in or changes the password at the same time doesn't stay in with its owner"
     with scenarios {
   with_server(() => {
-    (ann, thief) = (reader("ann"), enter("/login", "ann"))
+    (ann, thief) = (reader("ann"), log_in("ann"))
     replies = simulate(only: [], () => tasks.map_index(3, i => match i {
       0 => change_password(ann, "ann password", "the owner's secret")
       1 => change_password(thief, "ann password", "the thief's secret")
@@ -277,7 +295,7 @@ test "a maintainer can find whom a thief let in, before a retirement and after" 
     expect anonymous().get("/members").status() == 401
 
     start_with_founder("mo2")
-    mo2 = enter("/login", "mo2")
+    mo2 = log_in("mo2")
     expect staff(mo2) == ["pal maintainer", "ann contributor", "mo2 maintainer"]
     expect mo.get("/members").status() == 403
 
@@ -306,7 +324,7 @@ test "whoever can edit a proof or give a role is listed, and nobody else" (chang
         :retire => {
           name = "mo{names.size}"
           start_with_founder(name)
-          chief = enter("/login", name)
+          chief = log_in(name)
           names.push(name)
           clients.push(chief)
         }
@@ -336,7 +354,7 @@ test "a new first maintainer retires the last, and a start that creates nobody c
     expect set_role(mo, "founder", "maintainer") == 403
     expect set_role(max, "ann", "contributor") == 204
 
-    mo2 = enter("/login", "mo2")
+    mo2 = log_in("mo2")
     expect set_role(mo2, "founder", "contributor") == 204 and set_role(mo2, "max", "reader") == 204
     expect state_theorem(mo, "t", "A").status() == 201
 
@@ -362,10 +380,10 @@ test "a retired maintainer who was given a role again keeps it through the next 
   with_server(() => {
     role = each(Role.all)
     start_with_founder("mo2")
-    expect set_role(enter("/login", "mo2"), "founder", role.name) == 204
+    expect set_role(log_in("mo2"), "founder", role.name) == 204
     start_with_founder("mo3")
     expect ["founder", "mo2", "mo3"].map(name => rank_of(name)) == [role.rank, 0, 3]
-    expect set_role(enter("/login", "mo3"), "founder", "reader") == 204
+    expect set_role(log_in("mo3"), "founder", "reader") == 204
   })
 }
 
@@ -390,27 +408,20 @@ test "a statement that can't be read is refused, with the place" with scenarios 
   })
 }
 
-fn state_rule(client: TestClient, name: Str, premises: List<Text>, statement: Str) -> Reply {
-  body = json.object().put("name", name).put("premises", premises).put("statement", statement)
-  client.post("/theorems", body.finish())
-}
-
 test "a theorem shows its premises as they were written, even after a restart" with scenarios {
   with_server(() => {
     ann = contributor("ann")
     premises: List<Text> = each(["A -> B", "~B"], ["not  A", "A", "A"], List.filled(10, "¬B"), [])
-    stated = state_rule(ann, "mt", premises, "~A")
+    stated = state_theorem(ann, "mt", "~A", premises)
     expect stated.status() == 201 and stated.int_at("lines.size") == 0
     expect stated.json_at("premises") == json.encode(premises)
     expect state_theorem(ann, "plain", "A").json_at("premises") == "[]"
 
     _ = insert(ann, "mt", "A", "assume")
-    for _ in 0..2 {
+    before_and_after_crash(() => {
       expect ann.get("/theorems/mt").json_at("premises") == json.encode(premises)
       expect ann.get("/theorems").json_at("theorems.0.premises") == json.encode(premises)
-      kill()
-      start([])
-    }
+    })
   })
 }
 
@@ -418,9 +429,9 @@ test "a theorem has at most ten premises, and each is one that a statement could
     with scenarios {
   with_server(() => {
     ann = contributor("ann")
-    expect state_rule(ann, "t", List.filled(11, "A"), "A").status() == 400
+    expect state_theorem(ann, "t", "A", premises: List.filled(11, "A")).status() == 400
     for bad in ["A &", "", "A".repeat(501)] {
-      refused = state_rule(ann, "t", ["A", bad], "A")
+      refused = state_theorem(ann, "t", "A", premises: ["A", bad])
       expect refused.status() == 400 and refused.text_at("error") == "bad_formula"
       expect refused.text_at("field") == "premises[1]"
     }
@@ -465,18 +476,17 @@ fn column(client: TestClient, name: Str, field: Str) -> List<Text> {
   List.filled_by(shown.int_at("lines.size"), at => shown.text_at("lines.{at}.{field}"))
 }
 
+const swap_lines: List<(Str, Str)> = [
+  ("A & B", "assume"),
+  ("A", "and_elim L1, inside L1"),
+  ("B", "and_elim L1, inside L1"),
+  ("B & A", "and_intro L3 L2, inside L1"),
+  ("A & B -> B & A", "implies_intro L1-L4"),
+]
+
 fn prove_swap(client: TestClient) {
   expect state_theorem(client, "swap", "A & B -> B & A").status() == 201
-  for (formula, reason, place) in [
-    ("A & B", "assume", "end"),
-    ("A", "and_elim L1", "inside L1"),
-    ("B", "and_elim L1", "inside L1"),
-    ("B & A", "and_intro L3 L2", "inside L1"),
-    ("A & B -> B & A", "implies_intro L1-L4", "end"),
-  ] {
-    expect status_of(client, "swap") == "unfinished"
-    expect insert(client, "swap", formula, reason, place).status() == 201
-  }
+  write_lines(client, "swap", swap_lines)
 }
 
 // States a theorem, and proves it in one line by citing another.
@@ -488,7 +498,12 @@ fn prove_by(client: TestClient, name: Str, statement: Str, cited: Str) {
 test "a proof is checked as it's written, and renumbered when a line is put in" with scenarios {
   with_server(() => {
     (ann, bo) = (contributor("ann"), contributor("bo"))
-    prove_swap(ann)
+    expect state_theorem(ann, "swap", "A & B -> B & A").status() == 201
+    for line in swap_lines {
+      expect status_of(ann, "swap") == "unfinished"
+      write_lines(ann, "swap", [line])
+    }
+
     expect status_of(reader("cy"), "swap") == "proved"
 
     added = insert(bo, "swap", "B", "repeat L3", "before L2")
@@ -570,7 +585,7 @@ test "citations follow a moved line, and the proof is checked again" with scenar
     expect column(ann, "swap", "status") == ["valid", "valid", "wrong", "wrong", "unsupported"]
 
     expect move(ann, "swap", "L2", "before L4").text_at("theorem_status") == "proved"
-    expect move(ann, "swap", "L1", "after L2").text_at("error") == "into_itself"
+    expect conflict(move(ann, "swap", "L1", "after L2")) == "into_itself"
   })
 }
 
@@ -612,8 +627,7 @@ test "only a maintainer who has seen every competing rewrite can settle them" wi
     (ann, bo, mo) = (contributor("ann"), contributor("bo"), member("mo", "maintainer"))
     prove_swap(ann)
     expect rewrite(ann, "swap", "L2", 1, "C", "and_elim L1").status() == 200
-    expect rewrite(bo, "swap", "L2", 1, "A", "theorem missing").text_at("error")
-      == "unknown_theorem"
+    expect conflict(rewrite(bo, "swap", "L2", 1, "A", "theorem missing")) == "unknown_theorem"
 
     late = rewrite(bo, "swap", "L2", 1, "A", "and_elim L1")
     expect late.status() == 202 and late.text_at("line.formula") == "C"
@@ -621,7 +635,7 @@ test "only a maintainer who has seen every competing rewrite can settle them" wi
 
     expect rewrite(ann, "swap", "L2", 3, "D", "and_elim L1").status() == 202
     expect settle(bo, "swap", "L2", 4, `{"rival":1}`).status() == 403
-    expect settle(mo, "swap", "L2", 3, `"current"`).text_at("error") == "out_of_date"
+    expect conflict(settle(mo, "swap", "L2", 3, `"current"`)) == "out_of_date"
 
     settled = settle(mo, "swap", "L2", 4, `{"rival":1}`)
     expect settled.text_at("line.author") == "bo" and settled.int_at("line.rivals.size") == 0
@@ -637,7 +651,7 @@ test "removing the line that closes a circle proves its theorems again" with sce
     _ = insert(ann, "swap", "Z", "theorem again")
     expect status_of(ann, "swap") == "circular" and status_of(ann, "again") == "circular"
 
-    expect ann.delete("/theorems/swap/lines/L6?version=1").status() == 204
+    expect remove_line(ann, "swap", "L6").status() == 204
     expect status_of(ann, "swap") == "proved" and status_of(ann, "again") == "proved"
   })
 }
@@ -658,7 +672,7 @@ test "a theorem's version rises with each edit to its proof, and with nothing el
         5 => (rewrite(ann, "u", "L2", 1, "D", "repeat"), 202, true)
         6 => (rewrite(ann, "u", "L2", 1, "D", "repeat"), 202, false)
         7 => (settle(mo, "u", "L2", 3, `"current"`), 200, true)
-        8 => (ann.delete("/theorems/u/lines/L1?version=1"), 204, true)
+        8 => (remove_line(ann, "u", "L1"), 204, true)
         9 => (insert(ann, "u", "A", "repeat L99"), 409, false)
         10 => (insert(ann, "u", "A", "theorem missing"), 409, false)
         else => (state_theorem(ann, "v", "B"), 201, false)
@@ -670,8 +684,7 @@ test "a theorem's version rises with each edit to its proof, and with nothing el
       version = now
     }
 
-    kill()
-    start([])
+    crash_and_restart()
     expect version_of(ann, "u") == version
   })
 }
@@ -680,14 +693,9 @@ fn remove_theorem(client: TestClient, name: Str, version: Int) -> Reply {
   client.delete("/theorems/{name}?version={version}")
 }
 
-fn is_out_of_date(reply: Reply) -> Bool {
-  reply.status() == 409 and reply.text_at("error") == "out_of_date"
-}
-
 // Proves a theorem whose statement is `A -> A`.
 fn prove_same(client: TestClient, name: Str) {
-  expect insert(client, name, "A", "assume").status() == 201
-  expect insert(client, name, "A -> A", "implies_intro L1-L1").status() == 201
+  write_lines(client, name, [("A", "assume"), ("A -> A", "implies_intro L1-L1")])
 }
 
 fn listed(client: TestClient, name: Str, field: Str) -> Text {
@@ -705,8 +713,9 @@ fn outcome(client: TestClient, name: Str) -> Text {
   "{shown.text_at("status")} {shown.int_at("conclusion")}"
 }
 
-fn remove_line(client: TestClient, name: Str, id: Str) {
-  expect client.delete("/theorems/{name}/lines/{id}?version=1").status() == 204
+// Removes a line that has never been rewritten.
+fn remove_line(client: TestClient, name: Str, id: Str) -> Reply {
+  client.delete("/theorems/{name}/lines/{id}?version=1")
 }
 
 test "starting a second proof leaves a finished one proved" with scenarios {
@@ -725,7 +734,7 @@ test "starting a second proof leaves a finished one proved" with scenarios {
     expect outcome(ann, "base") == "proved 3"
     _ = insert(ann, "base", "C -> C", "theorem use")
     expect outcome(ann, "base") == "circular 3" and outcome(ann, "use") == "circular 1"
-    remove_line(ann, "base", "L4")
+    expect remove_line(ann, "base", "L4").status() == 204
     expect outcome(ann, "base") == "proved 3" and outcome(ann, "use") == "proved 1"
   })
 }
@@ -744,12 +753,12 @@ test "a change to a cited theorem can change which line is the conclusion" with 
     expect outcome(ann, "goal") == "proved 1" and version_of(ann, "goal") == version
     prove_same(ann, "other")
     expect outcome(ann, "goal") == "proved 3"
-    remove_line(ann, "other", "L2")
+    expect remove_line(ann, "other", "L2").status() == 204
     expect outcome(ann, "goal") == "proved 1"
-    remove_line(ann, "one", "L2")
+    expect remove_line(ann, "one", "L2").status() == 204
     expect outcome(ann, "goal") == "waiting 3"
 
-    for id in ["L1", "L3"] { remove_line(ann, "goal", id) }
+    for id in ["L1", "L3"] { expect remove_line(ann, "goal", id).status() == 204 }
     expect outcome(ann, "goal") == "flawed 1"
   })
 }
@@ -776,9 +785,9 @@ fn with_old_data(scenario: fn()) {
 
 test "an earlier release's data has today's statuses from the first read" with scenarios {
   with_old_data(() => {
-    for _ in 0..2 {
-      start([])
-      mo = enter("/login", "mo")
+    start([])
+    before_and_after_crash(() => {
+      mo = log_in("mo")
       for (name, expected, version) in [
         ("base", "proved 2", 4),
         ("use", "proved 1", 2),
@@ -792,11 +801,10 @@ test "an earlier release's data has today's statuses from the first read" with s
       }
 
       expect status_of(mo, "open") == "unfinished"
-      kill()
-    }
+    })
 
-    start([])
-    mo = enter("/login", "mo")
+    crash_and_restart()
+    mo = log_in("mo")
     prove_same(mo, "open")
     expect outcome(mo, "goal") == "proved 1"
   })
@@ -844,23 +852,24 @@ test "a removal spares lines that the maintainer hasn't seen, and a new theorem 
     _ = state_theorem(ann, "t", "A -> A")
     empty = version_of(max, "t")
     prove_same(ann, "t")
-    expect is_out_of_date(remove_theorem(max, "t", empty))
+    expect conflict(remove_theorem(max, "t", empty)) == "out_of_date"
     expect max.delete("/theorems/t").status() == 400
     expect status_of(max, "t") == "proved" and column(max, "t", "id") == ["L1", "L2"]
 
     proved = version_of(max, "t")
-    expect proved > empty and is_out_of_date(remove_theorem(max, "t", proved + 1))
+    expect proved > empty and conflict(remove_theorem(max, "t", proved + 1)) == "out_of_date"
     expect remove_theorem(max, "t", proved).status() == 204
     expect remove_theorem(max, "t", proved).status() == 404
 
     restated = state_theorem(ann, "t", "B | ~B").int_at("version")
     expect restated > proved
-    for _ in 0..2 {
-      for late in [empty, proved] { expect is_out_of_date(remove_theorem(max, "t", late)) }
+    before_and_after_crash(() => {
+      for late in [empty, proved] {
+        expect conflict(remove_theorem(max, "t", late)) == "out_of_date"
+      }
+
       expect version_of(max, "t") == restated
-      kill()
-      start([])
-    }
+    })
   })
 }
 
@@ -875,8 +884,8 @@ test "a cited theorem's version is its own, and is checked before its citations"
 
     _ = rewrite(ann, "a", "L2", 1, "A -> A", "repeat L1")
     expect status_of(mo, "b") == "waiting" and version_of(mo, "b") == b_version
-    expect is_out_of_date(remove_theorem(mo, "a", a_version))
-    expect remove_theorem(mo, "a", version_of(mo, "a")).text_at("error") == "theorem_is_cited"
+    expect conflict(remove_theorem(mo, "a", a_version)) == "out_of_date"
+    expect conflict(remove_theorem(mo, "a", version_of(mo, "a"))) == "theorem_is_cited"
   })
 }
 
@@ -887,7 +896,7 @@ test "a maintainer can remove a theorem once no other cites it" with scenarios {
     prove_by(ann, "other", "A", "itself")
     expect remove_theorem(ann, "other", version_of(ann, "other")).status() == 403
     version = version_of(mo, "itself")
-    expect remove_theorem(mo, "itself", version).text_at("error") == "theorem_is_cited"
+    expect conflict(remove_theorem(mo, "itself", version)) == "theorem_is_cited"
 
     _ = rewrite(ann, "other", "L1", 1, "A", "repeat")
     expect remove_theorem(mo, "itself", version).status() == 204
@@ -916,13 +925,12 @@ test "a theorem can't be removed while a rival in another proof cites it" with s
     expect listed(mo, "host", "cites") == "[]"
 
     version = version_of(mo, "lemma")
-    for _ in 0..2 {
+    before_and_after_crash(() => {
       expect is_cited_in(remove_theorem(mo, "lemma", version), "host")
-      expect is_out_of_date(remove_theorem(mo, "lemma", version - 1))
-      kill()
-      start([])
-    }
+      expect conflict(remove_theorem(mo, "lemma", version - 1)) == "out_of_date"
+    })
 
+    crash_and_restart()
     if each(true, false) {
       expect settle(mo, "host", "L2", 3, `"current"`).status() == 200
       expect remove_theorem(mo, "lemma", version).status() == 204
@@ -945,7 +953,7 @@ test "a rival in a theorem's own proof neither makes a circle nor holds it back"
 test "a rival that an earlier release spoiled can't win, and holds up no removal" with scenarios {
   with_old_data(() => {
     start([])
-    mo = enter("/login", "mo")
+    mo = log_in("mo")
     expect is_cited_in(remove_theorem(mo, "kept", 3), "host")
     expect conflict(settle(mo, "host", "L2", 5, `{"rival":1}`)) == "unknown_theorem"
     expect remove_theorem(mo, "lemma", 2).status() == 204
@@ -992,39 +1000,28 @@ test "an edit meant for a removed theorem doesn't land in a new one of that name
 
     expect state_theorem(ann, "swap", "C | D -> D | C").int_at("lines.size") == 0
     expect insert(ann, "swap", "C | D", "assume").status() == 201
-    expect rewrite(ann, "swap", "L1", 1, "B & A", "assume").text_at("error") == "unknown_line"
+    expect conflict(rewrite(ann, "swap", "L1", 1, "B & A", "assume")) == "unknown_line"
   })
 }
 
-test "a theorem takes up to ten citations, and the other rules three" with scenarios {
+test "a theorem takes ten citations and the other rules three, and a refusal gives that limit"
+    with scenarios {
   with_server(() => {
     ann = contributor("ann")
-    _ = state_rule(ann, "ten", List.filled(10, "A"), "A")
+    _ = state_theorem(ann, "ten", "A", premises: List.filled(10, "A"))
     _ = state_theorem(ann, "t", "P -> P")
-    _ = insert(ann, "t", "P", "assume")
-    for (rule, count, status) in [
-      ("theorem ten", 11, 400),
-      ("repeat", 4, 400),
-      ("repeat", 3, 201),
-    ] {
-      expect insert(ann, "t", "P", rule + " L1".repeat(count), "inside L1").status() == status
-    }
-
+    write_lines(ann, "t", [("P", "assume"), ("P", "repeat L1 L1 L1, inside L1")])
     cited = insert(ann, "t", "P", "theorem ten" + " L1".repeat(10), "inside L1")
     expect cited.text_at("line.rests_on.theorem") == "ten" and cited.int_at("line.cites.size") == 10
-  })
-}
 
-test "a line with too many citations is told its own rule's limit" with scenarios {
-  with_server(() => {
-    ann = contributor("ann")
-    prove_swap(ann)
-    for (rule, count, limit) in [("repeat", 4, 3), ("repeat", 11, 3), ("theorem swap", 11, 10)] {
+    for (rule, count, limit) in [
+      ("repeat", 4, 3),
+      ("repeat", 11, 3),
+      ("theorem ten", 11, 10),
+      ("theorem t", 11, 10),
+    ] {
       reason = rule + " L1".repeat(count)
-      for refused in [
-        insert(ann, "swap", "A", reason),
-        rewrite(ann, "swap", "L2", 1, "A", reason),
-      ] {
+      for refused in [insert(ann, "t", "P", reason), rewrite(ann, "t", "L2", 1, "P", reason)] {
         expect refused.status() == 400 and refused.text_at("field") == "cites"
         expect refused.text_at("message") == "cites: must have at most {limit} items"
       }
@@ -1054,7 +1051,7 @@ fn write_lines(client: TestClient, name: Str, lines: [(Str, Str)]) {
 }
 
 fn prove_mt(client: TestClient) {
-  expect state_rule(client, "mt", ["A -> B", "~B"], "~A").status() == 201
+  expect state_theorem(client, "mt", "~A", premises: ["A -> B", "~B"]).status() == 201
   write_lines(client, "mt", [
     ("A -> B", "premise"),
     ("not B", "premise"),
@@ -1069,22 +1066,20 @@ test "a theorem is proved from its premises, and stays so after a restart" with 
   with_server(() => {
     ann = contributor("ann")
     prove_mt(ann)
-    for _ in 0..2 {
+    before_and_after_crash(() => {
       expect status_of(ann, "mt") == "proved" and column(ann, "mt", "reason")[1] == "premise"
-      kill()
-      start([])
-    }
+    })
   })
 }
 
 test "a premise is an ordinary step that cites nothing" with scenarios {
   with_server(() => {
     ann = contributor("ann")
-    _ = state_rule(ann, "same", ["A"], "A")
+    _ = state_theorem(ann, "same", "A", premises: ["A"])
     expect insert(ann, "same", "A", "premise").text_at("theorem_status") == "proved"
     expect insert(ann, "same", "A", "premise L1").status() == 400
-    expect insert(ann, "same", "A", "repeat L1", "inside L1").text_at("error") == "not_a_block"
-    expect rewrite(ann, "same", "L1", 1, "A", "assume").text_at("error") == "changes_kind"
+    expect conflict(insert(ann, "same", "A", "repeat L1", "inside L1")) == "not_a_block"
+    expect conflict(rewrite(ann, "same", "L1", 1, "A", "assume")) == "changes_kind"
 
     spoiled = rewrite(ann, "same", "L1", 1, "B", "premise")
     expect spoiled.text_at("line.mistake") == "isn't one of this theorem's premises"
@@ -1093,7 +1088,7 @@ test "a premise is an ordinary step that cites nothing" with scenarios {
 
 fn prove_use(client: TestClient) {
   prove_mt(client)
-  expect state_rule(client, "use", ["P -> Q & R", "~(Q & R)"], "~P").status() == 201
+  expect state_theorem(client, "use", "~P", premises: ["P -> Q & R", "~(Q & R)"]).status() == 201
   write_lines(client, "use", [
     ("P -> Q & R", "premise"),
     ("~(Q & R)", "premise"),
@@ -1113,10 +1108,8 @@ test "a derived rule's citations follow moved lines, hold them back, and are com
     expect rewrite(ann, "use", "L3", 1, "~P", "theorem mt L2 L1").text_at("theorem_status")
       == "proved"
 
-    held = ann.delete("/theorems/use/lines/L1?version=1")
-    expect held.status() == 409 and held.text_at("error") == "line_is_cited"
-    expect remove_theorem(founder(), "mt", version_of(ann, "mt")).text_at("error")
-      == "theorem_is_cited"
+    expect conflict(remove_line(ann, "use", "L1")) == "line_is_cited"
+    expect conflict(remove_theorem(founder(), "mt", version_of(ann, "mt"))) == "theorem_is_cited"
 
     expect rewrite(ann, "use", "L2", 1, "~(Q & R)", "repeat L1").text_at("line.status") == "wrong"
     shown = ann.get("/theorems/use")
@@ -1158,7 +1151,7 @@ test "contradictory premises give anything, but only from a contradiction that's
     with scenarios {
   with_server(() => {
     ann = contributor("ann")
-    _ = state_rule(ann, "boom", ["A", "~A"], "B")
+    _ = state_theorem(ann, "boom", "B", premises: ["A", "~A"])
     write_lines(ann, "boom", [("A", "premise"), ("~A", "premise"), ("B", "not_elim L1 L2")])
     expect status_of(ann, "boom") == "proved"
 
@@ -1172,7 +1165,7 @@ test "contradictory premises give anything, but only from a contradiction that's
     moved = move(ann, "any", "L3", "end")
     expect moved.text_at("line.status") == "wrong" and moved.text_at("theorem_status") == "flawed"
 
-    _ = state_rule(ann, "mixed", ["P", "~R"], "Q")
+    _ = state_theorem(ann, "mixed", "Q", premises: ["P", "~R"])
     write_lines(ann, "mixed", [("P", "premise"), ("~R", "premise"), ("Q", "theorem boom L1 L2")])
     expect column(ann, "mixed", "status") == ["valid", "valid", "wrong"]
   })
@@ -1181,7 +1174,7 @@ test "contradictory premises give anything, but only from a contradiction that's
 test "indirect proof can be a derived rule, which cites a block" with scenarios {
   with_server(() => {
     ann = contributor("ann")
-    _ = state_rule(ann, "raa", ["~A -> B & ~B"], "A")
+    _ = state_theorem(ann, "raa", "A", premises: ["~A -> B & ~B"])
     write_lines(ann, "raa", [
       ("~A -> B & ~B", "premise"),
       ("~A", "assume"),
@@ -1190,7 +1183,7 @@ test "indirect proof can be a derived rule, which cites a block" with scenarios 
       ("A", "double_not L4"),
     ])
 
-    _ = state_rule(ann, "dn", ["~~P"], "P")
+    _ = state_theorem(ann, "dn", "P", premises: ["~~P"])
     write_lines(ann, "dn", [
       ("~~P", "premise"),
       ("~P", "assume"),
@@ -1206,8 +1199,8 @@ test "indirect proof can be a derived rule, which cites a block" with scenarios 
 test "three citations come in the premises' order, and then wait for the theorem" with scenarios {
   with_server(() => {
     ann = contributor("ann")
-    _ = state_rule(ann, "cases", ["A | B", "A -> C", "B -> C"], "C")
-    _ = state_rule(ann, "pick", ["P | Q", "P -> R", "Q -> R"], "R")
+    _ = state_theorem(ann, "cases", "C", premises: ["A | B", "A -> C", "B -> C"])
+    _ = state_theorem(ann, "pick", "R", premises: ["P | Q", "P -> R", "Q -> R"])
     write_lines(ann, "pick", [("P | Q", "premise"), ("P -> R", "premise"), ("Q -> R", "premise")])
     mixed = insert(ann, "pick", "R", "theorem cases L2 L1 L3")
     expect mixed.text_at("line.status") == "wrong" and mixed.text_at("theorem_status") == "flawed"
@@ -1236,7 +1229,7 @@ test "three citations come in the premises' order, and then wait for the theorem
 test "derived rules that use each other are circular" with scenarios {
   with_server(() => {
     (ann, names) = (contributor("ann"), ["ping", "pong"])
-    for name in names { _ = state_rule(ann, name, ["A"], "B") }
+    for name in names { _ = state_theorem(ann, name, "B", premises: ["A"]) }
     for i, name in names {
       write_lines(ann, name, [("A", "premise"), ("B", "theorem {names[1 - i]} L1")])
     }
@@ -1276,13 +1269,11 @@ test "a colleague removes a whole block in one edit, and the rest is renumbered"
     expect column(ann, "swap", "reason")[8] == "implies_intro 1-8"
 
     expect remove_block(bo, "swap", "L6").status() == 204
-    for _ in 0..2 {
+    before_and_after_crash(() => {
       expect column(ann, "swap", "id") == swap_ids
       expect column(ann, "swap", "reason")[4] == "implies_intro 1-4"
       expect status_of(ann, "swap") == "proved" and version_of(ann, "swap") == 11
-      kill()
-      start([])
-    }
+    })
   })
 }
 
@@ -1296,7 +1287,7 @@ test "a block's removal that's refused says why, and changes nothing" with scena
     for (id, code) in [("L1", "line_is_cited"), ("L2", "not_a_block"), ("L6", "unknown_line")] {
       expect conflict(remove_block(ann, "swap", id)) == code
       for version in [10, 12] {
-        expect is_out_of_date(remove_block(ann, "swap", id, version))
+        expect conflict(remove_block(ann, "swap", id, version)) == "out_of_date"
       }
     }
 
@@ -1318,10 +1309,10 @@ test "a block is removed only by a contributor who has seen all that's in it" wi
     expect version_of(ann, "swap") == 12
     _ = insert(bo, "swap", "C", "repeat L10", "inside L10")
 
-    expect is_out_of_date(remove_block(ann, "swap", "L10", 12))
+    expect conflict(remove_block(ann, "swap", "L10", 12)) == "out_of_date"
     expect ann.delete("/theorems/swap/lines/L10/block").status() == 400
     expect remove_block(reader("cy"), "swap", "L10", 13).status() == 403
-    expect conflict(ann.delete("/theorems/swap/lines/L10?version=1")) == "block_not_empty"
+    expect conflict(remove_line(ann, "swap", "L10")) == "block_not_empty"
     expect remove_block(ann, "swap", "L10", 13).status() == 204
   })
 }
@@ -1345,7 +1336,7 @@ test "citations inside a block don't hold it back, but a wrong one from outside 
     expect insert(ann, "swap", "C", "repeat L14").text_at("line.status") == "wrong"
     expect conflict(remove_block(ann, "swap", "L12")) == "line_is_cited"
 
-    expect ann.delete("/theorems/swap/lines/L15?version=1").status() == 204
+    expect remove_line(ann, "swap", "L15").status() == 204
     expect remove_block(ann, "swap", "L12").status() == 204
     expect column(ann, "swap", "id") == swap_ids
   })
@@ -1384,7 +1375,7 @@ test "a contributor can't end a dispute by removing its block, but a maintainer 
     shown = ann.get("/theorems/swap").body
     expect conflict(remove_block(ann, "swap", "L6")) == "disputed"
     expect conflict(remove_block(ann, "swap", "L1")) == "line_is_cited"
-    expect is_out_of_date(remove_block(mo, "swap", "L6", 11))
+    expect conflict(remove_block(mo, "swap", "L6", 11)) == "out_of_date"
     expect ann.get("/theorems/swap").body == shown
 
     is_settled_first = each(true, false)
@@ -1492,7 +1483,7 @@ test "of a block's removal and an edit that touches it at once, just one takes e
     if replies[0].status() == 204 {
       expect conflict(replies[1]) == "unknown_line" and ids == swap_ids
     } else {
-      expect is_out_of_date(replies[0]) and ids.has(replies[1].text_at("line.id"))
+      expect conflict(replies[0]) == "out_of_date" and ids.has(replies[1].text_at("line.id"))
       expect ids.size == if kind == 2 { 9 } else { 10 }
     }
   })
@@ -1568,7 +1559,7 @@ test "whatever fails as an earlier release's data is upgraded, the next start fi
   with_old_data(() => {
     simulate(() => start(["MAINTAINER_NAME="]))
     start(["MAINTAINER_NAME=mo"])
-    mo = enter("/login", "mo")
+    mo = log_in("mo")
     expect ["base", "use", "goal"].map(name => outcome(mo, name))
       == ["proved 2", "proved 1", "waiting 1"]
   })
@@ -1598,8 +1589,8 @@ fn set_up_group(name: Str) -> Customer {
   _ = insert(writer, theorem, "B", "repeat L2", "inside L2")
   for place in ["before L1", "after L1", "end"] { _ = move(writer, theorem, "L4", place) }
   _ = rewrite(writer, theorem, "L4", 1, "D -> D", "theorem {lemma}")
-  _ = writer.delete("/theorems/{theorem}/lines/L3?version=1")
-  _ = state_rule(writer, "{name}-rule", ["A"], "A")
+  _ = remove_line(writer, theorem, "L3")
+  _ = state_theorem(writer, "{name}-rule", "A", premises: ["A"])
   _ = insert(writer, "{name}-rule", "A", "premise")
   _ = insert(writer, theorem, "B -> B", "theorem {name}-rule L1")
   _ = insert(writer, "{name}-rule", "B", "assume")
