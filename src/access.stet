@@ -8,7 +8,7 @@ pub const maintainer_rank = 2
 
 // The account that the operator sets up. It outranks the other maintainers, so it can demote them.
 // It's retired when the operator sets up another.
-pub const founder_rank = 3
+pub const first_maintainer_rank = 3
 
 // A member joins as a reader. Each role includes those with a lower rank.
 pub table Role | rank: Int {

@@ -7,7 +7,7 @@ import server/http { Anyone, NoLimit, Request, Response, SignedIn }
 import server/members
 import server/saved_state { Tx }
 import server/verbs { Verbs }
-import ./access { Maintainer, Role, founder_rank }
+import ./access { Maintainer, Role, first_maintainer_rank }
 import ./state { database }
 
 pub fn add_routes(edit router: http.Router<Text>) {
@@ -89,25 +89,26 @@ fn set_role(caller: Maintainer, request: Request, member: Str, new: NewRole) -> 
 }
 
 // Creates the first maintainer from the settings, if they name a new one, in place of any others.
-pub fn add_founder() {
+pub fn add_first_maintainer() {
   members.add_admin_from_env_with(
     "MAINTAINER_NAME",
     "MAINTAINER_PASSWORD",
     database,
-    founder_rank,
-    (change, founder) => retire_founders(edit change.tx, founder.id),
+    first_maintainer_rank,
+    (change, successor) => retire_first_maintainers(edit change.tx, successor.id),
   )
 }
 
-// Only the settings give a founder's rank. `as_staff` won't do here, since nobody outranks one.
-fn retire_founders(edit tx: Tx, successor: Str) {
+// Only the settings give a first maintainer's rank. `as_staff` won't do here, since nobody outranks
+// one.
+fn retire_first_maintainers(edit tx: Tx, successor: Str) {
   // It never demotes the successor, and gives nobody any right.
   claim every given in tx.members.new_roles() {
     (old tx).members.new_roles().has(given) or (given.id != successor and given.role == 0)
   }
 
   for member in tx.members.list().items {
-    if member.role == founder_rank and member.id != successor {
+    if member.role == first_maintainer_rank and member.id != successor {
       members.set_role(edit tx, member.id, Role.reader.rank, members.allowed_by_app(), database)
     }
   }

@@ -6,16 +6,16 @@ fn add_member(edit tx: Tx, name: Str, rank: Rank) -> Text {
   id
 }
 
-// Earlier releases retired nobody, so their data may have any number of founders.
-test "a retirement makes every other founder a reader, and changes nobody else" (
+// Earlier releases retired nobody, so their data may have any number of first maintainers.
+test "a retirement makes every other first maintainer a reader, and changes nobody else" (
   ranks: List<Rank>,
 ) {
-  var tx = saved_state.fake_tx("", Moment.epoch(), founder_rank), ids = List<Text>()
+  var tx = saved_state.fake_tx("", Moment.epoch(), first_maintainer_rank), ids = List<Text>()
   for at, rank in ranks { ids.push(add_member(edit tx, "member{at}", rank)) }
-  successor = add_member(edit tx, "successor", founder_rank)
+  successor = add_member(edit tx, "successor", first_maintainer_rank)
 
-  retire_founders(edit tx, successor)
-  expect tx.members.get(successor)?.role == founder_rank
+  retire_first_maintainers(edit tx, successor)
+  expect tx.members.get(successor)?.role == first_maintainer_rank
   for at, rank in ranks {
     expect tx.members.get(ids[at])?.role == if rank > access.maintainer_rank { 0 } else { rank }
   }

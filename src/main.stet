@@ -67,7 +67,7 @@ fn main() {
   http_config.validate(host)
   with saved_state.Store = database.open() {
     update_statuses()
-    accounts.add_founder()
+    accounts.add_first_maintainer()
     cores.each(config.core_count(port), _ => {
       http.serve(
         host,

@@ -9,7 +9,7 @@ import server/scenarios {
 }
 
 fn with_server(scenario: fn()) {
-  settings = ["MAINTAINER_NAME=founder", "MAINTAINER_PASSWORD=founder password"]
+  settings = ["MAINTAINER_NAME=mo", "MAINTAINER_PASSWORD=mo password"]
   scenarios.run(main, settings: settings, scenario)
 }
 
@@ -31,7 +31,7 @@ fn enter(path: Str, name: Str) -> TestClient {
 
 fn log_in(name: Str) -> TestClient { enter("/login", name) }
 
-fn founder() -> TestClient { log_in("founder") }
+fn first_maintainer() -> TestClient { log_in("mo") }
 
 fn reader(name: Str) -> TestClient { enter("/join", name) }
 
@@ -41,7 +41,7 @@ fn set_role(client: TestClient, name: Str, role: Str) -> Int {
 
 fn member(name: Str, role: Str) -> TestClient {
   client = reader(name)
-  expect set_role(founder(), name, role) == 204
+  expect set_role(first_maintainer(), name, role) == 204
   client
 }
 
@@ -71,17 +71,17 @@ test "a theorem's name stays taken after a crash" with scenarios {
 
 test "a member may contribute only while a maintainer allows it" with scenarios {
   with_server(() => {
-    (ann, mo) = (reader("ann"), member("mo", "maintainer"))
+    (ann, max) = (reader("ann"), member("max", "maintainer"))
     expect state_theorem(anonymous(), "one", "A -> A").status() == 401
     expect state_theorem(ann, "one", "A -> A").status() == 403
 
-    expect set_role(mo, "ann", "contributor") == 204
+    expect set_role(max, "ann", "contributor") == 204
     expect state_theorem(ann, "one", "A -> A").status() == 201
     expect set_role(ann, "ann", "maintainer") == 403
 
-    expect set_role(mo, "ann", "reader") == 204
+    expect set_role(max, "ann", "reader") == 204
     expect state_theorem(ann, "two", "A -> A").status() == 403
-    expect set_role(mo, "nobody", "reader") == 404
+    expect set_role(max, "nobody", "reader") == 404
   })
 }
 
@@ -89,10 +89,10 @@ test "a member whose name looks like an email address can be given a role" with 
   with_server(() => {
     name = each("ann@uni.edu", "ann@logic")
     ann = reader(name)
-    expect set_role(founder(), name, "contributor") == 204
+    expect set_role(first_maintainer(), name, "contributor") == 204
     expect state_theorem(ann, "one", "A -> A").status() == 201
 
-    expect set_role(founder(), name, "reader") == 204
+    expect set_role(first_maintainer(), name, "reader") == 204
     expect state_theorem(ann, "two", "A -> A").status() == 403
   })
 }
@@ -158,7 +158,7 @@ test "an edit that's still arriving when its token ends isn't saved" with scenar
 
     expect changed.status() == 200 and stolen.status() == status
     expect state_theorem(thief, "t", "A").status() == 401
-    expect founder().get("/theorems/t").status() == 404
+    expect first_maintainer().get("/theorems/t").status() == 404
   })
 }
 
@@ -183,9 +183,9 @@ test "a repeated request gives a thief no token, and no password is logged or sa
 
 test "a restart doesn't bring back the password in the settings" with scenarios {
   with_server(() => {
-    expect change_password(founder(), "founder password", "a new secret").status() == 200
+    expect change_password(first_maintainer(), "mo password", "a new secret").status() == 200
     start([])
-    expect not logs_in("founder", "founder password") and logs_in("founder", "a new secret")
+    expect not logs_in("mo", "mo password") and logs_in("mo", "a new secret")
   })
 }
 
@@ -260,15 +260,15 @@ test "a thief who logs in or changes the password at the same time doesn't stay 
   })
 }
 
-test "only the founder can demote a maintainer" with scenarios {
+test "only the first maintainer can demote a maintainer" with scenarios {
   with_server(() => {
-    (mo, _) = (member("mo", "maintainer"), member("max", "maintainer"))
-    for name in ["max", "mo", "founder"] { expect set_role(mo, name, "reader") == 403 }
-    expect set_role(founder(), "max", "reader") == 204
+    (meg, _) = (member("meg", "maintainer"), member("max", "maintainer"))
+    for name in ["max", "meg", "mo"] { expect set_role(meg, name, "reader") == 403 }
+    expect set_role(first_maintainer(), "max", "reader") == 204
   })
 }
 
-fn start_with_founder(name: Str) {
+fn start_with_first_maintainer(name: Str) {
   start(["MAINTAINER_NAME={name}", "MAINTAINER_PASSWORD={name} password"])
 }
 
@@ -284,17 +284,17 @@ fn staff(client: TestClient) -> List<Text> {
 
 test "a maintainer can find whom a thief let in, before a retirement and after" with scenarios {
   with_server(() => {
-    (mo, pal, rea, ann) = (founder(), reader("pal"), reader("rea"), reader("ann"))
-    expect mo.get("/members").body == `{"members":[{"name":"founder","role":"maintainer"}]}`
+    (mo, pal, rea, ann) = (first_maintainer(), reader("pal"), reader("rea"), reader("ann"))
+    expect mo.get("/members").body == `{"members":[{"name":"mo","role":"maintainer"}]}`
     expect set_role(mo, "ann", "contributor") == 204 and set_role(mo, "pal", "maintainer") == 204
     for client in [mo, pal] {
-      expect staff(client) == ["founder maintainer", "pal maintainer", "ann contributor"]
+      expect staff(client) == ["mo maintainer", "pal maintainer", "ann contributor"]
     }
 
     for client in [ann, rea] { expect client.get("/members").status() == 403 }
     expect anonymous().get("/members").status() == 401
 
-    start_with_founder("mo2")
+    start_with_first_maintainer("mo2")
     mo2 = log_in("mo2")
     expect staff(mo2) == ["pal maintainer", "ann contributor", "mo2 maintainer"]
     expect mo.get("/members").status() == 403
@@ -312,8 +312,9 @@ test "whoever can edit a proof or give a role is listed, and nobody else" (chang
     with scenarios {
   set_time_limit(120s)
   with_server(() => {
-    var names: List<Text> = ["founder", "zed", "ann@uni.edu", "pal"]
-    var clients = [founder()] + names[1..].map(name => reader(name)), chief = founder()
+    var names: List<Text> = ["mo", "zed", "ann@uni.edu", "pal"]
+    var clients = [first_maintainer()] + names[1..].map(name => reader(name))
+    var chief = first_maintainer()
     _ = reader("onlooker")
     for change in changes {
       match change {
@@ -323,7 +324,7 @@ test "whoever can edit a proof or give a role is listed, and nobody else" (chang
         }
         :retire => {
           name = "mo{names.size}"
-          start_with_founder(name)
+          start_with_first_maintainer(name)
           chief = log_in(name)
           names.push(name)
           clients.push(chief)
@@ -347,21 +348,21 @@ test "whoever can edit a proof or give a role is listed, and nobody else" (chang
 test "a new first maintainer retires the last, and a start that creates nobody changes nobody"
     with scenarios {
   with_server(() => {
-    (mo, max, _) = (founder(), member("max", "maintainer"), contributor("ann"))
-    start_with_founder("mo2")
+    (mo, max, _) = (first_maintainer(), member("max", "maintainer"), contributor("ann"))
+    start_with_first_maintainer("mo2")
     expect mo.get("/theorems").status() == 200
     expect state_theorem(mo, "t", "A").status() == 403 and set_role(mo, "ann", "reader") == 403
-    expect set_role(mo, "founder", "maintainer") == 403
+    expect set_role(mo, "mo", "maintainer") == 403
     expect set_role(max, "ann", "contributor") == 204
 
     mo2 = log_in("mo2")
-    expect set_role(mo2, "founder", "contributor") == 204 and set_role(mo2, "max", "reader") == 204
+    expect set_role(mo2, "mo", "contributor") == 204 and set_role(mo2, "max", "reader") == 204
     expect state_theorem(mo, "t", "A").status() == 201
 
-    for name in ["founder", "ann", "", "mo2", "ANN"] {
+    for name in ["mo", "ann", "", "mo2", "ANN"] {
       start(["MAINTAINER_NAME={name}", "MAINTAINER_PASSWORD=another password"])
-      expect ["founder", "ann", "max", "mo2"].map(each => rank_of(each)) == [1, 1, 0, 3]
-      for other in ["founder", "ann"] { expect set_role(mo2, other, "contributor") == 204 }
+      expect ["mo", "ann", "max", "mo2"].map(each => rank_of(each)) == [1, 1, 0, 3]
+      for other in ["mo", "ann"] { expect set_role(mo2, other, "contributor") == 204 }
     }
   })
 }
@@ -371,7 +372,7 @@ test "a start that can't create its maintainer retires nobody" with scenarios {
     _ = reader("ann@uni.edu")
     (name, password) = each(("mo2", "short"), ("mo2", ""), ("ann@uni.edu", "another password"))
     start(["MAINTAINER_NAME={name}", "MAINTAINER_PASSWORD={password}"])
-    expect rank_of("founder") == 3 and rank_of("ann@uni.edu") == 0 and not logs_in(name, password)
+    expect rank_of("mo") == 3 and rank_of("ann@uni.edu") == 0 and not logs_in(name, password)
   })
 }
 
@@ -379,23 +380,23 @@ test "a retired maintainer who was given a role again keeps it through the next 
     with scenarios {
   with_server(() => {
     role = each(Role.all)
-    start_with_founder("mo2")
-    expect set_role(log_in("mo2"), "founder", role.name) == 204
-    start_with_founder("mo3")
-    expect ["founder", "mo2", "mo3"].map(name => rank_of(name)) == [role.rank, 0, 3]
-    expect set_role(log_in("mo3"), "founder", "reader") == 204
+    start_with_first_maintainer("mo2")
+    expect set_role(log_in("mo2"), "mo", role.name) == 204
+    start_with_first_maintainer("mo3")
+    expect ["mo", "mo2", "mo3"].map(name => rank_of(name)) == [role.rank, 0, 3]
+    expect set_role(log_in("mo3"), "mo", "reader") == 204
   })
 }
 
 test "whatever fails during a retirement, it leaves just one first maintainer" with scenarios {
   set_time_limit(120s)
   with_server(() => {
-    simulate(() => start_with_founder("mo2"))
+    simulate(() => start_with_first_maintainer("mo2"))
     start(["MAINTAINER_NAME="])
     if logs_in("mo2", "mo2 password") {
-      expect rank_of("founder") == 0 and rank_of("mo2") == 3
+      expect rank_of("mo") == 0 and rank_of("mo2") == 3
     } else {
-      expect rank_of("founder") == 3
+      expect rank_of("mo") == 3
     }
   })
 }
@@ -624,7 +625,7 @@ test "a rewrite merges with a move of its line, and is rechecked in other theore
 
 test "only a maintainer who has seen every competing rewrite can settle them" with scenarios {
   with_server(() => {
-    (ann, bo, mo) = (contributor("ann"), contributor("bo"), member("mo", "maintainer"))
+    (ann, bo, max) = (contributor("ann"), contributor("bo"), member("max", "maintainer"))
     prove_swap(ann)
     expect rewrite(ann, "swap", "L2", 1, "C", "and_elim L1").status() == 200
     expect conflict(rewrite(bo, "swap", "L2", 1, "A", "theorem missing")) == "unknown_theorem"
@@ -635,9 +636,9 @@ test "only a maintainer who has seen every competing rewrite can settle them" wi
 
     expect rewrite(ann, "swap", "L2", 3, "D", "and_elim L1").status() == 202
     expect settle(bo, "swap", "L2", 4, `{"rival":1}`).status() == 403
-    expect conflict(settle(mo, "swap", "L2", 3, `"current"`)) == "out_of_date"
+    expect conflict(settle(max, "swap", "L2", 3, `"current"`)) == "out_of_date"
 
-    settled = settle(mo, "swap", "L2", 4, `{"rival":1}`)
+    settled = settle(max, "swap", "L2", 4, `{"rival":1}`)
     expect settled.text_at("line.author") == "bo" and settled.int_at("line.rivals.size") == 0
     expect settled.text_at("theorem_status") == "proved"
   })
@@ -658,7 +659,7 @@ test "removing the line that closes a circle proves its theorems again" with sce
 
 test "a theorem's version rises with each edit to its proof, and with nothing else" with scenarios {
   with_server(() => {
-    (ann, mo) = (contributor("ann"), founder())
+    (ann, mo) = (contributor("ann"), first_maintainer())
     var version = state_theorem(ann, "u", "A -> A").int_at("version")
     expect version >= 1 and version_of(ann, "u") == version
 
@@ -817,7 +818,7 @@ test "a line that's sent back as it stands keeps its author and both versions" w
     // A rewrite notes whether the cited name was used before, and an insertion doesn't.
     if each(false, true) {
       _ = state_theorem(ann, "base", "A")
-      expect remove_theorem(founder(), "base", 1).status() == 204
+      expect remove_theorem(first_maintainer(), "base", 1).status() == 204
     }
 
     _ = state_theorem(ann, "base", "A -> A")
@@ -875,7 +876,7 @@ test "a removal spares lines that the maintainer hasn't seen, and a new theorem 
 
 test "a cited theorem's version is its own, and is checked before its citations" with scenarios {
   with_server(() => {
-    (ann, mo) = (contributor("ann"), founder())
+    (ann, mo) = (contributor("ann"), first_maintainer())
     _ = state_theorem(ann, "a", "A -> A")
     prove_same(ann, "a")
     prove_by(ann, "b", "B -> B", "a")
@@ -891,16 +892,16 @@ test "a cited theorem's version is its own, and is checked before its citations"
 
 test "a maintainer can remove a theorem once no other cites it" with scenarios {
   with_server(() => {
-    (ann, mo) = (contributor("ann"), member("mo", "maintainer"))
+    (ann, max) = (contributor("ann"), member("max", "maintainer"))
     prove_by(ann, "itself", "A", "itself")
     prove_by(ann, "other", "A", "itself")
     expect remove_theorem(ann, "other", version_of(ann, "other")).status() == 403
-    version = version_of(mo, "itself")
-    expect conflict(remove_theorem(mo, "itself", version)) == "theorem_is_cited"
+    version = version_of(max, "itself")
+    expect conflict(remove_theorem(max, "itself", version)) == "theorem_is_cited"
 
     _ = rewrite(ann, "other", "L1", 1, "A", "repeat")
-    expect remove_theorem(mo, "itself", version).status() == 204
-    expect mo.get("/theorems/itself").status() == 404
+    expect remove_theorem(max, "itself", version).status() == 204
+    expect max.get("/theorems/itself").status() == 404
   })
 }
 
@@ -918,7 +919,7 @@ fn is_cited_in(reply: Reply, name: Str) -> Bool {
 
 test "a theorem can't be removed while a rival in another proof cites it" with scenarios {
   with_server(() => {
-    (ann, bob, mo) = (contributor("ann"), contributor("bob"), founder())
+    (ann, bob, mo) = (contributor("ann"), contributor("bob"), first_maintainer())
     _ = state_theorem(ann, "lemma", "A -> A")
     prove_same(ann, "lemma")
     write_rival(ann, bob, "lemma")
@@ -946,7 +947,7 @@ test "a rival in a theorem's own proof neither makes a circle nor holds it back"
     ann = contributor("ann")
     write_rival(ann, contributor("bob"), "host")
     expect status_of(ann, "host") == "flawed"
-    expect remove_theorem(founder(), "host", version_of(ann, "host")).status() == 204
+    expect remove_theorem(first_maintainer(), "host", version_of(ann, "host")).status() == 204
   })
 }
 
@@ -986,7 +987,7 @@ test "theorems are listed in pages, and a maintainer can find the disputed ones"
     expect disputed.text_at("theorems.0.name") == "swap"
       and disputed.int_at("theorems.0.disputed_lines") == 1
 
-    _ = settle(founder(), "swap", "L2", 3, `"current"`)
+    _ = settle(first_maintainer(), "swap", "L2", 3, `"current"`)
     expect ann.get("/theorems?disputed=true").int_at("theorems.size") == 0
   })
 }
@@ -995,7 +996,7 @@ test "an edit meant for a removed theorem doesn't land in a new one of that name
   with_server(() => {
     ann = contributor("ann")
     prove_swap(ann)
-    expect remove_theorem(founder(), "swap", version_of(ann, "swap")).status() == 204
+    expect remove_theorem(first_maintainer(), "swap", version_of(ann, "swap")).status() == 204
     expect insert(ann, "swap", "C", "assume").status() == 404
 
     expect state_theorem(ann, "swap", "C | D -> D | C").int_at("lines.size") == 0
@@ -1109,7 +1110,8 @@ test "a derived rule's citations follow moved lines, hold them back, and are com
       == "proved"
 
     expect conflict(remove_line(ann, "use", "L1")) == "line_is_cited"
-    expect conflict(remove_theorem(founder(), "mt", version_of(ann, "mt"))) == "theorem_is_cited"
+    expect conflict(remove_theorem(first_maintainer(), "mt", version_of(ann, "mt")))
+      == "theorem_is_cited"
 
     expect rewrite(ann, "use", "L2", 1, "~(Q & R)", "repeat L1").text_at("line.status") == "wrong"
     shown = ann.get("/theorems/use")
@@ -1362,25 +1364,25 @@ test "removing the block that closes a circle proves its theorems, and frees the
     expect names.all(name => status_of(ann, name) == "proved")
     expect ann.get("/theorems").json_at("theorems.0.cites") == "[]"
     expect version_of(ann, "pong") == version
-    expect remove_theorem(founder(), "pong", version).status() == 204
+    expect remove_theorem(first_maintainer(), "pong", version).status() == 204
   })
 }
 
 test "a contributor can't end a dispute by removing its block, but a maintainer can"
     with scenarios {
   with_server(() => {
-    (ann, mo) = (contributor("ann"), member("mo", "maintainer"))
+    (ann, max) = (contributor("ann"), member("max", "maintainer"))
     write_dead_end(ann)
     for formula in ["X", "Y"] { _ = rewrite(ann, "swap", "L8", 1, formula, "repeat L6") }
     shown = ann.get("/theorems/swap").body
     expect conflict(remove_block(ann, "swap", "L6")) == "disputed"
     expect conflict(remove_block(ann, "swap", "L1")) == "line_is_cited"
-    expect conflict(remove_block(mo, "swap", "L6", 11)) == "out_of_date"
+    expect conflict(remove_block(max, "swap", "L6", 11)) == "out_of_date"
     expect ann.get("/theorems/swap").body == shown
 
     is_settled_first = each(true, false)
-    if is_settled_first { _ = settle(mo, "swap", "L8", 3, `"current"`) }
-    expect remove_block(if is_settled_first { ann } else { mo }, "swap", "L6").status() == 204
+    if is_settled_first { _ = settle(max, "swap", "L8", 3, `"current"`) }
+    expect remove_block(if is_settled_first { ann } else { max }, "swap", "L6").status() == 204
     expect column(ann, "swap", "id") == swap_ids
     expect ann.get("/theorems?disputed=true").int_at("theorems.size") == 0
   })
@@ -1431,7 +1433,7 @@ test "of three rewrites that are sent at once, one is merged and two are kept" w
 
 test "of an insertion and a removal that are sent at once, just one takes effect" with scenarios {
   with_server(() => {
-    (ann, mo) = (contributor("ann"), founder())
+    (ann, mo) = (contributor("ann"), first_maintainer())
     version = state_theorem(ann, "t", "A -> A").int_at("version")
     statuses = simulate(only: [], () => tasks.map_index(2, i => match i {
       0 => insert(ann, "t", "A", "assume").status()
@@ -1449,7 +1451,7 @@ test "of an insertion and a removal that are sent at once, just one takes effect
 test "of a theorem's removal and a rival that cites it at once, just one takes effect"
     with scenarios {
   with_server(() => {
-    (ann, mo) = (contributor("ann"), founder())
+    (ann, mo) = (contributor("ann"), first_maintainer())
     _ = state_theorem(ann, "lemma", "A -> A")
     write_rival(ann, ann, "host")
     replies = simulate(only: [], () => tasks.map_index(2, i => match i {

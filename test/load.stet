@@ -19,7 +19,7 @@ fn start() -> exec.Child {
     output: :pipe,
     error: :discard,
     settings: [
-      exec.EnvVar { name: "MAINTAINER_NAME", value: "founder" },
+      exec.EnvVar { name: "MAINTAINER_NAME", value: "mo" },
       exec.EnvVar { name: "MAINTAINER_PASSWORD", value: "a long password" },
     ],
     overrides: exec.any_environment(),
@@ -33,7 +33,7 @@ fn start() -> exec.Child {
 fn log_in() -> web.Client {
   url = settings.url("URL") else panic("URL isn't set")
   var api = web.Client { site: web.site(url) }
-  session = api.post_json<Session>("/login", `{"name":"founder","password":"a long password"}`)
+  session = api.post_json<Session>("/login", `{"name":"mo","password":"a long password"}`)
   api.auth = web.bearer_from_secret(copy session.token, url)
   api
 }
