@@ -3,60 +3,19 @@ import json
 import tasks
 import server/access_test { Customer }
 import server/request_search
-import ./access { Role }
 import server/scenarios {
-  Reply, TestClient, anonymous, as_user, checkpoint, count_writes_containing, kill, start, wait,
+  Reply, TestClient, anonymous, as_user, checkpoint, count_writes_containing, start, wait,
 }
-
-fn with_server(scenario: fn()) {
-  settings = ["MAINTAINER_NAME=mo", "MAINTAINER_PASSWORD=mo password"]
-  scenarios.run(main, settings: settings, scenario)
+import ./access { Role }
+import ./scenes/helpers/faculty {
+  before_and_after_crash, contributor, crash_and_restart, first_maintainer, log_in, logs_in, member,
+  reader, send_login, set_role, staff, start_with_first_maintainer, with_server,
 }
-
-fn crash_and_restart() {
-  kill()
-  start([])
+import ./scenes/helpers/routes {
+  column, conflict, insert, is_cited_in, listed, move, outcome, remove_block, remove_line,
+  remove_theorem, rewrite, settle, state_theorem, status_of, version_of,
 }
-
-// Runs `check` twice, so that it's also tried on what the server reads back from its disk.
-fn before_and_after_crash(check: fn()) {
-  check()
-  crash_and_restart()
-  check()
-}
-
-fn enter(path: Str, name: Str) -> TestClient {
-  as_user(name).with_login(anonymous().post(path, "name={name}&password={name}+password", :form))
-}
-
-fn log_in(name: Str) -> TestClient { enter("/login", name) }
-
-fn first_maintainer() -> TestClient { log_in("mo") }
-
-fn reader(name: Str) -> TestClient { enter("/join", name) }
-
-fn set_role(client: TestClient, name: Str, role: Str) -> Int {
-  client.put("/members/{name}/role", json.object().put("role", role).finish()).status()
-}
-
-fn member(name: Str, role: Str) -> TestClient {
-  client = reader(name)
-  expect set_role(first_maintainer(), name, role) == 204
-  client
-}
-
-fn contributor(name: Str) -> TestClient { member(name, "contributor") }
-
-fn state_theorem(
-  client: TestClient,
-  name: Str,
-  statement: Str,
-  premises: List<Text>? = none,
-) -> Reply {
-  body = json.object().put("name", name).put("statement", statement)
-  whole = if premises is some(given) { body.put("premises", given) } else { body }
-  client.post("/theorems", whole.finish())
-}
+import ./scenes/helpers/writing { prove_by, prove_same, prove_swap, swap_lines, write_lines }
 
 test "a theorem's name stays taken after a crash" with scenarios {
   with_server(() => {
@@ -97,6 +56,15 @@ test "a member whose name looks like an email address can be given a role" with 
   })
 }
 
+test "a member can join and log in by a form, as well as by JSON" with scenarios {
+  with_server(() => {
+    for path in ["/join", "/login"] {
+      reply = anonymous().post(path, "name=ann&password=ann+password", :form)
+      expect is_signed_in(as_user("ann").with_login(reply))
+    }
+  })
+}
+
 test "a member who has logged out can't read" with scenarios {
   with_server(() => {
     ann = reader("ann")
@@ -104,16 +72,6 @@ test "a member who has logged out can't read" with scenarios {
     expect ann.post("/logout", "").status() == 204
     expect ann.get("/theorems").status() == 401
   })
-}
-
-fn send_login(path: Str, name: Str, password: Str) -> Reply {
-  anonymous().post(path, json.object().put("name", name).put("password", password).finish())
-}
-
-fn logs_in(name: Str, password: Str) -> Bool {
-  status = send_login("/login", name, password).status()
-  expect status is 200 | 401
-  status == 200
 }
 
 fn is_signed_in(client: TestClient) -> Bool {
@@ -268,19 +226,7 @@ test "only the first maintainer can demote a maintainer" with scenarios {
   })
 }
 
-fn start_with_first_maintainer(name: Str) {
-  start(["MAINTAINER_NAME={name}", "MAINTAINER_PASSWORD={name} password"])
-}
-
 fn rank_of(name: Str) -> Int { send_login("/login", name, "{name} password").int_at("role") }
-
-// Each member that `GET /members` lists, as in "mo maintainer".
-fn staff(client: TestClient) -> List<Text> {
-  shown = client.get("/members")
-  List.filled_by(shown.int_at("members.size"), at => {
-    "{shown.text_at("members.{at}.name")} {shown.text_at("members.{at}.role")}"
-  })
-}
 
 test "a maintainer can find whom a thief let in, before a retirement and after" with scenarios {
   with_server(() => {
@@ -441,61 +387,6 @@ test "a theorem has at most ten premises, and each is one that a statement could
   })
 }
 
-// `reason` is a rule and what it cites, as in "and_intro L1 L2" or "theorem mt L1 L2".
-fn wording(formula: Str, reason: Str) -> json.Writer {
-  words = reason.words().list()
-  body = json.object().put("formula", formula).put("rule", words[0])
-  if words[0] == "theorem" {
-    named = body.put("theorem", words[1])
-    if words.size > 2 { named.put("cites", words[2..].map(word => "{word}")) } else { named }
-  } else {
-    body.put("cites", words[1..].map(word => "{word}"))
-  }
-}
-
-// `place` is "end", or two words such as "after L1".
-fn placed(take body: json.Writer, place: Str) -> Text {
-  (relation, some(anchor)) = place.cut(' ') else return body.put("place", place).finish()
-  body.object("place", json.object().put(relation, anchor)).finish()
-}
-
-fn insert(client: TestClient, name: Str, formula: Str, reason: Str, place: Str = "end") -> Reply {
-  client.post("/theorems/{name}/lines", placed(wording(formula, reason), place))
-}
-
-fn status_of(client: TestClient, name: Str) -> Text {
-  client.get("/theorems/{name}").text_at("status")
-}
-
-fn version_of(client: TestClient, name: Str) -> Int {
-  client.get("/theorems/{name}").int_at("version")
-}
-
-// One field of each line.
-fn column(client: TestClient, name: Str, field: Str) -> List<Text> {
-  shown = client.get("/theorems/{name}")
-  List.filled_by(shown.int_at("lines.size"), at => shown.text_at("lines.{at}.{field}"))
-}
-
-const swap_lines: List<(Str, Str)> = [
-  ("A & B", "assume"),
-  ("A", "and_elim L1, inside L1"),
-  ("B", "and_elim L1, inside L1"),
-  ("B & A", "and_intro L3 L2, inside L1"),
-  ("A & B -> B & A", "implies_intro L1-L4"),
-]
-
-fn prove_swap(client: TestClient) {
-  expect state_theorem(client, "swap", "A & B -> B & A").status() == 201
-  write_lines(client, "swap", swap_lines)
-}
-
-// States a theorem, and proves it in one line by citing another.
-fn prove_by(client: TestClient, name: Str, statement: Str, cited: Str) {
-  expect state_theorem(client, name, statement).status() == 201
-  expect insert(client, name, statement, "theorem {cited}").status() == 201
-}
-
 test "a proof is checked as it's written, and renumbered when a line is put in" with scenarios {
   with_server(() => {
     (ann, bo) = (contributor("ann"), contributor("bo"))
@@ -570,10 +461,6 @@ test "a line that makes no sense is refused, and nothing is saved" with scenario
   })
 }
 
-fn move(client: TestClient, name: Str, id: Str, place: Str) -> Reply {
-  client.post("/theorems/{name}/lines/{id}/move", placed(json.object(), place))
-}
-
 test "citations follow a moved line, and the proof is checked again" with scenarios {
   with_server(() => {
     ann = contributor("ann")
@@ -588,24 +475,6 @@ test "citations follow a moved line, and the proof is checked again" with scenar
     expect move(ann, "swap", "L2", "before L4").text_at("theorem_status") == "proved"
     expect conflict(move(ann, "swap", "L1", "after L2")) == "into_itself"
   })
-}
-
-fn rewrite(
-  client: TestClient,
-  name: Str,
-  id: Str,
-  version: Int,
-  formula: Str,
-  reason: Str,
-) -> Reply {
-  client.put(
-    "/theorems/{name}/lines/{id}",
-    wording(formula, reason).put("version", version).finish(),
-  )
-}
-
-fn settle(client: TestClient, name: Str, id: Str, version: Int, winner: Str) -> Reply {
-  client.post("/theorems/{name}/lines/{id}/settle", "\{\"version\":{version},\"winner\":{winner}}")
 }
 
 test "a rewrite merges with a move of its line, and is rechecked in other theorems" with scenarios {
@@ -688,35 +557,6 @@ test "a theorem's version rises with each edit to its proof, and with nothing el
     crash_and_restart()
     expect version_of(ann, "u") == version
   })
-}
-
-fn remove_theorem(client: TestClient, name: Str, version: Int) -> Reply {
-  client.delete("/theorems/{name}?version={version}")
-}
-
-// Proves a theorem whose statement is `A -> A`.
-fn prove_same(client: TestClient, name: Str) {
-  write_lines(client, name, [("A", "assume"), ("A -> A", "implies_intro L1-L1")])
-}
-
-fn listed(client: TestClient, name: Str, field: Str) -> Text {
-  for theorem in json.parse(client.get("/theorems").body).at("theorems").items() {
-    if theorem.at("name").text() == name { return theorem.at(field).json() }
-  }
-
-  panic("the theorem isn't listed")
-}
-
-// A theorem's status and its conclusion, as in "proved 2". The list has to give the same status.
-fn outcome(client: TestClient, name: Str) -> Text {
-  shown = client.get("/theorems/{name}")
-  expect listed(client, name, "status") == shown.json_at("status")
-  "{shown.text_at("status")} {shown.int_at("conclusion")}"
-}
-
-// Removes a line that has never been rewritten.
-fn remove_line(client: TestClient, name: Str, id: Str) -> Reply {
-  client.delete("/theorems/{name}/lines/{id}?version=1")
 }
 
 test "starting a second proof leaves a finished one proved" with scenarios {
@@ -913,10 +753,6 @@ fn write_rival(ann: TestClient, bob: TestClient, cited: Str) {
   expect rewrite(bob, "host", "L2", 1, "A -> A", "theorem {cited}").status() == 202
 }
 
-fn is_cited_in(reply: Reply, name: Str) -> Bool {
-  conflict(reply) == "theorem_is_cited" and reply.text_at("message").words().has(name)
-}
-
 test "a theorem can't be removed while a rival in another proof cites it" with scenarios {
   with_server(() => {
     (ann, bob, mo) = (contributor("ann"), contributor("bob"), first_maintainer())
@@ -1041,14 +877,6 @@ test "a theorem with no premises takes no citations" with scenarios {
       == "isn't an instance of the theorem's statement"
     expect column(ann, "t", "reason") == ["theorem swap", "theorem swap 1", "theorem swap"]
   })
-}
-
-// Inserts each line at the end of the proof, or at the place that follows its reason and a comma.
-fn write_lines(client: TestClient, name: Str, lines: [(Str, Str)]) {
-  for (formula, rest) in lines {
-    (reason, place) = rest.cut_text(", ")
-    expect insert(client, name, formula, reason, place else "end").status() == 201
-  }
 }
 
 fn prove_mt(client: TestClient) {
@@ -1238,16 +1066,6 @@ test "derived rules that use each other are circular" with scenarios {
 
     expect names.all(name => status_of(ann, name) == "circular")
   })
-}
-
-// This gives the theorem's current version, unless it's passed another.
-fn remove_block(client: TestClient, name: Str, id: Str, version: Int? = none) -> Reply {
-  client.delete("/theorems/{name}/lines/{id}/block?version={version else version_of(client, name)}")
-}
-
-fn conflict(reply: Reply) -> Text {
-  expect reply.status() == 409
-  reply.text_at("error")
 }
 
 // Proves `swap` in L1 to L5, and then puts L6's block, which leads nowhere, in the middle of it.
