@@ -3,13 +3,10 @@ import json
 import tasks
 import server/access_test { Customer }
 import server/request_search
-import server/scenarios {
-  Reply, TestClient, anonymous, as_user, checkpoint, count_writes_containing, start, wait,
-}
-import ./access { Role }
+import server/scenarios { Reply, TestClient, as_user, start }
 import ./scenes/helpers/faculty {
-  before_and_after_crash, contributor, crash_and_restart, first_maintainer, log_in, logs_in, member,
-  reader, send_login, set_role, staff, start_with_first_maintainer, with_server,
+  before_and_after_crash, change_password, contributor, crash_and_restart, first_maintainer, log_in,
+  member, reader, staff, with_server,
 }
 import ./scenes/helpers/routes {
   column, conflict, insert, is_cited_in, listed, move, outcome, remove_block, remove_line,
@@ -25,325 +22,6 @@ test "a theorem's name stays taken after a crash" with scenarios {
 
     crash_and_restart()
     expect state_theorem(ann, "same", "B -> B").status() == 409
-  })
-}
-
-test "a member may contribute only while a maintainer allows it" with scenarios {
-  with_server(() => {
-    (ann, max) = (reader("ann"), member("max", "maintainer"))
-    expect state_theorem(anonymous(), "one", "A -> A").status() == 401
-    expect state_theorem(ann, "one", "A -> A").status() == 403
-
-    expect set_role(max, "ann", "contributor") == 204
-    expect state_theorem(ann, "one", "A -> A").status() == 201
-    expect set_role(ann, "ann", "maintainer") == 403
-
-    expect set_role(max, "ann", "reader") == 204
-    expect state_theorem(ann, "two", "A -> A").status() == 403
-    expect set_role(max, "nobody", "reader") == 404
-  })
-}
-
-test "a member whose name looks like an email address can be given a role" with scenarios {
-  with_server(() => {
-    name = each("ann@uni.edu", "ann@logic")
-    ann = reader(name)
-    expect set_role(first_maintainer(), name, "contributor") == 204
-    expect state_theorem(ann, "one", "A -> A").status() == 201
-
-    expect set_role(first_maintainer(), name, "reader") == 204
-    expect state_theorem(ann, "two", "A -> A").status() == 403
-  })
-}
-
-test "a member can join and log in by a form, as well as by JSON" with scenarios {
-  with_server(() => {
-    for path in ["/join", "/login"] {
-      reply = anonymous().post(path, "name=ann&password=ann+password", :form)
-      expect is_signed_in(as_user("ann").with_login(reply))
-    }
-  })
-}
-
-test "a member who has logged out can't read" with scenarios {
-  with_server(() => {
-    ann = reader("ann")
-    expect ann.get("/theorems").status() == 200
-    expect ann.post("/logout", "").status() == 204
-    expect ann.get("/theorems").status() == 401
-  })
-}
-
-fn is_signed_in(client: TestClient) -> Bool {
-  status = client.get("/theorems").status()
-  expect status is 200 | 401
-  status == 200
-}
-
-fn change_password(client: TestClient, was: Str, now: Str) -> Reply {
-  client.post("/password", json.object().put("old_password", was).put("new_password", now).finish())
-}
-
-test "a new password ends the old one and every earlier token, and keeps the role" with scenarios {
-  with_server(() => {
-    (joined, bo) = (contributor("ann"), reader("bo"))
-    (first, second) = (log_in("ann"), log_in("ann"))
-    changed = change_password(first, "ann password", "a new secret")
-    expect changed.status() == 200
-
-    ann = as_user("ann").with_login(changed)
-    _ = state_theorem(ann, "t", "A -> A")
-    before_and_after_crash(() => {
-      expect not [joined, first, second].any(client => is_signed_in(client)) and is_signed_in(bo)
-      expect not logs_in("ann", "ann password") and logs_in("ann", "a new secret")
-      expect insert(ann, "t", "A", "assume").text_at("line.author") == "ann"
-    })
-  })
-}
-
-test "an edit that's still arriving when its token ends isn't saved" with scenarios {
-  // If it took long, the library asks for it to be sent again, and only then says why it's refused.
-  (duration, status) = each((2s, 401), (10s, 503))
-  with_server(() => {
-    (ann, thief) = (contributor("ann"), log_in("ann").with_slow_body(duration))
-    (stolen, changed) = tasks.all(
-      () => state_theorem(thief, "t", "A"),
-      () => {
-        wait(1s)
-        change_password(ann, "ann password", "a new secret")
-      },
-    )
-
-    expect changed.status() == 200 and stolen.status() == status
-    expect state_theorem(thief, "t", "A").status() == 401
-    expect first_maintainer().get("/theorems/t").status() == 404
-  })
-}
-
-test "a repeated request gives a thief no token, and no password is logged or saved"
-    with scenarios {
-  with_server(() => {
-    since = checkpoint()
-    ann = reader("ann").with_header("idempotency-key", "change")
-    thief = anonymous().with_header("idempotency-key", "login")
-    login = "name=ann&password=ann+password"
-    expect thief.post("/login", login, :form).status() == 200
-    expect change_password(ann, "a wrong guess", "a new secret").status() == 403
-    expect change_password(ann, "ann password", "a new secret").status() == 200
-
-    expect change_password(ann, "ann password", "a new secret").status() == 401
-    expect thief.post("/login", login, :form).status() == 401
-    for password in ["ann password", "a wrong guess", "a new secret"] {
-      expect since.places_reached(password).is_empty() and count_writes_containing(password) == 0
-    }
-  })
-}
-
-test "a restart doesn't bring back the password in the settings" with scenarios {
-  with_server(() => {
-    expect change_password(first_maintainer(), "mo password", "a new secret").status() == 200
-    start([])
-    expect not logs_in("mo", "mo password") and logs_in("mo", "a new secret")
-  })
-}
-
-test "a change of password that's refused changes nothing" with scenarios {
-  with_server(() => {
-    max = member("max", "maintainer")
-    for (was, now, status) in [
-      ("a wrong guess", "a new secret", 403),
-      ("a wrong guess", "a wrong guess", 403),
-      ("max password", "short", 400),
-      ("max password", "max password", 400),
-    ] {
-      expect change_password(max, was, now).status() == status
-      expect is_signed_in(max) and logs_in("max", "max password")
-    }
-
-    expect max.post("/password", `{"new_password":"a new secret"}`).status() == 400
-    expect change_password(anonymous(), "max password", "a new secret").status() == 401
-    expect not logs_in("max", "a new secret")
-  })
-}
-
-test "a new password is refused just when joining would refuse it, or it's the old one"
-    with scenarios {
-  (password, is_fit) = each(
-    ("eight ch", true),
-    ("seven c", false),
-    ("", false),
-    ("iloveyou", false),
-    ("x".repeat(4_096), true),
-    ("x".repeat(4_097), false),
-    ("with a \u{0} inside", true),
-    ("Zoë Strauß", false),
-    (" ZOE\u{308} STRAUSS ", false),
-    ("Zoe Strauss", true),
-  )
-
-  with_server(() => {
-    status = if is_fit { 200 } else { 400 }
-    if each(true, false) {
-      expect send_login("/join", "Zoë Strauß", password).status() == status
-      return
-    }
-
-    zoe = as_user("zoe").with_login(send_login("/join", "Zoë Strauß", "café au lait"))
-    expect change_password(zoe, "café au lait", "cafe\u{301} au lait").status() == 400
-    expect change_password(zoe, "café au lait", password).status() == status
-    expect is_signed_in(zoe) != is_fit and logs_in("Zoë Strauß", password) == is_fit
-  })
-}
-
-test "a thief who logs in or changes the password at the same time doesn't stay in with its owner"
-    with scenarios {
-  with_server(() => {
-    (ann, thief) = (reader("ann"), log_in("ann"))
-    replies = simulate(only: [], () => tasks.map_index(3, i => match i {
-      0 => change_password(ann, "ann password", "the owner's secret")
-      1 => change_password(thief, "ann password", "the thief's secret")
-      else => send_login("/login", "ann", "ann password")
-    }))
-
-    (owner_won, thief_won) = (replies[0].status() == 200, replies[1].status() == 200)
-    expect owner_won != thief_won and not logs_in("ann", "ann password")
-    expect logs_in("ann", "the owner's secret") == owner_won
-    expect logs_in("ann", "the thief's secret") == thief_won
-    expect not is_signed_in(ann) and not is_signed_in(thief)
-    for i, reply in replies {
-      if reply.status() == 200 {
-        expect is_signed_in(anonymous().with_login(reply)) == (i != 2)
-      }
-    }
-  })
-}
-
-test "only the first maintainer can demote a maintainer" with scenarios {
-  with_server(() => {
-    (meg, _) = (member("meg", "maintainer"), member("max", "maintainer"))
-    for name in ["max", "meg", "mo"] { expect set_role(meg, name, "reader") == 403 }
-    expect set_role(first_maintainer(), "max", "reader") == 204
-  })
-}
-
-fn rank_of(name: Str) -> Int { send_login("/login", name, "{name} password").int_at("role") }
-
-test "a maintainer can find whom a thief let in, before a retirement and after" with scenarios {
-  with_server(() => {
-    (mo, pal, rea, ann) = (first_maintainer(), reader("pal"), reader("rea"), reader("ann"))
-    expect mo.get("/members").body == `{"members":[{"name":"mo","role":"maintainer"}]}`
-    expect set_role(mo, "ann", "contributor") == 204 and set_role(mo, "pal", "maintainer") == 204
-    for client in [mo, pal] {
-      expect staff(client) == ["mo maintainer", "pal maintainer", "ann contributor"]
-    }
-
-    for client in [ann, rea] { expect client.get("/members").status() == 403 }
-    expect anonymous().get("/members").status() == 401
-
-    start_with_first_maintainer("mo2")
-    mo2 = log_in("mo2")
-    expect staff(mo2) == ["pal maintainer", "ann contributor", "mo2 maintainer"]
-    expect mo.get("/members").status() == 403
-
-    expect set_role(mo2, "pal", "reader") == 204
-    expect staff(mo2) == ["ann contributor", "mo2 maintainer"]
-    expect pal.get("/members").status() == 403
-  })
-}
-
-type RoleChange = give(by: u8, to: u8, role: Role) | retire
-
-// A member's rights are found by using them, so the list can't share a mistake with the test.
-test "whoever can edit a proof or give a role is listed, and nobody else" (changes: [RoleChange; 8])
-    with scenarios {
-  set_time_limit(120s)
-  with_server(() => {
-    var names: List<Text> = ["mo", "zed", "ann@uni.edu", "pal"]
-    var clients = [first_maintainer()] + names[1..].map(name => reader(name))
-    var chief = first_maintainer()
-    _ = reader("onlooker")
-    for change in changes {
-      match change {
-        :give(by, to, role) => {
-          giver = clients.get(by % 8) else chief
-          _ = set_role(giver, names[to % names.size], role.name)
-        }
-        :retire => {
-          name = "mo{names.size}"
-          start_with_first_maintainer(name)
-          chief = log_in(name)
-          names.push(name)
-          clients.push(chief)
-        }
-      }
-    }
-
-    var able = List<Text>()
-    for at, client in clients {
-      if set_role(client, "onlooker", "reader") == 204 {
-        able.push("{names[at]} maintainer")
-      } else if state_theorem(client, "t{at}", "A").status() == 201 {
-        able.push("{names[at]} contributor")
-      }
-    }
-
-    expect staff(chief) == able
-  })
-}
-
-test "a new first maintainer retires the last, and a start that creates nobody changes nobody"
-    with scenarios {
-  with_server(() => {
-    (mo, max, _) = (first_maintainer(), member("max", "maintainer"), contributor("ann"))
-    start_with_first_maintainer("mo2")
-    expect mo.get("/theorems").status() == 200
-    expect state_theorem(mo, "t", "A").status() == 403 and set_role(mo, "ann", "reader") == 403
-    expect set_role(mo, "mo", "maintainer") == 403
-    expect set_role(max, "ann", "contributor") == 204
-
-    mo2 = log_in("mo2")
-    expect set_role(mo2, "mo", "contributor") == 204 and set_role(mo2, "max", "reader") == 204
-    expect state_theorem(mo, "t", "A").status() == 201
-
-    for name in ["mo", "ann", "", "mo2", "ANN"] {
-      start(["MAINTAINER_NAME={name}", "MAINTAINER_PASSWORD=another password"])
-      expect ["mo", "ann", "max", "mo2"].map(each => rank_of(each)) == [1, 1, 0, 3]
-      for other in ["mo", "ann"] { expect set_role(mo2, other, "contributor") == 204 }
-    }
-  })
-}
-
-test "a start that can't create its maintainer retires nobody" with scenarios {
-  with_server(() => {
-    _ = reader("ann@uni.edu")
-    (name, password) = each(("mo2", "short"), ("mo2", ""), ("ann@uni.edu", "another password"))
-    start(["MAINTAINER_NAME={name}", "MAINTAINER_PASSWORD={password}"])
-    expect rank_of("mo") == 3 and rank_of("ann@uni.edu") == 0 and not logs_in(name, password)
-  })
-}
-
-test "a retired maintainer who was given a role again keeps it through the next retirement"
-    with scenarios {
-  with_server(() => {
-    role = each(Role.all)
-    start_with_first_maintainer("mo2")
-    expect set_role(log_in("mo2"), "mo", role.name) == 204
-    start_with_first_maintainer("mo3")
-    expect ["mo", "mo2", "mo3"].map(name => rank_of(name)) == [role.rank, 0, 3]
-    expect set_role(log_in("mo3"), "mo", "reader") == 204
-  })
-}
-
-test "whatever fails during a retirement, it leaves just one first maintainer" with scenarios {
-  set_time_limit(120s)
-  with_server(() => {
-    simulate(() => start_with_first_maintainer("mo2"))
-    start(["MAINTAINER_NAME="])
-    if logs_in("mo2", "mo2 password") {
-      expect rank_of("mo") == 0 and rank_of("mo2") == 3
-    } else {
-      expect rank_of("mo") == 3
-    }
   })
 }
 

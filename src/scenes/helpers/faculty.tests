@@ -53,6 +53,10 @@ pub fn member(name: Str, role: Str) -> TestClient {
   client
 }
 
+pub fn change_password(client: TestClient, was: Str, now: Str) -> Reply {
+  client.post("/password", json.object().put("old_password", was).put("new_password", now).finish())
+}
+
 pub fn set_role(client: TestClient, name: Str, role: Str) -> Int {
   client.put("/members/{name}/role", json.object().put("role", role).finish()).status()
 }
