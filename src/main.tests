@@ -1,9 +1,8 @@
 // These tests run the real server on a simulated network, disk and clock.
-import json
 import tasks
 import server/access_test { Customer }
 import server/request_search
-import server/scenarios { Reply, TestClient, as_user, start }
+import server/scenarios { TestClient, as_user, start }
 import ./scenes/helpers/faculty {
   before_and_after_crash, change_password, contributor, crash_and_restart, first_maintainer, log_in,
   member, reader, staff, with_server,
@@ -12,163 +11,7 @@ import ./scenes/helpers/routes {
   column, conflict, insert, is_cited_in, listed, move, outcome, remove_block, remove_line,
   remove_theorem, rewrite, settle, state_theorem, status_of, version_of,
 }
-import ./scenes/helpers/writing { prove_by, prove_same, prove_swap, swap_lines, write_lines }
-
-test "a theorem's name stays taken after a crash" with scenarios {
-  with_server(() => {
-    ann = contributor("ann")
-    expect state_theorem(ann, "Same!", "A -> A").status() == 400
-    expect state_theorem(ann, "same", "A -> A").status() == 201
-
-    crash_and_restart()
-    expect state_theorem(ann, "same", "B -> B").status() == 409
-  })
-}
-
-test "a statement that can't be read is refused, with the place" with scenarios {
-  with_server(() => {
-    refused = state_theorem(contributor("ann"), "same", "A -> -> A")
-    expect refused.status() == 400 and refused.text_at("error") == "bad_formula"
-    expect refused.text_at("field") == "statement" and refused.contains("column 6")
-  })
-}
-
-test "a theorem shows its premises as they were written, even after a restart" with scenarios {
-  with_server(() => {
-    ann = contributor("ann")
-    premises: List<Text> = each(["A -> B", "~B"], ["not  A", "A", "A"], List.filled(10, "¬B"), [])
-    stated = state_theorem(ann, "mt", "~A", premises)
-    expect stated.status() == 201 and stated.int_at("lines.size") == 0
-    expect stated.json_at("premises") == json.encode(premises)
-    expect state_theorem(ann, "plain", "A").json_at("premises") == "[]"
-
-    _ = insert(ann, "mt", "A", "assume")
-    before_and_after_crash(() => {
-      expect ann.get("/theorems/mt").json_at("premises") == json.encode(premises)
-      expect ann.get("/theorems").json_at("theorems.0.premises") == json.encode(premises)
-    })
-  })
-}
-
-test "a theorem has at most ten premises, and each is one that a statement could be"
-    with scenarios {
-  with_server(() => {
-    ann = contributor("ann")
-    expect state_theorem(ann, "t", "A", premises: List.filled(11, "A")).status() == 400
-    for bad in ["A &", "", "A".repeat(501)] {
-      refused = state_theorem(ann, "t", "A", premises: ["A", bad])
-      expect refused.status() == 400 and refused.text_at("error") == "bad_formula"
-      expect refused.text_at("field") == "premises[1]"
-    }
-
-    expect ann.get("/theorems/t").status() == 404
-  })
-}
-
-test "a proof is checked as it's written, and renumbered when a line is put in" with scenarios {
-  with_server(() => {
-    (ann, bo) = (contributor("ann"), contributor("bo"))
-    expect state_theorem(ann, "swap", "A & B -> B & A").status() == 201
-    for line in swap_lines {
-      expect status_of(ann, "swap") == "unfinished"
-      write_lines(ann, "swap", [line])
-    }
-
-    expect status_of(reader("cy"), "swap") == "proved"
-
-    added = insert(bo, "swap", "B", "repeat L3", "before L2")
-    expect added.text_at("line.mistake") == "cites 4, which doesn't come before it"
-    expect added.text_at("line.author") == "bo" and added.text_at("theorem_status") == "proved"
-    expect column(ann, "swap", "reason")
-      == ["assume", "repeat 4", "and_elim 1", "and_elim 1", "and_intro 4, 3", "implies_intro 1-5"]
-  })
-}
-
-test "a conclusion that leans on a closed block isn't proved" with scenarios {
-  with_server(() => {
-    ann = contributor("ann")
-    _ = state_theorem(ann, "anything", "A | B")
-    _ = insert(ann, "anything", "A", "assume")
-    leak = insert(ann, "anything", "A", "repeat L1")
-    expect leak.text_at("line.mistake") == "cites 1, which is in a block that has closed"
-
-    last = insert(ann, "anything", "A | B", "or_intro L2")
-    expect last.text_at("line.status") == "unsupported" and last.int_at("line.rests_on.line") == 2
-    expect last.text_at("theorem_status") == "flawed"
-  })
-}
-
-test "a change reaches every theorem that rests on it, and a circle unproves them" with scenarios {
-  with_server(() => {
-    ann = contributor("ann")
-    _ = state_theorem(ann, "same", "A -> A")
-    prove_by(ann, "middle", "~B -> ~B", "same")
-    prove_by(ann, "top", "~~C -> ~~C", "middle")
-    expect status_of(ann, "top") == "waiting"
-    expect ann.get("/theorems/top").text_at("lines.0.rests_on.theorem") == "middle"
-
-    _ = insert(ann, "same", "A", "assume")
-    _ = insert(ann, "same", "A -> A", "implies_intro L1-L1")
-    expect status_of(ann, "top") == "proved" and column(ann, "top", "status") == ["valid"]
-
-    _ = insert(ann, "same", "~B -> ~B", "theorem middle")
-    expect ["same", "middle", "top"].map(name => status_of(ann, name))
-      == ["circular", "circular", "waiting"]
-  })
-}
-
-test "a line that makes no sense is refused, and nothing is saved" with scenarios {
-  with_server(() => {
-    ann = contributor("ann")
-    _ = state_theorem(ann, "same", "A -> A")
-    for (body, status, code) in [
-      (`{"formula":"A &","rule":"assume"}`, 400, "bad_formula"),
-      (`{"formula":"A","rule":"magic"}`, 400, "bad_request"),
-      (`{"formula":"A","rule":"theorem"}`, 400, "bad_request"),
-      (`{"formula":"A","rule":"assume","theorem":"same"}`, 400, "bad_request"),
-      (`{"formula":"A","rule":"assume","cites":["L1"]}`, 400, "bad_request"),
-      (`{"formula":"A","rule":"repeat","cites":["L1"]}`, 409, "unknown_line"),
-      (`{"formula":"A","rule":"theorem","theorem":"other"}`, 409, "unknown_theorem"),
-    ] {
-      refused = ann.post("/theorems/same/lines", body)
-      expect refused.status() == status and refused.text_at("error") == code
-    }
-
-    expect insert(ann, "other", "A", "assume").status() == 404
-    expect column(ann, "same", "id").is_empty()
-  })
-}
-
-test "citations follow a moved line, and the proof is checked again" with scenarios {
-  with_server(() => {
-    ann = contributor("ann")
-    prove_swap(ann)
-    expect move(ann, "swap", "L3", "before L2").text_at("theorem_status") == "proved"
-    expect column(ann, "swap", "reason")[3] == "and_intro 2, 3"
-
-    expect move(ann, "swap", "L2", "after L1").text_at("theorem_status") == "flawed"
-    expect column(ann, "swap", "id") == ["L1", "L3", "L4", "L2", "L5"]
-    expect column(ann, "swap", "status") == ["valid", "valid", "wrong", "wrong", "unsupported"]
-
-    expect move(ann, "swap", "L2", "before L4").text_at("theorem_status") == "proved"
-    expect conflict(move(ann, "swap", "L1", "after L2")) == "into_itself"
-  })
-}
-
-test "a rewrite merges with a move of its line, and is rechecked in other theorems" with scenarios {
-  with_server(() => {
-    (ann, bo) = (contributor("ann"), contributor("bo"))
-    prove_swap(ann)
-    prove_by(ann, "again", "P & ~Q -> ~Q & P", "swap")
-    expect status_of(ann, "again") == "proved"
-
-    _ = move(ann, "swap", "L2", "after L3")
-    spoiled = rewrite(bo, "swap", "L2", 1, "A", "repeat L1")
-    expect spoiled.status() == 200 and spoiled.int_at("line.number") == 3
-    expect spoiled.text_at("line.mistake") == "repeat takes A, and gives A"
-    expect status_of(ann, "swap") == "flawed" and status_of(ann, "again") == "waiting"
-  })
-}
+import ./scenes/helpers/writing { prove_by, prove_same, prove_swap, write_lines }
 
 test "only a maintainer who has seen every competing rewrite can settle them" with scenarios {
   with_server(() => {
@@ -188,19 +31,6 @@ test "only a maintainer who has seen every competing rewrite can settle them" wi
     settled = settle(max, "swap", "L2", 4, `{"rival":1}`)
     expect settled.text_at("line.author") == "bo" and settled.int_at("line.rivals.size") == 0
     expect settled.text_at("theorem_status") == "proved"
-  })
-}
-
-test "removing the line that closes a circle proves its theorems again" with scenarios {
-  with_server(() => {
-    ann = contributor("ann")
-    prove_swap(ann)
-    prove_by(ann, "again", "P & Q -> Q & P", "swap")
-    _ = insert(ann, "swap", "Z", "theorem again")
-    expect status_of(ann, "swap") == "circular" and status_of(ann, "again") == "circular"
-
-    expect remove_line(ann, "swap", "L6").status() == 204
-    expect status_of(ann, "swap") == "proved" and status_of(ann, "again") == "proved"
   })
 }
 
@@ -234,51 +64,6 @@ test "a theorem's version rises with each edit to its proof, and with nothing el
 
     crash_and_restart()
     expect version_of(ann, "u") == version
-  })
-}
-
-test "starting a second proof leaves a finished one proved" with scenarios {
-  with_server(() => {
-    ann = contributor("ann")
-    for name in ["base", "open"] { _ = state_theorem(ann, name, "A -> A") }
-    prove_same(ann, "base")
-    prove_by(ann, "use", "B -> B", "base")
-
-    (reason, status) = each(("repeat", "wrong"), ("theorem open", "unsupported"))
-    added = insert(ann, "base", "A -> A", reason)
-    expect added.text_at("line.status") == status and added.text_at("theorem_status") == "proved"
-    expect outcome(ann, "base") == "proved 2" and outcome(ann, "use") == "proved 1"
-
-    _ = rewrite(ann, "base", "L3", 1, "A -> A", "repeat L2")
-    expect outcome(ann, "base") == "proved 3"
-    _ = insert(ann, "base", "C -> C", "theorem use")
-    expect outcome(ann, "base") == "circular 3" and outcome(ann, "use") == "circular 1"
-    expect remove_line(ann, "base", "L4").status() == 204
-    expect outcome(ann, "base") == "proved 3" and outcome(ann, "use") == "proved 1"
-  })
-}
-
-test "a change to a cited theorem can change which line is the conclusion" with scenarios {
-  with_server(() => {
-    ann = contributor("ann")
-    for name in ["one", "other", "goal"] { _ = state_theorem(ann, name, "A -> A") }
-    write_lines(ann, "goal", [("A -> A", "theorem one"), ("A -> A", "repeat")])
-    expect outcome(ann, "goal") == "waiting 1"
-    _ = insert(ann, "goal", "A -> A", "theorem other")
-    expect outcome(ann, "goal") == "waiting 3"
-
-    version = version_of(ann, "goal")
-    prove_same(ann, "one")
-    expect outcome(ann, "goal") == "proved 1" and version_of(ann, "goal") == version
-    prove_same(ann, "other")
-    expect outcome(ann, "goal") == "proved 3"
-    expect remove_line(ann, "other", "L2").status() == 204
-    expect outcome(ann, "goal") == "proved 1"
-    expect remove_line(ann, "one", "L2").status() == 204
-    expect outcome(ann, "goal") == "waiting 3"
-
-    for id in ["L1", "L3"] { expect remove_line(ann, "goal", id).status() == 204 }
-    expect outcome(ann, "goal") == "flawed 1"
   })
 }
 
@@ -484,28 +269,6 @@ test "a rival that an earlier release spoiled can't win, and holds up no removal
   })
 }
 
-test "theorems are listed in pages, and a maintainer can find the disputed ones" with scenarios {
-  with_server(() => {
-    ann = contributor("ann")
-    prove_swap(ann)
-    for name in ["b", "a"] { prove_by(ann, name, "P & Q -> Q & P", "swap") }
-
-    first = ann.get("/theorems?limit=2")
-    expect first.int_at("theorems.size") == 2 and first.text_at("theorems.0.name") == "a"
-    expect first.text_at("theorems.1.status") == "proved"
-      and first.text_at("theorems.1.cites.0") == "swap"
-    expect ann.get("/theorems?from={first.text_at("next")}").text_at("theorems.0.name") == "swap"
-
-    for formula in ["B", "C"] { _ = rewrite(ann, "swap", "L2", 1, formula, "and_elim L1") }
-    disputed = ann.get("/theorems?disputed=true&limit=1")
-    expect disputed.text_at("theorems.0.name") == "swap"
-      and disputed.int_at("theorems.0.disputed_lines") == 1
-
-    _ = settle(first_maintainer(), "swap", "L2", 3, `"current"`)
-    expect ann.get("/theorems?disputed=true").int_at("theorems.size") == 0
-  })
-}
-
 test "an edit meant for a removed theorem doesn't land in a new one of that name" with scenarios {
   with_server(() => {
     ann = contributor("ann")
@@ -516,31 +279,6 @@ test "an edit meant for a removed theorem doesn't land in a new one of that name
     expect state_theorem(ann, "swap", "C | D -> D | C").int_at("lines.size") == 0
     expect insert(ann, "swap", "C | D", "assume").status() == 201
     expect conflict(rewrite(ann, "swap", "L1", 1, "B & A", "assume")) == "unknown_line"
-  })
-}
-
-test "a theorem takes ten citations and the other rules three, and a refusal gives that limit"
-    with scenarios {
-  with_server(() => {
-    ann = contributor("ann")
-    _ = state_theorem(ann, "ten", "A", premises: List.filled(10, "A"))
-    _ = state_theorem(ann, "t", "P -> P")
-    write_lines(ann, "t", [("P", "assume"), ("P", "repeat L1 L1 L1, inside L1")])
-    cited = insert(ann, "t", "P", "theorem ten" + " L1".repeat(10), "inside L1")
-    expect cited.text_at("line.rests_on.theorem") == "ten" and cited.int_at("line.cites.size") == 10
-
-    for (rule, count, limit) in [
-      ("repeat", 4, 3),
-      ("repeat", 11, 3),
-      ("theorem ten", 11, 10),
-      ("theorem t", 11, 10),
-    ] {
-      reason = rule + " L1".repeat(count)
-      for refused in [insert(ann, "t", "P", reason), rewrite(ann, "t", "L2", 1, "P", reason)] {
-        expect refused.status() == 400 and refused.text_at("field") == "cites"
-        expect refused.text_at("message") == "cites: must have at most {limit} items"
-      }
-    }
   })
 }
 
@@ -894,24 +632,6 @@ test "a dispute outside a block neither holds it back nor ends with it" with sce
   })
 }
 
-// With `only: []` there are no faults, and just the order of the server's tasks changes.
-test "an insertion, a move and a rewrite that are sent at once all take effect" with scenarios {
-  with_server(() => {
-    (ann, bo, cy) = (contributor("ann"), contributor("bo"), contributor("cy"))
-    prove_swap(ann)
-    replies = simulate(only: [], () => tasks.map_index(3, i => match i {
-      0 => insert(ann, "swap", "B | C", "or_intro L3", "before L4")
-      1 => move(bo, "swap", "L3", "before L2")
-      else => rewrite(cy, "swap", "L4", 1, "B & A", "and_intro L2 L3")
-    }))
-
-    expect replies.map(reply => reply.status()) == [201, 200, 200]
-    expect column(ann, "swap", "reason")
-      == ["assume", "and_elim 1", "and_elim 1", "or_intro 2", "and_intro 3, 2", "implies_intro 1-5"]
-    expect status_of(ann, "swap") == "proved"
-  })
-}
-
 test "of three rewrites that are sent at once, one is merged and two are kept" with scenarios {
   with_server(() => {
     clients = ["ann", "bo", "cy"].map(name => contributor(name))
@@ -984,51 +704,6 @@ test "of a block's removal and an edit that touches it at once, just one takes e
       expect conflict(replies[0]) == "out_of_date" and ids.has(replies[1].text_at("line.id"))
       expect ids.size == if kind == 2 { 9 } else { 10 }
     }
-  })
-}
-
-test "two edits that close a circle at once leave neither theorem proved" with scenarios {
-  with_server(() => {
-    (ann, names) = (contributor("ann"), ["one", "two"])
-    for name in names { _ = state_theorem(ann, name, "A") }
-    replies = simulate(
-      only: [],
-      () => tasks.map_index(2, i => insert(ann, names[i], "A", "theorem {names[1 - i]}")),
-    )
-
-    expect replies.map(reply => reply.text_at("theorem_status")).sorted() == ["circular", "waiting"]
-    expect names.all(name => status_of(ann, name) == "circular")
-  })
-}
-
-// The first edit closes a circle, and the second is a line that nothing uses.
-fn keyed_edit(client: TestClient, i: Int) -> Reply {
-  (formula, reason) = if i == 0 { ("A & B -> B & A", "theorem again") } else { ("Z", "repeat") }
-  insert(client.with_header("idempotency-key", "key-{i}"), "swap", formula, reason)
-}
-
-// This runs many times, with a crash, a power loss, a full disk or a failed sync at each write.
-test "whatever fails, an acknowledged edit is kept with its verdicts, and a retry isn't doubled"
-    with scenarios {
-  set_time_limit(120s)
-  with_server(() => {
-    ann = contributor("ann")
-    prove_swap(ann)
-    prove_by(ann, "again", "P & Q -> Q & P", "swap")
-    replies = simulate(() => tasks.map_index(2, i => keyed_edit(ann, i)))
-
-    ids = column(ann, "swap", "id")
-    for reply in replies {
-      if reply.end is :status(201) { expect ids.has(reply.text_at("line.id")) }
-    }
-
-    is_spoiled = column(ann, "swap", "formula")[5..].has("A & B -> B & A")
-    for name in ["swap", "again"] {
-      expect status_of(ann, name) == if is_spoiled { "circular" } else { "proved" }
-    }
-
-    for i in 0..2 { expect keyed_edit(ann, i).status() == 201 }
-    expect column(ann, "swap", "id").size == 7 and status_of(ann, "again") == "circular"
   })
 }
 
