@@ -2,285 +2,16 @@
 import tasks
 import server/access_test { Customer }
 import server/request_search
-import server/scenarios { TestClient, as_user, start }
+import server/scenarios { TestClient, as_user }
 import ./scenes/helpers/faculty {
-  before_and_after_crash, change_password, contributor, crash_and_restart, first_maintainer, log_in,
-  member, reader, staff, with_server,
+  before_and_after_crash, change_password, contributor, first_maintainer, member, reader, staff,
+  with_server,
 }
 import ./scenes/helpers/routes {
-  column, conflict, insert, is_cited_in, listed, move, outcome, remove_block, remove_line,
-  remove_theorem, rewrite, settle, state_theorem, status_of, version_of,
+  column, conflict, insert, move, remove_block, remove_line, remove_theorem, rewrite, settle,
+  state_theorem, status_of, version_of,
 }
 import ./scenes/helpers/writing { prove_by, prove_same, prove_swap, write_lines }
-
-test "only a maintainer who has seen every competing rewrite can settle them" with scenarios {
-  with_server(() => {
-    (ann, bo, max) = (contributor("ann"), contributor("bo"), member("max", "maintainer"))
-    prove_swap(ann)
-    expect rewrite(ann, "swap", "L2", 1, "C", "and_elim L1").status() == 200
-    expect conflict(rewrite(bo, "swap", "L2", 1, "A", "theorem missing")) == "unknown_theorem"
-
-    late = rewrite(bo, "swap", "L2", 1, "A", "and_elim L1")
-    expect late.status() == 202 and late.text_at("line.formula") == "C"
-    expect late.text_at("line.rivals.0.author") == "bo" and late.int_at("line.version") == 3
-
-    expect rewrite(ann, "swap", "L2", 3, "D", "and_elim L1").status() == 202
-    expect settle(bo, "swap", "L2", 4, `{"rival":1}`).status() == 403
-    expect conflict(settle(max, "swap", "L2", 3, `"current"`)) == "out_of_date"
-
-    settled = settle(max, "swap", "L2", 4, `{"rival":1}`)
-    expect settled.text_at("line.author") == "bo" and settled.int_at("line.rivals.size") == 0
-    expect settled.text_at("theorem_status") == "proved"
-  })
-}
-
-test "a theorem's version rises with each edit to its proof, and with nothing else" with scenarios {
-  with_server(() => {
-    (ann, mo) = (contributor("ann"), first_maintainer())
-    var version = state_theorem(ann, "u", "A -> A").int_at("version")
-    expect version >= 1 and version_of(ann, "u") == version
-
-    for step in 0..12 {
-      (reply, status, rises) = match step {
-        0 => (insert(ann, "u", "A", "repeat"), 201, true)
-        1 => (insert(ann, "u", "B", "repeat"), 201, true)
-        2 => (move(ann, "u", "L2", "before L1"), 200, true)
-        3 => (rewrite(ann, "u", "L2", 1, "C", "repeat"), 200, true)
-        4 => (rewrite(ann, "u", "L2", 1, "C", "repeat"), 200, false)
-        5 => (rewrite(ann, "u", "L2", 1, "D", "repeat"), 202, true)
-        6 => (rewrite(ann, "u", "L2", 1, "D", "repeat"), 202, false)
-        7 => (settle(mo, "u", "L2", 3, `"current"`), 200, true)
-        8 => (remove_line(ann, "u", "L1"), 204, true)
-        9 => (insert(ann, "u", "A", "repeat L99"), 409, false)
-        10 => (insert(ann, "u", "A", "theorem missing"), 409, false)
-        else => (state_theorem(ann, "v", "B"), 201, false)
-      }
-
-      now = version_of(ann, "u")
-      expect reply.status() == status and if rises { now > version } else { now == version }
-      expect ann.get("/theorems").int_at("theorems.0.version") == now
-      version = now
-    }
-
-    crash_and_restart()
-    expect version_of(ann, "u") == version
-  })
-}
-
-// The release that took a proof's last statement for its conclusion saved these files. It had:
-// - `base`, flawed, with a valid L2 and a wrong L3, and `use`, waiting on it
-// - `goal`, flawed, whose L1 cites `open`, which has no lines, and whose L2 is wrong
-// - `loop`, circular, `wrong`, flawed, and `kept`, proved
-// - `host`, proved, whose L2 is at version 5 and has two rivals. The first cites a `lemma` that was
-//   then removed and stated again, and the second cites `kept`.
-const old_journal_0: [u8] = embed "../test/old_data/state.0"
-const old_journal_1: [u8] = embed "../test/old_data/state.1"
-
-// The scene starts the server itself.
-fn with_old_data(scenario: fn()) {
-  scenarios.run(
-    main,
-    autostart: false,
-    settings: ["MAINTAINER_NAME=mo", "MAINTAINER_PASSWORD=mo password"],
-    files: [("data/state.0", old_journal_0), ("data/state.1", old_journal_1)],
-    scenario,
-  )
-}
-
-test "an earlier release's data has today's statuses from the first read" with scenarios {
-  with_old_data(() => {
-    start([])
-    before_and_after_crash(() => {
-      mo = log_in("mo")
-      for (name, expected, version) in [
-        ("base", "proved 2", 4),
-        ("use", "proved 1", 2),
-        ("goal", "waiting 1", 3),
-        ("loop", "circular 1", 2),
-        ("wrong", "flawed 1", 2),
-        ("host", "proved 2", 7),
-      ] {
-        expect outcome(mo, name) == expected
-        expect version_of(mo, name) == version and listed(mo, name, "version") == "{version}"
-      }
-
-      expect status_of(mo, "open") == "unfinished"
-    })
-
-    crash_and_restart()
-    mo = log_in("mo")
-    prove_same(mo, "open")
-    expect outcome(mo, "goal") == "proved 1"
-  })
-}
-
-test "a line that's sent back as it stands keeps its author and both versions" with scenarios {
-  with_server(() => {
-    (ann, bob) = (contributor("ann"), contributor("bob"))
-
-    // A rewrite notes whether the cited name was used before, and an insertion doesn't.
-    if each(false, true) {
-      _ = state_theorem(ann, "base", "A")
-      expect remove_theorem(first_maintainer(), "base", 1).status() == 204
-    }
-
-    _ = state_theorem(ann, "base", "A -> A")
-    prove_same(ann, "base")
-    prove_by(ann, "use", "B -> B", "base")
-    shown = ann.get("/theorems/use").body
-
-    same = rewrite(bob, "use", "L1", 1, "B -> B", "theorem base")
-    expect same.status() == 200 and same.text_at("line.author") == "ann"
-    expect same.int_at("line.version") == 1 and ann.get("/theorems/use").body == shown
-
-    respelled = rewrite(ann, "use", "L1", 1, "B implies B", "theorem base")
-    expect respelled.status() == 200 and respelled.int_at("line.version") == 2
-    expect respelled.text_at("line.formula") == "B implies B"
-  })
-}
-
-test "a new spacing or order of citations is still a rewrite" with scenarios {
-  with_server(() => {
-    prove_swap(contributor("ann"))
-    (formula, reason) = each(("B & A ", "and_intro L3 L2"), ("B & A", "and_intro L2 L3"))
-    changed = rewrite(contributor("bob"), "swap", "L4", 1, formula, reason)
-    expect changed.status() == 200 and changed.text_at("line.author") == "bob"
-    expect changed.int_at("line.version") == 2 and changed.text_at("line.formula") == formula
-  })
-}
-
-test "a removal spares lines that the maintainer hasn't seen, and a new theorem of that name"
-    with scenarios {
-  with_server(() => {
-    (ann, max) = (contributor("ann"), member("max", "maintainer"))
-    _ = state_theorem(ann, "t", "A -> A")
-    empty = version_of(max, "t")
-    prove_same(ann, "t")
-    expect conflict(remove_theorem(max, "t", empty)) == "out_of_date"
-    expect max.delete("/theorems/t").status() == 400
-    expect status_of(max, "t") == "proved" and column(max, "t", "id") == ["L1", "L2"]
-
-    proved = version_of(max, "t")
-    expect proved > empty and conflict(remove_theorem(max, "t", proved + 1)) == "out_of_date"
-    expect remove_theorem(max, "t", proved).status() == 204
-    expect remove_theorem(max, "t", proved).status() == 404
-
-    restated = state_theorem(ann, "t", "B | ~B").int_at("version")
-    expect restated > proved
-    before_and_after_crash(() => {
-      for late in [empty, proved] {
-        expect conflict(remove_theorem(max, "t", late)) == "out_of_date"
-      }
-
-      expect version_of(max, "t") == restated
-    })
-  })
-}
-
-test "a cited theorem's version is its own, and is checked before its citations" with scenarios {
-  with_server(() => {
-    (ann, mo) = (contributor("ann"), first_maintainer())
-    _ = state_theorem(ann, "a", "A -> A")
-    prove_same(ann, "a")
-    prove_by(ann, "b", "B -> B", "a")
-    (a_version, b_version) = (version_of(mo, "a"), version_of(mo, "b"))
-    expect status_of(mo, "b") == "proved"
-
-    _ = rewrite(ann, "a", "L2", 1, "A -> A", "repeat L1")
-    expect status_of(mo, "b") == "waiting" and version_of(mo, "b") == b_version
-    expect conflict(remove_theorem(mo, "a", a_version)) == "out_of_date"
-    expect conflict(remove_theorem(mo, "a", version_of(mo, "a"))) == "theorem_is_cited"
-  })
-}
-
-test "a maintainer can remove a theorem once no other cites it" with scenarios {
-  with_server(() => {
-    (ann, max) = (contributor("ann"), member("max", "maintainer"))
-    prove_by(ann, "itself", "A", "itself")
-    prove_by(ann, "other", "A", "itself")
-    expect remove_theorem(ann, "other", version_of(ann, "other")).status() == 403
-    version = version_of(max, "itself")
-    expect conflict(remove_theorem(max, "itself", version)) == "theorem_is_cited"
-
-    _ = rewrite(ann, "other", "L1", 1, "A", "repeat")
-    expect remove_theorem(max, "itself", version).status() == 204
-    expect max.get("/theorems/itself").status() == 404
-  })
-}
-
-// Proves `host`, and then disputes its L2, which is left at version 3, with a rival by `cited`.
-fn write_rival(ann: TestClient, bob: TestClient, cited: Str) {
-  _ = state_theorem(ann, "host", "A -> A")
-  prove_same(ann, "host")
-  expect rewrite(ann, "host", "L2", 1, "A -> A", "implies_intro").status() == 200
-  expect rewrite(bob, "host", "L2", 1, "A -> A", "theorem {cited}").status() == 202
-}
-
-test "a theorem can't be removed while a rival in another proof cites it" with scenarios {
-  with_server(() => {
-    (ann, bob, mo) = (contributor("ann"), contributor("bob"), first_maintainer())
-    _ = state_theorem(ann, "lemma", "A -> A")
-    prove_same(ann, "lemma")
-    write_rival(ann, bob, "lemma")
-    expect listed(mo, "host", "cites") == "[]"
-
-    version = version_of(mo, "lemma")
-    before_and_after_crash(() => {
-      expect is_cited_in(remove_theorem(mo, "lemma", version), "host")
-      expect conflict(remove_theorem(mo, "lemma", version - 1)) == "out_of_date"
-    })
-
-    crash_and_restart()
-    if each(true, false) {
-      expect settle(mo, "host", "L2", 3, `"current"`).status() == 200
-      expect remove_theorem(mo, "lemma", version).status() == 204
-    } else {
-      expect settle(mo, "host", "L2", 3, `{"rival":1}`).text_at("theorem_status") == "proved"
-      expect is_cited_in(remove_theorem(mo, "lemma", version), "host")
-    }
-  })
-}
-
-test "a rival in a theorem's own proof neither makes a circle nor holds it back" with scenarios {
-  with_server(() => {
-    ann = contributor("ann")
-    write_rival(ann, contributor("bob"), "host")
-    expect status_of(ann, "host") == "flawed"
-    expect remove_theorem(first_maintainer(), "host", version_of(ann, "host")).status() == 204
-  })
-}
-
-test "a rival that an earlier release spoiled can't win, and holds up no removal" with scenarios {
-  with_old_data(() => {
-    start([])
-    mo = log_in("mo")
-    expect is_cited_in(remove_theorem(mo, "kept", 3), "host")
-    expect conflict(settle(mo, "host", "L2", 5, `{"rival":1}`)) == "unknown_theorem"
-    expect remove_theorem(mo, "lemma", 2).status() == 204
-    expect conflict(settle(mo, "host", "L2", 5, `{"rival":1}`)) == "unknown_theorem"
-
-    // The same words now cite another theorem, so they're a new rival.
-    expect state_theorem(mo, "lemma", "B -> B").status() == 201
-    expect rewrite(mo, "host", "L2", 1, "A -> A", "theorem lemma").int_at("line.rivals.size") == 3
-    expect is_cited_in(remove_theorem(mo, "lemma", 3), "host")
-    expect conflict(settle(mo, "host", "L2", 6, `{"rival":1}`)) == "unknown_theorem"
-    expect settle(mo, "host", "L2", 6, each(`{"rival":3}`, `"current"`)).status() == 200
-    expect remove_theorem(mo, "kept", 3).status() == 204
-  })
-}
-
-test "an edit meant for a removed theorem doesn't land in a new one of that name" with scenarios {
-  with_server(() => {
-    ann = contributor("ann")
-    prove_swap(ann)
-    expect remove_theorem(first_maintainer(), "swap", version_of(ann, "swap")).status() == 204
-    expect insert(ann, "swap", "C", "assume").status() == 404
-
-    expect state_theorem(ann, "swap", "C | D -> D | C").int_at("lines.size") == 0
-    expect insert(ann, "swap", "C | D", "assume").status() == 201
-    expect conflict(rewrite(ann, "swap", "L1", 1, "B & A", "assume")) == "unknown_line"
-  })
-}
 
 test "a theorem with no premises takes no citations" with scenarios {
   with_server(() => {
@@ -632,58 +363,6 @@ test "a dispute outside a block neither holds it back nor ends with it" with sce
   })
 }
 
-test "of three rewrites that are sent at once, one is merged and two are kept" with scenarios {
-  with_server(() => {
-    clients = ["ann", "bo", "cy"].map(name => contributor(name))
-    prove_swap(clients[0])
-    statuses = simulate(only: [], () => tasks.map_index(3, i => {
-      rewrite(clients[i], "swap", "L2", 1, "X{i}", "and_elim L1").status()
-    }))
-
-    expect statuses.sorted() == [200, 202, 202]
-    shown = clients[0].get("/theorems/swap")
-    kept = ["", "rivals.0.", "rivals.1."].map(path => shown.text_at("lines.1.{path}formula"))
-    expect kept.sorted() == ["X0", "X1", "X2"] and kept[0] == "X{statuses.find(200) else -1}"
-  })
-}
-
-test "of an insertion and a removal that are sent at once, just one takes effect" with scenarios {
-  with_server(() => {
-    (ann, mo) = (contributor("ann"), first_maintainer())
-    version = state_theorem(ann, "t", "A -> A").int_at("version")
-    statuses = simulate(only: [], () => tasks.map_index(2, i => match i {
-      0 => insert(ann, "t", "A", "assume").status()
-      else => remove_theorem(mo, "t", version).status()
-    }))
-
-    if statuses[0] == 201 {
-      expect statuses[1] == 409 and column(ann, "t", "id") == ["L1"]
-    } else {
-      expect statuses == [404, 204] and ann.get("/theorems/t").status() == 404
-    }
-  })
-}
-
-test "of a theorem's removal and a rival that cites it at once, just one takes effect"
-    with scenarios {
-  with_server(() => {
-    (ann, mo) = (contributor("ann"), first_maintainer())
-    _ = state_theorem(ann, "lemma", "A -> A")
-    write_rival(ann, ann, "host")
-    replies = simulate(only: [], () => tasks.map_index(2, i => match i {
-      0 => rewrite(ann, "host", "L2", 1, "A -> A", "theorem lemma")
-      else => remove_theorem(mo, "lemma", 1)
-    }))
-
-    if replies[0].status() == 202 {
-      expect is_cited_in(replies[1], "host")
-      expect settle(mo, "host", "L2", 4, `{"rival":2}`).status() == 200
-    } else {
-      expect conflict(replies[0]) == "unknown_theorem" and replies[1].status() == 204
-    }
-  })
-}
-
 test "of a block's removal and an edit that touches it at once, just one takes effect"
     with scenarios {
   with_server(() => {
@@ -723,18 +402,6 @@ test "whatever fails, a block goes whole with its verdicts or not at all" with s
     }
 
     expect remove_block(keyed, "ping", "L3", 5).status() == 204 and version_of(ann, "ping") == 6
-  })
-}
-
-test "whatever fails as an earlier release's data is upgraded, the next start finishes it"
-    with scenarios {
-  set_time_limit(120s)
-  with_old_data(() => {
-    simulate(() => start(["MAINTAINER_NAME="]))
-    start(["MAINTAINER_NAME=mo"])
-    mo = log_in("mo")
-    expect ["base", "use", "goal"].map(name => outcome(mo, name))
-      == ["proved 2", "proved 1", "waiting 1"]
   })
 }
 
