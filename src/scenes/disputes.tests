@@ -1,8 +1,8 @@
 // Rewrites that compete, and how a maintainer settles them.
 import tasks
-import server/scenarios
-import ./helpers/faculty { contributor, member, with_server }
-import ./helpers/routes { conflict, rewrite, settle }
+import server/scenarios { TestClient }
+import ./helpers/faculty { contributor, first_maintainer, member, with_server }
+import ./helpers/routes { conflict, insert, outcome, remove_line, rewrite, settle, state_theorem }
 import ./helpers/writing { prove_swap }
 
 test "only a maintainer who has seen every competing rewrite can settle them" with scenarios {
@@ -23,6 +23,68 @@ test "only a maintainer who has seen every competing rewrite can settle them" wi
     settled = settle(max, "swap", "L2", 4, `{"rival":1}`)
     expect settled.text_at("line.author") == "bo" and settled.int_at("line.rivals.size") == 0
     expect settled.text_at("theorem_status") == "proved"
+  })
+}
+
+test "a rival can't win while its proof would cite a 51st theorem" with scenarios {
+  with_server(() => {
+    (ann, bob, mo) = (contributor("ann"), contributor("bob"), first_maintainer())
+    _ = state_theorem(ann, "many", "A -> A")
+    for number in 1..=51 { _ = state_theorem(ann, "t{number}", "A -> A") }
+    for number in 1..=50 { _ = insert(ann, "many", "A -> A", "theorem t{number}") }
+    _ = insert(ann, "many", "B", "repeat")
+    expect rewrite(ann, "many", "L51", 1, "C", "repeat").status() == 200
+    expect rewrite(bob, "many", "L51", 1, "A -> A", "theorem t51").status() == 202
+
+    shown = ann.get("/theorems/many").body
+    expect conflict(settle(mo, "many", "L51", 3, `{"rival":1}`)) == "too_many_citations"
+    expect ann.get("/theorems/many").body == shown
+
+    expect remove_line(ann, "many", "L50").status() == 204
+    settled = settle(mo, "many", "L51", 3, `{"rival":1}`)
+    expect settled.status() == 200 and settled.text_at("line.author") == "bob"
+    expect settled.int_at("line.version") == 4 and settled.int_at("line.number") == 50
+    expect outcome(ann, "many") == "waiting 50"
+  })
+}
+
+// States `full`, whose only line assumes ann's B, and has bob's C1 to C10 as its rivals.
+fn write_ten_rivals(ann: TestClient, bob: TestClient) {
+  _ = state_theorem(ann, "full", "A -> A")
+  _ = insert(ann, "full", "A", "assume")
+  expect rewrite(ann, "full", "L1", 1, "B", "assume").status() == 200
+  for number in 1..=10 {
+    expect rewrite(bob, "full", "L1", 1, "C{number}", "assume").status() == 202
+  }
+}
+
+test "a line with ten rivals refuses another, but accepts a repeat of one" with scenarios {
+  with_server(() => {
+    ann = contributor("ann")
+    write_ten_rivals(ann, contributor("bob"))
+    shown = ann.get("/theorems/full")
+    expect shown.int_at("lines.0.version") == 12 and shown.int_at("version") == 13
+
+    expect conflict(rewrite(ann, "full", "L1", 1, "D", "assume")) == "too_many_rivals"
+    expect rewrite(ann, "full", "L1", 1, "(C3)", "assume").status() == 202
+    expect ann.get("/theorems/full").body == shown.body
+  })
+}
+
+test "a disputed line that's sent back as it stands keeps its author and its rivals"
+    with scenarios {
+  with_server(() => {
+    bob = contributor("bob")
+    write_ten_rivals(contributor("ann"), bob)
+    shown = bob.get("/theorems/full")
+    expect shown.text_at("lines.0.author") == "ann" and shown.int_at("lines.0.rivals.size") == 10
+
+    for version in [1, 12] {
+      expect rewrite(bob, "full", "L1", version, "B", "assume").status() == 200
+    }
+
+    expect conflict(rewrite(bob, "full", "L1", 13, "B", "assume")) == "unknown_version"
+    expect bob.get("/theorems/full").body == shown.body
   })
 }
 

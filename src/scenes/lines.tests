@@ -38,6 +38,24 @@ test "a conclusion that leans on a closed block isn't proved" with scenarios {
   })
 }
 
+test "a block that can't be cited is named by its lines' numbers as they are now" with scenarios {
+  with_server(() => {
+    ann = contributor("ann")
+    _ = state_theorem(ann, "t", "A -> A")
+    write_lines(ann, "t", [("A", "assume"), ("B", "assume, inside L1")])
+    not_a_block = "which doesn't run from an assumption to a line directly in its block"
+    inside = insert(ann, "t", "A -> A", "implies_intro L1-L1", "inside L1")
+    expect inside.text_at("line.mistake") == "cites the block 1-1 from inside it"
+    too_deep = insert(ann, "t", "A -> B", "implies_intro L1-L2")
+    expect too_deep.text_at("line.mistake") == "cites 1-2, {not_a_block}"
+
+    _ = insert(ann, "t", "C", "assume", "before L1")
+    shown = ann.get("/theorems/t")
+    expect shown.text_at("lines.3.mistake") == "cites the block 2-2 from inside it"
+    expect shown.text_at("lines.4.mistake") == "cites 2-3, {not_a_block}"
+  })
+}
+
 test "a line that makes no sense is refused, and nothing is saved" with scenarios {
   with_server(() => {
     ann = contributor("ann")

@@ -5,10 +5,10 @@ import ./helpers/faculty {
   before_and_after_crash, contributor, crash_and_restart, first_maintainer, member, with_server,
 }
 import ./helpers/routes {
-  column, conflict, insert, is_cited_in, listed, remove_theorem, rewrite, settle, state_theorem,
-  status_of, version_of,
+  column, conflict, insert, is_cited_in, listed, remove_block, remove_theorem, rewrite, settle,
+  state_theorem, status_of, version_of,
 }
-import ./helpers/writing { prove_by, prove_same, prove_swap }
+import ./helpers/writing { prove_by, prove_same, prove_swap, write_lines }
 
 test "a removal spares lines that the maintainer hasn't seen, and a new theorem of that name"
     with scenarios {
@@ -112,6 +112,26 @@ test "a theorem can't be removed while a rival in another proof cites it" with s
       expect settle(mo, "host", "L2", 3, `{"rival":1}`).text_at("theorem_status") == "proved"
       expect is_cited_in(remove_theorem(mo, "lemma", version), "host")
     }
+  })
+}
+
+test "a theorem can be removed once the rival that cites it has gone with its block or its proof"
+    with scenarios {
+  with_server(() => {
+    (ann, bob, mo) = (contributor("ann"), contributor("bob"), first_maintainer())
+    for name in ["lemma", "host"] { _ = state_theorem(ann, name, "A -> A") }
+    write_lines(ann, "host", [("A", "assume"), ("A", "repeat L1, inside L1")])
+    expect rewrite(ann, "host", "L2", 1, "B", "repeat L1").status() == 200
+    expect rewrite(bob, "host", "L2", 1, "A -> A", "theorem lemma").status() == 202
+    expect is_cited_in(remove_theorem(mo, "lemma", 1), "host")
+
+    removal = if each(true, false) {
+      remove_block(mo, "host", "L1", 5)
+    } else {
+      remove_theorem(mo, "host", 5)
+    }
+
+    expect removal.status() == 204 and remove_theorem(mo, "lemma", 1).status() == 204
   })
 }
 

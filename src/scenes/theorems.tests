@@ -18,6 +18,15 @@ test "a theorem's name stays taken after a crash" with scenarios {
   })
 }
 
+test "a theorem's name has 1 to 64 letters" with scenarios {
+  with_server(() => {
+    ann = contributor("ann")
+    for (size, status) in [(0, 400), (1, 201), (64, 201), (65, 400)] {
+      expect state_theorem(ann, "a".repeat(size), "A -> A").status() == status
+    }
+  })
+}
+
 test "a statement that can't be read is refused, with the place" with scenarios {
   with_server(() => {
     refused = state_theorem(contributor("ann"), "same", "A -> -> A")
@@ -77,5 +86,22 @@ test "theorems are listed in pages, and a maintainer can find the disputed ones"
 
     _ = settle(first_maintainer(), "swap", "L2", 3, `"current"`)
     expect ann.get("/theorems?disputed=true").int_at("theorems.size") == 0
+  })
+}
+
+test "a page has 50 theorems, unless it's given a limit from 1 to 200" with scenarios {
+  with_server(() => {
+    ann = contributor("ann")
+    for number in 1..=52 { _ = state_theorem(ann, "t{number}", "A -> A") }
+    usual = ann.get("/theorems")
+    expect usual.int_at("theorems.size") == 50
+    expect ann.get("/theorems?from={usual.text_at("next")}").int_at("theorems.size") == 2
+
+    for (limit, size) in [(1, 1), (200, 52)] {
+      page = ann.get("/theorems?limit={limit}")
+      expect page.status() == 200 and page.int_at("theorems.size") == size
+    }
+
+    for limit in [0, 201] { expect ann.get("/theorems?limit={limit}").status() == 400 }
   })
 }

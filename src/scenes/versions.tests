@@ -39,6 +39,19 @@ test "a theorem's version rises with each edit to its proof, and with nothing el
   })
 }
 
+test "a move that leaves a line where it was changes only the theorem's version" with scenarios {
+  with_server(() => {
+    ann = contributor("ann")
+    _ = state_theorem(ann, "t", "A -> A")
+    prove_same(ann, "t")
+    shown = ann.get("/theorems/t")
+    expect shown.int_at("version") == 3
+
+    expect move(ann, "t", "L2", "end").status() == 200
+    expect ann.get("/theorems/t").body == shown.body.replace(`"version":3`, `"version":4`)
+  })
+}
+
 test "a line that's sent back as it stands keeps its author and both versions" with scenarios {
   with_server(() => {
     (ann, bob) = (contributor("ann"), contributor("bob"))
