@@ -134,6 +134,23 @@ test "a rewrite merges with a move of its line, and is rechecked in other theore
   })
 }
 
+test "a rewrite is told of a missing theorem ahead of any fault with its line" with scenarios {
+  with_server(() => {
+    ann = contributor("ann")
+    prove_swap(ann)
+    expect rewrite(ann, "absent", "L2", 1, "A", "theorem missing").status() == 404
+    for (id, version, code) in [
+      ("L9", 1, "unknown_line"),
+      ("L2", 2, "unknown_version"),
+      ("L1", 1, "changes_kind"),
+    ] {
+      expect conflict(rewrite(ann, "swap", id, version, "A", "theorem missing"))
+        == "unknown_theorem"
+      expect conflict(rewrite(ann, "swap", id, version, "A", "theorem swap")) == code
+    }
+  })
+}
+
 // With `only: []` there are no faults, and just the order of the server's tasks changes.
 test "an insertion, a move and a rewrite that are sent at once all take effect" with scenarios {
   with_server(() => {

@@ -1,7 +1,7 @@
 // Starting on a data folder that an earlier release saved.
 import server/scenarios { start }
 import /src/main
-import ./helpers/faculty { before_and_after_crash, crash_and_restart, log_in }
+import ./helpers/faculty { before_and_after_crash, crash_and_restart, first_maintainer }
 import ./helpers/routes {
   conflict, is_cited_in, listed, outcome, remove_theorem, rewrite, settle, state_theorem, status_of,
   version_of,
@@ -32,7 +32,7 @@ test "an earlier release's data has today's statuses from the first read" with s
   with_old_data(() => {
     start([])
     before_and_after_crash(() => {
-      mo = log_in("mo")
+      mo = first_maintainer()
       for (name, expected, version) in [
         ("base", "proved 2", 4),
         ("use", "proved 1", 2),
@@ -49,7 +49,7 @@ test "an earlier release's data has today's statuses from the first read" with s
     })
 
     crash_and_restart()
-    mo = log_in("mo")
+    mo = first_maintainer()
     prove_same(mo, "open")
     expect outcome(mo, "goal") == "proved 1"
   })
@@ -61,7 +61,7 @@ test "whatever fails as an earlier release's data is upgraded, the next start fi
   with_old_data(() => {
     simulate(() => start(["MAINTAINER_NAME="]))
     start(["MAINTAINER_NAME=mo"])
-    mo = log_in("mo")
+    mo = first_maintainer()
     expect ["base", "use", "goal"].map(name => outcome(mo, name))
       == ["proved 2", "proved 1", "waiting 1"]
   })
@@ -70,7 +70,7 @@ test "whatever fails as an earlier release's data is upgraded, the next start fi
 test "a rival that an earlier release spoiled can't win, and holds up no removal" with scenarios {
   with_old_data(() => {
     start([])
-    mo = log_in("mo")
+    mo = first_maintainer()
     expect is_cited_in(remove_theorem(mo, "kept", 3), "host")
     expect conflict(settle(mo, "host", "L2", 5, `{"rival":1}`)) == "unknown_theorem"
     expect remove_theorem(mo, "lemma", 2).status() == 204
@@ -83,5 +83,17 @@ test "a rival that an earlier release spoiled can't win, and holds up no removal
     expect conflict(settle(mo, "host", "L2", 6, `{"rival":1}`)) == "unknown_theorem"
     expect settle(mo, "host", "L2", 6, each(`{"rival":3}`, `"current"`)).status() == 200
     expect remove_theorem(mo, "kept", 3).status() == 204
+  })
+}
+
+test "a maintainer who chooses a spoiled rival is first told if the line has changed"
+    with scenarios {
+  with_old_data(() => {
+    start([])
+    mo = first_maintainer()
+    shown = mo.get("/theorems/host").body
+    expect conflict(settle(mo, "host", "L2", 4, `{"rival":1}`)) == "out_of_date"
+    expect conflict(settle(mo, "host", "L2", 5, `{"rival":1}`)) == "unknown_theorem"
+    expect mo.get("/theorems/host").body == shown
   })
 }

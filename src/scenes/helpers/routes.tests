@@ -115,5 +115,6 @@ pub fn conflict(reply: Reply) -> Text {
 
 // Whether a theorem's removal was refused, and the message names this theorem as citing it.
 pub fn is_cited_in(reply: Reply, name: Str) -> Bool {
-  conflict(reply) == "theorem_is_cited" and reply.text_at("message").words().has(name)
+  conflict(reply) == "theorem_is_cited"
+    and reply.text_at("message") == "a line or a competing rewrite in {name} cites this theorem"
 }
