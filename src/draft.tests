@@ -1,17 +1,9 @@
-import ./formula { Source }
 import ./line { Justification, Link }
 import ./numbering { numbered }
-
-fn assumed(text: Str) -> Wording {
-  Wording { source: Source(text), justification: :assume, author: "ann" }
-}
+import ./samples { assumed, worded }
 
 fn repeated(text: Str, line: LineId) -> Wording {
-  Wording {
-    source: Source(text),
-    justification: :inference(:repeat, [Link { line }]),
-    author: "ann",
-  }
+  worded(text, :inference(:repeat, [Link { line }]))
 }
 
 // Each line's formula and the numbers that it cites, after a dot for each level.
@@ -158,7 +150,7 @@ test "a block stays while a line outside it, or that line's rival, cites any of 
   link = each(Link { line: a }, Link { line: b }, Link { assumption: a, line: z })
   justification = each(Justification.inference(:repeat, [link]), :theorem("t", [link]))
   if each(true, false) { _ = draft.rewrite(c, 1, repeated("D", z)) }
-  _ = draft.rewrite(c, 1, Wording { ..assumed("E"), justification })
+  _ = draft.rewrite(c, 1, worded("E", justification))
 
   was = copy draft
   expect draft.remove_block(a, was.version, may_settle: each(true, false)) fails :line_is_cited

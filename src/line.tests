@@ -1,6 +1,4 @@
-fn assumed(text: Str) -> Wording {
-  Wording { source: Source(text), justification: :assume, author: "ann" }
-}
+import ./samples { assumed, worded }
 
 // A line that was rewritten from A to B, as version 2.
 fn rewritten() -> Line {
@@ -27,7 +25,7 @@ test "a rewrite from before a settlement starts a new dispute" {
 
 test "a rewrite needs a version that the line has had, and can't change its kind" {
   var line = rewritten()
-  step = Wording { ..assumed("B"), justification: :theorem("same", []) }
+  step = worded("B", :theorem("same", []))
   expect line.rewrite(3, assumed("C")) fails :unknown_version
   expect line.rewrite(each(1, 2), step) fails :changes_kind
   expect line == rewritten()
@@ -53,5 +51,5 @@ test "a wording from the last release is kept whole, and a theorem's has no cita
   )
 
   saved = WordingV1 { source: Source("A"), justification: was, author: "ann", cited_edition: 2 }
-  expect Wording.upgrade(saved) == Wording { ..assumed("A"), justification: now, cited_edition: 2 }
+  expect Wording.upgrade(saved) == Wording { ..worded("A", now), cited_edition: 2 }
 }

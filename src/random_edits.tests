@@ -114,9 +114,7 @@ fn source(formula: Formula) -> Source {
   Source(samples.grouped(formula)) catch _ { panic("a formula is too long") }
 }
 
-fn wording(said: Said) -> Wording {
-  Wording { source: source(said.formula), justification: said.why, author: "ann" }
-}
+fn wording(said: Said) -> Wording { samples.worded(samples.grouped(said.formula), said.why) }
 
 fn any_place(edit rng: random.Rng, tree: Tree) -> Place {
   var places: List<Place> = [:end, :end]

@@ -1,7 +1,15 @@
-// Lets tests write a proof as text, and a formula with all its parentheses.
-import ./formula { Formula, Sequent, parse }
+// Lets tests write a wording or a whole proof as text, and a formula with all its parentheses.
+import ./formula { Formula, Sequent, Source, parse }
 import ./inference { Rule }
+import ./line { Justification, Wording }
 import ./steps { Citation, Reason, Step }
+
+pub fn worded(text: Str, take justification: Justification) -> Wording {
+  source = Source(text) catch _ { panic("a test has a bad formula") }
+  Wording { source, justification, author: "ann" }
+}
+
+pub fn assumed(text: Str) -> Wording { worded(text, :assume) }
 
 // Each line is a formula, a colon and a reason, and is indented by two spaces for each level. A
 // reason cites lines by their numbers, from 1, or is `theorem NAME SEQUENT`, which may be followed

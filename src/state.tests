@@ -1,24 +1,19 @@
 import server/members
 import ./access { Role }
 import ./inference { Rule }
-import ./line { Justification, LineId, Wording }
 import ./random_edits
+import ./samples { assumed, worded }
 
 const first = LineId { serial: 1 }
-
-fn wording(text: Str, take justification: Justification = :assume) -> Wording {
-  source = Source(text) catch _ { panic("a test has a bad formula") }
-  Wording { source, justification, author: "ann" }
-}
 
 // The routes never break a rule in `State.rules`, so the next tests do it on purpose. This returns
 // whether the rules let someone in `role` make this change to a theorem whose line is disputed.
 fn is_allowed(role: Role, change: fn(edit State)) -> Bool {
   var before = State {}
   before.add_theorem("same", Source("A -> A"))
-  _ = before.edit_draft("same", draft => draft.insert(:end, wording("A")))
+  _ = before.edit_draft("same", draft => draft.insert(:end, assumed("A")))
   for text in ["B", "C"] {
-    _ = before.edit_draft("same", draft => draft.rewrite(first, 1, wording(text)))
+    _ = before.edit_draft("same", draft => draft.rewrite(first, 1, assumed(text)))
   }
 
   var after = copy before, tx = saved_state.fake_tx("ann", Moment.epoch(), role.rank)
@@ -40,7 +35,7 @@ test "only a contributor edits a proof" {
   role = each(Role.all)
   expect is_allowed(role, state => state.add_theorem("other", Source("A"))) == (role != :reader)
   expect is_allowed(role, state => {
-    _ = state.edit_draft("same", draft => draft.rewrite(first, 1, wording("D")))
+    _ = state.edit_draft("same", draft => draft.rewrite(first, 1, assumed("D")))
   }) == (role != :reader)
 }
 
@@ -73,16 +68,16 @@ test "the collection has at most 5,000 theorems, and a proof cites at most 50" {
   var small = State {}
   for number in 0..=50 { small.add_theorem("t{number}", Source("A")) }
   for number in 0..50 {
-    _ = small.edit_draft("t0", draft => draft.insert(:end, wording("A", :theorem("t{number}", []))))
+    _ = small.edit_draft("t0", draft => draft.insert(:end, worded("A", :theorem("t{number}", []))))
   }
 
   expect small.edit_draft(
     "t0",
-    draft => draft.insert(:end, wording("A", :theorem("t1", []))),
+    draft => draft.insert(:end, worded("A", :theorem("t1", []))),
   ) succeeds
   expect small.edit_draft(
     "t0",
-    draft => draft.insert(:end, wording("A", :theorem("t50", []))),
+    draft => draft.insert(:end, worded("A", :theorem("t50", []))),
   ) fails :too_many_citations
 }
 
