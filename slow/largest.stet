@@ -1,4 +1,4 @@
 // The longest proof, with the deepest formulas and the most theorems. It takes about a minute.
-import ../test/load
+import ../test/longest_chain { spoil_chain }
 
-fn main() { load.run(theorems: 5_000, negations: 248) }
+fn main() { spoil_chain(theorems: 5_000, negations: 248) }
