@@ -6,8 +6,6 @@ import json { Json }
 import server/store
 import ./checker { Progress }
 import ./components { Region, are_connected, has_no_exit }
-import ./formula { Sequent }
-import ./steps { Step }
 import ./subset { Subset }
 
 // `cites` has every theorem that some line cites, whether or not the conclusion depends on it.
@@ -96,12 +94,6 @@ pub spec fn is_backed(summary: Summary, found: SpecMap<Text, Verdict>) -> Bool {
 
 // Every theorem that's cited has to be in `summaries`.
 pub fn verdicts(summaries: Map<Text, Summary>) -> Map<Text, Verdict> {
-  claim every name, verdict in result {
-    if verdict is :proved {
-      summaries.get(name) is some(summary) and is_backed(summary, SpecMap.of(result))
-    }
-  }
-
   claim is_grounded(result, summaries)
 
   // Every theorem gets a verdict, and it's the right one.

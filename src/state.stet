@@ -9,8 +9,8 @@ import ./checker {
   Progress, are_needs_of, complete_means_entailed, completes, concludes, depends_on, has_no_fault,
 }
 import ./collection {
-  Proof, Summaries, Summary, Truths, Verdict, differ_only_at, follow, is_backed, is_closed,
-  is_grounded, is_right, keeps_circles, needs_only,
+  Summaries, Summary, Truths, Verdict, differ_only_at, follow, is_backed, is_closed, is_grounded,
+  is_right, keeps_circles, needs_only,
 }
 import ./draft { Draft }
 import ./formula { Sequent, Source }
@@ -18,7 +18,7 @@ import ./line { LineId, Merge, Winner, Wording }
 import ./numbering { are_steps_of }
 import ./outline { cites_theorem, has_rival_citing }
 import ./refusal { Refusal, StillCited }
-import ./steps { Step }
+import ./steps { Proof, Step }
 import ./truth { is_sound }
 
 // These two bound the work of rechecking the whole collection, which other writers wait for.

@@ -4,6 +4,9 @@ import ./inference { Evidence, Rule, evidence_holds, follows }
 import ./instance { gives }
 import ./truth { World, all_hold, holds, is_sound }
 
+// A theorem and its lines, as the checker reads them.
+pub data Proof { sequent: Sequent, steps: List<Step> }
+
 // A proof is an outline. An assumption is the heading of a block, whose lines are those after it
 // that have a higher level. So the first line that doesn't have one closes the block.
 pub data Step { level: Size, formula: Formula, reason: Reason }

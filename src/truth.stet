@@ -14,10 +14,6 @@ pub spec fn holds(formula: Formula, world: World) -> Bool {
   }
 }
 
-pub spec fn is_tautology(formula: Formula) -> Bool {
-  every world: World { holds(formula, world) }
-}
-
 pub spec fn all_hold(formulas: [Formula], world: World) -> Bool {
   every formula in formulas { holds(formula, world) }
 }

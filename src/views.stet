@@ -2,13 +2,13 @@
 import format
 import json { Json }
 import ./checker { Cause, Standing }
-import ./collection { Proof, Verdict }
+import ./collection { Verdict }
 import ./draft { Draft }
 import ./line { LineId, Link, Wording }
 import ./numbering { Numbering }
 import ./outline { leads_to_lines }
 import ./state { State, proved_means_valid }
-import ./steps { Citation, Fault, Step }
+import ./steps { Citation, Fault, Proof, Step }
 
 pub data TheoremView is Json {
   name: Text,

@@ -1,8 +1,6 @@
 // Why a theorem that is marked proved is true, and is on no circle.
 part of collection
 
-pub data Proof { sequent: Sequent, steps: List<Step> }
-
 pub spec data Truths { names: List<Text> }
 
 // Whether the summary's proof is complete, in a way that needs only truths.
