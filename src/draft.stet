@@ -4,7 +4,7 @@ part proofs/draft
 
 import json { Json }
 import server/store
-import ./line { Line, LineId, Merge, Winner, Wording, has_kept, is_sent_back, names_line }
+import ./line { Line, LineId, Merge, Winner, Wording, has_kept, is_sent_back }
 import ./outline {
   changes_only, cites_theorem, citations_lead_to_lines, deepest_at, has_line, has_outside_citation,
   has_place, has_rival_citing, ids_differ, is_at, is_carried, is_linked, is_moved, is_nested,
@@ -256,21 +256,14 @@ pub fn Draft.remove(edit self, id: LineId, seen: Int) {
   }
 
   at = located(@lines, id)
-  if not @lines[at].rivals.is_empty() { fail Refusal.disputed }
+  if @lines[at].is_disputed() { fail Refusal.disputed }
   if seen != @lines[at].version { fail Refusal.out_of_date }
   if block_end(@lines, at) > at + 1 { fail Refusal.block_not_empty }
-  if @lines.any(other => other.id != id and other.cites(id)) { fail Refusal.line_is_cited }
+  if is_cited_from_outside(@lines, at, at + 1) { fail Refusal.line_is_cited }
 
   _ = @lines.remove(at)
   @version += 1
-  prove every line in old @lines { line.id == id or has_line(@lines, line.id) }
-  prove every line in @lines {
-    line.id != id
-      and not names_line(line.wording, id)
-      and every rival in line.rivals { not names_line(rival, id) }
-  }
-
-  prove citations_lead_to_lines(@lines)
+  proof cut_keeps_links(old @lines, at, at + 1, @lines)
 }
 
 // Removes an assumption and every line inside it, if the proof is still as the caller saw it. That
@@ -306,9 +299,7 @@ pub fn Draft.remove_block(edit self, id: LineId, seen: Int, may_settle: Bool) {
 
   to = block_end(@lines, from)
   if is_cited_from_outside(@lines, from, to) { fail Refusal.line_is_cited }
-  if not may_settle and @lines[from..to].any(line => not line.rivals.is_empty()) {
-    fail Refusal.disputed
-  }
+  if not may_settle and @lines[from..to].any(line => line.is_disputed()) { fail Refusal.disputed }
 
   @lines.remove_range(from, to)
   @version += 1

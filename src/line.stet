@@ -114,12 +114,7 @@ pub fn Wording.cited_theorem(self) -> Text? {
   if @justification is :theorem(name, _) { name } else { none }
 }
 
-// Whether the line or one of its rivals cites `id`.
-pub fn Line.cites(self, id: LineId) -> Bool {
-  claim result == (names_line(@wording, id) or any rival in @rivals { names_line(rival, id) })
-
-  @wording.cited_lines().has(id) or @rivals.any(rival => rival.cited_lines().has(id))
-}
+pub fn Line.is_disputed(self) -> Bool { not @rivals.is_empty() }
 
 // Whether the line or one of its rivals cites any of `ids`.
 pub fn Line.cites_any(self, ids: Set<LineId>) -> Bool {
@@ -196,7 +191,7 @@ pub fn Line.rewrite(edit self, seen: Int, wording: Wording) -> Merge {
     return :merged
   }
 
-  if seen == @version and @rivals.is_empty() {
+  if seen == @version and not @is_disputed() {
     @wording = wording
     @version += 1
     return :merged
@@ -232,7 +227,7 @@ pub fn Line.settle(edit self, seen: Int, winner: Winner) {
   claim if succeeds and winner is :current { @wording == old @wording }
   claim if succeeds and winner is :rival(number) { (old @rivals).get(number - 1) == @wording }
 
-  if @rivals.is_empty() { fail Refusal.not_disputed }
+  if not @is_disputed() { fail Refusal.not_disputed }
   if seen != @version { fail Refusal.out_of_date }
 
   if winner is :rival(number) {

@@ -181,7 +181,7 @@ fn State.summed_up(self, theorem: Theorem, draft: Draft) -> Theorem {
   if cites.size > max_cited_theorems { fail Refusal.too_many_citations }
   read = Proof { steps: @steps(draft), sequent: theorem.sequent() }
   progress = checker.progress(read.steps, read.sequent.premises, read.sequent.statement, cites)
-  disputed_lines = draft.lines.count(line => not line.rivals.is_empty())
+  disputed_lines = draft.lines.count(line => line.is_disputed())
   Theorem { ..theorem, summary: Summary { cites, progress }, disputed_lines }
 }
 
@@ -351,7 +351,7 @@ pub State is saved_state.Stored {
 // Whether each disputed line is still there, with its wording and all of its rivals.
 fn keeps_disputes(was: Draft, now: Draft) -> Bool {
   was.lines.all(earlier => {
-    earlier.rivals.is_empty() or now.lines.any(line => {
+    not earlier.is_disputed() or now.lines.any(line => {
       line.id == earlier.id
         and line.wording == earlier.wording
         and line.rivals.first_items(earlier.rivals.size) == earlier.rivals
