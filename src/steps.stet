@@ -27,7 +27,6 @@ pub type Fault =
   | block_still_open(Citation)
   | not_a_premise
   | does_not_follow(Rule)
-  | not_an_instance  // of a theorem with no premises, by a step with no citations
   | does_not_fit(theorem: Text)
 
 pub fn Step.citations(self) -> [Citation] {
@@ -130,12 +129,7 @@ pub fn fault(steps: [Step], premises: [Formula], at: Size) -> Fault? {
     :premise => if premises.has(step.formula) { none } else { :not_a_premise }
     :theorem(name, sequent, citations) => {
       cited = citations.map(citation => evidence(steps, citation))
-      if gives(sequent, cited, step.formula) { return none }
-      if sequent.premises.is_empty() and cited.is_empty() {
-        :not_an_instance
-      } else {
-        :does_not_fit(name)
-      }
+      if gives(sequent, cited, step.formula) { none } else { :does_not_fit(name) }
     }
     :inference(rule, citations) => {
       cited = citations.map(citation => evidence(steps, citation))

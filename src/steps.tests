@@ -65,7 +65,7 @@ test "a line can't cite itself or a later one" {
 test "a step has to fit its rule or its theorem" {
   expect seventh("  D: repeat 5") == :does_not_follow(:repeat)
   expect seventh("B & C -> B & C: theorem same A -> A") is none
-  expect seventh("B -> C: theorem same A -> A") == :not_an_instance
+  expect seventh("B -> C: theorem same A -> A") == :does_not_fit("same")
 }
 
 test "a derived rule takes lines and blocks that are in reach, and a block as an implication" {

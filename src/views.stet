@@ -7,7 +7,7 @@ import ./draft { Draft }
 import ./line { LineId, Link, Wording }
 import ./numbering { Numbering }
 import ./outline { leads_to_lines }
-import ./state { State, proved_means_valid }
+import ./state { State, Theorem, proved_means_valid }
 import ./steps { Citation, Fault, Proof, Step }
 
 pub data TheoremView is Json {
@@ -99,7 +99,7 @@ fn line_views(state: State, draft: Draft, steps: [Step], standings: [Standing]) 
       depth: steps[at].depth(),
       wording: format.Flat(wording_view(line.wording, numbering)),
       status: status(standing),
-      mistake: if standing is :wrong(fault) { explained(state, fault) } else { none },
+      mistake: if standing is :wrong(fault) { explained(state, steps[at], fault) } else { none },
       rests_on: if standing is :unsupported(cause) { cause_view(cause) } else { none },
       version: line.version,
       rivals: List.filled_by(line.rivals.size, rival => RivalView {
@@ -144,7 +144,7 @@ table status(standing: Standing) -> Str {
   :unsupported(_) => "unsupported"
 }
 
-fn explained(state: State, fault: Fault) -> Text {
+fn explained(state: State, step: Step, fault: Fault) -> Text {
   match fault {
     :not_earlier(cited) => "cites {numbers(cited)}, which doesn't come before it"
     :in_closed_block(cited) => "cites {numbers(cited)}, which is in a block that has closed"
@@ -153,13 +153,20 @@ fn explained(state: State, fault: Fault) -> Text {
     :block_still_open(cited) => "cites the block {numbers(cited)} from inside it"
     :not_a_premise => "isn't one of this theorem's premises"
     :does_not_follow(rule) => "{rule.name} takes {rule.needs}"
-    :not_an_instance => "isn't an instance of the theorem's statement"
     :does_not_fit(name) => {
       cited = state.theorems.get(name) else panic("a theorem isn't removed while it's cited")
-      needs = cited.premises.map(premise => premise.text).join(", ")
-      "{name} takes {if needs.is_empty() { "nothing" } else { needs }}, and gives {cited.statement.text}"
+      misfit(step, name, cited)
     }
   }
+}
+
+fn misfit(step: Step, name: Str, cited: Theorem) -> Text {
+  if cited.premises.is_empty() and step.citations().is_empty() {
+    return "isn't an instance of the theorem's statement"
+  }
+
+  needs = cited.premises.map(premise => premise.text).join(", ")
+  "{name} takes {if needs.is_empty() { "nothing" } else { needs }}, and gives {cited.statement.text}"
 }
 
 fn cause_view(cause: Cause) -> CauseView {
