@@ -5,7 +5,7 @@ import ./formula { Formula, Source, parse }
 import ./inference { Rule }
 import ./line { Justification, LineId, Link, Winner, Wording }
 import ./model { Model, Node, Said, Tree, parts, replaced }
-import ./refusal { Refusal, StillCited }
+import ./refusal { Refusal }
 import ./samples
 import ./state { State }
 import ./views { CauseView, WordingView }
@@ -263,7 +263,8 @@ fn Run.remove_theorem(edit self, name: Str) {
     expect @state.remove_theorem(name, reading.version) fails Refusal.out_of_date
     if citers.is_empty() { @seen.add("theorem spared") }
   } else if not citers.is_empty() {
-    expect @state.remove_theorem(name, reading.version) fails StillCited { by } and citers.has(by)
+    expect @state.remove_theorem(name, reading.version) fails Refusal.theorem_is_cited(by)
+      and citers.has(by)
     is_by_line = citers.any(other => @model.trees[other].cites(name))
     @seen.add(if is_by_line { "held by a line" } else { "held by a rival" })
   } else {

@@ -17,7 +17,7 @@ import ./formula { Sequent, Source }
 import ./line { LineId, Merge, Winner, Wording }
 import ./numbering { are_steps_of }
 import ./outline { cites_theorem, has_rival_citing }
-import ./refusal { Refusal, StillCited }
+import ./refusal { Refusal }
 import ./steps { Proof, Step }
 import ./truth { is_sound }
 
@@ -123,12 +123,12 @@ pub fn State.remove_theorem(edit self, name: Str, seen: Int) {
   if seen != @version(name) { fail Refusal.out_of_date }
   for row in @theorems.all() {
     if row.key() != name and row.value().summary.cites.has(name) {
-      fail StillCited { by: row.key() }
+      fail Refusal.theorem_is_cited(by: row.key())
     }
   }
 
   for other in @drafts.all_with_key(it => it.rival_cites, (name, @edition(name))).keys() {
-    if other != name { fail StillCited { by: other } }
+    if other != name { fail Refusal.theorem_is_cited(by: other) }
   }
 
   @theorems.remove(name)
