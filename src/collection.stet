@@ -1,5 +1,5 @@
 // Decides which theorems are proved, from a summary of each one's proof.
-part proofs/collection
+part older_data/summary, proofs/collection
 
 import graph { Graph }
 import json { Json }
@@ -12,22 +12,8 @@ import ./subset { Subset }
 pub data Summary {
   cites: List<Text> = [],
   progress: Progress = :no_conclusion,
-  is_outdated: Bool = false,  // It's from an earlier release, and the next start replaces it.
+  is_outdated: Bool = false,  // Only older_data/ uses this.
 }
-
-pub Summary is store.Row {
-  version = 2
-
-  fn upgrade(take old: SummaryV1) -> Summary {
-    _ = old.progress  // It tells of one line, and the others can only be found from the draft.
-    Summary { cites: old.cites, is_outdated: true }
-  }
-}
-
-// A summary as it was saved when only the last line that states a theorem could conclude it.
-data SummaryV1 { cites: List<Text> = [], progress: ProgressV1 = :no_conclusion }
-type ProgressV1 = no_conclusion | flawed | complete(needs: List<Text>)
-pub SummaryV1 is store.Row
 
 pub type Verdict =
   | proved

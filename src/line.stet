@@ -1,5 +1,7 @@
 // A line as it's stored. Lines cite each other by id, and are only numbered to be checked or shown,
 // so no edit has to mend a citation.
+part older_data/wording
+
 import json { Json }
 import server/store
 import ./formula { Source }
@@ -53,36 +55,6 @@ pub data Wording {
   // rival whose theorem was removed, and another may have taken that name.
   cited_edition: Size = 0,
 }
-
-pub Wording is store.Row {
-  version = 2
-
-  fn upgrade(take old: WordingV1) -> Wording {
-    justification: Justification = match old.justification {
-      :assume => :assume
-      :inference(rule, links) => :inference(rule, links)
-      :theorem(name) => :theorem(name, [])
-    }
-
-    Wording {
-      source: old.source,
-      justification,
-      author: old.author,
-      cited_edition: old.cited_edition,
-    }
-  }
-}
-
-// A wording as it was saved before a line that cites a theorem could cite lines too.
-data WordingV1 {
-  source: Source,
-  justification: JustificationV1,
-  author: Text,
-  cited_edition: Size = 0,
-}
-
-type JustificationV1 = assume | inference(Rule, List<Link>) | theorem(Text)
-pub WordingV1 is store.Row
 
 pub const max_rivals = 10
 

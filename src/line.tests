@@ -42,7 +42,7 @@ test "a line keeps ten rivals, and a settlement has to name one of them" {
   expect line.wording == assumed("C10")
 }
 
-test "a wording from the last release is kept whole, and a theorem's has no citations" {
+test "a wording from before derived rules is kept whole, and a theorem's has no citations" {
   links: List<Link> = [Link { line: LineId { serial: 1 } }]
   (was, now): (JustificationV1, Justification) = each(
     (:assume, :assume),

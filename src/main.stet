@@ -7,12 +7,11 @@ import server/auth
 import server/config
 import server/http
 import server/members
-import server/rules
 import server/saved_state
 import ./access
 import ./accounts
 import ./edits
-import ./state { database, State }
+import ./state { database, State, update_older_statuses }
 import ./theorems
 
 // Every change that's saved passes through the rules, so no route can leave a verdict out of date.
@@ -41,18 +40,6 @@ fn sign_in(request: http.SignInRequest) -> auth.SignIn<Text> {
   members.identify_caller(request, database.members())
 }
 
-// Finds the statuses that an earlier release left out of date. It takes several changes, since one
-// may only write so much, and a start that's cut short leaves the rest to the next.
-fn update_statuses() {
-  for names in database.state().outdated_theorems().chunks(200) {
-    database.change(rules.no_caller(), (state, tx) => {
-      // Otherwise a full server couldn't start, and so couldn't be cleared out.
-      tx.allow_when_full()
-      state.check_again(names)
-    })
-  }
-}
-
 fn main() {
   system.private_file_modes()  // so that this machine's other users can't read what it saves
   host = settings.host("HOST") else "127.0.0.1"
@@ -66,7 +53,7 @@ fn main() {
   // Check the settings first, since opening the data may upgrade it, and that can't be undone.
   http_config.validate(host)
   with saved_state.Store = database.open() {
-    update_statuses()
+    update_older_statuses()
     accounts.add_first_maintainer()
     cores.each(config.core_count(port), _ => {
       http.serve(

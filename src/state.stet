@@ -1,7 +1,8 @@
 // The stored data, and the rules that every change to it follows. Only this module edits the
 // tables, and it rechecks the verdicts in the same change, so they're never out of date.
-part consistency, proofs/state
+part consistency, older_data/statuses, proofs/state
 
+import server/rules
 import server/saved_state { Tx }
 import server/store
 import ./access
@@ -197,30 +198,6 @@ fn State.save(edit self, name: Str, take theorem: Theorem, take draft: Draft) {
   prove if (old self).is_consistent() { @has_right_summaries() }
   proof keeps_circles((old self).summaries(), @summaries(), none)
   if is_changed { @recheck() }
-}
-
-pub fn State.outdated_theorems(self) -> List<Text> {
-  @theorems.all().keys().filter(name => @theorems.get(name)?.summary.is_outdated == true)
-}
-
-// Checks these theorems' proofs afresh, and changes none of them.
-pub fn State.check_again(edit self, names: [Text]) {
-  claim if succeeds and (old self).is_consistent() { @is_consistent() }
-  claim if succeeds { @has_versions_after(old self) }
-  claim if succeeds and (old self).is_consistent() { @spoils_nothing_in(old self) }
-
-  for name in names {
-    invariant every each: Text {
-      @theorems.row(each)?.statement == (old @theorems).row(each)?.statement
-        and @theorems.row(each)?.premises == (old @theorems).row(each)?.premises
-    }
-
-    invariant if (old self).is_consistent() { @has_right_summaries() }
-
-    @theorems.put(name, @summed_up(@theorem(name), @draft(name)))
-  }
-
-  @recheck()
 }
 
 pub fn State.rewrite_line(edit self, name: Str, id: LineId, seen: Int, wording: Wording) -> Merge {
