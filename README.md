@@ -116,7 +116,7 @@ The proofs leave out these things:
 - **Reading a formula, and the store.** The proofs trust the parser for what a formula's text means, and the store to keep what it's given.
 - **A request that panics.** It saves nothing.
 
-**Of the saved data, after every change by any route** (src/consistency.stet, and the claims in src/main.stet):
+**Of the saved data, after every change by any route** (src/state/consistency.stet, and the claims in src/main.stet):
 - A theorem is marked proved exactly when it isn't circular, and some line outside every block states it, depends on no step that has a mistake, and depends only on theorems that are marked proved too.
 - Such a theorem is true in every row of its truth table where all of its premises are true.
 - No theorem's status is out of date, whether its own proof changed or one that it rests on did.
@@ -134,7 +134,7 @@ These hold for data that started empty and that only this server has changed. Th
 - A line is valid exactly when no step that it depends on has a mistake or cites a theorem that isn't proved. A step by a theorem depends on all the lines that it cites, as any other does. A line is wrong only for a mistake of its own. An unsupported line points to a wrong line or an unproved theorem that it does rest on.
 - Of the lines outside every block that state the theorem, the conclusion is the last that's valid, or else the last that depends on no wrong step, or else the last.
 
-**Of edits** (src/draft.stet, src/line.stet, src/numbering.stet and src/state.stet):
+**Of edits** (src/draft.stet, src/line.stet, src/numbering.stet and src/state/changes.stet):
 - A proof is always well formed: its lines' ids differ, every line that's cited exists, even if only a rival cites it, and only an assumption has lines inside it. A proof never gives out an id twice.
 - Wherever a line is moved, the checker follows each citation of it to that very line.
 - An insertion puts its line where it was asked to, and changes no other. A move does that for a line and its whole block, and changes only their order and nesting, so each line cites the same ids as before.
