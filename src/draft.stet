@@ -49,6 +49,8 @@ pub Place is Json
 
 pub fn Draft.new() -> Draft { Draft {} }
 
+pub fn Draft.wording(self, id: LineId) -> Wording { @lines[located(@lines, id)].wording }
+
 pub fn Draft.cited_theorems(self) -> List<Text> {
   claim every name: Text { result.has(name) == cites_theorem(@lines, name) }
 
@@ -319,11 +321,6 @@ pub fn Draft.clear(edit self) {
   @lines.clear()
   @edition += 1
   @version += 1
-}
-
-pub fn Draft.rival(self, id: LineId, number: Int) -> Wording? {
-  rivals = try @lines.first_where(line => line.id == id)?.rivals
-  if 1 <= number <= rivals.size { rivals[number - 1] } else { none }
 }
 
 fn Place.anchor(self) -> LineId? {

@@ -51,8 +51,8 @@ pub data Wording {
   justification: Justification,
   author: Text,
 
-  // A rewrite notes the edition of the cited theorem's draft. An earlier release's data may have a
-  // rival whose theorem was removed, and another may have taken that name.
+  // Which theorem of that name a rival cites, as state/editions.stet explains. It means nothing in
+  // a line's own wording, or in one that cites no theorem.
   cited_edition: Size = 0,
 }
 

@@ -1,6 +1,6 @@
 // The stored tables. Only this module's parts edit them, and they recheck the verdicts in the same
 // change, so those are never out of date.
-part state/changes, state/consistency, state/recheck, state/rules
+part state/changes, state/consistency, state/editions, state/recheck, state/rules
 part older_data/statuses, proofs/state
 
 import server/rules
@@ -40,21 +40,6 @@ pub fn Theorem.sequent(self) -> Sequent {
   Sequent { premises: @premises.map(premise => premise.formula()), statement: @statement.formula() }
 }
 
-// Finds the drafts in which a rival cites a theorem, by that theorem's name and edition. A rival
-// that cites an earlier edition can never win, and only an earlier release's data has those.
-pub data DraftIndexes { rival_cites: store.Index<(Text, Int)> }
-
-pub DraftIndexes is store.Indexes<Text, Draft> {
-  fn add_keys(edit self, _name: Text, draft: Draft) {
-    claim every cited: (Text, Int) {
-      @rival_cites.has(cited)
-        == ((old @rival_cites).has(cited) or has_rival_citing(draft.lines, cited.0, cited.1))
-    }
-
-    for cited in draft.cited_by_rivals() { @rival_cites.add(cited) }
-  }
-}
-
 // Each table has a row for every theorem, under its name. They're kept apart so that a recheck
 // reads no drafts, and writes only small rows.
 pub type State {
@@ -79,16 +64,6 @@ pub fn State.version(self, name: Str) -> Int {
   @drafts.read(name, draft => draft.version) else panic("every theorem has a draft")
 }
 
-fn State.edition(self, name: Str) -> Size {
-  @drafts.read(name, draft => draft.edition) else panic("every theorem has a draft")
-}
-
 pub fn State.verdict(self, name: Str) -> Verdict {
   @verdicts.get(name) else panic("every theorem has a verdict")
-}
-
-// Returns none if the wording cites a theorem that doesn't exist, and 0 if it cites no theorem.
-fn State.edition_cited_by(self, wording: Wording) -> Size? {
-  cited = wording.cited_theorem() else return 0
-  if @theorems.has(cited) { @edition(cited) } else { none }
 }

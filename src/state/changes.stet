@@ -86,23 +86,26 @@ pub fn State.edit_draft<T>(edit self, name: Str, change: fn(edit Draft) -> T fai
 }
 
 pub fn State.rewrite_line(edit self, name: Str, id: LineId, seen: Int, wording: Wording) -> Merge {
-  edition = @edition_cited_by(wording)
-  @edit_draft(name, draft => {
-    // A rival isn't checked until it wins, so say now if it never could.
-    cited_edition = edition else fail Refusal.unknown_theorem
-    draft.rewrite(id, seen, Wording { ..wording, cited_edition })
-  })
+  // A missing theorem gets 404, whatever the wording cites.
+  if not @theorems.has(name) { fail Refusal.no_such_theorem }
+  noted = @with_cited_edition(wording)
+  @edit_draft(name, draft => draft.rewrite(id, seen, noted))
 }
 
+// This can't use `edit_draft`, whose closure can't read the other theorems.
 pub fn State.settle_line(edit self, name: Str, id: LineId, seen: Int, winner: Winner) {
-  cites_removed = winner is :rival(number)
-    and @drafts.get(name)?.rival(id, number) is some(rival)
-    and @edition_cited_by(rival) != rival.cited_edition
+  claim if succeeds and (old self).is_consistent() { @is_consistent() }
+  claim if succeeds { @has_versions_after(old self) }
+  claim if succeeds and (old self).is_consistent() { @spoils_nothing_in(old self) }
 
-  @edit_draft(name, draft => {
-    draft.settle(id, seen, winner)
-    if cites_removed { fail Refusal.unknown_theorem }
-  })
+  was = @theorem(name)
+  var draft = @draft(name)
+
+  // A rival's number only says whom the maintainer meant if the line is as they saw it. So this
+  // copy is settled first, and the winner is looked at before it's saved.
+  draft.settle(id, seen, winner)
+  if winner is :rival(_) and @is_spoiled(draft.wording(id)) { fail Refusal.unknown_theorem }
+  @save(name, @summed_up(was, draft), draft)
 }
 
 fn State.save(edit self, name: Str, take theorem: Theorem, take draft: Draft) {
