@@ -1,42 +1,78 @@
 # Jointly edited logic proofs
 
-An HTTP service where logicians edit shared step-by-step proofs. It merges their edits, keeps each citation on its line as lines move, and rechecks the proof and every theorem that rests on it before it replies.
+This is an HTTP service where a logic faculty edits shared step-by-step proofs. It merges the members' edits, keeps each citation on its line as lines move, and rechecks the proof and every theorem that rests on it before it replies. SPEC.md is the owner's brief, and NOTES.md has the finer rules.
 
-## Running it
+## A first proof
+Build the server and start it. These two settings create the first maintainer, who can then let others in.
 
     stet build
     MAINTAINER_NAME=mo MAINTAINER_PASSWORD='a long password' tmp/main
 
-It listens on 127.0.0.1:8080 and saves to data/. `HOST`, `PORT` and `DATA` change those. The two settings above create the first maintainer. In another shell, prove a theorem:
+Run the rest in another shell. The lines that begin with `#` are what it prints. First define three helpers, which get a token, call a route with it, and pick one field out of a reply:
 
-    TOKEN=$(curl -s 127.0.0.1:8080/login --json '{"name":"mo","password":"a long password"}' | sed 's/.*"token":"\([^"]*\)".*/\1/')
-    api() { path=$1; shift; curl -s -H "Authorization: Bearer $TOKEN" "127.0.0.1:8080$path" "$@"; echo; }
+    enter() { curl -s "127.0.0.1:8080$1" --json "$2" | sed 's/.*"token":"\([^"]*\)".*/\1/'; }
+    api() { who=$1 route=$2; shift 2; curl -s -H "Authorization: Bearer $who" "127.0.0.1:8080$route" "$@"; echo; }
+    field() { grep -o "\"$1\":\"[^\"]*\""; }
 
-    api /theorems --json '{"name":"left","statement":"A & B -> A"}'
-    api /theorems/left/lines --json '{"formula":"A & B","rule":"assume"}'
-    api /theorems/left/lines --json '{"formula":"A","rule":"and_elim","cites":["L1"],"place":{"inside":"L1"}}'
-    api /theorems/left/lines --json '{"formula":"A & B -> A","rule":"implies_intro","cites":["L1-L2"]}'
+Mo logs in, and his colleague Ann joins. Anyone who can reach the server may join and read every proof, but Ann can't write until Mo makes her a contributor:
 
-Put in a line, and the last one's reason becomes `implies_intro 1-3`:
+    MO=$(enter /login '{"name":"mo","password":"a long password"}')
+    ANN=$(enter /join '{"name":"ann","password":"her own password"}')
+    api "$ANN" /theorems --json '{"name":"left","statement":"A & B -> A"}'
+    # {"error":"forbidden","message":"this isn't allowed"}
+    api "$MO" /members/ann/role -X PUT --json '{"role":"contributor"}'
 
-    api /theorems/left/lines --json '{"formula":"B","rule":"and_elim","cites":["L1"],"place":{"before":"L2"}}'
-    api /theorems/left
+Now she can state a theorem, and its third line proves it:
 
-Rewrite a line twice from the same version. The first spoils the proof, and the second competes with it until a maintainer chooses:
+    api "$ANN" /theorems --json '{"name":"left","statement":"A & B -> A"}'
+    # {"name":"left","premises":[],"statement":"A & B -> A","status":"unfinished","version":1,"lines":[]}
+    api "$ANN" /theorems/left/lines --json '{"formula":"A & B","rule":"assume"}' | field id
+    # "id":"L1"
+    api "$ANN" /theorems/left/lines --json '{"formula":"A","rule":"and_elim","cites":["L1"],"place":{"inside":"L1"}}' | field id
+    # "id":"L2"
+    api "$ANN" /theorems/left/lines --json '{"formula":"A & B -> A","rule":"implies_intro","cites":["L1-L2"]}'
+    # {"line":{"id":"L3","number":3,"depth":0,"formula":"A & B -> A","rule":"implies_intro","cites":["L1-L2"],"reason":"implies_intro 1-2","author":"ann","status":"valid","version":1,"rivals":[]},"theorem_status":"proved"}
 
-    api /theorems/left/lines/L2 -X PUT --json '{"version":1,"formula":"A","rule":"repeat","cites":["L1"]}'
-    api /theorems/left/lines/L2 -X PUT --json '{"version":1,"formula":"A","rule":"and_elim","cites":["L1"]}'
-    api /theorems/left/lines/L2/settle --json '{"version":3,"winner":{"rival":1}}'
+Mo puts in a line before L2, which makes that line number 3. Ann's citation follows it, and now reads 1-3:
 
-State a theorem with premises, and cite it as a rule:
+    api "$MO" /theorems/left/lines --json '{"formula":"B","rule":"and_elim","cites":["L1"],"place":{"before":"L2"}}' | field theorem_status
+    # "theorem_status":"proved"
+    api "$ANN" /theorems/left | field reason
+    # "reason":"assume"
+    # "reason":"and_elim 1"
+    # "reason":"and_elim 1"
+    # "reason":"implies_intro 1-3"
 
-    api /theorems --json '{"name":"second","premises":["A & B"],"statement":"B"}'
-    api /theorems/second/lines --json '{"formula":"A & B","rule":"premise"}'
-    api /theorems/second/lines --json '{"formula":"B","rule":"and_elim","cites":["L1"]}'
-    api /theorems/left/lines --json '{"formula":"B","rule":"theorem","theorem":"second","cites":["L1"],"place":{"inside":"L1"}}'
+Both of them rewrite L2 from its first version. Mo's rewrite arrives first, and spoils the proof. Ann's is kept as a rival, until Mo settles the dispute in its favor:
+
+    api "$MO" /theorems/left/lines/L2 -X PUT --json '{"version":1,"formula":"A","rule":"repeat","cites":["L1"]}' | field mistake
+    # "mistake":"repeat takes A, and gives A"
+    api "$ANN" /theorems/left/lines/L2 -X PUT --json '{"version":1,"formula":"A","rule":"and_elim","cites":["L1"]}' | field theorem_status
+    # "theorem_status":"flawed"
+    api "$MO" /theorems/left/lines/L2/settle --json '{"version":3,"winner":{"rival":1}}' | field theorem_status
+    # "theorem_status":"proved"
+
+A theorem may have premises, and another proof can then cite it as a rule:
+
+    api "$ANN" /theorems --json '{"name":"second","premises":["A & B"],"statement":"B"}' | field status
+    # "status":"unfinished"
+    api "$ANN" /theorems/second/lines --json '{"formula":"A & B","rule":"premise"}' | field id
+    # "id":"L1"
+    api "$ANN" /theorems/second/lines --json '{"formula":"B","rule":"and_elim","cites":["L1"]}' | field theorem_status
+    # "theorem_status":"proved"
+    api "$ANN" /theorems/left/lines --json '{"formula":"B","rule":"theorem","theorem":"second","cites":["L1"],"place":{"inside":"L1"}}' | field status
+    # "status":"valid"
+
+## Operating it
+The server listens on 127.0.0.1:8080 and saves to data/. The settings `HOST`, `PORT` and `DATA` change those.
+
+### Behind a proxy
+Set `STET_BEHIND_PROXY=https`, or `http` if that's how clients reach the proxy, and have the proxy add each client's address to `X-Forwarded-For`. For two proxies in a row, write `https,2`. The header is trusted only from this machine or a private address.
+
+The server limits wrong passwords by the address that they come from. Without this setting, everyone behind the proxy shares one address, so a stranger's guesses can keep a member from logging in.
 
 ### Upgrading
-Data from an earlier release opens as it is, but back it up first. That release can't start on it again afterward. The first start checks every proof again before it listens, which may change statuses but no version. If it can't save them, it stops, and the next start carries on.
+Data from an earlier release opens as it is, but back it up first, since that release may not be able to open it again afterward. If it's from a release in which only the last line that states a theorem could conclude it, the first start checks every proof again before it listens. That may change statuses, but no version. If the server can't save them, it stops, and the next start carries on.
 
 ### Retiring the first maintainer
 If that account is stolen, or its password is lost, restart the server on the same data with a new name and password:
