@@ -106,6 +106,7 @@ A member joins as a reader, and each role may do all that the one before may.
 | maintainer | `GET /members` | |
 | maintainer | `PUT /members/:member/role` | `role`: `reader`, `contributor` or `maintainer` |
 
+- A theorem's statement and premises can't be edited, since other proofs rest on them.
 - A line has a `number`, which changes, and an `id` such as `L7`, which doesn't. Requests use ids.
 - A **wording** is a `formula` and a `rule`, with any `cites`, and for the rule `theorem`, its `theorem`.
 - A **place** is `"end"`, which is the default, or one of `{"before":"L7"}`, `{"after":"L7"}` and `{"inside":"L7"}`. An assumption moves with its block. `after` it is past that block, and `inside` it is last in the block.
@@ -147,58 +148,58 @@ A line is `valid`, or `wrong` with its `mistake`, or `unsupported` with the wron
 So a change to a cited theorem can change which line that is.
 
 ## What's proved
-The proofs leave out these things:
-- **Requests and replies.** It's only tested that a route makes the edit that you sent, at the version that you gave, and saves it. Most of what a reply shows is only tested too, such as whether a line that isn't valid is labeled `wrong` or `unsupported`.
-- **Reading a formula, and the store.** The proofs trust the parser for what a formula's text means, and the store to keep what it's given.
-- **A request that panics.** It saves nothing.
+SPEC.md makes three promises.
 
-**Of the saved data, after every change by any route** (src/state/consistency.stet, and the claims in src/main.stet):
-- A theorem is marked proved exactly when it isn't circular, and some line outside every block states it, depends on no step that has a mistake, and depends only on theorems that are marked proved too.
-- Such a theorem is true in every row of its truth table where all of its premises are true.
-- No theorem's status is out of date, whether its own proof changed or one that it rests on did.
-- A theorem's list of cited theorems has just those that its lines cite, leaving out rivals, and they all exist. Its count of disputed lines is right too.
+1. **A theorem is marked proved only when every step it depends on is valid.** This is proved of the saved data, after every change by any route. A theorem is marked proved exactly when it isn't circular, and some line outside every block states it and depends on no step with a mistake and no unproved theorem. Such a theorem is true in every row of its truth table where all of its premises are true.
+2. **No line may rely on an assumption from a block that has closed.** Such a line can be saved, but it's proved that the checker finds a mistake in it, so neither it nor anything that rests on it is valid.
+3. **Theorems that cite each other in a circle are never marked proved.** It's proved that a theorem is marked circular exactly when citations lead from it back to itself. That rests on a graph library's answer, which isn't proved but is checked on every recheck. If it were wrong, the request would fail and save nothing.
+
+The proofs have limits. They trust the parser for what a formula's text means, and the store to keep what it's given. They leave out how a request is read, most of how a reply is written, and a request that panics. What they say of the saved data holds if it started empty and only this release has changed it.
+
+The following are proved too.
+
+**The saved data stays up to date** (src/state/consistency.stet, src/main.stet and src/views.stet).
+- No theorem's status is out of date, whether its own proof changed or one that it rests on did. Nor is its count of disputed lines, or its list of cited theorems, which all exist.
 - Unless a theorem is circular, it's `proved` exactly when its conclusion is `valid`.
 - A theorem's version rises whenever its lines change or it's removed, and the version under a name never falls.
-- No change removes a theorem, or puts another in its place, and leaves a line or a rival that cites it. That a rival notes which theorem it was sent for is only tested.
+- No change removes a theorem, or puts another in its place, and leaves a line that cites it or a rival that's recorded as citing it.
 
-These hold for data that started empty and that only this server has changed. They aren't checked as it runs, so they don't cover files that were edited some other way, or data that an earlier release saved. The part about circles rests on a check at run time, below.
+**The checker blames the right line** (src/steps.stet and src/checker.stet).
+- A step has a mistake only if it cites a line or a block that it may not, or doesn't fit its rule. Each rule accepts the step in the table above. A line by `premise` or `theorem` fits exactly when it's as described there.
+- A line is valid exactly when no step that it depends on has a mistake or cites an unproved theorem. It's wrong only for a mistake of its own. An unsupported line points to a wrong line or an unproved theorem that it does rest on.
+- The conclusion is chosen as described above.
 
-**Of the checker:**
-- A step that it accepts relies on no assumption from a block that has closed.
-- A step has a mistake only if it cites a line or a block that it may not, or doesn't fit its rule. Each rule accepts the step in the table above, and none leads from true citations to a false conclusion, unless it cites a theorem that's false.
-- A line by `premise` is right exactly when its formula is one of the theorem's premises. A step fits the theorem that it cites exactly when one choice of a formula for each atom turns the premises into what's cited, in order or as a swapped pair, and the statement into the line's formula.
-- A line is valid exactly when no step that it depends on has a mistake or cites a theorem that isn't proved. A step by a theorem depends on all the lines that it cites, as any other does. A line is wrong only for a mistake of its own. An unsupported line points to a wrong line or an unproved theorem that it does rest on.
-- Of the lines outside every block that state the theorem, the conclusion is the last that's valid, or else the last that depends on no wrong step, or else the last.
+**An edit does what was asked, and no more** (src/draft.stet, src/line.stet, src/numbering.stet and src/state/changes.stet).
+- A proof never gives out an id twice, every line that's cited exists, and only an assumption has lines inside it. Wherever a line is moved, the checker follows each citation of it to that very line.
+- An insertion puts its line where it was asked to, and changes no other. A move does that for a line and its whole block, and changes only their order and nesting.
+- A rewrite never replaces a wording that its author hasn't seen, or one that's disputed. Once it's accepted, the line or one of its rivals says what it said, though perhaps in someone else's spelling. Sending a line back unchanged changes nothing.
+- A settlement leaves the chosen wording, and is refused if the line has changed since the maintainer looked. Neither it nor a rewrite changes any other line.
+- Removing a line, a block or a theorem takes out nothing else, and only happens at the version that was given. A single line isn't removed while it's disputed or has lines inside it.
+- A block is removed whole, or else the proof is left as it was. It can be removed at the current version exactly when no line or rival outside it cites any of it and, if it has a disputed line, the caller is allowed to settle disputes.
 
-**Of edits** (src/draft.stet, src/line.stet, src/numbering.stet and src/state/changes.stet):
-- A proof is always well formed: its lines' ids differ, every line that's cited exists, even if only a rival cites it, and only an assumption has lines inside it. A proof never gives out an id twice.
-- Wherever a line is moved, the checker follows each citation of it to that very line.
-- An insertion puts its line where it was asked to, and changes no other. A move does that for a line and its whole block, and changes only their order and nesting, so each line cites the same ids as before.
-- An insertion or a move is accepted unless it names a missing line, puts a line inside one that isn't an assumption, places a line next to itself or in its own block, or would pass 1,000 lines. The server also refuses a line that cites a missing theorem or a 51st one, but that limit of 50 is only tested.
-- A rewrite never replaces a wording that its author hasn't seen, or one that's disputed. Once it's accepted, the line or one of its rivals says what it said, though perhaps in someone else's spelling. It changes no other line, and one that sends the line back unchanged changes nothing in the proof, not even an author or a version.
-- A settlement leaves the chosen wording, and is refused if the line has changed since the maintainer looked. It changes no other line.
-- A line's removal takes out just that line, and only if it's undisputed, at the version that was given, and has no lines inside it.
-- A block's removal takes out the assumption and all the lines inside it, and raises the version by one. Every other line keeps its id, wording, rivals, version, order and depth. A refused removal leaves the proof as it was.
-- A block can be removed exactly when the theorem is at the version that was given, the line is an assumption, and no line or rival outside the block cites any of it. If it has a disputed line, the caller must also be allowed to settle disputes. A check at run time keeps that to maintainers. Which refusal you get is only tested.
-- A theorem's removal takes out no other, and takes out that one only if it's at the version that was given.
-
-**Of a retirement** (src/accounts.stet): the only role that it gives is a reader's, and never to the new maintainer. That it demotes each earlier first maintainer, and nobody else, is only tested.
+**A retirement gives nobody a right** (src/accounts.stet). The only role that it gives is a reader's, and never to the new maintainer.
 
 ## What's checked at run time
-- A theorem is called circular exactly when citations lead from it back to itself, so no theorem on a circle is marked proved. That's proved from the graph library's order and grouping of the theorems, which are checked on every recheck.
-- Every change is checked for four rules: a statement and its premises never change, only a contributor edits a proof, only a maintainer settles a dispute, and only a maintainer sets a role.
-- A saved proof is checked to be well formed as it's read from the disk.
+Every change is checked against four rules before it's saved: a statement and its premises never change, only a contributor edits a proof, only a maintainer settles a dispute, and only a maintainer sets a role. A saved proof is also checked to be well formed as it's read from the disk.
 
 ## What's only tested
-- Reading formulas, including every one with up to four connectives.
-- That each rule of inference, from `repeat` to `double_not`, accepts no step but those in the table, and takes its citations in either order.
-- That a route makes the edit that it was sent and saves it, and the rest of each reply, including the list of theorems. Below the routes, random edits are compared with a plain model (src/model.tests). They use every rule and several theorems, with and without premises, insert, move, rewrite and remove lines, remove blocks, make rivals and settle them, and remove theorems and state them again.
-- That a theorem is saved with the premises that were sent, and is shown with them.
-- That a line which an earlier release saved keeps its wording, and that a data folder of the last release (test/old_data) has today's statuses from the first read, even after a crash or a failing disk during the upgrade.
-- That a reader is shown a theorem's saved version, that a removal is given the version that was sent, and that nothing but an edit to its proof changes a version.
-- That a rival whose theorem an earlier release removed can't win and holds up no removal, that a refused removal names a theorem that cites this one, and that other removals of lines and theorems, rewrites and settlements are accepted when they should be.
-- That a change of password shuts out the old one and every earlier token, even if a thief logs in at the same time.
-- That a start retires every earlier first maintainer exactly when it creates a new one, even through a crash or a failing disk.
-- That the list of members has just those who can edit a proof or give a role.
-- The roles, the other limits, edits that race, and that an acknowledged edit survives a crash or a failing disk.
-- The largest sizes, in test/ and slow/. An edit to the largest proof takes about 0.1 s, or up to 0.5 s if each line cites ten of the longest formulas for a derived rule. A recheck of the largest collection takes at most about 0.1 s.
+- **Requests and replies.** Tests show that a route makes the edit that it was sent, at the version that was given, and saves it. They also cover what a reply shows, such as whether a line is labeled `wrong` or `unsupported`, which refusal comes first, the limits, and that an edit is accepted when it should be. Below the routes, random edits of every kind are compared with a plain model.
+- **The logic.** Reading formulas is tested, including every one with up to four connectives. So is that each built-in rule accepts no step but those in the table, and takes its citations in either order.
+- **Rivals and versions.** Tests show that a rival records which theorem it was sent for, and that nothing but an edit to its proof changes a theorem's version.
+- **Members.** The roles and the list of members are tested. So is that a new password shuts out the old one and every earlier token, and that a start retires the earlier first maintainers exactly when it creates a new one.
+- **Races and failures.** Tests send edits at the same time, and show that an acknowledged edit survives a crash or a failing disk.
+- **Older data.** A wording from before derived rules is kept whole. The folder test/old_data, from when only a proof's last statement could conclude it, has today's statuses from the first read, even if the upgrade is interrupted. A rival in it whose theorem was removed can't win.
+- **The largest sizes.** An edit to the largest proof takes about 0.1 s, or up to 0.5 s if each line cites ten of the longest formulas for a derived rule. A recheck of the largest collection takes at most about 0.1 s.
+
+## Working on it
+`stet prove --thorough` checks the proofs, and `stet test --thorough --scripts` runs the tests.
+
+| Where | What's there |
+|-|-|
+| src/ | The program, with each module's tests beside it. The plain model is model.tests |
+| src/state/ | The changes to the stored data, the recheck and the run-time rules |
+| src/older_data/ | The upgrades of data that earlier releases saved |
+| src/proofs/ | The longer lemmas |
+| src/scenes/ | Tests through the routes, in a file for each subject |
+| test/ | Scripts that run large proofs through the built server |
+| slow/ | Two of those at the largest sizes, which take about a minute each and aren't run with the tests |
